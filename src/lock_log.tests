@@ -1,0 +1,42 @@
+const heading = "time,session,transaction,event,resource,kind\n"
+
+fn parsed(text: Str) -> LockLog { parse(text, conflicts.parse(",X\nX,X")) }
+
+fn refusal(text: Str) -> Text {
+  _ = parsed(text) catch problem { return "{problem}" }
+  "accepted"
+}
+
+test "columns are found by name, and others are ignored" {
+  log = parsed(
+    "\u{feff}Kind,sql,Event,Resource,Time,Transaction,Session\r\nx,\"a,b\",GRANT, orders ,2,t,s\r\n"
+  )
+  [entry] = log.entries else panic("there's one line")
+  expect (entry.line, entry.at, entry.session, entry.transaction) == (2, 2_000_000, "s", "t")
+  expect entry.action is :on_lock(:grant, "orders", _)
+}
+
+test "lines are sorted by time, and ties keep the file's order" {
+  log = parsed("{heading}5,a,t,commit,,\n1,b,t,rollback,,\n5,c,t,abort,,\n1,d,t,commit,,")
+  expect log.entries.map(entry => entry.line) == [3, 5, 2, 4]
+}
+
+test "a line that can't be read is refused by its number" {
+  expect refusal(each("", heading)) == "line 1: the log has no events"
+  expect refusal("time,session") == `line 1: the header has no column "transaction"`
+  expect refusal("time,{heading}") == `line 1: the header has two columns "time"`
+  expect refusal("{heading}1,a,t,grant") == "line 2: expected 6 cells, but found 4"
+  expect refusal("{heading}1,,t,grant,r,X") == "line 2: the session is missing"
+  expect refusal("{heading}1,a,t,grant,,X") == "line 2: the resource is missing"
+  expect refusal("{heading}noon,a,t,grant,r,X")
+    == `line 2: "noon" is neither seconds nor a timestamp`
+  expect refusal("{heading}1,a,t,seize,r,X") == `line 2: unknown event "seize"`
+  expect refusal("{heading}1,a,t,grant,r,S") == `line 2: the conflict table has no lock kind "S"`
+  expect refusal("{heading}1,a,t,commit,,\n2027-01-07 14:00:00,a,t,commit,,")
+    == "line 3: the log mixes seconds with timestamps"
+}
+
+test "any text is read, or refused at a line that exists" (cells: [Text; 6]) {
+  text = "{heading}{cells.join(",")}"
+  _ = parsed(text) catch problem { expect 1 <= problem.line <= text.count("\n") + 1 }
+}
