@@ -1,0 +1,199 @@
+// Pairs a log's requests, grants and releases into locks, each of which knows its whole life. So
+// the state at any point is read from the locks, and nothing has to be played forward or undone.
+import ./clock { Instant, Notation }
+import ./conflicts { Conflicts, Kind }
+import ./input { Problem }
+import ./lock_log { Entry, LockLog, Verb }
+
+pub type SessionId = index of History.sessions
+pub type TransactionId = index of History.transactions
+pub type ResourceId = index of History.resources
+pub type LockId = index of History.locks
+
+// A point in the log: the number of changes so far. It orders changes that have the same time.
+pub type Step = Size
+
+pub data Session { name: Text, line_times: List<Instant> = [] }
+pub data Transaction { name: Text, session: SessionId }
+
+pub data Lock {
+  session: SessionId,
+  transaction: TransactionId,
+  resource: ResourceId,
+  kind: Kind,
+  is_upgrade: Bool,  // Its transaction already held another kind of lock on the resource.
+  requested: Step,
+  granted: Step? = none,
+  ended: Step? = none,  // It was released, or given up before a grant.
+}
+
+// A lock was requested, granted or ended.
+pub data Change { at: Instant, lock: LockId }
+
+pub data History {
+  kinds: Conflicts,
+  notation: Notation,
+  first: Instant,
+  last: Instant,
+  sessions: List<Session> = [],  // in order of their names
+  transactions: List<Transaction> = [],
+  resources: List<Text> = [],
+  locks: List<Lock> = [],  // in the order that they were requested
+  changes: List<Change> = [],
+  warnings: List<Problem> = [],
+}
+
+fn has_happened(event: Step?, step: Step) -> Bool { event is some(then) and then <= step }
+
+pub fn Lock.is_held(self, step: Step) -> Bool {
+  has_happened(@granted, step) and not has_happened(@ended, step)
+}
+
+pub fn Lock.is_queued(self, step: Step) -> Bool {
+  @requested <= step and not has_happened(@granted, step) and not has_happened(@ended, step)
+}
+
+// An instant includes every line that has its time.
+pub fn History.step_at(self, at: Instant) -> Step {
+  @changes.partition_point(change => change.at <= at)
+}
+
+pub fn History.time_of(self, step: Step) -> Instant { @changes[step - 1].at }
+
+// How long the session has logged nothing, or none before its first line.
+pub fn Session.silence(self, at: Instant) -> Int? {
+  at - try @line_times[..@line_times.partition_point(time => time <= at)].last()
+}
+
+pub fn build(log: LockLog, take kinds: Conflicts) -> History {
+  first = log.entries[0].at
+  last = log.entries[log.entries.size - 1].at
+  var builder = Builder { history: History { kinds, notation: log.notation, first, last } }
+  builder.add_sessions(log.entries)
+  for entry in log.entries { builder.add(entry) }
+  builder.history
+}
+
+data LockKey { transaction: TransactionId, resource: ResourceId, kind: Kind }
+
+type Builder {
+  history: History,
+  session_ids: Map<Text, SessionId> = Map(),
+  transaction_ids: Map<(SessionId, Text), TransactionId> = Map(),
+  resource_ids: Map<Text, ResourceId> = Map(),
+  open_locks: Map<LockKey, LockId> = Map(),
+  // The locks that each transaction has requested since it last finished.
+  requested_by: Map<TransactionId, List<LockId>> = Map(),
+  // Some logs list a transaction's releases after its commit, which deserves no warning.
+  ended_by_finish: Set<LockKey> = Set(),
+}
+
+// Shorter names come first, so that numbers are in order.
+fn Builder.add_sessions(edit self, entries: [Entry]) {
+  var names = Set<Text>()
+  for entry in entries { names.add(entry.session) }
+  for name in names.keys().sorted_by(name => (name.size, name[..])) {
+    @history.sessions.push(Session { name })
+    @session_ids[name] = SessionId.at(@history.sessions, @history.sessions.size - 1)
+  }
+}
+
+fn Builder.transaction_id(edit self, session: SessionId, name: Str) -> TransactionId {
+  @transaction_ids.get_or_insert_by((session, copy name), () => {
+    @history.transactions.push(Transaction { name, session })
+    TransactionId.at(@history.transactions, @history.transactions.size - 1)
+  })
+}
+
+fn Builder.resource_id(edit self, name: Str) -> ResourceId {
+  @resource_ids.get_or_insert_by(name, () => {
+    @history.resources.push(name)
+    ResourceId.at(@history.resources, @history.resources.size - 1)
+  })
+}
+
+fn Builder.add(edit self, entry: Entry) {
+  session = @session_ids.get(entry.session) else panic("the sessions were added first")
+  @history.sessions[session].line_times.push(entry.at)
+  transaction = @transaction_id(session, entry.transaction)
+  match entry.action {
+    :on_lock(verb, name, kind) => {
+      resource = @resource_id(name)
+      @apply(entry, verb, LockKey { transaction, resource, kind })
+    }
+    :finish => @finish(entry.at, transaction)
+  }
+}
+
+fn Builder.apply(edit self, entry: Entry, verb: Verb, key: LockKey) {
+  is_open = @open_locks.has(key)
+  match verb {
+    :request => if not is_open { @request(entry.at, key) }
+    :grant => if not @holds(key) { @grant(entry.at, key) }
+    :release if is_open => @end(entry.at, key)
+    :cancel if is_open and not @holds(key) => @end(entry.at, key)
+    :release | :cancel if not is_open and @ended_by_finish.has(key) => {}
+    :release => @warn(entry, "releases", key, "doesn't hold it")
+    :cancel => @warn(entry, "cancels", key, "isn't waiting for it")
+  }
+}
+
+fn Builder.holds(self, key: LockKey) -> Bool {
+  @open_locks.get(key) is some(id) and @history.locks[id].granted is not none
+}
+
+fn Builder.request(edit self, at: Instant, key: LockKey) {
+  var is_upgrade = false
+  for kind: Kind, _ in @history.kinds.names {
+    if @holds(LockKey { ..key, kind }) { is_upgrade = true }
+  }
+
+  @history.locks.push(Lock {
+    session: @history.transactions[key.transaction].session,
+    transaction: key.transaction,
+    resource: key.resource,
+    kind: key.kind,
+    is_upgrade,
+    requested: @history.changes.size + 1,
+  })
+
+  lock = LockId.at(@history.locks, @history.locks.size - 1)
+  @history.changes.push(Change { at, lock })
+  @open_locks[key] = lock
+  @requested_by.get_or_insert(key.transaction, []).push(lock)
+}
+
+// A grant with no request is a single change, so the lock is never seen in the queue.
+fn Builder.grant(edit self, at: Instant, key: LockKey) {
+  if @open_locks.get(key) is some(queued) {
+    @history.changes.push(Change { at, lock: queued })
+  } else {
+    @request(at, key)
+  }
+
+  lock = @open_locks.get(key) else panic("the lock has been requested")
+  @history.locks[lock].granted = @history.changes.size
+}
+
+fn Builder.end(edit self, at: Instant, key: LockKey) {
+  lock = @open_locks.swap_remove(key) else panic("only an open lock is ended")
+  @history.changes.push(Change { at, lock })
+  @history.locks[lock].ended = @history.changes.size
+}
+
+fn Builder.finish(edit self, at: Instant, transaction: TransactionId) {
+  requested = @requested_by.swap_remove(transaction) else return
+  for id in requested {
+    lock = @history.locks[id]
+    if lock.ended is not none { continue }
+    key = LockKey { transaction, resource: lock.resource, kind: lock.kind }
+    @end(at, key)
+    @ended_by_finish.add(key)
+  }
+}
+
+fn Builder.warn(edit self, entry: Entry, verb: Str, key: LockKey, reason: Str) {
+  lock = "{@history.kinds.names[key.kind]} on {@history.resources[key.resource]}"
+  message = "session {entry.session} {verb} {lock}, but transaction {entry.transaction} {reason}"
+  @history.warnings.push(Problem { line: entry.line, message })
+}

@@ -1,0 +1,63 @@
+import ./model { World }
+import ./samples { history_of }
+
+// Who holds and who wants a lock at that second.
+fn state(log: History, seconds: Int) -> Text {
+  step = log.step_at(seconds * clock.second)
+  live = log.locks.filter(lock => lock.is_held(step) or lock.is_queued(step))
+  live
+    .map(
+      lock => "{log.sessions[lock.session].name} {if lock.is_held(step) { "holds" } else { "wants" }}"
+    )
+    .join(", ")
+}
+
+test "a lock is queued from its request, and held from its grant until its release" {
+  log = history_of(samples.pileup)
+  expect state(log, 9) == "a holds"
+  expect state(log, 10) == "a holds, b wants"
+  expect state(log, 60) == "b holds, c wants, d wants"
+  expect state(log, 80) == ""
+  expect log.warnings.is_empty()
+}
+
+test "a request can be given up" {
+  log = history_of(["1 a request r X", each("2 a cancel r X", "2 a release r X", "2 a rollback")])
+  expect state(log, 2) == "" and log.warnings.is_empty()
+}
+
+test "one release frees a lock that was taken twice" {
+  log = history_of(["1 a grant r X", "2 a request r X", "3 a grant r X", "4 a release r X"])
+  expect state(log, 2) == "a holds" and state(log, 4) == ""
+}
+
+test "a line that matches no lock gets a warning, and changes nothing" {
+  log = history_of(["1 a release r X", "2 a grant r S", "3 a cancel r S"])
+  expect state(log, 3) == "a holds"
+  expect log.warnings.map(warning => "{warning}") == [
+    "line 2: session a releases X on r, but transaction ta doesn't hold it",
+    "line 4: session a cancels S on r, but transaction ta isn't waiting for it",
+  ]
+}
+
+test "releases may follow the commit" {
+  expect history_of(["1 a grant r X", "2 a commit", "2 a release r X"]).warnings.is_empty()
+}
+
+test "sessions are in numerical order, and know how long they've been silent" {
+  log = history_of(["1 10 grant r S", "2 9 grant r S", "5 9 grant r S"])
+  expect log.sessions.map(session => session.name) == ["9", "10"]
+  expect [1, 4, 5].map(n => log.sessions[0].silence(n * clock.second)) == [none, 2_000_000, 0]
+}
+
+test "the locks at every instant are those of the model" (seed: u64) {
+  world = World(seed)
+  log = samples.from_csv(world.log_rows(), world.conflict_table())
+  for at in 0..=world.end() {
+    step = log.step_at(at)
+    live = log.locks.filter(lock => lock.is_held(step) or lock.is_queued(step))
+    expect live.map(lock => (samples.lock_name(log, lock), lock.is_held(step), lock.is_upgrade))
+      == world.tickets(world.lines_until(at))
+        .map(ticket => (ticket.line.lock_name(), ticket.is_held, ticket.is_upgrade))
+  }
+}

@@ -1,0 +1,98 @@
+// Random logs, and a slow model of what they mean. The model plays a log from its first line with a
+// plain list for a lock table, and calls none of the program's code.
+import random
+
+pub data Line { at: Int, session: Int, transaction: Int, event: Text, resource: Int, kind: Int }
+pub data World { lines: List<Line>, conflicts: List<Bool> }
+
+const kind_count = 3
+
+const events: [Str] = [
+  "request", "request", "request", "grant", "grant", "release", "cancel", "commit",
+]
+
+// Times are microseconds. The lines needn't make sense, and the table needn't be symmetric.
+pub fn World.new(seed: u64) -> World {
+  var rng = random.new(seed), lines = List<Line>(), at = 0
+  session_count = 2 + rng.below(6)
+  resource_count = 1 + rng.below(4)
+  for _ in 0..=rng.below(45) {
+    at += rng.below(3)
+    event = events[rng.below(events.size)]
+    if not lines.is_empty() and event != "request" and rng.below(3) > 0 {
+      lines.push(Line { ..lines[rng.below(lines.size)], at, event })
+      continue
+    }
+
+    lines.push(Line {
+      at,
+      session: rng.below(session_count),
+      transaction: rng.below(5) / 4,
+      event,
+      resource: rng.below(resource_count),
+      kind: rng.below(kind_count),
+    })
+  }
+
+  World { lines, conflicts: List.filled_by(kind_count * kind_count, _ => rng.below(3) > 0) }
+}
+
+pub fn World.end(self) -> Int { @lines[@lines.size - 1].at }
+
+pub fn World.log_rows(self) -> Text {
+  @lines
+    .map(
+      line => "0.{line.at.zero_pad(6)},s{line.session},t{line.transaction},{line.event},r{line.resource},k{line.kind}"
+    )
+    .join("\n")
+}
+
+pub fn World.conflict_table(self) -> Text {
+  var text = ",k0,k1,k2"
+  for cell, is_conflict in @conflicts {
+    if cell % kind_count == 0 { text.add("\nk{cell / kind_count}") }
+    text.add(if is_conflict { ",X" } else { ",-" })
+  }
+
+  text
+}
+
+// `number` is the position of the line that asked for it.
+pub data Ticket { number: Int, line: Line, is_held: Bool, is_upgrade: Bool }
+
+pub fn Line.owner(self) -> Text { "s{@session} t{@transaction}" }
+pub fn Line.lock_name(self) -> Text { "{@owner()} r{@resource} k{@kind}" }
+
+pub fn World.lines_until(self, at: Int) -> Int { @lines.count(line => line.at <= at) }
+
+// The lock table after so many lines, with the oldest request first.
+pub fn World.tickets(self, line_count: Int) -> List<Ticket> {
+  var tickets = List<Ticket>()
+  for number, line in @lines[..line_count] {
+    if line.event == "commit" {
+      tickets.retain(ticket => not ticket.line.has_owner_of(line))
+      continue
+    }
+
+    found = tickets.find_where(ticket => ticket.is_beside(line) and ticket.line.kind == line.kind)
+    if found is some(at) {
+      if line.event == "grant" { tickets[at].is_held = true }
+      if line.event == "release" or (line.event == "cancel" and not tickets[at].is_held) {
+        tickets.remove(at)
+      }
+    } else if line.event is "request" | "grant" {
+      is_upgrade = tickets.any(ticket => ticket.is_held and ticket.is_beside(line))
+      tickets.push(Ticket { number, line, is_held: line.event == "grant", is_upgrade })
+    }
+  }
+
+  tickets
+}
+
+fn Line.has_owner_of(self, other: Line) -> Bool {
+  @session == other.session and @transaction == other.transaction
+}
+
+fn Ticket.is_beside(self, line: Line) -> Bool {
+  @line.has_owner_of(line) and @line.resource == line.resource
+}

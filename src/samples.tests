@@ -1,0 +1,45 @@
+// Small logs for tests, with shared locks (S) and exclusive ones (X).
+import ./conflicts
+import ./history { History }
+import ./lock_log
+
+pub fn from_csv(rows: Str, conflict_table: Str) -> History {
+  kinds = conflicts.parse(conflict_table)
+  history.build(
+    lock_log.parse("time,session,transaction,event,resource,kind\n{rows}", kinds),
+    kinds,
+  )
+}
+
+// A line is like "1 a grant orders S" or "2 a commit". Session a's transaction is called ta.
+pub fn history_of(lines: [Str]) -> History {
+  var rows = ""
+  for line in lines {
+    words = line.words().list()
+    lock = if words.size > 3 { "{words[3]},{words[4]}" } else { "," }
+    rows.add("{words[0]},{words[1]},t{words[1]},{words[2]},{lock}\n")
+  }
+
+  from_csv(rows, ",S,X\nS,-,X\nX,X,X")
+}
+
+// a reads and goes idle, b queues behind it, and the readers c and d are stuck behind b.
+pub const pileup: [Str] = [
+  "0 a grant orders S",
+  "10 b request orders X",
+  "20 c request orders S",
+  "30 d request orders S",
+  "60 a commit",
+  "60 b grant orders X",
+  "70 b release orders X",
+  "70 c grant orders S",
+  "70 d grant orders S",
+  "80 c commit",
+  "80 d commit",
+]
+
+// A lock's name, as the model writes it.
+pub fn lock_name(log: History, lock: history.Lock) -> Text {
+  owner = "{log.sessions[lock.session].name} {log.transactions[lock.transaction].name}"
+  "{owner} {log.resources[lock.resource]} {log.kinds.names[lock.kind]}"
+}
