@@ -96,3 +96,22 @@ fn Line.has_owner_of(self, other: Line) -> Bool {
 fn Ticket.is_beside(self, line: Line) -> Bool {
   @line.has_owner_of(line) and @line.resource == line.resource
 }
+
+pub fn World.blocks(self, other: Ticket, waiter: Ticket) -> Bool {
+  if waiter.is_held or other.line.session == waiter.line.session { return false }
+  if other.line.resource != waiter.line.resource { return false }
+  if not @conflicts[waiter.line.kind * kind_count + other.line.kind] { return false }
+  other.is_held
+    or (other.number < waiter.number and not (waiter.is_upgrade and @overtakes(waiter, other)))
+}
+
+fn World.overtakes(self, waiter: Ticket, other: Ticket) -> Bool {
+  for line_count in waiter.number..=@lines.size {
+    later = @tickets(line_count)
+    if later.any(ticket => ticket.number == waiter.number and ticket.is_held) {
+      return later.any(ticket => ticket.number == other.number and not ticket.is_held)
+    }
+  }
+
+  false
+}

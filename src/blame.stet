@@ -1,0 +1,107 @@
+// Who is waiting for whom.
+import ./conflicts { Conflicts }
+import ./history { History, Lock, LockId, ResourceId, Step }
+
+// A request that's queued, and the locks that are in its way. There may be none in the log.
+pub data Wait { lock: LockId, blockers: List<LockId> }
+
+// The claims use these terms, which go by the log's own steps and share no code with `blocks`.
+spec fn is_yet_to_come(event: Step?, step: Step) -> Bool {
+  match event {
+    some(then) => step < then
+    none => true
+  }
+}
+
+spec fn was_holding(lock: Lock, step: Step) -> Bool {
+  not is_yet_to_come(lock.granted, step) and is_yet_to_come(lock.ended, step)
+}
+
+spec fn was_waiting(lock: Lock, step: Step) -> Bool {
+  lock.requested <= step and is_yet_to_come(lock.granted, step) and is_yet_to_come(lock.ended, step)
+}
+
+spec fn may_be_blamed(kinds: Conflicts, other: Lock, waiter: Lock, step: Step) -> Bool {
+  was_waiting(waiter, step)
+    and other.session != waiter.session
+    and other.resource == waiter.resource
+    and kinds.has(waiter.kind, other.kind)
+    and (was_holding(other, step)
+      or (was_waiting(other, step) and other.requested < waiter.requested))
+}
+
+// Only an upgrade may let off a request that was queued before it.
+spec fn must_be_blamed(kinds: Conflicts, other: Lock, waiter: Lock, step: Step) -> Bool {
+  may_be_blamed(kinds, other, waiter, step) and (was_holding(other, step) or not waiter.is_upgrade)
+}
+
+pub fn blocks(kinds: Conflicts, other: Lock, waiter: Lock, step: Step) -> Bool {
+  claim if result { may_be_blamed(kinds, other, waiter, step) }
+  claim if must_be_blamed(kinds, other, waiter, step) { result }
+
+  // Nobody is blamed for a lock that they've let go of, or for a request that came later.
+  claim if other.ended is some(end) and end <= step { not result }
+  claim if other.granted is none and other.requested >= waiter.requested { not result }
+
+  other.resource == waiter.resource
+    and other.session != waiter.session
+    and kinds.has(waiter.kind, other.kind)
+    and waiter.is_queued(step)
+    and (other.is_held(step) or (other.is_queued(step) and is_ahead(other, waiter)))
+}
+
+// A queue is in order of arrival, except that some databases put an upgrade at its front. The log
+// shows that by granting the upgrade first. Without this, each such upgrade would be a deadlock.
+fn is_ahead(other: Lock, waiter: Lock) -> Bool {
+  is_overtaken = waiter.is_upgrade and waiter.granted is some(grant) and other.is_queued(grant)
+  other.requested < waiter.requested and not is_overtaken
+}
+
+// Two requests in one queue never blame each other, which would show a deadlock that wasn't there.
+pub proof fn queue_has_one_direction(kinds: Conflicts, a: Lock, b: Lock, step: Step) {
+  claim not (blocks(kinds, a, b, step) and blocks(kinds, b, a, step))
+}
+
+// The oldest request comes first, and so does the oldest of its blockers.
+pub fn waits_at(log: History, step: Step) -> List<Wait> {
+  claim every id: LockId, lock in log.locks {
+    was_waiting(lock, step) == any wait in result { wait.lock == id }
+  }
+
+  claim every wait in result { is_fair(log, wait, step) }
+
+  queued = locks_where(log, lock => lock.is_queued(step))
+  wanted = Set.of(queued.map(id => log.locks[id].resource))
+  suspects = locks_where(
+    log,
+    lock => (lock.is_held(step) or lock.is_queued(step)) and wanted.has(lock.resource),
+  )
+  queued.map(waiter => Wait {
+    lock: waiter,
+    blockers: suspects.filter(
+      other => blocks(log.kinds, log.locks[other], log.locks[waiter], step)
+    ),
+  })
+}
+
+spec fn is_fair(log: History, wait: Wait, step: Step) -> Bool {
+  waiter = log.locks[wait.lock]
+  (every id in wait.blockers { may_be_blamed(log.kinds, log.locks[id], waiter, step) })
+    and every id: LockId, other in log.locks {
+      if must_be_blamed(log.kinds, other, waiter, step) { wait.blockers.has(id) }
+    }
+}
+
+fn locks_where(log: History, is_wanted: pure fn(Lock) -> Bool) -> List<LockId> {
+  claim every id in result { Int(id) < log.locks.size and is_wanted(log.locks[id]) }
+  claim every id: LockId, lock in log.locks {
+    if is_wanted(lock) { result.has(id) }
+  }
+
+  var found = List<LockId>()
+  for id: LockId, lock in log.locks {
+    if is_wanted(lock) { found.push(id) }
+  }
+
+  found
+}

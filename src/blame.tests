@@ -1,0 +1,59 @@
+import ./clock
+import ./model { World }
+import ./samples { history_of, lock_name }
+
+fn session_of(log: History, lock: LockId) -> Text { log.sessions[log.locks[lock].session].name }
+
+// Each waiter at that second, and whom it blames.
+fn blamed(lines: [Str], seconds: Int) -> Text {
+  log = history_of(lines)
+  waits = waits_at(log, log.step_at(seconds * clock.second))
+  waits
+    .map(
+      wait => "{session_of(log, wait.lock)}:{wait.blockers.map(id => session_of(log, id)).join("")}"
+    )
+    .join(" ")
+}
+
+test "a reader blames the writer that's queued ahead, and not the other readers" {
+  expect blamed(samples.pileup, 30) == "b:a c:b d:b"
+  expect blamed(samples.pileup, 60) == "c:b d:b"
+  expect blamed(samples.pileup, 70) == ""
+}
+
+test "requests with the same time queue in the file's order" {
+  expect blamed(["1 a grant r X", "1 c request r X", "1 b request r X"], 1) == "c:a b:ac"
+}
+
+test "a wait that the log doesn't explain blames nobody" {
+  expect blamed(["1 a grant r S", "1 b grant q X", "2 c request r S"], 2) == "c:"
+}
+
+test "an upgrade is behind an earlier request unless the log shows it going first" {
+  start: List<Str> = ["1 a grant r S", "2 b request r X", "3 a request r X"]
+  expect blamed(start + ["4 a grant r X"], 3) == "b:a a:"
+  expect blamed(start + ["4 b rollback", "4 a grant r X"], 3) == "b:a a:b"
+}
+
+test "the waits at every instant are those of the model" (seed: u64) {
+  world = World(seed)
+  log = samples.from_csv(world.log_rows(), world.conflict_table())
+  for at in 0..=world.end() {
+    tickets = world.tickets(world.lines_until(at))
+    expected = tickets
+      .filter(ticket => not ticket.is_held)
+      .map(
+        waiter => (
+          waiter.line.lock_name(),
+          tickets.filter(other => world.blocks(other, waiter)).map(other => other.line.lock_name()),
+        )
+      )
+    found = waits_at(log, log.step_at(at)).map(
+      wait => (
+        lock_name(log, log.locks[wait.lock]),
+        wait.blockers.map(id => lock_name(log, log.locks[id])),
+      )
+    )
+    expect found == expected
+  }
+}
