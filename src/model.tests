@@ -5,6 +5,7 @@ import random
 pub data Line { at: Int, session: Int, transaction: Int, event: Text, resource: Int, kind: Int }
 pub data World { lines: List<Line>, conflicts: List<Bool> }
 
+pub const sessions: [Int] = [0, 1, 2, 3, 4, 5, 6]
 const kind_count = 3
 
 const events: [Str] = [
@@ -14,7 +15,7 @@ const events: [Str] = [
 // Times are microseconds. The lines needn't make sense, and the table needn't be symmetric.
 pub fn World.new(seed: u64) -> World {
   var rng = random.new(seed), lines = List<Line>(), at = 0
-  session_count = 2 + rng.below(6)
+  session_count = 2 + rng.below(sessions.size - 1)
   resource_count = 1 + rng.below(4)
   for _ in 0..=rng.below(45) {
     at += rng.below(3)
@@ -114,4 +115,38 @@ fn World.overtakes(self, waiter: Ticket, other: Ticket) -> Bool {
   }
 
   false
+}
+
+// Each pair of sessions in which the first waits for the second, directly or not.
+pub fn World.waiting_pairs(self, tickets: [Ticket]) -> Set<(Int, Int)> {
+  var pairs = Set<(Int, Int)>()
+  for waiter in tickets {
+    for other in tickets {
+      if @blocks(other, waiter) { pairs.add((waiter.line.session, other.line.session)) }
+    }
+  }
+
+  for via in sessions {
+    for from in sessions {
+      for to in sessions {
+        if pairs.has((from, via)) and pairs.has((via, to)) { pairs.add((from, to)) }
+      }
+    }
+  }
+
+  pairs
+}
+
+// The names of each deadlock's sessions after so many lines.
+pub fn World.deadlocks(self, line_count: Int) -> List<Text> {
+  pairs = @waiting_pairs(@tickets(line_count))
+  var groups = List<Text>()
+  for session in sessions {
+    members = sessions.filter(other => pairs.has((session, other)) and pairs.has((other, session)))
+    if not members.is_empty() {
+      groups.push_unique(members.map(member => "s{member}").join(" "))
+    }
+  }
+
+  groups
 }

@@ -43,3 +43,21 @@ pub fn lock_name(log: History, lock: history.Lock) -> Text {
   owner = "{log.sessions[lock.session].name} {log.transactions[lock.transaction].name}"
   "{owner} {log.resources[lock.resource]} {log.kinds.names[lock.kind]}"
 }
+
+// a and b wait for each other from 4s until b is rolled back at 5s. c is only stuck behind them.
+pub const deadlock: [Str] = [
+  "0 a grant left X",
+  "0 a grant spare X",
+  "1 b grant right X",
+  "2 c request spare S",
+  "3 a request right X",
+  "4 b request left X",
+  "5 b rollback",
+  "5 a grant right X",
+  "8 a commit",
+  "8 c grant spare S",
+]
+
+pub fn session_names(log: History, sessions: [history.SessionId]) -> Text {
+  sessions.map(session => log.sessions[session].name).join(" ")
+}

@@ -1,0 +1,60 @@
+// The waits between sessions at one step of the log, and where their chains end.
+import graph
+import ./blame { Wait }
+import ./history { History, SessionId, Step }
+
+pub data Snapshot {
+  step: Step,
+  // Each waiting session's requests. The one that has waited longest is first.
+  waits: Map<SessionId, List<Wait>>,
+  // For each session that's blamed, those that wait directly for it.
+  waiters: Map<SessionId, List<SessionId>>,
+  // Each is a largest group of sessions that all wait for each other, directly or not.
+  deadlocks: List<List<SessionId>>,
+}
+
+pub fn Snapshot.new(log: History, step: Step) -> Snapshot {
+  waits = blame.waits_at(log, step).group_by(wait => log.locks[wait.lock].session)
+  var waiters = Map<SessionId, List<SessionId>>()
+  for session, requests in waits {
+    for wait in requests {
+      for blocker in wait.blockers {
+        edit behind = waiters.get_or_insert(log.locks[blocker].session, [])
+        if behind.last() != some(session) { behind.push(session) }
+      }
+    }
+  }
+
+  deadlocks = find_deadlocks(log, waiters)
+  Snapshot { step, waits, waiters, deadlocks }
+}
+
+fn find_deadlocks(log: History, waiters: Map<SessionId, List<SessionId>>) -> List<List<SessionId>> {
+  blocking = graph.Graph.filled_by(log.sessions.size, (edit edges, node) => {
+    behind = waiters.get(SessionId.at(log.sessions, node)) else return
+    for waiter in behind { edges.add(Int(waiter)) }
+  })
+
+  var members = Map<Int, List<SessionId>>()
+  for node, cycle in blocking.cycles() {
+    if cycle is some(label) {
+      members.get_or_insert(label, []).push(SessionId.at(log.sessions, node))
+    }
+  }
+
+  members.values()
+}
+
+pub fn Snapshot.directly_behind(self, session: SessionId) -> [SessionId] {
+  if @waiters.get(session) is some(behind) { behind[..] } else { [] }
+}
+
+// Whether the log shows anything in the session's way.
+pub fn Snapshot.is_blocked(self, session: SessionId) -> Bool {
+  @waits.get(session) is some(requests) and requests.any(wait => not wait.blockers.is_empty())
+}
+
+// How many other sessions wait for these, directly or behind another waiter.
+pub fn Snapshot.count_behind(self, sessions: [SessionId]) -> Int {
+  graph.reachable(sessions, session => copy @directly_behind(session)).size - sessions.size
+}
