@@ -1,0 +1,141 @@
+// Unfolds the waits at an instant into trees, with a row for each session. A session that waits for
+// several others is drawn once, under the one that's nearest to the head of its chain.
+import ./clock { Instant }
+import ./history { History, LockId, SessionId }
+import ./snapshot { Snapshot }
+
+// Why a session waits. `other_count` more sessions are in its way, besides the blocker's.
+pub data Link { request: LockId, blocker: LockId, is_held: Bool, other_count: Int }
+
+pub type Role =
+  | head(stuck_count: Int)
+  | deadlock(members: List<SessionId>, stuck_count: Int)
+  | deadlocked(Link)
+  | waiter(Link)
+  | shown_above(waiters: List<SessionId>)  // A head blocks these too.
+  | unexplained(request: LockId, stuck_count: Int)
+
+// `branches` draws the tree, to the left of the row's text.
+pub data Row { session: SessionId, role: Role, branches: Text = "" }
+
+// Deeper rows aren't indented further, so that their text stays on the screen.
+const max_indent = 24
+
+type Unfolding {
+  rows: List<Row> = [],
+  placed: Set<SessionId> = Set(),
+  children: Map<SessionId, List<SessionId>> = Map(),
+}
+
+// Deadlocks come first, and then the largest pileup.
+pub fn unfold(log: History, now: Snapshot, at: Instant) -> List<Row> {
+  var unfolding = Unfolding {}
+  for members in now.deadlocks { unfolding.placed.extend(members) }
+  for members in now.deadlocks { unfolding.add_deadlock(log, now, members) }
+  for (head, stuck_count) in heads(log, now, at) { unfolding.add_head(log, now, head, stuck_count) }
+  unfolding.rows
+}
+
+// Of two heads with as many stuck behind them, the one that has been silent for longer is first.
+fn heads(log: History, now: Snapshot, at: Instant) -> List<(SessionId, Int)> {
+  involved = Set.of(now.waiters.keys() + now.waits.keys()).keys()
+  involved
+    .filter(session => not now.is_blocked(session))
+    .map(session => (session, now.count_behind([session])))
+    .sorted_by(((session, stuck_count)) => {
+      silence = log.sessions[session].silence(at) else panic("a session with a lock has a line")
+      (-stuck_count, -silence, Int(session))
+    })
+}
+
+fn Unfolding.add_deadlock(edit self, log: History, now: Snapshot, members: [SessionId]) {
+  @rows.push(Row { session: members[0], role: :deadlock(members, now.count_behind(members)) })
+  @place_waiters(now, members)
+  circle = Set.of(members)
+  for position, member in members {
+    is_last = position == members.size - 1
+    reason = link(log, now, member, blamed => circle.has(blamed))
+    @rows.push(Row { session: member, role: :deadlocked(reason), branches: branch(is_last) })
+    @add_descendants(log, now, member, deeper("", is_last), false)
+  }
+}
+
+fn Unfolding.add_head(edit self, log: History, now: Snapshot, head: SessionId, stuck_count: Int) {
+  role: Role = match now.waits.get(head) {
+    some(requests) => :unexplained(requests[0].lock, stuck_count)
+    none => :head(stuck_count)
+  }
+
+  @rows.push(Row { session: head, role })
+  above = now.directly_behind(head).filter(waiter => @placed.has(waiter))
+  @place_waiters(now, [head])
+  @add_descendants(log, now, head, "", not above.is_empty())
+  if not above.is_empty() {
+    @rows.push(Row { session: above[0], role: :shown_above(above), branches: branch(true) })
+  }
+}
+
+// Searches breadth first, so that a queue for one lock is a flat list under its holder.
+fn Unfolding.place_waiters(edit self, now: Snapshot, roots: [SessionId]) {
+  var pending = Deque<SessionId>()
+  for root in roots { pending.push_back(root) }
+  while pending.pop_front() is some(parent) {
+    children = now.directly_behind(parent).filter(waiter => not @placed.has(waiter))
+    @placed.extend(children)
+    for child in children { pending.push_back(child) }
+    @children[parent] = children
+  }
+}
+
+type Visit { parent: SessionId, indent: Text, next_child: Size = 0 }
+
+// If `has_sequel`, the caller adds one more row below the root's last child.
+fn Unfolding.add_descendants(
+  edit self,
+  log: History,
+  now: Snapshot,
+  root: SessionId,
+  indent: Str,
+  has_sequel: Bool,
+) {
+  var path: List<Visit> = [Visit { parent: root, indent }]
+  while path.pop() is some(visit) {
+    children = @children.get(visit.parent) else panic("its waiters have been placed")
+    child = children.get(visit.next_child) else continue
+    is_last = visit.next_child == children.size - 1 and not (has_sequel and visit.parent == root)
+    reason = link(log, now, child, blamed => blamed == visit.parent)
+    @rows.push(Row {
+      session: child,
+      role: :waiter(reason),
+      branches: visit.indent + branch(is_last),
+    })
+
+    path.push(Visit { ..visit, next_child: visit.next_child + 1 })
+    path.push(Visit { parent: child, indent: deeper(visit.indent, is_last) })
+  }
+}
+
+fn branch(is_last: Bool) -> Str {
+  if is_last { "└ " } else { "├ " }
+}
+
+fn deeper(indent: Str, is_last: Bool) -> Text {
+  if indent.char_count() >= max_indent { return indent }
+  indent + if is_last { "  " } else { "│ " }
+}
+
+fn link(log: History, now: Snapshot, waiter: SessionId, is_parent: fn(SessionId) -> Bool) -> Link {
+  requests = now.waits.get(waiter) else panic("only a waiter has a link")
+  var blamed = Set<SessionId>()
+  for wait in requests {
+    for blocker in wait.blockers { blamed.add(log.locks[blocker].session) }
+  }
+
+  for wait in requests {
+    blocker = wait.blockers.first_where(id => is_parent(log.locks[id].session)) else continue
+    is_held = log.locks[blocker].is_held(now.step)
+    return Link { request: wait.lock, blocker, is_held, other_count: blamed.size - 1 }
+  }
+
+  panic("a waiter is only placed under a session that blocks it")
+}

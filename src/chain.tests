@@ -1,0 +1,76 @@
+import ./model { World }
+import ./samples { history_of }
+import ./wording
+
+fn drawn(lines: [Str], seconds: Int) -> List<Text> {
+  log = history_of(lines)
+  at = seconds * clock.second
+  unfold(log, Snapshot(log, log.step_at(at)), at)
+    .map(row => wording.chain_row(log, row, at).map(run => run.text).join(""))
+}
+
+test "the chain leads from the idle holder to those stuck behind a waiter" {
+  expect drawn(samples.pileup, 45) == [
+    "        a has been idle in transaction for 45.0s, with 3 stuck behind it",
+    "  35.0s └ b wants X on orders, a holds S",
+    "  25.0s   ├ c wants S on orders, queued behind b's X",
+    "  15.0s   └ d wants S on orders, queued behind b's X",
+  ]
+  expect drawn(samples.pileup, 60)[0] == "        b is active, with 2 stuck behind it"
+}
+
+test "a deadlock lists its members, and those behind them" {
+  expect drawn(samples.deadlock, 4) == [
+    "        DEADLOCK of a, b, with 1 stuck behind it",
+    "   1.0s ├ a wants X on right, b holds X",
+    "   2.0s │ └ c wants S on spare, a holds X",
+    "     0s └ b wants X on left, a holds X",
+  ]
+}
+
+test "of two holders the idler comes first, and an unexplained wait comes last" {
+  lines: [Str] = ["0 b grant r S", "1 a grant r S", "2 c request r X", "3 d request q S"]
+  expect drawn(lines, 4) == [
+    "        b has been idle in transaction for 4.0s, with 1 stuck behind it",
+    "   2.0s └ c wants X on r, b holds S (+1 more)",
+    "        a has been idle in transaction for 3.0s, with 1 stuck behind it",
+    "        └ c (shown above)",
+    "   1.0s d wants S on q, no blocker in the log",
+  ]
+}
+
+test "a long chain is drawn to its end, without running off the screen" {
+  var lines = List<Text>()
+  for n in 0..300 {
+    lines.extend(["0 {n} grant r{n} X", "1 {n + 1} request r{n} X"])
+  }
+
+  rows = drawn(lines.map(line => line[..]), 1)
+  expect rows.size == 301 and rows.all(row => row.char_count() < 80)
+}
+
+test "every waiter has one row, and blames only what the model does" (seed: u64) {
+  world = World(seed)
+  log = samples.from_csv(world.log_rows(), world.conflict_table())
+  for at in 0..=world.end() {
+    tickets = world.tickets(world.lines_until(at))
+    by_name = Map.of(tickets, ticket => (ticket.line.lock_name(), ticket))
+    var shown = List<Text>()
+    for row in unfold(log, Snapshot(log, log.step_at(at)), at) {
+      if row.role is :waiter(_) | :deadlocked(_) | :unexplained(_, _) {
+        shown.push(log.sessions[row.session].name)
+      }
+
+      if row.role is :waiter(reason) | :deadlocked(reason) {
+        waiter = by_name.get(samples.lock_name(log, log.locks[reason.request]))
+          else panic("no such request")
+        other =
+          by_name.get(samples.lock_name(log, log.locks[reason.blocker])) else panic("no such lock")
+        expect world.blocks(other, waiter) and reason.is_held == other.is_held
+      }
+    }
+
+    waiting = tickets.filter(ticket => not ticket.is_held).map(ticket => "s{ticket.line.session}")
+    expect shown.sorted() == Set.of(waiting).keys().sorted()
+  }
+}

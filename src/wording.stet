@@ -1,0 +1,78 @@
+// Puts the chain of waits into words.
+import extra/tui { Run }
+import ./chain { Link, Row }
+import ./clock { Instant }
+import ./history { History, LockId, SessionId }
+import ./palette
+
+const idle_after = clock.second
+const gutter_width = 7
+
+// A waiter's row begins with how long it has waited.
+pub fn chain_row(log: History, row: Row, at: Instant) -> List<Run> {
+  name = log.sessions[row.session].name
+  (subject, style, rest) = match row.role {
+    :head(stuck_count) =>
+      (name, palette.blocking, "{activity(log, row.session, at)}{behind(stuck_count)}")
+    :deadlock(members, stuck_count) =>
+      (copy "DEADLOCK", palette.deadlocked, "of {names(log, members)}{behind(stuck_count)}")
+    :deadlocked(link) => (name, palette.deadlocked, reason(log, link))
+    :waiter(link) => (name, palette.waiting, reason(log, link))
+    :shown_above(waiters) => (names(log, waiters), palette.waiting, copy "(shown above)")
+    :unexplained(request, stuck_count) => {
+      (
+        name,
+        palette.waiting,
+        "wants {lock_name(log, request)}, no blocker in the log{behind(stuck_count)}",
+      )
+    }
+  }
+
+  waited = match row.role {
+    :deadlocked(link) | :waiter(link) => time_waited(log, link.request, at)
+    :unexplained(request, _) => time_waited(log, request, at)
+    :head(_) | :deadlock(_, _) | :shown_above(_) => ""
+  }
+
+  [
+    Run { text: "{waited.pad_start(gutter_width)} {row.branches}", style: palette.muted },
+    Run { text: subject, style },
+    Run { text: " {rest}" },
+  ]
+}
+
+pub fn lock_name(log: History, id: LockId) -> Text {
+  lock = log.locks[id]
+  "{log.kinds.names[lock.kind]} on {log.resources[lock.resource]}"
+}
+
+pub fn time_waited(log: History, request: LockId, at: Instant) -> Text {
+  clock.duration(at - log.time_of(log.locks[request].requested))
+}
+
+fn activity(log: History, session: SessionId, at: Instant) -> Text {
+  if log.sessions[session].silence(at) is some(silence) and silence >= idle_after {
+    return "has been idle in transaction for {clock.duration(silence)}"
+  }
+
+  "is active"
+}
+
+fn behind(stuck_count: Int) -> Text {
+  if stuck_count == 0 { "" } else { ", with {stuck_count} stuck behind it" }
+}
+
+fn names(log: History, sessions: [SessionId]) -> Text {
+  listed = sessions.first_items(4).map(session => log.sessions[session].name)
+  rest = sessions.size - listed.size
+  if rest == 0 { listed.join(", ") } else { "{listed.join(", ")} and {rest} more" }
+}
+
+fn reason(log: History, link: Link) -> Text {
+  blocker = log.locks[link.blocker]
+  owner = log.sessions[blocker.session].name
+  kind = log.kinds.names[blocker.kind]
+  cause = if link.is_held { "{owner} holds {kind}" } else { "queued behind {owner}'s {kind}" }
+  others = if link.other_count == 0 { "" } else { " (+{link.other_count} more)" }
+  "wants {lock_name(log, link.request)}, {cause}{others}"
+}
