@@ -1,0 +1,127 @@
+// The locks that are held and queued as the log is played once from start to end.
+//
+// A queue of n requests has about n * n waits in it, and changes n times. So the searches here
+// never list the waits, as a Snapshot does. They strike each lock off once they have reached it.
+import ./blame { blocks }
+import ./history { History, Lock, LockId, ResourceId, SessionId, Step }
+
+type Resource { held: List<LockId> = [], queued: List<LockId> = [] }
+
+fn Resource.update(edit self, id: LockId, lock: Lock, step: Step) {
+  if lock.is_queued(step - 1) { remove(edit @queued, id) }
+  if lock.is_held(step - 1) { remove(edit @held, id) }
+  if lock.is_queued(step) { @queued.push(id) }
+  if lock.is_held(step) { @held.push(id) }
+}
+
+fn remove(edit locks: List<LockId>, id: LockId) {
+  locks.remove(locks.find(id) else panic("a lock is listed from its request to its end"))
+}
+
+fn Resource.is_blocked(self, log: History, waiter: Lock, step: Step) -> Bool {
+  waiter.is_queued(step)
+    and (@held.any(id => blocks(log.kinds, log.locks[id], waiter, step))
+      or @queued.any(id => blocks(log.kinds, log.locks[id], waiter, step)))
+}
+
+fn Resource.blocked_by(self, log: History, lock: Lock, step: Step) -> List<LockId> {
+  @queued.filter(id => blocks(log.kinds, lock, log.locks[id], step))
+}
+
+// Whether each lock ever blocks another or is blocked. Most don't, and can be left out of the
+// table.
+pub fn find_contested(log: History) -> SideTable<LockId, Bool> {
+  var is_contested = SideTable<LockId, Bool>.filled(log.locks, false)
+  var resources = SideTable<ResourceId, Resource>.filled(log.resources, Resource {})
+  for position, change in log.changes {
+    step = position + 1
+    lock = log.locks[change.lock]
+    edit resource = resources[lock.resource]
+    resource.update(change.lock, lock, step)
+    var rivals = resource.blocked_by(log, lock, step)
+    if resource.is_blocked(log, lock, step) {
+      rivals += (resource.held + resource.queued).filter(
+        id => blocks(log.kinds, log.locks[id], lock, step)
+      )
+    }
+
+    for rival in rivals { is_contested[rival] = true }
+    if not rivals.is_empty() { is_contested[change.lock] = true }
+  }
+
+  is_contested
+}
+
+pub type LockTable {
+  step: Step = 0,
+  resources: SideTable<ResourceId, Resource>,
+  by_session: SideTable<SessionId, List<LockId>>,
+}
+
+pub fn LockTable.new(log: History) -> LockTable {
+  LockTable {
+    resources: SideTable<ResourceId, Resource>.filled(log.resources, Resource {}),
+    by_session: SideTable<SessionId, List<LockId>>.filled(log.sessions, []),
+  }
+}
+
+// Applies the change that leads to this step. Give it all of a lock's changes, or none of them.
+pub fn LockTable.advance(edit self, log: History, step: Step) {
+  id = log.changes[step - 1].lock
+  lock = log.locks[id]
+  @step = step
+  @resources[lock.resource].update(id, lock, step)
+  if lock.requested == step { @by_session[lock.session].push(id) }
+  if lock.ended == some(step) { remove(edit @by_session[lock.session], id) }
+}
+
+pub fn LockTable.locks_of(self, session: SessionId) -> [LockId] { @by_session[session] }
+
+pub fn LockTable.is_blocked(self, log: History, session: SessionId) -> Bool {
+  @by_session[session].any(
+    id => @resources[log.locks[id].resource].is_blocked(log, log.locks[id], @step)
+  )
+}
+
+pub fn LockTable.directly_behind(self, log: History, lock: Lock) -> List<SessionId> {
+  @resources[lock.resource].blocked_by(log, lock, @step).map(id => log.locks[id].session)
+}
+
+pub type Direction = ahead | behind
+
+// The sessions that these locks wait for (ahead) or that wait for them (behind), directly or not.
+// That includes the locks' own session only if it's deadlocked.
+pub fn LockTable.search(
+  self,
+  log: History,
+  start: [LockId],
+  direction: Direction,
+) -> Set<SessionId> {
+  var found = Set<SessionId>(), unreached = Map<ResourceId, List<LockId>>(), pending = copy start
+  while pending.pop() is some(id) {
+    lock = log.locks[id]
+    if direction is :ahead and not lock.is_queued(@step) { continue }
+    resource = @resources[lock.resource]
+    edit candidates = unreached.get_or_insert_by(lock.resource, () => match direction {
+      :ahead => resource.held + resource.queued
+      :behind => resource.queued
+    })
+
+    candidates.retain(candidate => {
+      other = log.locks[candidate]
+      is_reached = match direction {
+        :ahead => blocks(log.kinds, other, lock, @step)
+        :behind => blocks(log.kinds, lock, other, @step)
+      }
+
+      if is_reached and not found.has(other.session) {
+        found.add(other.session)
+        pending.extend(@by_session[other.session])
+      }
+
+      not is_reached
+    })
+  }
+
+  found
+}
