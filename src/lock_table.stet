@@ -77,6 +77,10 @@ pub fn LockTable.advance(edit self, log: History, step: Step) {
 
 pub fn LockTable.locks_of(self, session: SessionId) -> [LockId] { @by_session[session] }
 
+pub fn LockTable.is_waiting(self, log: History, session: SessionId) -> Bool {
+  @by_session[session].any(id => log.locks[id].is_queued(@step))
+}
+
 pub fn LockTable.is_blocked(self, log: History, session: SessionId) -> Bool {
   @by_session[session].any(
     id => @resources[log.locks[id].resource].is_blocked(log, log.locks[id], @step)

@@ -150,3 +150,24 @@ pub fn World.deadlocks(self, line_count: Int) -> List<Text> {
 
   groups
 }
+
+// For each transaction at the head of a chain, how many other sessions are waiting because of it.
+pub fn World.charges(self, at: Int) -> Map<Text, Int> {
+  tickets = @tickets(@lines_until(at))
+  pairs = @waiting_pairs(tickets)
+  var victims = Set<(Text, Int)>()
+  for cause in tickets {
+    own = cause.line.session
+    if pairs.any(pair => pair.0 == own) and not pairs.has((own, own)) { continue }
+    for waiter in tickets.filter(ticket => @blocks(cause, ticket)) {
+      for session in sessions {
+        is_stuck = session == waiter.line.session or pairs.has((session, waiter.line.session))
+        if is_stuck and session != own { victims.add((cause.line.owner(), session)) }
+      }
+    }
+  }
+
+  var counts = Map<Text, Int>()
+  for (owner, _) in victims { counts.increment(owner) }
+  counts
+}

@@ -40,7 +40,7 @@ pub const pileup: [Str] = [
 
 // A lock's name, as the model writes it.
 pub fn lock_name(log: History, lock: history.Lock) -> Text {
-  owner = "{log.sessions[lock.session].name} {log.transactions[lock.transaction].name}"
+  owner = transaction_name(log, lock.transaction)
   "{owner} {log.resources[lock.resource]} {log.kinds.names[lock.kind]}"
 }
 
@@ -60,4 +60,9 @@ pub const deadlock: [Str] = [
 
 pub fn session_names(log: History, sessions: [history.SessionId]) -> Text {
   sessions.map(session => log.sessions[session].name).join(" ")
+}
+
+pub fn transaction_name(log: History, id: history.TransactionId) -> Text {
+  transaction = log.transactions[id]
+  "{log.sessions[transaction.session].name} {transaction.name}"
 }

@@ -1,0 +1,147 @@
+// What the screen shows over a range of time: each session's lane, the waiting that each
+// transaction caused, and the deadlocks. It's worked out once, by playing the whole log.
+//
+// A session is a *head* while nothing is in its way, or while it's deadlocked. A head's transaction
+// is charged for each other session that waits for it, directly or behind another waiter.
+import ./clock { Instant }
+import ./conflicts { Kind }
+import ./gauge { Gauge }
+import ./history { History, Lock, LockId, ResourceId, SessionId, Step, TransactionId }
+import ./lock_table { LockTable }
+
+// Each gauge is 1 while that's true of the session.
+pub data Lane {
+  has_locks: Gauge = Gauge(),  // held or queued
+  is_waiting: Gauge = Gauge(),
+  is_blocking: Gauge = Gauge(),  // It's a head, with others behind it.
+  is_deadlocked: Gauge = Gauge(),
+}
+
+// A circular wait formed at this step, or took in another session.
+pub data Deadlock { at: Instant, step: Step, members: List<SessionId> }
+
+pub data Timeline {
+  log: History,
+  lanes: SideTable<SessionId, Lane>,
+  waiting_count: Gauge = Gauge(),
+  charges: Map<TransactionId, Gauge> = Map(),
+  deadlocks: List<Deadlock> = [],
+}
+
+pub fn Timeline.new(take log: History) -> Timeline {
+  lanes = SideTable<SessionId, Lane>.filled(log.sessions, Lane {})
+  var timeline = Timeline { log, lanes }
+  timeline.trace_locks()
+  timeline.trace_blame()
+  timeline
+}
+
+// The deadlocks that formed in `from..to`.
+pub fn Timeline.deadlocks_in(self, from: Int, to: Int) -> [Deadlock] {
+  earlier = @deadlocks[..@deadlocks.partition_point(deadlock => deadlock.at < to)]
+  earlier[earlier.partition_point(deadlock => deadlock.at < from)..]
+}
+
+fn one_if(condition: Bool) -> Size {
+  if condition { 1 } else { 0 }
+}
+
+data Tally { held: Int = 0, queued: Int = 0 }
+
+fn Timeline.trace_locks(edit self) {
+  var tallies = SideTable<SessionId, Tally>.filled(@log.sessions, Tally {}), waiting_count = 0
+  for position, change in @log.changes {
+    lock = @log.locks[change.lock]
+    edit tally = tallies[lock.session]
+    waiting_count -= one_if(tally.queued > 0)
+    tally.held += one_if(lock.is_held(position + 1)) - one_if(lock.is_held(position))
+    tally.queued += one_if(lock.is_queued(position + 1)) - one_if(lock.is_queued(position))
+    waiting_count += one_if(tally.queued > 0)
+    @lanes[lock.session].has_locks.set(change.at, one_if(tally.held + tally.queued > 0))
+    @lanes[lock.session].is_waiting.set(change.at, one_if(tally.queued > 0))
+    @waiting_count.set(change.at, waiting_count)
+  }
+}
+
+type Replay {
+  locks: LockTable,
+  // The sessions whose charges may have changed in the current instant.
+  stale: Set<SessionId> = Set(),
+  // This has every deadlocked session, and stale ones whose deadlock has just been broken.
+  maybe_deadlocked: Set<SessionId> = Set(),
+  // Readers that hold the same locks have the same pileup, which is counted once in each instant.
+  pileup_sizes: Map<List<(ResourceId, Kind)>, Size> = Map(),
+}
+
+fn Timeline.trace_blame(edit self) {
+  is_contested = lock_table.find_contested(@log)
+  var replay = Replay { locks: LockTable(@log) }
+  for step in 1..=@log.changes.size {
+    change = @log.changes[step - 1]
+    if is_contested[change.lock] {
+      @apply(edit replay, @log.locks[change.lock], step, change.at)
+    }
+
+    if @log.changes.get(step)?.at == some(change.at) or replay.stale.is_empty() { continue }
+    for session in replace(edit replay.stale, Set()) { @recount(edit replay, session, change.at) }
+    replay.pileup_sizes = Map()
+  }
+}
+
+// A change to a lock can alter the pileups of the sessions ahead of its owner, and can make or
+// unmake heads of those directly behind it. Nobody else needs counting again.
+fn Timeline.apply(edit self, edit replay: Replay, lock: Lock, step: Step, at: Instant) {
+  circle_before = replay.mark_stale(@log, lock)
+  replay.locks.advance(@log, step)
+  circle = replay.mark_stale(@log, lock)
+  if not circle.all(member => circle_before.has(member)) {
+    @deadlocks.push(Deadlock { at, step, members: circle.keys().sorted() })
+    replay.maybe_deadlocked.add_all(circle)
+  }
+
+  // If this was the transaction's last lock, `recount` won't find it.
+  if edit @charges.get(lock.transaction) is some(charge) { charge.set(at, 0) }
+}
+
+// Returns the members of the deadlock that the lock's owner is in, if there is one.
+fn Replay.mark_stale(edit self, log: History, lock: Lock) -> Set<SessionId> {
+  own_locks = @locks.locks_of(lock.session)
+  ahead = @locks.search(log, own_locks, :ahead)
+  @stale.add(lock.session)
+  @stale.add_all(ahead)
+  @stale.extend(@locks.directly_behind(log, lock))
+  if not ahead.has(lock.session) { return Set() }
+  ahead.intersection(@locks.search(log, own_locks, :behind))
+}
+
+fn Timeline.recount(edit self, edit replay: Replay, session: SessionId, at: Instant) {
+  is_deadlocked = replay.check_deadlock(@log, session)
+  is_head = is_deadlocked or not replay.locks.is_blocked(@log, session)
+  var is_blocking = false
+  for transaction, locks in replay.locks.locks_of(session)
+      .group_by(id => @log.locks[id].transaction) {
+    stuck_count = if is_head { replay.pileup_size(@log, session, locks) } else { 0 }
+    @charges.get_or_insert(transaction, Gauge()).set(at, stuck_count)
+    if stuck_count > 0 { is_blocking = true }
+  }
+
+  @lanes[session].is_blocking.set(at, one_if(is_blocking))
+  @lanes[session].is_deadlocked.set(at, one_if(is_deadlocked))
+}
+
+fn Replay.check_deadlock(edit self, log: History, session: SessionId) -> Bool {
+  if not @maybe_deadlocked.has(session) { return false }
+  if @locks.search(log, @locks.locks_of(session), :behind).has(session) { return true }
+  _ = @maybe_deadlocked.swap_remove(session)
+  false
+}
+
+// How many other sessions are stuck behind these locks of the session's.
+fn Replay.pileup_size(edit self, log: History, session: SessionId, locks: [LockId]) -> Size {
+  if @locks.is_waiting(log, session) {
+    return @locks.search(log, locks, :behind).count(stuck => stuck != session)
+  }
+
+  held = locks.map(id => (log.locks[id].resource, log.locks[id].kind))
+  @pileup_sizes.get_or_insert_by(held, () => @locks.search(log, locks, :behind).size)
+}

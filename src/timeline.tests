@@ -1,0 +1,54 @@
+import ./model { World }
+import ./samples { history_of, session_names }
+
+test "a deadlock is recorded even if it's broken in the same instant" {
+  log = history_of([
+    "0 a grant r X", "0 b grant q X", "1 a request q X", "2 b request r X", "2 b abort",
+  ])
+  expect Timeline(log).deadlocks.map(found => (found.at, session_names(log, found.members)))
+    == [(2_000_000, "a b")]
+}
+
+test "the lanes and charges at every instant are those of the model" (seed: u64) {
+  world = World(seed)
+  log = samples.from_csv(world.log_rows(), world.conflict_table())
+  timeline = Timeline(log)
+  for at in 0..=world.end() {
+    charges = world.charges(at)
+    for id: TransactionId, _ in log.transactions {
+      expect (timeline.charges.get(id)?.level_at(at) else 0)
+        == (charges.get(samples.transaction_name(log, id)) else 0)
+    }
+
+    tickets = world.tickets(world.lines_until(at))
+    deadlocked = world.deadlocks(world.lines_until(at)).join(" ")
+    for id: SessionId, session in log.sessions {
+      lane = timeline.lanes[id]
+      own = tickets.filter(ticket => "s{ticket.line.session}" == session.name)
+      expect (lane.has_locks.level_at(at) == 1) == not own.is_empty()
+      expect (lane.is_waiting.level_at(at) == 1) == own.any(ticket => not ticket.is_held)
+      expect (lane.is_blocking.level_at(at) == 1)
+        == charges.any((name, _) => name.starts_with(session.name))
+      expect (lane.is_deadlocked.level_at(at) == 1) == deadlocked.contains(session.name)
+    }
+
+    waiting = tickets.filter(ticket => not ticket.is_held).map(ticket => ticket.line.session)
+    expect timeline.waiting_count.level_at(at) == Set.of(waiting).size
+  }
+}
+
+test "a deadlock is recorded whenever a line of the model closes a circle" (seed: u64) {
+  world = World(seed)
+  log = samples.from_csv(world.log_rows(), world.conflict_table())
+  var expected = List<(Int, Text)>()
+  for position, line in world.lines {
+    before = world.deadlocks(position)
+    for members in world.deadlocks(position + 1) {
+      is_old = before.any(earlier => members.words().all(member => earlier.contains(member)))
+      if not is_old { expected.push((line.at, members)) }
+    }
+  }
+
+  expect Timeline(log).deadlocks.map(found => (Int(found.at), session_names(log, found.members)))
+    == expected
+}
