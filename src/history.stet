@@ -13,6 +13,9 @@ pub type LockId = index of History.locks
 // A point in the log: the number of changes so far. It orders changes that have the same time.
 pub type Step = Size
 
+// A session that isn't waiting is idle once it has logged nothing for this long.
+pub const idle_after = clock.second
+
 pub data Session { name: Text, line_times: List<Instant> = [] }
 pub data Transaction { name: Text, session: SessionId }
 

@@ -5,7 +5,6 @@ import ./clock { Instant }
 import ./history { History, LockId, SessionId }
 import ./palette
 
-const idle_after = clock.second
 const gutter_width = 7
 
 // A waiter's row begins with how long it has waited.
@@ -51,7 +50,7 @@ pub fn time_waited(log: History, request: LockId, at: Instant) -> Text {
 }
 
 fn activity(log: History, session: SessionId, at: Instant) -> Text {
-  if log.sessions[session].silence(at) is some(silence) and silence >= idle_after {
+  if log.sessions[session].silence(at) is some(silence) and silence >= history.idle_after {
     return "has been idle in transaction for {clock.duration(silence)}"
   }
 

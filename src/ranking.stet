@@ -1,0 +1,46 @@
+// Ranks transactions by the waiting that they caused in a range of time.
+import ./clock { Instant }
+import ./gauge { Gauge, Peak }
+import ./history { TransactionId }
+import ./timeline { Timeline }
+
+// `caused` adds up the microseconds that each session waited.
+pub data Culprit { transaction: TransactionId, caused: i128 }
+
+// Of two that caused as much, the one that began earlier is first.
+pub fn rank(timeline: Timeline, from: Instant, to: Instant) -> List<Culprit> {
+  var culprits = List<Culprit>()
+  for transaction, charge in timeline.charges {
+    caused = charge.area(from, to)
+    if caused > 0 { culprits.push(Culprit { transaction, caused }) }
+  }
+
+  culprits.sort_by(culprit => (-culprit.caused, Int(culprit.transaction)))
+  culprits
+}
+
+fn Culprit.charge(self, timeline: Timeline) -> read Gauge {
+  timeline.charges.get(@transaction) else panic("a culprit has been charged")
+}
+
+// When the most sessions were stuck behind it.
+pub fn Culprit.peak(self, timeline: Timeline, from: Instant, to: Instant) -> Peak {
+  @charge(timeline).peak(from, to)
+}
+
+// The whole length of its longest idle spell during which it kept someone waiting in `from..to`.
+pub fn Culprit.longest_idle(self, timeline: Timeline, from: Instant, to: Instant) -> Int? {
+  session = timeline.log.transactions[@transaction].session
+  times = timeline.log.sessions[session].line_times
+  var spells = List<Int>()
+  for position, start in times {
+    end = times.get(position + 1) else timeline.log.last
+    if end - start >= history.idle_after
+        and timeline.lanes[session].is_waiting.level_at(start) == 0
+        and @charge(timeline).area(max(start, from), min(end, to)) > 0 {
+      spells.push(end - start)
+    }
+  }
+
+  spells.max()
+}

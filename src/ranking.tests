@@ -1,0 +1,59 @@
+import ./clock { second }
+import ./model { World }
+import ./samples { history_of, transaction_name }
+
+fn ranked(lines: [Str], from_second: Int, to_second: Int) -> List<Text> {
+  traced = Timeline(history_of(lines))
+  (from, to) = (from_second * second, to_second * second)
+  rank(traced, from, to).map(culprit => {
+    name = traced.log.transactions[culprit.transaction].name
+    idle = if culprit.longest_idle(traced, from, to) is some(spell) {
+      ", idle {spell / second}"
+    } else {
+      ""
+    }
+
+    "{name} caused {culprit.caused / second}, peak {culprit.peak(traced, from, to).level}{idle}"
+  })
+}
+
+test "the idle holder is charged for everyone in its pileup, and the waiter only once it holds" {
+  expect ranked(samples.pileup, 0, 80)
+    == ["ta caused 120, peak 3, idle 60", "tb caused 20, peak 2, idle 10"]
+}
+
+test "only the waiting in view counts" {
+  expect ranked(samples.pileup, 15, 25) == ["ta caused 15, peak 2, idle 60"]
+  expect ranked(samples.pileup, 59, 80)
+    == ["tb caused 20, peak 2, idle 10", "ta caused 3, peak 3, idle 60"]
+  expect ranked(samples.pileup, each(0, 10), 10).is_empty()
+}
+
+test "a wait that's still going on counts until the log ends" {
+  expect ranked(["0 a grant r X", "1 b request r X", "9 c commit"], 0, 9)
+    == ["ta caused 8, peak 1, idle 9"]
+}
+
+test "a holder that keeps taking locks isn't idle, and nor is a deadlocked one" {
+  expect ranked(["0 a grant r X", "0 b request r X", "0.5 a grant q X", "1 a commit"], 0, 1)
+    == ["ta caused 1, peak 1"]
+  expect ranked(samples.deadlock, 4, 5) == ["ta caused 2, peak 2", "tb caused 2, peak 2"]
+}
+
+test "the ranking adds up the model's charges in each microsecond" (seed: u64, a: u8, b: u8) {
+  world = World(seed)
+  traced = Timeline(samples.from_csv(world.log_rows(), world.conflict_table()))
+  from = Int(a) % (world.end() + 1)
+  to = world.end() - Int(b) % (world.end() - from + 1)
+  var expected = Map<Text, Int>()
+  for at in from..to {
+    for owner, count in world.charges(at) { expected.get_or_insert(owner, 0) += count }
+  }
+
+  culprits = rank(traced, from, to)
+  expect Map.of(
+    culprits,
+    culprit => (transaction_name(traced.log, culprit.transaction), Int(culprit.caused)),
+  ) == expected
+  expect culprits.map(culprit => -culprit.caused).is_sorted()
+}
