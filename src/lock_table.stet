@@ -24,6 +24,11 @@ fn Resource.is_blocked(self, log: History, waiter: Lock, step: Step) -> Bool {
       or @queued.any(id => blocks(log.kinds, log.locks[id], waiter, step)))
 }
 
+fn Resource.blockers_of(self, log: History, waiter: Lock, step: Step) -> List<LockId> {
+  if not @is_blocked(log, waiter, step) { return [] }  // the usual case, which needs no copy
+  (@held + @queued).filter(id => blocks(log.kinds, log.locks[id], waiter, step))
+}
+
 fn Resource.blocked_by(self, log: History, lock: Lock, step: Step) -> List<LockId> {
   @queued.filter(id => blocks(log.kinds, lock, log.locks[id], step))
 }
@@ -38,13 +43,7 @@ pub fn find_contested(log: History) -> SideTable<LockId, Bool> {
     lock = log.locks[change.lock]
     edit resource = resources[lock.resource]
     resource.update(change.lock, lock, step)
-    var rivals = resource.blocked_by(log, lock, step)
-    if resource.is_blocked(log, lock, step) {
-      rivals += (resource.held + resource.queued).filter(
-        id => blocks(log.kinds, log.locks[id], lock, step)
-      )
-    }
-
+    rivals = resource.blocked_by(log, lock, step) + resource.blockers_of(log, lock, step)
     for rival in rivals { is_contested[rival] = true }
     if not rivals.is_empty() { is_contested[change.lock] = true }
   }
