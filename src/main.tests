@@ -6,10 +6,12 @@ import unix { FakeTerminal }
 fn disk_with_inputs() -> FakeDisk {
   var disk = FakeDisk.new()
   disk.files["kinds.csv"] = copy ",X\nX,X\n".bytes
+  disk.files["log.csv"] =
+    copy "time,session,transaction,event,resource,kind\n1,a,t,request,r,X".bytes
   disk
 }
 
-with Env = FakeEnv { vars: Map(), arguments: ["kinds.csv"] },
+with Env = FakeEnv { vars: Map(), arguments: ["log.csv", "kinds.csv"] },
   Fs, Disk = disk_with_inputs(),
   Log = FakeLog.new(),
   Signals = FakeSignals.new(),
@@ -22,7 +24,7 @@ test "q quits, and the terminal is put back" {
   run_as_written()
   Stdin.after(2s, "q")
   expect main() == 0 and Terminal.mode is :normal
-  expect Stdout.out.contains("waits")
+  expect Stdout.out.contains("wants")
 }
 
 test "Ctrl-C isn't a success" {
@@ -53,4 +55,10 @@ test "a missing file is reported" {
   _ = Fs.files.swap_remove("kinds.csv")
   expect main() == 1
   expect Log.lines == [`blocked: "kinds.csv": no such file or folder`]
+}
+
+test "a log that doesn't go with the table is reported with its file and line" {
+  Fs.files["kinds.csv"] = copy ",S\nS,-\n".bytes
+  expect main() == 1
+  expect Log.lines == [`blocked: log.csv: line 2: the conflict table has no lock kind "X"`]
 }

@@ -1,16 +1,28 @@
-// What the screen shows, and what each key does.
+// Lays out the screen, and passes keys to the app.
 import extra/term_ui as ui
-import ./conflicts { Conflicts, Kind }
+import ./app { App }
+import ./keys
+import ./palette
+import ./panes
 
-pub fn show(kinds: Conflicts) {
-  for wanted: Kind, name in kinds.names {
-    var others = List<Text>()
-    for other: Kind, other_name in kinds.names {
-      if kinds.has(wanted, other) { others.push(other_name) }
-    }
+const hints = " ←→ time  +- zoom  w worst  q quit"
 
-    ui.text("{name} waits for: {others.join(", ")}")
-  }
+// This runs several times for each key, so only a handler may change the state.
+pub fn show(edit state: App) {
+  ui.with_size((columns, _) => {
+    handle_keys(edit state, max(columns, 1))
+    ui.canvas(height: :fixed(1), (edit frame) => panes.draw_header(edit frame, state))
+    ui.canvas((edit frame) => panes.draw_chain(edit frame, state))
+    ui.label(hints, style: palette.muted)
+  })
+}
 
-  if ui.is_pressed(:char('q')) { ui.quit() }
+fn handle_keys(edit state: App, lane_columns: Size) {
+  ui.intercept_keys(event => {
+    :key(key, mods) = event else return false
+    command = keys.command_for(key, mods) else return false
+    state.apply(command, lane_columns)
+    if state.has_quit { ui.quit() }
+    true
+  })
 }

@@ -27,10 +27,16 @@ fn main() {
   }
 
   io.save("kinds.csv", ",X\nX,X\n")
-  :started(child) = exec.start("{program} kinds.csv", options) else panic("it didn't start")
+  io.save(
+    "log.csv",
+    "time,session,transaction,event,resource,kind\n1,a,t,grant,r,X\n2,b,u,request,r,X\n",
+  )
+  :started(child) = exec.start("{program} log.csv kinds.csv", options) else panic("it didn't start")
   terminal = Exec.stream(child, :input) else panic("it has no terminal")
   var screen = tui.Pane.new(80, 24, 0)
-  wait_for(terminal, edit screen, "X waits for: X")
+  wait_for(terminal, edit screen, "b wants X on r, a holds X")
+  terminal.add(",".bytes)
+  wait_for(terminal, edit screen, "Nobody is waiting.")
   terminal.add("q".bytes)
 
   // Read to the end, since it can't end while the terminal's buffer is full.

@@ -1,0 +1,37 @@
+// The commands, and their keys.
+import extra/tui
+
+pub table Command | keys: Str   | help: Str {
+  earlier         | "← h"       | "move the cursor back a column"
+  later           | "→ l"       | "move the cursor forward a column"
+  pan_earlier     | "Shift-← H" | "scroll back half a screen"
+  pan_later       | "Shift-→ L" | "scroll forward half a screen"
+  previous_change | ","         | "go to the previous change to a lock"
+  next_change     | "."         | "go to the next change to a lock"
+  start           | "Home"      | "go to the start of the log"
+  end             | "End"       | "go to the end of the log"
+  worst           | "w"         | "go to the worst pileup in view"
+  zoom_in         | "+"         | "zoom in"
+  zoom_out        | "-"         | "zoom out"
+  zoom_whole      | "0"         | "show the whole log"
+  quit            | "q"         | "quit"
+}
+
+pub table command_for(key: tui.Key, mods: tui.Mods) -> Command? {
+  :left or :char('h')      | :plain => :earlier
+  :right or :char('l')     | :plain => :later
+  :left                    | :shift => :pan_earlier
+  :right                   | :shift => :pan_later
+  :char('H')               | :plain => :pan_earlier
+  :char('L')               | :plain => :pan_later
+  :char(',')               | :plain => :previous_change
+  :char('.')               | :plain => :next_change
+  :home                    | :plain => :start
+  :end                     | :plain => :end
+  :char('w')               | :plain => :worst
+  :char('+') or :char('=') | :plain => :zoom_in
+  :char('-')               | :plain => :zoom_out
+  :char('0')               | :plain => :zoom_whole
+  :char('q')               | :plain => :quit
+  _                        | _      => none
+}

@@ -1,0 +1,42 @@
+// A Session runs the view with no terminal.
+import ./samples { history_of, pileup }
+
+const home = "\x1b[H"
+const end = "\x1b[F"
+
+fn render(edit state: App, typed: Str, size: (Int, Int)) -> Text {
+  var session = ui.Session.new(size)
+  session.send_keys(typed, uses_alt: false)
+  session.render((edit provider) => with ui.View = edit provider { show(edit state) }).text()
+}
+
+// Returns the text on the screen after these keys are typed.
+fn screen(lines: [Str], typed: Str, size: (Int, Int) = (80, 24)) -> Text {
+  var state = App(history_of(lines))
+  render(edit state, typed, size)
+}
+
+fn cursor_after(lines: [Str], typed: Str) -> Text {
+  screen(lines, typed).words().first() else panic("the header begins with the time")
+}
+
+test "it opens on the worst pileup" {
+  text = screen(pileup, "")
+  expect text.starts_with(" 30.000s  3 waiting  1m20s in view")
+  expect text.contains("a has been idle in transaction for 30.0s, with 3 stuck behind it")
+}
+
+test "keys move the cursor" {
+  expect cursor_after(pileup, each("l", "\x1b[C")).starts_with("31.")
+  expect cursor_after(pileup, each("lh", "\x1b[D\x1b[C", "{end}w")) == "30.000s"
+  expect cursor_after(pileup, each("L", "\x1b[1;2C", "..")) == "70.000s"
+  expect cursor_after(pileup, each("+H", ",,", "l,,,")) == "10.000s"
+  expect cursor_after(pileup, each(home, ",,,,,")) == "0.000s"
+  expect cursor_after(pileup, each(end, ".....")) == "80.000s"
+  expect screen(pileup, home).contains("Nobody is waiting.")
+}
+
+test "keys zoom" {
+  expect screen(pileup, each("+", "=", "++-")).contains("40.0s in view")
+  expect screen(pileup, "+++0") == screen(pileup, "")
+}
