@@ -1,7 +1,8 @@
-// Draws the lines of text around the lanes.
+// Draws the header and the panes.
 import extra/tui { Frame, Run }
 import ./app { App }
 import ./clock
+import ./lanes { Activity }
 import ./palette
 import ./wording
 
@@ -10,6 +11,17 @@ pub fn draw_header(edit frame: Frame, state: App) {
   waiting = state.timeline().waiting_count.level_at(state.cursor())
   frame.append("  {waiting} waiting", if waiting > 0 { palette.waiting } else { palette.muted })
   frame.append("  {clock.duration(state.scene.view.span())} in view", palette.muted)
+}
+
+pub fn draw_lanes(edit frame: Frame, state: App) {
+  draw_title(edit frame, "Sessions")
+  for activity in Activity.all {
+    if activity is :absent { continue }
+    frame.append(" {activity.glyph}", activity.style)
+    frame.append(" {activity.name} ", palette.muted)
+  }
+
+  lanes.draw(edit frame, state, 0)
 }
 
 pub fn draw_chain(edit frame: Frame, state: App) {

@@ -2,6 +2,7 @@
 import extra/term_ui as ui
 import ./app { App }
 import ./keys
+import ./lanes
 import ./palette
 import ./panes
 
@@ -10,8 +11,9 @@ const hints = " ←→ time  +- zoom  w worst  q quit"
 // This runs several times for each key, so only a handler may change the state.
 pub fn show(edit state: App) {
   ui.with_size((columns, _) => {
-    handle_keys(edit state, max(columns, 1))
+    handle_keys(edit state, lanes.Track(state.log(), columns).columns)
     ui.canvas(height: :fixed(1), (edit frame) => panes.draw_header(edit frame, state))
+    ui.canvas((edit frame) => panes.draw_lanes(edit frame, state))
     ui.canvas((edit frame) => panes.draw_chain(edit frame, state))
     ui.label(hints, style: palette.muted)
   })
