@@ -1,13 +1,32 @@
 // The state of the interface, and what each command does to it.
 import ./clock { Instant }
-import ./history { History }
+import ./history { History, SessionId }
 import ./keys { Command }
 import ./scene { Scene }
 import ./timeline { Timeline }
 
-pub data App { scene: Scene, has_quit: Bool = false }
+const page_rows = 10
 
-pub fn App.new(take log: History) -> App { App { scene: Scene(Timeline(log)) } }
+pub type Pane = sessions | chain | ranking
+
+pub data App {
+  scene: Scene,
+  focus: Pane = :sessions,
+  // The panes share one selected session. Scrolling through time leaves the selection alone, so
+  // that the screen doesn't depend on the instants that it has passed through.
+  session: SessionId,
+  // The rows that were last chosen, since a session can have several in one pane.
+  chosen_chain_row: Size = 0,
+  chosen_ranking_row: Size = 0,
+  has_quit: Bool = false,
+}
+
+pub fn App.new(take log: History) -> App {
+  session = SessionId.at(log.sessions, 0)
+  var state = App { scene: Scene(Timeline(log)), session }
+  state.select(:chain, 0)
+  state
+}
 
 pub fn App.timeline(self) -> read Timeline { @scene.timeline.value }
 pub fn App.log(self) -> read History { @scene.timeline.log }
@@ -28,10 +47,20 @@ pub fn App.apply(edit self, command: Command, columns: Size) {
     :next_change => @jump_to_change(@log().step_at(view.cursor))
     :start => @jump(view.first)
     :end => @jump(view.last)
-    :worst => @jump(@timeline().waiting_count.peak(view.from, view.to + 1).at)
+    :worst => {
+      @jump(@timeline().waiting_count.peak(view.from, view.to + 1).at)
+      @select(:chain, 0)
+    }
     :zoom_in => @scene.look(view.zoomed_in())
     :zoom_out => @scene.look(view.zoomed_out())
     :zoom_whole => @scene.look(view.whole())
+    :next_pane => @move_focus(1)
+    :previous_pane => @move_focus(-1)
+    :up => @move_selection(-1)
+    :down => @move_selection(1)
+    :page_up => @move_selection(-page_rows)
+    :page_down => @move_selection(page_rows)
+    :open => if @focus is :ranking { @visit_culprit() }
     :quit => @has_quit = true
   }
 }
@@ -40,4 +69,53 @@ fn App.jump(edit self, at: Int) { @scene.look(@scene.view.jumped_to(at)) }
 
 fn App.jump_to_change(edit self, position: Int) {
   if @log().changes.get(position) is some(change) { @jump(change.at) }
+}
+
+fn App.move_focus(edit self, distance: Int) {
+  @focus = Pane.all[(Int(@focus) + distance).floor_mod(Pane.all.size)]
+  @move_selection(0)
+}
+
+// The session that each of the pane's rows is about.
+fn App.row_sessions(self, pane: Pane) -> List<SessionId> {
+  log = @log()
+  match pane {
+    :sessions => List.filled_by(log.sessions.size, row => SessionId.at(log.sessions, row))
+    :chain => @scene.rows.value.map(row => row.session)
+    :ranking => @scene.culprits.value.map(culprit => log.transactions[culprit.transaction].session)
+  }
+}
+
+// This is none if the selected session has no row in that pane.
+pub fn App.selected_row(self, pane: Pane) -> Size? {
+  chosen = match pane {
+    :sessions => return Int(@session)
+    :chain => @chosen_chain_row
+    :ranking => @chosen_ranking_row
+  }
+
+  sessions = @row_sessions(pane)
+  if sessions.get(chosen) == some(@session) { chosen } else { sessions.find(@session) }
+}
+
+fn App.move_selection(edit self, distance: Int) {
+  @select(@focus, @selected_row(@focus).map(row => row + distance) else 0)
+}
+
+// Selects the nearest row that the pane has.
+fn App.select(edit self, pane: Pane, wanted: Int) {
+  sessions = @row_sessions(pane)
+  if sessions.is_empty() { return }
+  row = wanted.clamp(0, sessions.size - 1)
+  @session = sessions[row]
+  match pane {
+    :sessions => {}
+    :chain => @chosen_chain_row = row
+    :ranking => @chosen_ranking_row = row
+  }
+}
+
+fn App.visit_culprit(edit self) {
+  row = @selected_row(:ranking) else return
+  @jump(@scene.culprits.value[row].peak(@timeline(), @scene.view.from, @scene.view.to).at)
 }

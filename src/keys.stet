@@ -14,6 +14,13 @@ pub table Command | keys: Str   | help: Str {
   zoom_in         | "+"         | "zoom in"
   zoom_out        | "-"         | "zoom out"
   zoom_whole      | "0"         | "show the whole log"
+  next_pane       | "Tab"       | "focus the next pane"
+  previous_pane   | "Shift-Tab" | "focus the previous pane"
+  up              | "↑ k"       | "select the row above"
+  down            | "↓ j"       | "select the row below"
+  page_up         | "PgUp"      | "go up ten rows"
+  page_down       | "PgDn"      | "go down ten rows"
+  open            | "Enter"     | "go to a ranked transaction's worst moment"
   quit            | "q"         | "quit"
 }
 
@@ -32,6 +39,13 @@ pub table command_for(key: tui.Key, mods: tui.Mods) -> Command? {
   :char('+') or :char('=') | :plain => :zoom_in
   :char('-')               | :plain => :zoom_out
   :char('0')               | :plain => :zoom_whole
+  :tab                     | :plain => :next_pane
+  :tab                     | :shift => :previous_pane
+  :up or :char('k')        | :plain => :up
+  :down or :char('j')      | :plain => :down
+  :page_up                 | :plain => :page_up
+  :page_down               | :plain => :page_down
+  :enter                   | :plain => :open
   :char('q')               | :plain => :quit
   _                        | _      => none
 }

@@ -10,7 +10,7 @@ test "each session has a lane" {
   expect drawn(App(history_of(samples.pileup))) == [
     "         ╷0s    ╷15s   ╷30s    ╷45s   ╷60s    ╷75s",
     " waiting     ▃▃▃▃▃▆▆▆▆▆▼███████████████▆▆▆▆▆",
-    " a       ─────█████████│███████████████",
+    "›a       ─────█████████│███████████████",
     " b           ░░░░░░░░░░│░░░░░░░░░░░░░░░█████",
     " c                ░░░░░│░░░░░░░░░░░░░░░░░░░░─────",
     " d                     │░░░░░░░░░░░░░░░░░░░░─────",

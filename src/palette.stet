@@ -9,3 +9,5 @@ pub const holding = Style { color: :green }
 pub const waiting = Style { color: :yellow }
 pub const blocking = Style { color: :red, bold: true }
 pub const deadlocked = Style { color: :magenta, bold: true }
+
+pub const selection_mark = "›"

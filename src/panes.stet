@@ -1,6 +1,6 @@
 // Draws the header and the panes.
-import extra/tui { Frame, Run }
-import ./app { App }
+import extra/tui { Frame, Run, Style }
+import ./app { App, Pane }
 import ./clock
 import ./lanes { Activity }
 import ./palette
@@ -14,31 +14,94 @@ pub fn draw_header(edit frame: Frame, state: App) {
 }
 
 pub fn draw_lanes(edit frame: Frame, state: App) {
-  draw_title(edit frame, "Sessions")
+  draw_title(edit frame, "Sessions", state.focus is :sessions)
   for activity in Activity.all {
     if activity is :absent { continue }
     frame.append(" {activity.glyph}", activity.style)
     frame.append(" {activity.name} ", palette.muted)
   }
 
-  lanes.draw(edit frame, state, 0)
+  count = state.log().sessions.size
+  (first, end) = visible_rows(count, Int(state.session), frame.rows - lanes.first_lane_row)
+  draw_position(edit frame, first, end, count)
+  lanes.draw(edit frame, state, first)
 }
 
 pub fn draw_chain(edit frame: Frame, state: App) {
-  draw_title(edit frame, "Chain of waits at the cursor")
+  draw_title(edit frame, "Chain of waits at the cursor", state.focus is :chain)
   rows = state.scene.rows.value
-  if rows.is_empty() { frame.put(2, 1, "Nobody is waiting.", palette.muted) }
-  for line, row in rows.first_items(frame.rows) {
-    draw_runs(edit frame, line + 1, wording.chain_row(state.log(), row, state.cursor()))
+  if rows.is_empty() { return frame.put(2, 1, "Nobody is waiting.", palette.muted) }
+  draw_list(edit frame, state, :chain, 1, rows.size, row => {
+    wording.chain_row(state.log(), rows[row], state.cursor())
+  })
+}
+
+pub fn draw_ranking(edit frame: Frame, state: App) {
+  draw_title(edit frame, "Waiting caused in view", state.focus is :ranking)
+  culprits = state.scene.culprits.value
+  if culprits.is_empty() {
+    return frame.put(2, 1, "Nobody was kept waiting.", palette.muted)
+  }
+
+  frame.put(1, 1, wording.ranking_heading, palette.muted)
+  draw_list(edit frame, state, :ranking, 2, culprits.size, row => {
+    wording.ranking_row(state.timeline(), culprits[row], state.scene.view)
+  })
+}
+
+fn draw_title(edit frame: Frame, title: Str, has_focus: Bool) {
+  frame.put(0, 0, "─".repeat(frame.columns), palette.muted)
+  frame.put(
+    1,
+    0,
+    " {title} ",
+    if has_focus { Style { ..palette.accent, reverse: true } } else { palette.strong },
+  )
+}
+
+// The rows `first..end` that fit, with the selected one as near to the middle as it can be.
+fn visible_rows(count: Size, selected: Size, room: Int) -> (Size, Size) {
+  shown = room.clamp(0, count)
+  first = (selected - shown / 2).clamp(0, count - shown)
+  (first, first + shown)
+}
+
+fn draw_position(edit frame: Frame, first: Size, end: Size, count: Size) {
+  if end - first == count { return }
+  text = " {first + 1}-{end} of {count} "
+  frame.put(frame.columns - text.size - 1, 0, text, palette.muted)
+}
+
+fn draw_list(
+  edit frame: Frame,
+  state: App,
+  pane: Pane,
+  top: Int,
+  count: Size,
+  runs: fn(Size) -> List<Run>,
+) {
+  selected = state.selected_row(pane)
+  (first, end) = visible_rows(count, selected else 0, frame.rows - top)
+  draw_position(edit frame, first, end, count)
+  for row in first..end {
+    is_selected = selected == some(row)
+    frame.put(
+      0,
+      top + row - first,
+      if is_selected { palette.selection_mark } else { " " },
+      palette.accent,
+    )
+    append_runs(edit frame, runs(row), is_selected and state.focus == pane)
   }
 }
 
-fn draw_title(edit frame: Frame, title: Str) {
-  frame.put(0, 0, "─".repeat(frame.columns), palette.muted)
-  frame.put(1, 0, " {title} ", palette.strong)
-}
+fn append_runs(edit frame: Frame, runs: [Run], is_highlighted: Bool) {
+  (column, line) = frame.write_position()
+  for run in runs {
+    frame.append(run.text, Style { ..run.style, reverse: is_highlighted })
+  }
 
-fn draw_runs(edit frame: Frame, line: Int, runs: [Run]) {
-  frame.put_row(1, line, runs)
-  if tui.row_width(runs) >= frame.columns { frame.put(frame.columns - 1, line, "…", palette.muted) }
+  if column + tui.row_width(runs) > frame.columns {
+    frame.put(frame.columns - 1, line, "…", palette.muted)
+  }
 }

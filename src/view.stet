@@ -6,17 +6,37 @@ import ./lanes
 import ./palette
 import ./panes
 
-const hints = " ←→ time  +- zoom  w worst  q quit"
+const hints = " ←→ time  +- zoom  w worst  Tab pane  q quit"
+
+// From this width, the ranking is beside the chain and not below it.
+const wide_columns = 140
+const ranking_columns = 48
 
 // This runs several times for each key, so only a handler may change the state.
 pub fn show(edit state: App) {
-  ui.with_size((columns, _) => {
+  ui.with_size((columns, rows) => {
     handle_keys(edit state, lanes.Track(state.log(), columns).columns)
     ui.canvas(height: :fixed(1), (edit frame) => panes.draw_header(edit frame, state))
-    ui.canvas((edit frame) => panes.draw_lanes(edit frame, state))
-    ui.canvas((edit frame) => panes.draw_chain(edit frame, state))
+    show_panes(state, columns, max(rows - 2, 0))
     ui.label(hints, style: palette.muted)
   })
+}
+
+fn show_panes(state: App, columns: Size, rows: Size) {
+  lane_rows = min(lanes.first_lane_row + state.log().sessions.size, rows / 2)
+  ui.canvas(height: :fixed(lane_rows), (edit frame) => panes.draw_lanes(edit frame, state))
+  if columns >= wide_columns {
+    ui.row(gap: 1, () => {
+      ui.canvas((edit frame) => panes.draw_chain(edit frame, state))
+      ui.canvas(
+        width: :fixed(ranking_columns),
+        (edit frame) => panes.draw_ranking(edit frame, state),
+      )
+    })
+  } else {
+    ui.canvas(height: :weighted(2), (edit frame) => panes.draw_chain(edit frame, state))
+    ui.canvas((edit frame) => panes.draw_ranking(edit frame, state))
+  }
 }
 
 fn handle_keys(edit state: App, lane_columns: Size) {

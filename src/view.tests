@@ -40,3 +40,35 @@ test "keys zoom" {
   expect screen(pileup, each("+", "=", "++-")).contains("40.0s in view")
   expect screen(pileup, "+++0") == screen(pileup, "")
 }
+
+// The selected row of each pane, up to where its drawing or its explanation starts.
+fn marked(text: Str) -> List<Text> {
+  text.lines().filter(line => line.starts_with(palette.selection_mark)).map(line => {
+    copy (line.trim_prefix(palette.selection_mark).words().first_where(word => word[0].is_letter())
+      else "")
+  })
+}
+
+test "zooming out brings more of the waiting into the ranking" {
+  close = screen(pileup, "++")
+  expect close.contains("52.5s      3  a · ta  idle 1m00s") and not close.contains("b · tb")
+  far = screen(pileup, "++--", each((80, 24), (150, 24)))
+  expect far.contains("2m00s      3  a · ta  idle 1m00s") and far.contains("20.0s      2  b · tb")
+}
+
+test "the panes share one selected session" {
+  expect marked(screen(pileup, each("", "k", "jj\x1b[5~"))) == ["a", "a", "a"]
+  expect marked(screen(pileup, each("j", "\tj", "\t\tjj", "\x1b[Zjj"))) == ["b", "b", "b"]
+  expect marked(screen(pileup, "\t\x1b[6~")) == ["d", "d"]
+}
+
+test "Enter goes to a ranked transaction's worst moment" {
+  expect cursor_after(pileup, "\t\tj\r") == "60.000s"
+}
+
+test "long lists scroll to the selection" {
+  lines = List.filled_by(100, n => "0 s{n} {if n == 0 { "grant" } else { "request" }} r X")
+  text = screen(lines.map(line => line[..]), "\x1b[6~".repeat(10))
+  expect marked(text) == ["s99", "s99"]
+  expect text.contains("93-100 of 100") and text.contains("95-100 of 100")
+}

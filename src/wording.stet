@@ -1,9 +1,12 @@
-// Puts the chain of waits into words.
+// Puts the chain of waits and the ranking into words.
 import extra/tui { Run }
 import ./chain { Link, Row }
 import ./clock { Instant }
 import ./history { History, LockId, SessionId }
 import ./palette
+import ./ranking { Culprit }
+import ./timeline { Timeline }
+import ./viewport { Viewport }
 
 const gutter_width = 7
 
@@ -37,6 +40,24 @@ pub fn chain_row(log: History, row: Row, at: Instant) -> List<Run> {
     Run { text: "{waited.pad_start(gutter_width)} {row.branches}", style: palette.muted },
     Run { text: subject, style },
     Run { text: " {rest}" },
+  ]
+}
+
+pub const ranking_heading = "waiting  stuck  session · transaction"
+
+pub fn ranking_row(traced: Timeline, culprit: Culprit, view: Viewport) -> List<Run> {
+  transaction = traced.log.transactions[culprit.transaction]
+  stuck = "{culprit.peak(traced, view.from, view.to).level}"
+  idle = match culprit.longest_idle(traced, view.from, view.to) {
+    some(spell) => "  idle {clock.duration(spell)}"
+    none => ""
+  }
+
+  [
+    Run { text: "{clock.duration(culprit.caused).pad_start(gutter_width)} {stuck.pad_start(6)}  " },
+    Run { text: traced.log.sessions[transaction.session].name, style: palette.blocking },
+    Run { text: " · {transaction.name}" },
+    Run { text: idle, style: palette.strong },
   ]
 }
 
