@@ -47,6 +47,9 @@ pub fn App.apply(edit self, command: Command, columns: Size) {
     :next_change => @jump_to_change(@log().step_at(view.cursor))
     :start => @jump(view.first)
     :end => @jump(view.last)
+    :next_deadlock => @visit_deadlock(@timeline().deadlocks_in(view.first, view.cursor + 1).size)
+    :previous_deadlock =>
+      @visit_deadlock(@timeline().deadlocks_in(view.first, view.cursor).size - 1)
     :worst => {
       @jump(@timeline().waiting_count.peak(view.from, view.to + 1).at)
       @select(:chain, 0)
@@ -69,6 +72,14 @@ fn App.jump(edit self, at: Int) { @scene.look(@scene.view.jumped_to(at)) }
 
 fn App.jump_to_change(edit self, position: Int) {
   if @log().changes.get(position) is some(change) { @jump(change.at) }
+}
+
+// After the last deadlock comes the first.
+fn App.visit_deadlock(edit self, position: Int) {
+  count = @timeline().deadlocks.size
+  if count == 0 { return }
+  @jump(@timeline().deadlocks[position.floor_mod(count)].at)
+  @select(:chain, 0)
 }
 
 fn App.move_focus(edit self, distance: Int) {

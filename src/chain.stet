@@ -10,6 +10,7 @@ pub data Link { request: LockId, blocker: LockId, is_held: Bool, other_count: In
 pub type Role =
   | head(stuck_count: Int)
   | deadlock(members: List<SessionId>, stuck_count: Int)
+  | broken_deadlock(members: List<SessionId>)  // It formed and ended in this instant.
   | deadlocked(Link)
   | waiter(Link)
   | shown_above(waiters: List<SessionId>)  // A head blocks these too.
@@ -31,9 +32,41 @@ type Unfolding {
 pub fn unfold(log: History, now: Snapshot, at: Instant) -> List<Row> {
   var unfolding = Unfolding {}
   for members in now.deadlocks { unfolding.placed.extend(members) }
-  for members in now.deadlocks { unfolding.add_deadlock(log, now, members) }
+  for members in now.deadlocks {
+    unfolding.add_deadlock(log, now, around_circle(log, now, members))
+  }
+
   for (head, stuck_count) in heads(log, now, at) { unfolding.add_head(log, now, head, stuck_count) }
   unfolding.rows
+}
+
+// The rows of a deadlock that didn't outlast its instant, from the step at which it formed.
+pub fn unfold_broken(log: History, then: Snapshot, members: [SessionId]) -> List<Row> {
+  (ordered, circle) = (around_circle(log, then, members), Set.of(members))
+  var rows: List<Row> = [Row { session: ordered[0], role: :broken_deadlock(ordered) }]
+  for position, member in ordered {
+    role = Role.deadlocked(link(log, then, member, blamed => circle.has(blamed)))
+    rows.push(Row { session: member, role, branches: branch(position == ordered.size - 1) })
+  }
+
+  rows
+}
+
+// A deadlock takes in every conflicting request that's queued between its members. So that those
+// don't bury the circle, it comes first, with each session followed by one that it waits for.
+fn around_circle(log: History, now: Snapshot, members: [SessionId]) -> List<SessionId> {
+  group = Set.of(members)
+  var visited = Set<SessionId>(), current = members[0]
+  while not visited.has(current) {
+    visited.add(current)
+    current = log.locks[link(log, now, current, blamed => group.has(blamed)).blocker].session
+  }
+
+  walk = visited.keys()
+  start = walk.find(current) else panic("the walk stops at a session that it has visited")
+  var ordered = Set.of(walk[start..])
+  ordered.extend(members)
+  ordered.keys()
 }
 
 // Of two heads with as many stuck behind them, the one that has been silent for longer is first.

@@ -28,6 +28,18 @@ test "a deadlock lists its members, and those behind them" {
   ]
 }
 
+test "a deadlock's circle comes before those who only queued inside it" {
+  lines: [Str] = [
+    "0 y grant r X", "0 z grant q X", "0 a request r X", "0 z request r X", "0 y request q X",
+  ]
+  expect drawn(lines, 0) == [
+    "        DEADLOCK of y, z, a",
+    "     0s ├ y wants X on q, z holds X",
+    "     0s ├ z wants X on r, y holds X (+1 more)",
+    "     0s └ a wants X on r, y holds X",
+  ]
+}
+
 test "of two holders the idler comes first, and an unexplained wait comes last" {
   lines: [Str] = ["0 b grant r S", "1 a grant r S", "2 c request r X", "3 d request q S"]
   expect drawn(lines, 4) == [

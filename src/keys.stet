@@ -1,27 +1,29 @@
 // The commands, and their keys.
 import extra/tui
 
-pub table Command | keys: Str   | help: Str {
-  earlier         | "← h"       | "move the cursor back a column"
-  later           | "→ l"       | "move the cursor forward a column"
-  pan_earlier     | "Shift-← H" | "scroll back half a screen"
-  pan_later       | "Shift-→ L" | "scroll forward half a screen"
-  previous_change | ","         | "go to the previous change to a lock"
-  next_change     | "."         | "go to the next change to a lock"
-  start           | "Home"      | "go to the start of the log"
-  end             | "End"       | "go to the end of the log"
-  worst           | "w"         | "go to the worst pileup in view"
-  zoom_in         | "+"         | "zoom in"
-  zoom_out        | "-"         | "zoom out"
-  zoom_whole      | "0"         | "show the whole log"
-  next_pane       | "Tab"       | "focus the next pane"
-  previous_pane   | "Shift-Tab" | "focus the previous pane"
-  up              | "↑ k"       | "select the row above"
-  down            | "↓ j"       | "select the row below"
-  page_up         | "PgUp"      | "go up ten rows"
-  page_down       | "PgDn"      | "go down ten rows"
-  open            | "Enter"     | "go to a ranked transaction's worst moment"
-  quit            | "q"         | "quit"
+pub table Command   | keys: Str   | help: Str {
+  earlier           | "← h"       | "move the cursor back a column"
+  later             | "→ l"       | "move the cursor forward a column"
+  pan_earlier       | "Shift-← H" | "scroll back half a screen"
+  pan_later         | "Shift-→ L" | "scroll forward half a screen"
+  previous_change   | ","         | "go to the previous change to a lock"
+  next_change       | "."         | "go to the next change to a lock"
+  start             | "Home"      | "go to the start of the log"
+  end               | "End"       | "go to the end of the log"
+  next_deadlock     | "d"         | "go to the next deadlock"
+  previous_deadlock | "D"         | "go to the previous deadlock"
+  worst             | "w"         | "go to the worst pileup in view"
+  zoom_in           | "+"         | "zoom in"
+  zoom_out          | "-"         | "zoom out"
+  zoom_whole        | "0"         | "show the whole log"
+  next_pane         | "Tab"       | "focus the next pane"
+  previous_pane     | "Shift-Tab" | "focus the previous pane"
+  up                | "↑ k"       | "select the row above"
+  down              | "↓ j"       | "select the row below"
+  page_up           | "PgUp"      | "go up ten rows"
+  page_down         | "PgDn"      | "go down ten rows"
+  open              | "Enter"     | "go to a ranked transaction's worst moment"
+  quit              | "q"         | "quit"
 }
 
 pub table command_for(key: tui.Key, mods: tui.Mods) -> Command? {
@@ -35,6 +37,8 @@ pub table command_for(key: tui.Key, mods: tui.Mods) -> Command? {
   :char('.')               | :plain => :next_change
   :home                    | :plain => :start
   :end                     | :plain => :end
+  :char('d')               | :plain => :next_deadlock
+  :char('D')               | :plain => :previous_deadlock
   :char('w')               | :plain => :worst
   :char('+') or :char('=') | :plain => :zoom_in
   :char('-')               | :plain => :zoom_out

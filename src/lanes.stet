@@ -34,9 +34,9 @@ pub fn Track.new(log: History, screen_columns: Size) -> Track {
 
 // What a session did for most of the time that it had locks in `from..to`. A deadlock always shows.
 fn activity(lane: Lane, from: Int, to: Int) -> Activity {
+  if lane.has_deadlock_in(from, to) { return :deadlocked }
   present = lane.has_locks.area(from, to)
   if present == 0 { return :absent }
-  if lane.is_deadlocked.area(from, to) > 0 { return :deadlocked }
   blocking = lane.is_blocking.area(from, to)
   waiting = lane.is_waiting.area(from, to)
   if present - blocking - waiting > max(blocking, waiting) { return :holding }
@@ -120,7 +120,11 @@ fn draw_lane(edit frame: Frame, state: App, track: Track, row: Int, session: Ses
   for column in 0..track.columns {
     (from, to) = view.times_in(column, track.columns)
     shown = activity(lane, from, to)
-    frame.put(track.left + column, row, shown.glyph, shown.style)
+    if column == view.column_of(view.cursor, track.columns) and shown is not :deadlocked {
+      frame.put(track.left + column, row, "│", palette.accent)
+    } else {
+      frame.put(track.left + column, row, shown.glyph, shown.style)
+    }
   }
 
   // The name has the color of the cursor's exact instant.
@@ -129,5 +133,4 @@ fn draw_lane(edit frame: Frame, state: App, track: Track, row: Int, session: Ses
   is_selected = session == state.session
   if is_selected { frame.put(0, row, palette.selection_mark, palette.accent) }
   frame.put(1, row, name, Style { ..now.style, reverse: is_selected and state.focus is :sessions })
-  frame.put(track.column_of(state, view.cursor), row, "│", palette.accent)
 }

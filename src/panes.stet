@@ -11,6 +11,10 @@ pub fn draw_header(edit frame: Frame, state: App) {
   waiting = state.timeline().waiting_count.level_at(state.cursor())
   frame.append("  {waiting} waiting", if waiting > 0 { palette.waiting } else { palette.muted })
   frame.append("  {clock.duration(state.scene.view.span())} in view", palette.muted)
+  deadlock_count = state.timeline().deadlocks.size
+  if deadlock_count > 0 {
+    frame.append("  d: {deadlock_count.with_noun("deadlock", "deadlocks")}", palette.deadlocked)
+  }
 }
 
 pub fn draw_lanes(edit frame: Frame, state: App) {

@@ -58,6 +58,17 @@ pub const deadlock: [Str] = [
   "8 c grant spare S",
 ]
 
+// The deadlock at 2s is broken at once.
+pub const brief_deadlock: [Str] = [
+  "0 a grant r X",
+  "0 b grant q X",
+  "1 a request q X",
+  "2 b request r X",
+  "2 b abort",
+  "2 a grant q X",
+  "3 a commit",
+]
+
 pub fn session_names(log: History, sessions: [history.SessionId]) -> Text {
   sessions.map(session => log.sessions[session].name).join(" ")
 }

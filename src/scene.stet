@@ -18,8 +18,19 @@ pub type Scene {
   // The ranking is never left over from another range.
   claim @culprits.value == ranking.rank(@timeline.value, @view.from, @view.to)
 
+// Some databases break a deadlock as soon as it forms, so those that are already over come first.
 fn rows_at(traced: Timeline, at: Instant) -> List<Row> {
-  chain.unfold(traced.log, Snapshot(traced.log, traced.log.step_at(at)), at)
+  now = Snapshot(traced.log, traced.log.step_at(at))
+  var shown = now.deadlocks.map(members => Set.of(members)), rows = List<Row>()
+
+  // The latest is taken first, so a deadlock that grew is shown once, with all of its members.
+  for formed in reverse traced.deadlocks_in(at, at + 1) {
+    if shown.any(group => formed.members.all(member => group.has(member))) { continue }
+    shown.push(Set.of(formed.members))
+    rows += chain.unfold_broken(traced.log, Snapshot(traced.log, formed.step), formed.members)
+  }
+
+  rows + chain.unfold(traced.log, now, at)
 }
 
 // The whole log is in view, with the cursor where the most sessions were waiting.

@@ -1,4 +1,5 @@
 import ./clock { second }
+import ./model { World }
 import ./samples
 
 test "a scene opens on the worst pileup, and follows the viewport" {
@@ -7,4 +8,33 @@ test "a scene opens on the worst pileup, and follows the viewport" {
   expect scene.rows.value.size == 4 and scene.culprits.value.size == 2
   scene.look(scene.view.jumped_to(10 * second).zoomed_in())
   expect scene.rows.value.size == 2 and scene.culprits.value.size == 1
+}
+
+test "an instant shows each circle that the model has in it, and no other" (seed: u64) {
+  world = World(seed)
+  traced = Timeline(samples.from_csv(world.log_rows(), world.conflict_table()))
+  for at in 0..=world.end() {
+    var lasting = List<Text>(), broken = List<Text>()
+    for row in rows_at(traced, at) {
+      if row.role is :deadlock(members, _) {
+        lasting.push(samples.session_names(traced.log, members.sorted()))
+      }
+
+      if row.role is :broken_deadlock(members) {
+        broken.push(samples.session_names(traced.log, members.sorted()))
+      }
+    }
+
+    var passing = List<Text>()
+    for count in world.lines_until(at - 1)..world.lines_until(at) {
+      passing += world.deadlocks(count + 1)
+    }
+
+    known = lasting + broken + world.deadlocks(world.lines_until(at - 1))
+    expect lasting == world.deadlocks(world.lines_until(at))
+    expect broken.all(members => passing.has(members) and not lasting.has(members))
+    expect passing.all(
+      members => known.any(group => members.words().all(name => group.contains(name)))
+    )
+  }
 }

@@ -15,6 +15,13 @@ pub data Lane {
   is_waiting: Gauge = Gauge(),
   is_blocking: Gauge = Gauge(),  // It's a head, with others behind it.
   is_deadlocked: Gauge = Gauge(),
+  // When it was caught in each deadlock. The gauge misses one that's broken in the same instant.
+  deadlock_times: List<Instant> = [],
+}
+
+pub fn Lane.has_deadlock_in(self, from: Int, to: Int) -> Bool {
+  next = @deadlock_times.get(@deadlock_times.partition_point(at => at < from))
+  (next is some(at) and at < to) or @is_deadlocked.area(from, to) > 0
 }
 
 // A circular wait formed at this step, or took in another session.
@@ -97,6 +104,7 @@ fn Timeline.apply(edit self, edit replay: Replay, lock: Lock, step: Step, at: In
   if not circle.all(member => circle_before.has(member)) {
     @deadlocks.push(Deadlock { at, step, members: circle.keys().sorted() })
     replay.maybe_deadlocked.add_all(circle)
+    for member in circle { @lanes[member].deadlock_times.push(at) }
   }
 
   // If this was the transaction's last lock, `recount` won't find it.

@@ -72,3 +72,18 @@ test "long lists scroll to the selection" {
   expect marked(text) == ["s99", "s99"]
   expect text.contains("93-100 of 100") and text.contains("95-100 of 100")
 }
+
+test "d and D go round the deadlocks" {
+  twice =
+    copy samples.deadlock + ["9 a grant r S", "9 b grant r S", "9 a request r X", "9 b request r X"]
+  expect ["d", "dd", "ddd", "D", "DD"].map(typed => cursor_after(twice, home + typed))
+    == ["4.000s", "9.000s", "4.000s", "9.000s", "4.000s"]
+  expect screen(twice, "").contains("d: 2 deadlocks")
+  expect screen(pileup, "dD") == screen(pileup, "")
+}
+
+test "a deadlock that took no time is in the lanes and in the chain" {
+  text = screen(samples.brief_deadlock, "d")
+  expect text.contains("DEADLOCK of a, b, broken in this same instant")
+  expect text.contains("░X─") and text.contains("█X")
+}

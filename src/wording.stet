@@ -18,6 +18,9 @@ pub fn chain_row(log: History, row: Row, at: Instant) -> List<Run> {
       (name, palette.blocking, "{activity(log, row.session, at)}{behind(stuck_count)}")
     :deadlock(members, stuck_count) =>
       (copy "DEADLOCK", palette.deadlocked, "of {names(log, members)}{behind(stuck_count)}")
+    :broken_deadlock(members) => {
+      (copy "DEADLOCK", palette.deadlocked, "of {names(log, members)}, broken in this same instant")
+    }
     :deadlocked(link) => (name, palette.deadlocked, reason(log, link))
     :waiter(link) => (name, palette.waiting, reason(log, link))
     :shown_above(waiters) => (names(log, waiters), palette.waiting, copy "(shown above)")
@@ -33,7 +36,7 @@ pub fn chain_row(log: History, row: Row, at: Instant) -> List<Run> {
   waited = match row.role {
     :deadlocked(link) | :waiter(link) => time_waited(log, link.request, at)
     :unexplained(request, _) => time_waited(log, request, at)
-    :head(_) | :deadlock(_, _) | :shown_above(_) => ""
+    :head(_) | :deadlock(_, _) | :broken_deadlock(_) | :shown_above(_) => ""
   }
 
   [
