@@ -13,8 +13,8 @@ test "the chain leads from the idle holder to those stuck behind a waiter" {
   expect drawn(samples.pileup, 45) == [
     "        a has been idle in transaction for 45.0s, with 3 stuck behind it",
     "  35.0s └ b wants X on orders, a holds S",
-    "  25.0s   ├ c wants S on orders, queued behind b's X",
-    "  15.0s   └ d wants S on orders, queued behind b's X",
+    "  25.0s   ├ c wants S on orders, queued behind b",
+    "  15.0s   └ d wants S on orders, queued behind b",
   ]
   expect drawn(samples.pileup, 60)[0] == "        b is active, with 2 stuck behind it"
 }

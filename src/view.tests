@@ -51,7 +51,7 @@ fn marked(text: Str) -> List<Text> {
 
 test "zooming out brings more of the waiting into the ranking" {
   close = screen(pileup, "++")
-  expect close.contains("52.5s      3  a · ta  idle 1m00s") and not close.contains("b · tb")
+  expect close.contains("50.0s      3  a · ta  idle 1m00s") and not close.contains("b · tb")
   far = screen(pileup, "++--", each((80, 24), (150, 24)))
   expect far.contains("2m00s      3  a · ta  idle 1m00s") and far.contains("20.0s      2  b · tb")
 }

@@ -50,14 +50,14 @@ pub fn Viewport.panned_by(self, distance: Int) -> Viewport {
 pub fn Viewport.zoomed_in(self) -> Viewport {
   claim result.cursor == @cursor
 
-  @placed(@cursor, @cursor - (@cursor - @from) / 2, @span().ceil_div(2))
+  @placed(@cursor, @cursor - @span() / 4, @span().ceil_div(2))
 }
 
 pub fn Viewport.zoomed_out(self) -> Viewport {
   claim result.cursor == @cursor
   claim result.from <= @from and @to <= result.to
 
-  @placed(@cursor, @cursor - (@cursor - @from) * 2, min(@span() * 2, @last - @first))
+  @placed(@cursor, @from - @span() / 2, min(@span() * 2, @last - @first))
 }
 
 pub fn Viewport.whole(self) -> Viewport { Viewport { ..self, from: @first, to: @last } }

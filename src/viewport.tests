@@ -1,8 +1,9 @@
 fn Viewport.shown(self) -> (Int, Int, Int) { (@from, @cursor, @to) }
 
-test "zooming keeps the cursor's place on the screen" {
+test "zooming in centers the cursor, as far as the log allows" {
   start = Viewport(0, 1000).jumped_to(800)
-  expect start.zoomed_in().shown() == (400, 800, 900)
+  expect start.zoomed_in().shown() == (500, 800, 1000)
+  expect start.zoomed_in().zoomed_in().shown() == (675, 800, 925)
   expect start.zoomed_in().zoomed_out() == start and start.zoomed_out() == start
   expect start.zoomed_in().zoomed_in().whole() == start
 }

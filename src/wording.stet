@@ -95,7 +95,7 @@ fn reason(log: History, link: Link) -> Text {
   blocker = log.locks[link.blocker]
   owner = log.sessions[blocker.session].name
   kind = log.kinds.names[blocker.kind]
-  cause = if link.is_held { "{owner} holds {kind}" } else { "queued behind {owner}'s {kind}" }
+  cause = if link.is_held { "{owner} holds {kind}" } else { "queued behind {owner}" }
   others = if link.other_count == 0 { "" } else { " (+{link.other_count} more)" }
   "wants {lock_name(log, link.request)}, {cause}{others}"
 }
