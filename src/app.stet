@@ -2,6 +2,7 @@
 import ./clock { Instant }
 import ./history { History, SessionId }
 import ./keys { Command }
+import ./pages { Page }
 import ./scene { Scene }
 import ./timeline { Timeline }
 
@@ -18,6 +19,7 @@ pub data App {
   // The rows that were last chosen, since a session can have several in one pane.
   chosen_chain_row: Size = 0,
   chosen_ranking_row: Size = 0,
+  page: Frozen<Page>? = none,
   has_quit: Bool = false,
 }
 
@@ -63,7 +65,10 @@ pub fn App.apply(edit self, command: Command, columns: Size) {
     :down => @move_selection(1)
     :page_up => @move_selection(-page_rows)
     :page_down => @move_selection(page_rows)
-    :open => if @focus is :ranking { @visit_culprit() }
+    :open if @focus is :ranking => @visit_culprit()
+    :open => @page = Frozen.of(pages.session_locks(@log(), @session, view.cursor))
+    :warnings => @page = Frozen.of(pages.warnings(@log()))
+    :show_help => @page = Frozen.of(pages.help())
     :quit => @has_quit = true
   }
 }

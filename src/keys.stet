@@ -22,7 +22,9 @@ pub table Command   | keys: Str   | help: Str {
   down              | "↓ j"       | "select the row below"
   page_up           | "PgUp"      | "go up ten rows"
   page_down         | "PgDn"      | "go down ten rows"
-  open              | "Enter"     | "go to a ranked transaction's worst moment"
+  open              | "Enter"     | "show a session's locks, or go to a ranked pileup"
+  warnings          | "!"         | "list the warnings about the input"
+  show_help         | "?"         | "list the keys"
   quit              | "q"         | "quit"
 }
 
@@ -50,6 +52,8 @@ pub table command_for(key: tui.Key, mods: tui.Mods) -> Command? {
   :page_up                 | :plain => :page_up
   :page_down               | :plain => :page_down
   :enter                   | :plain => :open
+  :char('!')               | :plain => :warnings
+  :char('?')               | :plain => :show_help
   :char('q')               | :plain => :quit
   _                        | _      => none
 }

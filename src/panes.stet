@@ -3,6 +3,7 @@ import extra/tui { Frame, Run, Style }
 import ./app { App, Pane }
 import ./clock
 import ./lanes { Activity }
+import ./pages
 import ./palette
 import ./wording
 
@@ -14,6 +15,11 @@ pub fn draw_header(edit frame: Frame, state: App) {
   deadlock_count = state.timeline().deadlocks.size
   if deadlock_count > 0 {
     frame.append("  d: {deadlock_count.with_noun("deadlock", "deadlocks")}", palette.deadlocked)
+  }
+
+  warning_count = pages.warning_count(state.log())
+  if warning_count > 0 {
+    frame.append("  !: {warning_count.with_noun("warning", "warnings")}", palette.strong)
   }
 }
 

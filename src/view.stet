@@ -3,10 +3,11 @@ import extra/term_ui as ui
 import ./app { App }
 import ./keys
 import ./lanes
+import ./pages { Page }
 import ./palette
 import ./panes
 
-const hints = " ←→ time  +- zoom  w worst  Tab pane  q quit"
+const hints = " ←→ time  +- zoom  w worst  Tab pane  ↑↓ Enter select  ? keys  q quit"
 
 // From this width, the ranking is beside the chain and not below it.
 const wide_columns = 140
@@ -20,6 +21,8 @@ pub fn show(edit state: App) {
     show_panes(state, columns, max(rows - 2, 0))
     ui.label(hints, style: palette.muted)
   })
+
+  if state.page is some(page) and show_page(page.value) { state.page = none }
 }
 
 fn show_panes(state: App, columns: Size, rows: Size) {
@@ -41,10 +44,24 @@ fn show_panes(state: App, columns: Size, rows: Size) {
 
 fn handle_keys(edit state: App, lane_columns: Size) {
   ui.intercept_keys(event => {
+    if state.page is not none { return false }
     :key(key, mods) = event else return false
     command = keys.command_for(key, mods) else return false
     state.apply(command, lane_columns)
     if state.has_quit { ui.quit() }
     true
   })
+}
+
+// Returns true when the user closes it.
+fn show_page(page: Page) -> Bool {
+  var is_closed = false
+  ui.dialog("page", page.title, width: :percent(96), height: :percent(85), () => {
+    ui.scroll_list("lines", page.lines.size, line => ui.text(page.lines[line]))
+    is_closed =
+      ui.is_pressed(:escape, help: "close") or ui.is_pressed(:enter) or ui.is_pressed(:char('q'))
+    ui.key_help()
+  })
+
+  is_closed
 }

@@ -87,3 +87,27 @@ test "a deadlock that took no time is in the lanes and in the chain" {
   expect text.contains("DEADLOCK of a, b, broken in this same instant")
   expect text.contains("░X─") and text.contains("█X")
 }
+
+test "Enter lists a session's locks, and everyone in its way" {
+  lines: [Str] = ["0 a grant r X", "1 c grant q S", "2 b request r X", "3 c request r S"]
+  text = screen(lines, "jj\r")
+  expect text.contains("Session c at 3.000s")
+  expect text.contains("has wanted S on r for 0s, in transaction tc")
+  expect text.contains("  a has held X on r for 3.0s, in transaction ta")
+  expect text.contains("  b has wanted X on r for 1.0s, in transaction tb")
+  expect text.contains("has held S on q for 2.0s, in transaction tc")
+}
+
+test "a page takes every key until it's closed" {
+  expect screen(pileup, "?").contains("go to the next deadlock")
+  expect screen(pileup, "?{end}").contains("list the keys")
+  expect screen(pileup, "?l+{each("\x1b", "q", "\r")}") == screen(pileup, "")
+}
+
+test "warnings are counted in the header, and listed by !" {
+  var state = App(samples.from_csv("1,a,t,release,r,S", ",S,X\nS,-,X\nX,-,X"))
+  text = render(edit state, "!", (80, 24))
+  expect text.contains("!: 2 warnings")
+  expect text.contains("conflict table: S waits for X, but not the reverse")
+  expect text.contains("line 2: session a releases S on r")
+}
