@@ -10,6 +10,9 @@ const page_rows = 10
 
 pub type Pane = sessions | chain | ranking
 
+// Asks for a time to go to.
+pub data Prompt { typed: Text = "", complaint: Text = "" }
+
 pub data App {
   scene: Scene,
   focus: Pane = :sessions,
@@ -20,6 +23,7 @@ pub data App {
   chosen_chain_row: Size = 0,
   chosen_ranking_row: Size = 0,
   page: Frozen<Page>? = none,
+  prompt: Prompt? = none,
   has_quit: Bool = false,
 }
 
@@ -47,6 +51,7 @@ pub fn App.apply(edit self, command: Command, columns: Size) {
     :pan_later => @scene.look(view.panned_by(view.span().ceil_div(2)))
     :previous_change => @jump_to_change(@log().step_at(view.cursor - 1) - 1)
     :next_change => @jump_to_change(@log().step_at(view.cursor))
+    :go_to => @prompt = Prompt {}
     :start => @jump(view.first)
     :end => @jump(view.last)
     :next_deadlock => @visit_deadlock(@timeline().deadlocks_in(view.first, view.cursor + 1).size)
@@ -74,6 +79,18 @@ pub fn App.apply(edit self, command: Command, columns: Size) {
 }
 
 fn App.jump(edit self, at: Int) { @scene.look(@scene.view.jumped_to(at)) }
+
+pub fn App.submit_prompt(edit self) {
+  typed = @prompt?.typed else return
+  meanings = @log().notation.meanings(typed.trim(), @cursor())
+  if meanings.first_where(at => @log().first <= at <= @log().last) is some(at) {
+    @jump(at)
+    @prompt = none
+  } else {
+    complaint = if meanings.is_empty() { "That isn't a time." } else { "That's outside the log." }
+    @prompt = Prompt { typed, complaint }
+  }
+}
 
 fn App.jump_to_change(edit self, position: Int) {
   if @log().changes.get(position) is some(change) { @jump(change.at) }

@@ -32,6 +32,25 @@ fn parse_timestamp(text: Str) -> (Instant, Notation)? {
   (Instant(stamp.moment().micros()), :timestamps(offset))
 }
 
+// What a typed time could mean, likeliest first. A time of day may be on the cursor's day or next
+// to it, since a log can cross midnight.
+pub fn Notation.meanings(self, typed: Str, cursor: Instant) -> List<Int> {
+  if typed.strip_prefix("+") is some(rest) and time.parse_duration(rest) is some(distance) {
+    return [cursor + distance.micros()]
+  }
+
+  if typed.strip_prefix("-") is some(rest) and time.parse_duration(rest) is some(distance) {
+    return [cursor - distance.micros()]
+  }
+
+  :timestamps(offset) = self else return [parse_seconds(typed.trim_suffix("s")) else return []]
+  if parse_timestamp("{typed}Z") is some((local, _)) { return [local - offset * minute] }
+  if parse(typed) is some((at, :timestamps(_))) { return [at] }
+  time_of_day = if typed.count(":") == 1 { "{typed}:00" } else { "{typed}" }
+  (local, _) = parse_timestamp("{@label(cursor, day)} {time_of_day}Z") else return []
+  [0, day, -day].map(shift => local - offset * minute + shift)
+}
+
 // The instant as the log's own clock reads it.
 pub fn Notation.local(self, at: Instant) -> Int {
   match self {

@@ -8,6 +8,7 @@ pub table Command   | keys: Str   | help: Str {
   pan_later         | "Shift-→ L" | "scroll forward half a screen"
   previous_change   | ","         | "go to the previous change to a lock"
   next_change       | "."         | "go to the next change to a lock"
+  go_to             | "g"         | "go to a time that you type"
   start             | "Home"      | "go to the start of the log"
   end               | "End"       | "go to the end of the log"
   next_deadlock     | "d"         | "go to the next deadlock"
@@ -37,6 +38,7 @@ pub table command_for(key: tui.Key, mods: tui.Mods) -> Command? {
   :char('L')               | :plain => :pan_later
   :char(',')               | :plain => :previous_change
   :char('.')               | :plain => :next_change
+  :char('g')               | :plain => :go_to
   :home                    | :plain => :start
   :end                     | :plain => :end
   :char('d')               | :plain => :next_deadlock

@@ -1,13 +1,14 @@
 // Lays out the screen, and passes keys to the app.
 import extra/term_ui as ui
 import ./app { App }
+import ./clock
 import ./keys
 import ./lanes
 import ./pages { Page }
 import ./palette
 import ./panes
 
-const hints = " ←→ time  +- zoom  w worst  Tab pane  ↑↓ Enter select  ? keys  q quit"
+const hints = " ←→ time  +- zoom  g go to  w worst  Tab pane  Enter open  ? keys  q quit"
 
 // From this width, the ranking is beside the chain and not below it.
 const wide_columns = 140
@@ -23,6 +24,7 @@ pub fn show(edit state: App) {
   })
 
   if state.page is some(page) and show_page(page.value) { state.page = none }
+  if state.prompt is not none { show_prompt(edit state) }
 }
 
 fn show_panes(state: App, columns: Size, rows: Size) {
@@ -44,7 +46,7 @@ fn show_panes(state: App, columns: Size, rows: Size) {
 
 fn handle_keys(edit state: App, lane_columns: Size) {
   ui.intercept_keys(event => {
-    if state.page is not none { return false }
+    if state.page is not none or state.prompt is not none { return false }
     :key(key, mods) = event else return false
     command = keys.command_for(key, mods) else return false
     state.apply(command, lane_columns)
@@ -64,4 +66,20 @@ fn show_page(page: Page) -> Bool {
   })
 
   is_closed
+}
+
+fn show_prompt(edit state: App) {
+  ui.dialog("go", "Go to", width: :fixed(72), () => {
+    notation = state.log().notation
+    example = notation.label(state.cursor(), clock.second)
+    ui.text(
+      "The log runs from {notation.exact(state.log().first)} to {notation.exact(state.log().last)}."
+    )
+    edit prompt = state.prompt else return
+    is_submitted = ui.text_input("time", edit prompt.typed, placeholder: "{example}, +30s or -2m")
+    ui.label(prompt.complaint, style: palette.blocking)
+    if is_submitted { state.submit_prompt() }
+    if ui.is_pressed(:escape, help: "cancel") { state.prompt = none }
+    ui.key_help()
+  })
 }

@@ -1,4 +1,5 @@
 // A Session runs the view with no terminal.
+import ./model { World }
 import ./samples { history_of, pileup }
 
 const home = "\x1b[H"
@@ -110,4 +111,59 @@ test "warnings are counted in the header, and listed by !" {
   expect text.contains("!: 2 warnings")
   expect text.contains("conflict table: S waits for X, but not the reverse")
   expect text.contains("line 2: session a releases S on r")
+}
+
+test "g goes to a time, or says why it can't" {
+  expect cursor_after(pileup, "g{each("12.5", " 12.500s ", "-17.5s", "0\rg+12500ms")}\r")
+    == "12.500s"
+  expect screen(pileup, "g{each("", "q", "+", "14:00")}\r").contains("That isn't a time.")
+  expect screen(pileup, "g{each("81", "-1m")}\r").contains("That's outside the log.")
+  expect screen(pileup, "g5\x1b") == screen(pileup, "")
+}
+
+test "a typed time is on the log's clock, and may be across midnight" {
+  lines: [Str] = ["2027-01-07T23:58:00+02 a grant r X", "2027-01-08T00:05:00+02 a commit"]
+  typed = each("00:01", "00:01:00.0", "2027-01-08 00:01:00", "2027-01-07T22:01:00Z", "+3m")
+  expect screen(lines, "g{typed}\r").starts_with(" 2027-01-08 00:01:00.000")
+  expect screen(lines, "{end}g23:59\r").starts_with(" 2027-01-07 23:59:00.000")
+}
+
+test "an instant looks the same going forward, going backward and jumping" (seed: u64, pick: u8) {
+  world = World(seed)
+  times = Set.of(world.lines.map(line => line.at)).keys()
+  at = times[Int(pick) % times.size]
+  opened = App(samples.from_csv(world.log_rows(), world.conflict_table()))
+
+  // These logs are so short that a column is a microsecond.
+  routes: List<Text> = [
+    home + "l".repeat(at - times[0]),
+    end + "h".repeat(world.end() - at),
+    "g0.{at.zero_pad(6)}\r",
+  ]
+  screens = routes.map(typed => {
+    var state = copy opened
+    render(edit state, typed, (80, 40))
+  })
+
+  expect screens[0] == screens[2] and screens[1] == screens[2]
+}
+
+test "any keys work on a screen of any size" (seed: u64, choices: [u8; 20], columns: u8, rows: u8) {
+  typeable = "hlHL,.gdDw+++-0\tjk\r\r!?"
+  world = World(seed)
+  var state = App(samples.from_csv(world.log_rows(), world.conflict_table())), typed = ""
+  for choice in choices { typed.push_char(Char(typeable[Int(choice) % typeable.size])) }
+  _ = render(edit state, typed, (Int(columns), Int(rows) % 50))
+  expect state.log().first <= state.cursor() <= state.log().last
+}
+
+test "a log can be a single commit, or span ten thousand years" {
+  expect screen(["5 a commit"], "l+-,.wd\t\tj\r").contains("Nobody is waiting.")
+  ages: [Str] = [
+    "0000-01-01T00:00:00-23:00 a grant r X",
+    "0000-01-01T00:00:00Z b request r X",
+    "9999-12-31T23:59:59Z c request r X",
+  ]
+  expect screen(ages, "+{home}L{end}0").contains("c wants X on r, a holds X (+1 more)")
+  _ = screen(ages, "+hL-", each((1, 9), (11, 9)))
 }
