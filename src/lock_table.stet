@@ -110,7 +110,12 @@ pub fn LockTable.search(
       :behind => resource.queued
     })
 
-    candidates.retain(candidate => {
+    // A queue is in order of its ids, and a request can't block those before it.
+    is_request = direction is :behind and lock.is_queued(@step)
+    var eligible = candidates.split_off(
+      if is_request { candidates.partition_point(other => other < id) } else { 0 }
+    )
+    eligible.retain(candidate => {
       other = log.locks[candidate]
       is_reached = match direction {
         :ahead => blocks(log.kinds, other, lock, @step)
@@ -124,6 +129,8 @@ pub fn LockTable.search(
 
       not is_reached
     })
+
+    candidates.append(eligible)
   }
 
   found
