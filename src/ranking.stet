@@ -9,6 +9,19 @@ pub data Culprit { transaction: TransactionId, caused: i128 }
 
 // Of two that caused as much, the one that began earlier is first.
 pub fn rank(timeline: Timeline, from: Instant, to: Instant) -> List<Culprit> {
+  claim every i in 1..result.size { result[i - 1].caused >= result[i].caused }
+  claim every culprit in result {
+    culprit.caused > 0
+      and timeline.charges.get(culprit.transaction) is some(charge)
+      and culprit.caused == charge.area(from, to)
+  }
+
+  claim every transaction, charge in timeline.charges {
+    if charge.area(from, to) > 0 {
+      any culprit in result { culprit.transaction == transaction }
+    }
+  }
+
   var culprits = List<Culprit>()
   for transaction, charge in timeline.charges {
     caused = charge.area(from, to)
