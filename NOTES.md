@@ -3,6 +3,7 @@
 ## Open questions
 - **What do the two files look like?** SPEC.md names no database and no format. Both are CSV, as README.md describes, so a real server's log has to be converted first.
 - **Who "caused" a wait in a long chain?** The ranking charges the transaction at the head of the chain, and not the waiters in between, who could otherwise outrank the one that they were all stuck behind.
+- **Is an upgrade queued behind earlier requests?** Databases differ. It is here, unless the log shows it being granted before them. So where upgrades go first, one that's never granted can be shown in a deadlock that the database didn't have.
 - **What about a lock that was taken before the log begins?** Its release doesn't say since when it was held, so nobody is blamed for it. The release gets a warning, and the waits behind it are shown as unexplained.
 - **What is "idle"?** A lock log can't tell an idle session from one that runs a long statement. A session is called idle once it has logged nothing for a second, and isn't waiting.
 
@@ -13,3 +14,16 @@
 4. **An instant looks the same however I got there:** by scrolling forward, scrolling backward or jumping.
 5. **The ranking counts exactly the waiting that's in view,** and puts the transaction that caused the most first.
 6. **A line that can't be understood is never dropped silently.** It's refused or warned about, by its number.
+
+## Other rules
+- Lines are sorted by time, to the microsecond. Those with the same time keep the file's order, and an instant shows the state after all of them.
+- A timestamp with no offset is UTC. Times are shown at the offset of the log's first line.
+- A transaction is known by its session and its name. A session never blocks itself.
+- Asking again for a lock that's held or queued changes nothing, and one release frees it. Releasing a queued request gives it up.
+- A lock or a wait that's never ended lasts until the log's last line.
+- A release or a cancel that follows its transaction's commit gets no warning.
+- A conflict that goes only one way is used as written, with a warning.
+- A head is a session with nothing in its way, or a member of a deadlock. If a waiter is stuck behind several heads, each is charged in full.
+- A deadlock has every session that's on a circle with the others. One that takes in another session counts as a new deadlock. One that forms and is broken at the same time is still shown at that instant.
+- A waiter has one row in the chain, under the blocker that's nearest to the head, and "+N more" counts its other blockers.
+- A column of a lane shows what the session did for most of the time that it had locks there, but any deadlock shows.
