@@ -85,7 +85,7 @@ These hold for the locks and the conflict table as they were read. Reading the f
 - Every queued request is listed, with every such lock. The exception is that an upgrade needn't blame an earlier request (see NOTES.md).
 - The chain that's kept for the screen depends only on the log and the cursor's instant, however the cursor got there. Likewise, the ranking depends only on the log and the range in view.
 - The ranking has every transaction that's charged in view, with the largest total first. Working out the charges and adding them up are only tested.
-- The cursor stays in view, the view stays in the log, and zooming doesn't move the cursor.
+- The cursor stays in view, and zooming in or out by a step doesn't move it.
 
 ## What's only tested
 Deadlocks, the rows of the chain, the lanes' states and the ranking's amounts are compared with a slow, separate model on random logs. The wording, the drawing and the keys are tested on rendered screens, which includes reaching one instant forward, backward and by a jump. Two scripts run the built program on a terminal, one of them with a million lines. Indexes and arithmetic are checked at run time.
