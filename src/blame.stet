@@ -1,4 +1,5 @@
 // Who is waiting for whom.
+import ./clock { Instant }
 import ./conflicts { Conflicts }
 import ./history { History, Lock, LockId, ResourceId, Step }
 
@@ -60,6 +61,22 @@ fn is_ahead(other: Lock, waiter: Lock) -> Bool {
 // Two requests in one queue never blame each other, which would show a deadlock that wasn't there.
 pub proof fn queue_has_one_direction(kinds: Conflicts, a: Lock, b: Lock, step: Step) {
   claim not (blocks(kinds, a, b, step) and blocks(kinds, b, a, step))
+}
+
+spec fn has_time_until(log: History, event: Step?, at: Instant) -> Bool {
+  event is some(step) and log.changes[step - 1].at <= at
+}
+
+// The other claims speak of steps. At the step for an instant, they mean what the log's times say.
+pub proof fn steps_follow_the_clock(log: History, id: LockId, at: Instant) {
+  require Int(id) < log.locks.size
+
+  spec lock = log.locks[id]
+  spec is_granted = has_time_until(log, lock.granted, at)
+  spec is_ended = has_time_until(log, lock.ended, at)
+  claim was_holding(lock, log.step_at(at)) == (is_granted and not is_ended)
+  claim was_waiting(lock, log.step_at(at))
+    == (has_time_until(log, lock.requested, at) and not is_granted and not is_ended)
 }
 
 // The oldest request comes first, and so does the oldest of its blockers.

@@ -33,17 +33,46 @@ pub data Lock {
 // A lock was requested, granted or ended.
 pub data Change { at: Instant, lock: LockId }
 
-pub data History {
-  kinds: Conflicts,
-  notation: Notation,
-  first: Instant,
-  last: Instant,
-  sessions: List<Session> = [],  // in order of their names
-  transactions: List<Transaction> = [],
-  resources: List<Text> = [],
-  locks: List<Lock> = [],  // in the order that they were requested
-  changes: List<Change> = [],
-  warnings: List<Problem> = [],
+pub type History {
+  pub readonly kinds: Conflicts,
+  pub readonly notation: Notation,
+  pub readonly first: Instant,
+  pub readonly last: Instant,
+  pub readonly sessions: List<Session> = [],  // in order of their names
+  pub readonly transactions: List<Transaction> = [],
+  pub readonly resources: List<Text> = [],
+  pub readonly locks: List<Lock> = [],  // in the order that they were requested
+  pub readonly changes: List<Change> = [],
+  pub readonly warnings: List<Problem> = [],
+}
+  // The changes are in order of time, and so are each session's lines.
+  claim every j in 0..@changes.size {
+    every i in 0..j { @changes[i].at <= @changes[j].at }
+  }
+  claim every session in @sessions { is_in_order(session.line_times) }
+  // Each step in a lock's life is a change to that lock, and so has a time.
+  claim every id: LockId, lock in @locks {
+    is_change_to(@changes, lock.requested, id)
+      and (if lock.granted is some(grant) {
+        is_change_to(@changes, grant, id) and lock.requested <= grant
+      })
+      and (if lock.ended is some(end) { is_change_to(@changes, end, id) and lock.requested < end })
+  }
+
+spec fn is_change_to(changes: [Change], step: Step, id: LockId) -> Bool {
+  1 <= step <= changes.size and changes[step - 1].lock == id
+}
+
+pub spec fn is_in_order(times: [Instant]) -> Bool {
+  every j in 0..times.size {
+    every i in 0..j { times[i] <= times[j] }
+  }
+}
+
+spec fn History.has_nothing_after(self, at: Int) -> Bool {
+  (every change in @changes { change.at <= at }) and every session in @sessions {
+    every time in session.line_times { time <= at }
+  }
 }
 
 fn has_happened(event: Step?, step: Step) -> Bool { event is some(then) and then <= step }
@@ -58,6 +87,9 @@ pub fn Lock.is_queued(self, step: Step) -> Bool {
 
 // An instant includes every line that has its time.
 pub fn History.step_at(self, at: Instant) -> Step {
+  claim result <= @changes.size
+  claim every position, change in @changes { (position < result) == (change.at <= at) }
+
   @changes.partition_point(change => change.at <= at)
 }
 
@@ -73,7 +105,12 @@ pub fn build(log: LockLog, take kinds: Conflicts) -> History {
   last = log.entries[log.entries.size - 1].at
   var builder = Builder { history: History { kinds, notation: log.notation, first, last } }
   builder.add_sessions(log.entries)
-  for entry in log.entries { builder.add(entry) }
+  for position, entry in log.entries {
+    invariant every later in log.entries[position..] { builder.history.has_nothing_after(later.at) }
+
+    builder.add(entry)
+  }
+
   builder.history
 }
 
@@ -116,6 +153,9 @@ fn Builder.resource_id(edit self, name: Str) -> ResourceId {
 }
 
 fn Builder.add(edit self, entry: Entry) {
+  proved require @history.has_nothing_after(entry.at)
+  claim @history.has_nothing_after(entry.at)
+
   session = @session_ids.get(entry.session) else panic("the sessions were added first")
   @history.sessions[session].line_times.push(entry.at)
   transaction = @transaction_id(session, entry.transaction)
@@ -129,6 +169,9 @@ fn Builder.add(edit self, entry: Entry) {
 }
 
 fn Builder.apply(edit self, entry: Entry, verb: Verb, key: LockKey) {
+  proved require @history.has_nothing_after(entry.at)
+  claim @history.has_nothing_after(entry.at)
+
   is_open = @open_locks.has(key)
   match verb {
     :request => if not is_open { @request(entry.at, key) }
@@ -146,6 +189,9 @@ fn Builder.holds(self, key: LockKey) -> Bool {
 }
 
 fn Builder.request(edit self, at: Instant, key: LockKey) {
+  proved require @history.has_nothing_after(at)
+  claim @history.has_nothing_after(at)
+
   var is_upgrade = false
   for kind: Kind, _ in @history.kinds.names {
     if @holds(LockKey { ..key, kind }) { is_upgrade = true }
@@ -168,6 +214,9 @@ fn Builder.request(edit self, at: Instant, key: LockKey) {
 
 // A grant with no request is a single change, so the lock is never seen in the queue.
 fn Builder.grant(edit self, at: Instant, key: LockKey) {
+  proved require @history.has_nothing_after(at)
+  claim @history.has_nothing_after(at)
+
   if @open_locks.get(key) is some(queued) {
     @history.changes.push(Change { at, lock: queued })
   } else {
@@ -179,12 +228,18 @@ fn Builder.grant(edit self, at: Instant, key: LockKey) {
 }
 
 fn Builder.end(edit self, at: Instant, key: LockKey) {
+  proved require @history.has_nothing_after(at)
+  claim @history.has_nothing_after(at)
+
   lock = @open_locks.swap_remove(key) else panic("only an open lock is ended")
   @history.changes.push(Change { at, lock })
   @history.locks[lock].ended = @history.changes.size
 }
 
 fn Builder.finish(edit self, at: Instant, transaction: TransactionId) {
+  proved require @history.has_nothing_after(at)
+  claim @history.has_nothing_after(at)
+
   requested = @requested_by.swap_remove(transaction) else return
   for id in requested {
     lock = @history.locks[id]

@@ -21,6 +21,11 @@ test "a lock is queued from its request, and held from its grant until its relea
   expect log.warnings.is_empty()
 }
 
+test "an instant takes in the lines up to its own microsecond, wherever they are in the file" {
+  log = history_of(["0.000007 a commit", "0.000005 a grant r X", "0.000005 b request r X"])
+  expect [4, 5, 6, 7, 1 << 58].map(at => log.step_at(at)) == [0, 2, 2, 3, 3]
+}
+
 test "a request can be given up" {
   log = history_of(["1 a request r X", each("2 a cancel r X", "2 a release r X", "2 a rollback")])
   expect state(log, 2) == "" and log.warnings.is_empty()

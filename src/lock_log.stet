@@ -11,8 +11,12 @@ pub type Action =
 
 pub data Entry { line: Size, at: Instant, session: Text, transaction: Text, action: Action }
 
-// The entries are in order of time, and those with the same time are in the file's order.
-pub data LockLog { notation: Notation, entries: List<Entry> } where entries.size > 0
+pub type LockLog { pub readonly notation: Notation, pub readonly entries: List<Entry> }
+  where entries.size > 0
+  // The entries are in order of time. Those with the same time are in the file's order.
+  claim every j in 0..@entries.size {
+    every i in 0..j { @entries[i].at <= @entries[j].at }
+  }
 
 type Column = time | session | transaction | event | resource | kind
 
