@@ -13,17 +13,32 @@ pub fn rank(timeline: Timeline, from: Instant, to: Instant) -> List<Culprit> {
   claim every culprit in result {
     culprit.caused > 0
       and timeline.charges.get(culprit.transaction) is some(charge)
-      and culprit.caused == charge.area(from, to)
+      and culprit.caused == charge.level_sum(from, to)
   }
 
   claim every transaction, charge in timeline.charges {
-    if charge.area(from, to) > 0 {
+    if charge.level_sum(from, to) > 0 {
       any culprit in result { culprit.transaction == transaction }
     }
   }
 
+  // Nobody is ranked twice, or for waiting that's out of view.
+  claim every j in 0..result.size {
+    every i in 0..j { result[i].transaction != result[j].transaction }
+  }
+
+  claim every culprit in result {
+    timeline.charges.get(culprit.transaction) is some(charge)
+      and any at in from..to { charge.level(at) > 0 }
+  }
+
   var culprits = List<Culprit>()
   for transaction, charge in timeline.charges {
+    invariant every culprit in culprits { not _rest.has(culprit.transaction) }
+    invariant every j in 0..culprits.size {
+      every i in 0..j { culprits[i].transaction != culprits[j].transaction }
+    }
+
     caused = charge.area(from, to)
     if caused > 0 { culprits.push(Culprit { transaction, caused }) }
   }
@@ -38,6 +53,10 @@ fn Culprit.charge(self, timeline: Timeline) -> read Gauge {
 
 // When the most sessions were stuck behind it.
 pub fn Culprit.peak(self, timeline: Timeline, from: Instant, to: Instant) -> Peak {
+  claim result.level == @charge(timeline).level(result.at)
+    and (result.at == from or from < result.at < to)
+  claim every at in from..to { @charge(timeline).level(at) <= result.level }
+
   @charge(timeline).peak(from, to)
 }
 
