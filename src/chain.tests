@@ -19,6 +19,16 @@ test "the chain leads from the idle holder to those stuck behind a waiter" {
   expect drawn(samples.pileup, 60)[0] == "        b is active, with 2 stuck behind it"
 }
 
+test "a holder is idle once it has logged nothing for a whole second" {
+  waiter = "0 b request r X"
+  expect drawn(
+    ["0 a grant r X", waiter, each("0.000001 a grant q X", "0.999999 a grant r X")],
+    1,
+  )[0] == "        a is active, with 1 stuck behind it"
+  expect drawn(["0 a grant r X", waiter, "1.000001 a grant q X"], 1)[0]
+    == "        a has been idle in transaction for 1.0s, with 1 stuck behind it"
+}
+
 test "a deadlock lists its members, and those behind them" {
   expect drawn(samples.deadlock, 4) == [
     "        DEADLOCK of a, b, with 1 stuck behind it",

@@ -82,7 +82,7 @@ pub fn Gauge.level_at(self, at: Int) -> Size {
 // The sum of the level over each microsecond in `from..to`.
 pub fn Gauge.area(self, from: Int, to: Int) -> i128 {
   claim if from <= to { result == @level_sum(from, to) }
-  claim if to <= from { result <= 0 }
+  claim (result > 0) == any at in from..to { @level(at) > 0 }
 
   proof totals_add_up(self, min(from, to), max(from, to))
   @total_until(to) - @total_until(from)

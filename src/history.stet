@@ -16,7 +16,11 @@ pub type Step = Size
 // A session that isn't waiting is idle once it has logged nothing for this long.
 pub const idle_after = clock.second
 
-pub data Session { name: Text, line_times: List<Instant> = [] }
+pub type Session { pub readonly name: Text, pub readonly line_times: List<Instant> = [] }
+  claim every j in 0..@line_times.size {
+    every i in 0..j { @line_times[i] <= @line_times[j] }
+  }
+
 pub data Transaction { name: Text, session: SessionId }
 
 pub data Lock {
@@ -45,11 +49,10 @@ pub type History {
   pub readonly changes: List<Change> = [],
   pub readonly warnings: List<Problem> = [],
 }
-  // The changes are in order of time, and so are each session's lines.
+  // The changes are in order of time.
   claim every j in 0..@changes.size {
     every i in 0..j { @changes[i].at <= @changes[j].at }
   }
-  claim every session in @sessions { is_in_order(session.line_times) }
   // Each step in a lock's life is a change to that lock, and so has a time.
   claim every id: LockId, lock in @locks {
     is_change_to(@changes, lock.requested, id)
@@ -61,12 +64,6 @@ pub type History {
 
 spec fn is_change_to(changes: [Change], step: Step, id: LockId) -> Bool {
   1 <= step <= changes.size and changes[step - 1].lock == id
-}
-
-pub spec fn is_in_order(times: [Instant]) -> Bool {
-  every j in 0..times.size {
-    every i in 0..j { times[i] <= times[j] }
-  }
 }
 
 spec fn History.has_nothing_after(self, at: Int) -> Bool {
@@ -97,7 +94,31 @@ pub fn History.time_of(self, step: Step) -> Instant { @changes[step - 1].at }
 
 // How long the session has logged nothing, or none before its first line.
 pub fn Session.silence(self, at: Instant) -> Int? {
+  claim (result is none) == every time in @line_times { at < time }
+  claim if result is some(silence) { @is_last_line(at - silence, at) }
+
   at - try @line_times[..@line_times.partition_point(time => time <= at)].last()
+}
+
+pub spec fn Session.is_last_line(self, line: Int, at: Int) -> Bool {
+  line <= at
+    and (any time in @line_times { time == line })
+    and every time in @line_times { time <= line or at < time }
+}
+
+// It has logged something, but nothing in the second up to this instant.
+pub spec fn Session.is_silent_for_a_second(self, at: Int) -> Bool {
+  (any time in @line_times { time <= at })
+    and every time in @line_times { time <= at - 1_000_000 or at < time }
+}
+
+// How long a session that isn't waiting has been idle, or none if it's active.
+pub fn Session.idle_time(self, at: Instant) -> Int? {
+  claim (result is not none) == @is_silent_for_a_second(at)
+  claim if result is some(idle) { @is_last_line(at - idle, at) }
+
+  silence = try @silence(at)
+  if silence >= idle_after { silence } else { none }
 }
 
 pub fn build(log: LockLog, take kinds: Conflicts) -> History {

@@ -12,7 +12,7 @@ const events: [Str] = [
   "request", "request", "request", "grant", "grant", "release", "cancel", "commit",
 ]
 
-// Times are microseconds. The lines needn't make sense, and the table needn't be symmetric.
+// Times are small numbers. The lines needn't make sense, and the table needn't be symmetric.
 pub fn World.new(seed: u64) -> World {
   var rng = random.new(seed), lines = List<Line>(), at = 0
   session_count = 2 + rng.below(sessions.size - 1)
@@ -40,13 +40,16 @@ pub fn World.new(seed: u64) -> World {
 
 pub fn World.end(self) -> Int { @lines[@lines.size - 1].at }
 
-pub fn World.log_rows(self) -> Text {
+// Each unit of the model's time is written as `tick` microseconds.
+pub fn World.log_rows(self, tick: Int = 1) -> Text {
   @lines
     .map(
-      line => "0.{line.at.zero_pad(6)},s{line.session},t{line.transaction},{line.event},r{line.resource},k{line.kind}"
+      line => "{seconds(line.at * tick)},s{line.session},t{line.transaction},{line.event},r{line.resource},k{line.kind}"
     )
     .join("\n")
 }
+
+pub fn seconds(micros: Int) -> Text { "{micros / 1_000_000}.{(micros % 1_000_000).zero_pad(6)}" }
 
 pub fn World.conflict_table(self) -> Text {
   var text = ",k0,k1,k2"
@@ -170,4 +173,29 @@ pub fn World.charges(self, at: Int) -> Map<Text, Int> {
   var counts = Map<Text, Int>()
   for (owner, _) in victims { counts.increment(owner) }
   counts
+}
+
+// With these, a silence can last exactly a second, or a microsecond less.
+pub const idle_ticks: [Int] = [333_333, 500_000]
+
+// When the session's latest line was. It has to have one by then.
+pub fn World.last_heard(self, session: Int, at: Int) -> Int {
+  @lines.last_where(line => line.session == session and line.at <= at)?.at
+    else panic("the session has no line yet")
+}
+
+// The longest silence, of a second or more, during which the transaction kept someone waiting in
+// `from..to` without waiting itself. It's in microseconds.
+pub fn World.longest_idle(self, owner: Text, from: Int, to: Int, tick: Int) -> Int? {
+  session = @lines.first_where(line => line.owner() == owner)?.session else return none
+  var longest = 0
+  for at in from..to {
+    is_waiting = @tickets(@lines_until(at))
+      .any(ticket => ticket.line.session == session and not ticket.is_held)
+    if is_waiting or not @charges(at).has(owner) { continue }
+    next = @lines.first_where(line => line.session == session and line.at > at)?.at else @end()
+    longest = max(longest, (next - @last_heard(session, at)) * tick)
+  }
+
+  if longest >= 1_000_000 { longest } else { none }
 }

@@ -60,12 +60,45 @@ pub fn Culprit.peak(self, timeline: Timeline, from: Instant, to: Instant) -> Pea
   @charge(timeline).peak(from, to)
 }
 
+// The silence that follows one of the session's lines, if it was idle then and kept someone waiting
+// in view. The claims use this, and it shares no code with `longest_idle`.
+spec fn Culprit.idle_spell(self, timeline: Timeline, line: Int, from: Int, to: Int) -> Int? {
+  session = timeline.log.transactions[@transaction].session
+  times = timeline.log.sessions[session].line_times
+  start = try times.get(line)
+  end = if line + 1 < times.size { times[line + 1] } else { timeline.log.last }
+  lane = try timeline.lanes.get(session)
+  charge = try timeline.charges.get(@transaction)
+  is_idle = end - start >= 1_000_000 and lane.is_waiting.level(start) == 0
+  is_to_blame = any at in from..to { start <= at < end and charge.level(at) > 0 }
+  if is_idle and is_to_blame { end - start } else { none }
+}
+
 // The whole length of its longest idle spell during which it kept someone waiting in `from..to`.
 pub fn Culprit.longest_idle(self, timeline: Timeline, from: Instant, to: Instant) -> Int? {
+  spec lines = timeline.log.sessions[timeline.log.transactions[@transaction].session].line_times
+  claim every line in 0..lines.size {
+    if @idle_spell(timeline, line, from, to) is some(spell) {
+      result is some(longest) and spell <= longest
+    }
+  }
+
+  claim if result is some(longest) {
+    any line in 0..lines.size {
+      @idle_spell(timeline, line, from, to) is some(spell) and spell == longest
+    }
+  }
+
   session = timeline.log.transactions[@transaction].session
   times = timeline.log.sessions[session].line_times
   var spells = List<Int>()
   for position, start in times {
+    invariant every line in 0..position {
+      if @idle_spell(timeline, line, from, to) is some(spell) {
+        any found in spells { found == spell }
+      }
+    }
+
     end = times.get(position + 1) else timeline.log.last
     if end - start >= history.idle_after
         and timeline.lanes[session].is_waiting.level_at(start) == 0

@@ -40,6 +40,27 @@ test "a holder that keeps taking locks isn't idle, and nor is a deadlocked one" 
   expect ranked(samples.deadlock, 4, 5) == ["ta caused 2, peak 2", "tb caused 2, peak 2"]
 }
 
+test "of several idle spells, it's the longest that kept someone waiting in view" {
+  lines: [Str] = [
+    "0 a grant r X", "20 a grant o X", "20 b request r X", "22 a grant p X", "29 a grant q X",
+    "32 a commit",
+  ]
+  expect ranked(lines, 0, 32) == ["ta caused 12, peak 1, idle 7"]
+  expect ranked(lines, 0, 22) == ["ta caused 2, peak 1, idle 2"]
+  expect ranked(lines, 29, 32) == ["ta caused 3, peak 1, idle 3"]
+}
+
+test "the longest idle spells are those of the model" (seed: u64, a: u8, b: u8) {
+  (world, tick) = (World(seed), each(model.idle_ticks))
+  traced = Timeline(samples.from_csv(world.log_rows(tick), world.conflict_table()))
+  from = Int(a) % (world.end() + 1)
+  to = world.end() - Int(b) % (world.end() - from + 1)
+  for culprit in rank(traced, from * tick, to * tick) {
+    expect culprit.longest_idle(traced, from * tick, to * tick)
+      == world.longest_idle(transaction_name(traced.log, culprit.transaction), from, to, tick)
+  }
+}
+
 test "the ranking adds up the model's charges in each microsecond" (seed: u64, a: u8, b: u8) {
   world = World(seed)
   traced = Timeline(samples.from_csv(world.log_rows(), world.conflict_table()))

@@ -74,11 +74,10 @@ pub fn time_waited(log: History, request: LockId, at: Instant) -> Text {
 }
 
 fn activity(log: History, session: SessionId, at: Instant) -> Text {
-  if log.sessions[session].silence(at) is some(silence) and silence >= history.idle_after {
-    return "has been idle in transaction for {clock.duration(silence)}"
-  }
+  claim (result == "is active") == not log.sessions[session].is_silent_for_a_second(at)
 
-  "is active"
+  idle = log.sessions[session].idle_time(at) else return "is active"
+  "has been idle in transaction for {clock.duration(idle)}"
 }
 
 fn behind(stuck_count: Int) -> Text {

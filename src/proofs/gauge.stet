@@ -39,6 +39,7 @@ proof fn totals_add_up(gauge: Gauge, from: Int, to: Int) {
   claim running_total(gauge.points, to) - running_total(gauge.points, from)
     == gauge.level_sum(from, to)
   claim gauge.level_sum(from, to) >= 0
+  claim (gauge.level_sum(from, to) > 0) == any at in from..to { gauge.level(at) > 0 }
   decreases to - from
 
   if from < to {
