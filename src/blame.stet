@@ -14,25 +14,25 @@ spec fn is_yet_to_come(event: Step?, step: Step) -> Bool {
   }
 }
 
-spec fn was_holding(lock: Lock, step: Step) -> Bool {
+pub spec fn was_holding(lock: Lock, step: Step) -> Bool {
   not is_yet_to_come(lock.granted, step) and is_yet_to_come(lock.ended, step)
 }
 
-spec fn was_waiting(lock: Lock, step: Step) -> Bool {
+pub spec fn was_waiting(lock: Lock, step: Step) -> Bool {
   lock.requested <= step and is_yet_to_come(lock.granted, step) and is_yet_to_come(lock.ended, step)
 }
 
-spec fn may_be_blamed(kinds: Conflicts, other: Lock, waiter: Lock, step: Step) -> Bool {
+pub spec fn may_be_blamed(kinds: Conflicts, other: Lock, waiter: Lock, step: Step) -> Bool {
   was_waiting(waiter, step)
     and other.session != waiter.session
     and other.resource == waiter.resource
-    and kinds.has(waiter.kind, other.kind)
+    and kinds.is_marked(waiter.kind, other.kind)
     and (was_holding(other, step)
       or (was_waiting(other, step) and other.requested < waiter.requested))
 }
 
 // Only an upgrade may let off a request that was queued before it.
-spec fn must_be_blamed(kinds: Conflicts, other: Lock, waiter: Lock, step: Step) -> Bool {
+pub spec fn must_be_blamed(kinds: Conflicts, other: Lock, waiter: Lock, step: Step) -> Bool {
   may_be_blamed(kinds, other, waiter, step) and (was_holding(other, step) or not waiter.is_upgrade)
 }
 
@@ -60,7 +60,9 @@ fn is_ahead(other: Lock, waiter: Lock) -> Bool {
 
 // Two requests in one queue never blame each other, which would show a deadlock that wasn't there.
 pub proof fn queue_has_one_direction(kinds: Conflicts, a: Lock, b: Lock, step: Step) {
-  claim not (blocks(kinds, a, b, step) and blocks(kinds, b, a, step))
+  claim if blocks(kinds, a, b, step) returns is_a_blamed {
+    if blocks(kinds, b, a, step) returns is_b_blamed { not (is_a_blamed and is_b_blamed) }
+  }
 }
 
 spec fn has_time_until(log: History, event: Step?, at: Instant) -> Bool {
@@ -101,9 +103,13 @@ pub fn waits_at(log: History, step: Step) -> List<Wait> {
   })
 }
 
-spec fn is_fair(log: History, wait: Wait, step: Step) -> Bool {
-  waiter = log.locks[wait.lock]
-  (every id in wait.blockers { may_be_blamed(log.kinds, log.locks[id], waiter, step) })
+// The request is queued, and its blockers are all that must be blamed and only those that may be.
+pub spec fn is_fair(log: History, wait: Wait, step: Step) -> Bool {
+  waiter = log.locks.get(Int(wait.lock)) else return false
+  was_waiting(waiter, step)
+    and (every id in wait.blockers {
+      log.locks.get(Int(id)) is some(other) and may_be_blamed(log.kinds, other, waiter, step)
+    })
     and every id: LockId, other in log.locks {
       if must_be_blamed(log.kinds, other, waiter, step) { wait.blockers.has(id) }
     }

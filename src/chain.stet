@@ -1,7 +1,8 @@
 // Unfolds the waits at an instant into trees, with a row for each session. A session that waits for
 // several others is drawn once, under the one that's nearest to the head of its chain.
+import ./blame { may_be_blamed, must_be_blamed, was_holding, was_waiting }
 import ./clock { Instant }
-import ./history { History, LockId, SessionId }
+import ./history { History, LockId, SessionId, Step }
 import ./snapshot { Snapshot }
 
 // Why a session waits. `other_count` more sessions are in its way, besides the blocker's.
@@ -19,6 +20,35 @@ pub type Role =
 // `branches` draws the tree, to the left of the row's text.
 pub data Row { session: SessionId, role: Role, branches: Text = "" }
 
+// What the row says of its own session was so at that step.
+pub spec fn Row.is_fair(self, log: History, step: Step) -> Bool {
+  match @role {
+    :waiter(reason) | :deadlocked(reason) => reason.is_fair(log, @session, step)
+    :head(_) => every _id: LockId, lock in log.locks {
+      lock.session != @session or not was_waiting(lock, step)
+    }
+    :unexplained(id, _) => log.locks.get(Int(id)) is some(request)
+      and request.session == @session
+      and was_waiting(request, step)
+      and every _id: LockId, other in log.locks {
+        not must_be_blamed(log.kinds, other, request, step)
+      }
+    :deadlock(_, _) | :broken_deadlock(_) | :shown_above(_) => true
+  }
+}
+
+spec fn Link.is_fair(self, log: History, waiter: SessionId, step: Step) -> Bool {
+  request = log.locks.get(Int(@request)) else return false
+  blocker = log.locks.get(Int(@blocker)) else return false
+  request.session == waiter
+    and may_be_blamed(log.kinds, blocker, request, step)
+    and @is_held == was_holding(blocker, step)
+}
+
+pub spec fn are_fair(rows: [Row], log: History, step: Step) -> Bool {
+  every row in rows { row.is_fair(log, step) }
+}
+
 // Deeper rows aren't indented further, so that their text stays on the screen.
 const max_indent = 24
 
@@ -30,6 +60,9 @@ type Unfolding {
 
 // Deadlocks come first, and then the largest pileup.
 pub fn unfold(log: History, now: Snapshot, at: Instant) -> List<Row> {
+  proved require now.is_true_to(log)
+  claim are_fair(result, log, now.step)
+
   var unfolding = Unfolding {}
   for members in now.deadlocks { unfolding.placed.extend(members) }
   for members in now.deadlocks {
@@ -42,6 +75,10 @@ pub fn unfold(log: History, now: Snapshot, at: Instant) -> List<Row> {
 
 // The rows of a deadlock that didn't outlast its instant, from the step at which it formed.
 pub fn unfold_broken(log: History, then: Snapshot, members: [SessionId]) -> List<Row> {
+  proved require then.is_true_to(log)
+  claim are_fair(result, log, then.step)
+  claim every row in result { row.role is :broken_deadlock(_) | :deadlocked(_) }
+
   (ordered, circle) = (around_circle(log, then, members), Set.of(members))
   var rows: List<Row> = [Row { session: ordered[0], role: :broken_deadlock(ordered) }]
   for position, member in ordered {
@@ -71,6 +108,8 @@ fn around_circle(log: History, now: Snapshot, members: [SessionId]) -> List<Sess
 
 // Of two heads with as many stuck behind them, the one that has been silent for longer is first.
 fn heads(log: History, now: Snapshot, at: Instant) -> List<(SessionId, Int)> {
+  claim every head in result { not now.is_blocked(head.0) }
+
   involved = Set.of(now.waiters.keys() + now.waits.keys()).keys()
   involved
     .filter(session => not now.is_blocked(session))
@@ -82,6 +121,9 @@ fn heads(log: History, now: Snapshot, at: Instant) -> List<(SessionId, Int)> {
 }
 
 fn Unfolding.add_deadlock(edit self, log: History, now: Snapshot, members: [SessionId]) {
+  proved require now.is_true_to(log)
+  claim if are_fair(old @rows, log, now.step) { are_fair(@rows, log, now.step) }
+
   @rows.push(Row { session: members[0], role: :deadlock(members, now.count_behind(members)) })
   @place_waiters(now, members)
   circle = Set.of(members)
@@ -94,11 +136,16 @@ fn Unfolding.add_deadlock(edit self, log: History, now: Snapshot, members: [Sess
 }
 
 fn Unfolding.add_head(edit self, log: History, now: Snapshot, head: SessionId, stuck_count: Int) {
+  proved require not now.is_blocked(head)
+  proved require now.is_true_to(log)
+  claim if are_fair(old @rows, log, now.step) { are_fair(@rows, log, now.step) }
+
   role: Role = match now.waits.get(head) {
     some(requests) => :unexplained(requests[0].lock, stuck_count)
     none => :head(stuck_count)
   }
 
+  prove Row { session: head, role }.is_fair(log, now.step)
   @rows.push(Row { session: head, role })
   above = now.directly_behind(head).filter(waiter => @placed.has(waiter))
   @place_waiters(now, [head])
@@ -131,6 +178,9 @@ fn Unfolding.add_descendants(
   indent: Str,
   has_sequel: Bool,
 ) {
+  proved require now.is_true_to(log)
+  claim if are_fair(old @rows, log, now.step) { are_fair(@rows, log, now.step) }
+
   var path: List<Visit> = [Visit { parent: root, indent }]
   while path.pop() is some(visit) {
     children = @children.get(visit.parent) else panic("its waiters have been placed")
@@ -158,16 +208,16 @@ fn deeper(indent: Str, is_last: Bool) -> Text {
 }
 
 fn link(log: History, now: Snapshot, waiter: SessionId, is_parent: fn(SessionId) -> Bool) -> Link {
-  requests = now.waits.get(waiter) else panic("only a waiter has a link")
-  var blamed = Set<SessionId>()
-  for wait in requests {
-    for blocker in wait.blockers { blamed.add(log.locks[blocker].session) }
-  }
+  claim if now.is_true_to(log) { result.is_fair(log, waiter, now.step) }
+  claim now.directly_ahead(log, waiter).has(log.locks[result.blocker].session)
+  claim result.other_count == now.directly_ahead(log, waiter).size - 1
 
+  requests = now.waits.get(waiter) else panic("only a waiter has a link")
+  other_count = now.directly_ahead(log, waiter).size - 1
   for wait in requests {
     blocker = wait.blockers.first_where(id => is_parent(log.locks[id].session)) else continue
     is_held = log.locks[blocker].is_held(now.step)
-    return Link { request: wait.lock, blocker, is_held, other_count: blamed.size - 1 }
+    return Link { request: wait.lock, blocker, is_held, other_count }
   }
 
   panic("a waiter is only placed under a session that blocks it")

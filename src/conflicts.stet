@@ -7,7 +7,16 @@ pub type Kind = index of Conflicts.names
 pub type Conflicts { pub readonly names: List<Text>, rows: List<List<Bool>> }
 
 // Whether a request for `wanted` has to wait for another session's `other`.
-pub fn Conflicts.has(self, wanted: Kind, other: Kind) -> Bool { @rows[Int(wanted)][Int(other)] }
+pub fn Conflicts.has(self, wanted: Kind, other: Kind) -> Bool {
+  claim result == @is_marked(wanted, other)
+
+  @rows[Int(wanted)][Int(other)]
+}
+
+// The table has an X in the row of `wanted` and the column of `other`.
+pub spec fn Conflicts.is_marked(self, wanted: Kind, other: Kind) -> Bool {
+  @rows.get(Int(wanted)) is some(row) and row.get(Int(other)) is some(true)
+}
 
 pub fn Conflicts.find(self, name: Str) -> Kind? { Kind.at(@names, try position(@names, name)) }
 

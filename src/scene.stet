@@ -20,6 +20,13 @@ pub type Scene {
 
 // Some databases break a deadlock as soon as it forms, so those that are already over come first.
 fn rows_at(traced: Timeline, at: Instant) -> List<Row> {
+  claim every row in result {
+    row.is_fair(traced.log, traced.log.step_at(at))
+      or (row.role is :deadlocked(_) and any position, change in traced.log.changes {
+        change.at == at and row.is_fair(traced.log, position + 1)
+      })
+  }
+
   now = Snapshot(traced.log, traced.log.step_at(at))
   var shown = now.deadlocks.map(members => Set.of(members)), rows = List<Row>()
 

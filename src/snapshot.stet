@@ -1,7 +1,7 @@
 // The waits between sessions at one step of the log, and where their chains end.
 import graph
 import ./blame { Wait }
-import ./history { History, SessionId, Step }
+import ./history { History, LockId, SessionId, Step }
 
 pub data Snapshot {
   step: Step,
@@ -13,7 +13,23 @@ pub data Snapshot {
   deadlocks: List<List<SessionId>>,
 }
 
+// It has each session's own requests, all of them, with the right blockers.
+pub spec fn Snapshot.is_true_to(self, log: History) -> Bool {
+  (every session, requests in @waits {
+    every wait in requests {
+      blame.is_fair(log, wait, @step) and log.locks[wait.lock].session == session
+    }
+  })
+    and every id: LockId, lock in log.locks {
+      if blame.was_waiting(lock, @step) {
+        @waits.get(lock.session) is some(requests) and any wait in requests { wait.lock == id }
+      }
+    }
+}
+
 pub fn Snapshot.new(log: History, step: Step) -> Snapshot {
+  claim result.step == step and result.is_true_to(log)
+
   waits = blame.waits_at(log, step).group_by(wait => log.locks[wait.lock].session)
   var waiters = Map<SessionId, List<SessionId>>()
   for session, requests in waits {
@@ -47,6 +63,44 @@ fn find_deadlocks(log: History, waiters: Map<SessionId, List<SessionId>>) -> Lis
 
 pub fn Snapshot.directly_behind(self, session: SessionId) -> [SessionId] {
   if @waiters.get(session) is some(behind) { behind[..] } else { [] }
+}
+
+spec fn has_lock_among(log: History, session: SessionId, ids: [LockId]) -> Bool {
+  any id in ids {
+    log.locks.get(Int(id)) is some(lock) and lock.session == session
+  }
+}
+
+spec fn is_blamed_by(log: History, session: SessionId, requests: [Wait]) -> Bool {
+  any wait in requests { has_lock_among(log, session, wait.blockers) }
+}
+
+// The sessions that are in this one's way.
+pub fn Snapshot.directly_ahead(self, log: History, session: SessionId) -> Set<SessionId> {
+  claim every other: SessionId {
+    result.has(other)
+      == (@waits.get(session) is some(requests) and is_blamed_by(log, other, requests))
+  }
+
+  var ahead = Set<SessionId>()
+  requests = @waits.get(session) else return ahead
+  for done, wait in requests {
+    invariant every other: SessionId {
+      ahead.has(other) == is_blamed_by(log, other, requests[..done])
+    }
+
+    for seen, blocker in wait.blockers {
+      invariant every other: SessionId {
+        ahead.has(other)
+          == (is_blamed_by(log, other, requests[..done])
+            or has_lock_among(log, other, wait.blockers[..seen]))
+      }
+
+      ahead.add(log.locks[blocker].session)
+    }
+  }
+
+  ahead
 }
 
 // Whether the log shows anything in the session's way.

@@ -27,13 +27,20 @@ pub fn Lane.has_deadlock_in(self, from: Int, to: Int) -> Bool {
 // A circular wait formed at this step, or took in another session.
 pub data Deadlock { at: Instant, step: Step, members: List<SessionId> }
 
-pub data Timeline {
-  log: History,
-  lanes: SideTable<SessionId, Lane>,
-  waiting_count: Gauge = Gauge(),
-  charges: Map<TransactionId, Gauge> = Map(),
-  deadlocks: List<Deadlock> = [],
+pub type Timeline {
+  pub readonly log: History,
+  pub readonly lanes: SideTable<SessionId, Lane>,
+  pub readonly waiting_count: Gauge = Gauge(),
+  pub readonly charges: Map<TransactionId, Gauge> = Map(),
+  pub readonly deadlocks: List<Deadlock> = [],
 }
+  // Each deadlock has the time of its step, and they're in order.
+  claim every deadlock in @deadlocks {
+    1 <= deadlock.step <= @log.changes.size and @log.changes[deadlock.step - 1].at == deadlock.at
+  }
+  claim every j in 0..@deadlocks.size {
+    every i in 0..j { @deadlocks[i].at <= @deadlocks[j].at }
+  }
 
 pub fn Timeline.new(take log: History) -> Timeline {
   lanes = SideTable<SessionId, Lane>.filled(log.sessions, Lane {})
@@ -45,6 +52,11 @@ pub fn Timeline.new(take log: History) -> Timeline {
 
 // The deadlocks that formed in `from..to`.
 pub fn Timeline.deadlocks_in(self, from: Int, to: Int) -> [Deadlock] {
+  claim every deadlock in result { from <= deadlock.at < to and @deadlocks.has(deadlock) }
+  claim every deadlock in @deadlocks {
+    if from <= deadlock.at < to { result.has(deadlock) }
+  }
+
   earlier = @deadlocks[..@deadlocks.partition_point(deadlock => deadlock.at < to)]
   earlier[earlier.partition_point(deadlock => deadlock.at < from)..]
 }
@@ -81,9 +93,13 @@ type Replay {
 }
 
 fn Timeline.trace_blame(edit self) {
+  proved require @deadlocks.is_empty()
+
   is_contested = lock_table.find_contested(@log)
   var replay = Replay { locks: LockTable(@log) }
   for step in 1..=@log.changes.size {
+    invariant every deadlock in @deadlocks { deadlock.step < step }
+
     change = @log.changes[step - 1]
     if is_contested[change.lock] {
       @apply(edit replay, @log.locks[change.lock], step, change.at)
@@ -98,6 +114,10 @@ fn Timeline.trace_blame(edit self) {
 // A change to a lock can alter the pileups of the sessions ahead of its owner, and can make or
 // unmake heads of those directly behind it. Nobody else needs counting again.
 fn Timeline.apply(edit self, edit replay: Replay, lock: Lock, step: Step, at: Instant) {
+  proved require 1 <= step <= @log.changes.size and @log.changes[step - 1].at == at
+  proved require every deadlock in @deadlocks { deadlock.step < step }
+  claim every deadlock in @deadlocks { deadlock.step <= step }
+
   circle_before = replay.mark_stale(@log, lock)
   replay.locks.advance(@log, step)
   circle = replay.mark_stale(@log, lock)
