@@ -61,6 +61,21 @@ test "of two holders the idler comes first, and an unexplained wait comes last" 
   ]
 }
 
+test "+N more counts each other session in the way once, over all of a waiter's requests" {
+  lines: [Str] = [
+    "0 a grant r S", "0 b grant r S", "0 b grant q S", "0 c grant r S", "0 d grant q S",
+    "0 e request r X", "0 e request q X",
+  ]
+  expect drawn(lines, 0)[1] == "     0s └ e wants X on r, a holds S (+3 more)"
+}
+
+test "the largest pileup comes first, even if its head isn't the idlest" {
+  lines: [Str] = [
+    "0 a grant r X", "0 b request r X", "5 c grant q X", "5 d request q S", "5 e request q S",
+  ]
+  expect drawn(lines, 5)[0] == "        c is active, with 2 stuck behind it"
+}
+
 test "a long chain is drawn to its end, without running off the screen" {
   var lines = List<Text>()
   for n in 0..300 {

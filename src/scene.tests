@@ -1,6 +1,7 @@
 import ./clock { second }
 import ./model { World }
 import ./samples
+import ./wording
 
 test "a scene opens on the worst pileup, and follows the viewport" {
   var scene = Scene(Timeline(samples.history_of(samples.pileup)))
@@ -8,6 +9,17 @@ test "a scene opens on the worst pileup, and follows the viewport" {
   expect scene.rows.value.size == 4 and scene.culprits.value.size == 2
   scene.look(scene.view.jumped_to(10 * second).zoomed_in())
   expect scene.rows.value.size == 2 and scene.culprits.value.size == 1
+}
+
+test "each member of a deadlock that's broken at once is shown waiting for the other" {
+  traced = Timeline(samples.history_of(samples.brief_deadlock))
+  drawn = rows_at(traced, 2 * second)
+    .map(row => wording.chain_row(traced.log, row, 2 * second).map(run => run.text).join(""))
+  expect drawn == [
+    "        DEADLOCK of a, b, broken in this same instant",
+    "   1.0s ├ a wants X on q, b holds X",
+    "     0s └ b wants X on r, a holds X",
+  ]
 }
 
 test "an instant shows each circle that the model has in it, and no other" (seed: u64) {
