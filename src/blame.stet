@@ -1,7 +1,7 @@
 // Who is waiting for whom.
 import ./clock { Instant }
 import ./conflicts { Conflicts }
-import ./history { History, Lock, LockId, ResourceId, Step }
+import ./history { History, Lock, LockId, ResourceId, SessionId, Step }
 
 // A request that's queued, and the locks that are in its way. There may be none in the log.
 pub data Wait { lock: LockId, blockers: List<LockId> }
@@ -101,6 +101,26 @@ pub fn waits_at(log: History, step: Step) -> List<Wait> {
       other => blocks(log.kinds, log.locks[other], log.locks[waiter], step)
     ),
   })
+}
+
+// One session's requests at an instant.
+pub fn waits_of(log: History, session: SessionId, at: Instant) -> List<Wait> {
+  claim every wait in result { is_fair(log, wait, log.step_at(at)) }
+  claim every id: LockId, lock in log.locks {
+    (lock.session == session and was_waiting(lock, log.step_at(at)))
+      == any wait in result { wait.lock == id }
+  }
+
+  waits_at(log, log.step_at(at)).filter(wait => log.locks[wait.lock].session == session)
+}
+
+pub fn held_by(log: History, session: SessionId, at: Instant) -> List<LockId> {
+  claim every id: LockId, lock in log.locks {
+    (lock.session == session and was_holding(lock, log.step_at(at))) == result.has(id)
+  }
+
+  step = log.step_at(at)
+  locks_where(log, lock => lock.session == session and lock.is_held(step))
 }
 
 // The request is queued, and its blockers are all that must be blamed and only those that may be.

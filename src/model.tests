@@ -61,8 +61,9 @@ pub fn World.conflict_table(self) -> Text {
   text
 }
 
-// `number` is the position of the line that asked for it.
-pub data Ticket { number: Int, line: Line, is_held: Bool, is_upgrade: Bool }
+// `number` is the position of the line that asked for it. It has been queued, or held, `since`
+// then.
+pub data Ticket { number: Int, line: Line, is_held: Bool, is_upgrade: Bool, since: Int }
 
 pub fn Line.owner(self) -> Text { "s{@session} t{@transaction}" }
 pub fn Line.lock_name(self) -> Text { "{@owner()} r{@resource} k{@kind}" }
@@ -80,13 +81,23 @@ pub fn World.tickets(self, line_count: Int) -> List<Ticket> {
 
     found = tickets.find_where(ticket => ticket.is_beside(line) and ticket.line.kind == line.kind)
     if found is some(at) {
-      if line.event == "grant" { tickets[at].is_held = true }
+      if line.event == "grant" and not tickets[at].is_held {
+        tickets[at].is_held = true
+        tickets[at].since = line.at
+      }
+
       if line.event == "release" or (line.event == "cancel" and not tickets[at].is_held) {
         tickets.remove(at)
       }
     } else if line.event is "request" | "grant" {
       is_upgrade = tickets.any(ticket => ticket.is_held and ticket.is_beside(line))
-      tickets.push(Ticket { number, line, is_held: line.event == "grant", is_upgrade })
+      tickets.push(Ticket {
+        number,
+        line,
+        is_held: line.event == "grant",
+        is_upgrade,
+        since: line.at,
+      })
     }
   }
 

@@ -38,10 +38,8 @@ fn table_warnings(log: History) -> List<Text> {
 
 // All that a session wants and holds at an instant, and every lock that's in its way.
 pub fn session_locks(log: History, session: SessionId, at: Instant) -> Page {
-  step = log.step_at(at)
   var lines = List<Text>()
-  for wait in blame.waits_at(log, step) {
-    if log.locks[wait.lock].session != session { continue }
+  for wait in blame.waits_of(log, session, at) {
     lines.push(describe(log, wait.lock, at))
     if wait.blockers.is_empty() { lines.push("  The log has nothing in its way.") }
     for blocker in wait.blockers {
@@ -49,15 +47,15 @@ pub fn session_locks(log: History, session: SessionId, at: Instant) -> Page {
     }
   }
 
-  for id: LockId, lock in log.locks {
-    if lock.session == session and lock.is_held(step) { lines.push(describe(log, id, at)) }
-  }
-
+  for id in blame.held_by(log, session, at) { lines.push(describe(log, id, at)) }
   if lines.is_empty() { lines.push("It has no locks or requests.") }
   Page { title: "Session {log.sessions[session].name} at {log.notation.exact(at)}", lines }
 }
 
 fn describe(log: History, id: LockId, at: Instant) -> Text {
+  claim if blame.was_holding(log.locks[id], log.step_at(at)) { result.starts_with("has held ") }
+  claim if blame.was_waiting(log.locks[id], log.step_at(at)) { result.starts_with("has wanted ") }
+
   lock = log.locks[id]
   transaction = "transaction {log.transactions[lock.transaction].name}"
   if lock.granted is some(grant) and log.time_of(grant) <= at {

@@ -1,0 +1,53 @@
+import ./clock { second }
+import ./model { Ticket, World }
+import ./samples { history_of, pileup }
+
+fn page_of(log: History, name: Str, at: Instant) -> List<Text> {
+  position = log.sessions.find_where(session => session.name == name) else panic("no such session")
+  session_locks(log, SessionId.at(log.sessions, position), at).lines
+}
+
+test "a lock is wanted until its grant, held from then, and gone at its release" {
+  log = history_of(pileup)
+  expect page_of(log, "b", 60 * second - 1) == [
+    "has wanted X on orders for 49.9s, in transaction tb",
+    "  a has held S on orders for 59.9s, in transaction ta",
+  ]
+  expect page_of(log, "b", 60 * second) == ["has held X on orders for 0s, in transaction tb"]
+  expect page_of(log, "b", each(10 * second - 1, 70 * second)) == ["It has no locks or requests."]
+}
+
+test "a session's page leaves out those who wait for it" {
+  expect page_of(history_of(pileup), "a", 30 * second)
+    == ["has held S on orders for 30.0s, in transaction ta"]
+}
+
+fn described(ticket: Ticket, at: Int) -> Text {
+  (line, verb) = (ticket.line, if ticket.is_held { "held" } else { "wanted" })
+  "has {verb} k{line.kind} on r{line.resource} for {clock.duration(at - ticket.since)}, in transaction t{line.transaction}"
+}
+
+fn model_page(world: World, session: Int, at: Int) -> List<Text> {
+  tickets = world.tickets(world.lines_until(at))
+  own = tickets.filter(ticket => ticket.line.session == session)
+  if own.is_empty() { return ["It has no locks or requests."] }
+  var lines = List<Text>()
+  for request in own.filter(ticket => not ticket.is_held) {
+    lines.push(described(request, at))
+    blockers = tickets.filter(other => world.blocks(other, request))
+    if blockers.is_empty() { lines.push("  The log has nothing in its way.") }
+    lines += blockers.map(other => "  s{other.line.session} {described(other, at)}")
+  }
+
+  lines + own.filter(ticket => ticket.is_held).map(ticket => described(ticket, at))
+}
+
+test "every session's page at every instant is the model's" (seed: u64) {
+  world = World(seed)
+  log = samples.from_csv(world.log_rows(), world.conflict_table())
+  for session in Set.of(world.lines.map(line => line.session)) {
+    for at in 0..=world.end() {
+      expect page_of(log, "s{session}", at) == model_page(world, session, at)
+    }
+  }
+}
