@@ -210,3 +210,28 @@ pub fn World.longest_idle(self, owner: Text, from: Int, to: Int, tick: Int) -> I
 
   if longest >= 1_000_000 { longest } else { none }
 }
+
+// `caused` and `idle` are in microseconds.
+pub data Standing { owner: Text, caused: Int, stuck: Int, idle: Int? }
+
+// The ranking for the microseconds `from..to`, which needn't be whole ticks.
+pub fn World.ranking(self, from: Int, to: Int, tick: Int) -> List<Standing> {
+  (first, end) = (from / tick, to.ceil_div(tick))
+  var standings = Map.of(
+    @lines,
+    line => (line.owner(), Standing { owner: line.owner(), caused: 0, stuck: 0, idle: none }),
+  )
+  for at in first..end {
+    time_in_view = min((at + 1) * tick, to) - max(at * tick, from)
+    for owner, count in @charges(at) {
+      edit standing = standings.get(owner) else panic("an owner has a line")
+      standing.caused += count * time_in_view
+      standing.stuck = max(standing.stuck, count)
+    }
+  }
+
+  standings.values()
+    .filter(standing => standing.caused > 0)
+    .map(standing => Standing { ..standing, idle: @longest_idle(standing.owner, first, end, tick) })
+    .sorted_by(standing => -standing.caused)
+}

@@ -17,6 +17,10 @@ fn screen(lines: [Str], typed: Str, size: (Int, Int) = (80, 24)) -> Text {
   render(edit state, typed, size)
 }
 
+fn keys_from(typeable: Str, choices: [u8]) -> Text {
+  choices.map(choice => "{Char(typeable[Int(choice) % typeable.size])}").join("")
+}
+
 fn cursor_after(lines: [Str], typed: Str) -> Text {
   screen(lines, typed).words().first() else panic("the header begins with the time")
 }
@@ -55,6 +59,37 @@ test "zooming out brings more of the waiting into the ranking" {
   expect close.contains("50.0s      3  a · ta  idle 1m00s") and not close.contains("b · tb")
   far = screen(pileup, "++--", each((80, 24), (150, 24)))
   expect far.contains("2m00s      3  a · ta  idle 1m00s") and far.contains("20.0s      2  b · tb")
+}
+
+test "the ranking's stuck column is the most that were stuck in view" {
+  expect screen(pileup, "g15\r+++").contains("10.0s      1  a · ta")
+}
+
+// The lines between the ranking's heading and the hints, with single spaces.
+fn ranking_lines(text: Str) -> List<Text> {
+  lines = text.lines()
+  heading = lines.find_where(line => line.contains("session · transaction")) else return []
+  lines[heading + 1..lines.size - 1]
+    .filter(line => not line.is_blank())
+    .map(line => line.trim_prefix(palette.selection_mark).words().list().join(" "))
+}
+
+test "after any scrolling and zooming, the header and the ranking are the model's" (
+  seed: u64,
+  choices: [u8; 5],
+) {
+  (world, tick) = (World(seed), model.idle_ticks[Int(seed % 2)])
+  var state = App(samples.from_csv(world.log_rows(tick), world.conflict_table()))
+  text = render(edit state, keys_from("hlHL,.dw+++-", choices), (80, 90))
+  view = state.scene.view
+  waiting =
+    world.tickets(world.lines_until(view.cursor / tick)).filter(ticket => not ticket.is_held)
+  waiting_count = Set.of(waiting.map(ticket => ticket.line.session)).size
+  expect text.contains("s  {waiting_count} waiting  {clock.duration(view.to - view.from)} in view")
+  expect ranking_lines(text) == world.ranking(view.from, view.to, tick).map(row => {
+    idle = if row.idle is some(spell) { " idle {clock.duration(spell)}" } else { "" }
+    "{clock.duration(row.caused)} {row.stuck} {row.owner.replace(" ", " · ")}{idle}"
+  })
 }
 
 test "the panes share one selected session" {
@@ -149,10 +184,9 @@ test "an instant looks the same going forward, going backward and jumping" (seed
 }
 
 test "any keys work on a screen of any size" (seed: u64, choices: [u8; 20], columns: u8, rows: u8) {
-  typeable = "hlHL,.gdDw+++-0\tjk\r\r!?"
+  typed = keys_from("hlHL,.gdDw+++-0\tjk\r\r!?", choices)
   world = World(seed)
-  var state = App(samples.from_csv(world.log_rows(), world.conflict_table())), typed = ""
-  for choice in choices { typed.push_char(Char(typeable[Int(choice) % typeable.size])) }
+  var state = App(samples.from_csv(world.log_rows(), world.conflict_table()))
   _ = render(edit state, typed, (Int(columns), Int(rows) % 50))
   expect state.log().first <= state.cursor() <= state.log().last
 }

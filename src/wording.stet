@@ -49,6 +49,10 @@ pub fn chain_row(log: History, row: Row, at: Instant) -> List<Run> {
 pub const ranking_heading = "waiting  stuck  session · transaction"
 
 pub fn ranking_row(traced: Timeline, culprit: Culprit, view: Viewport) -> List<Run> {
+  // These columns are worked out here, so the scene's claim about the ranking doesn't cover them.
+  claim before Culprit.peak(_, _, from, to) { from == view.from and to == view.to }
+  claim before Culprit.longest_idle(_, _, from, to) { from == view.from and to == view.to }
+
   transaction = traced.log.transactions[culprit.transaction]
   stuck = "{culprit.peak(traced, view.from, view.to).level}"
   idle = match culprit.longest_idle(traced, view.from, view.to) {
