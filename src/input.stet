@@ -8,6 +8,16 @@ pub Problem is Shown {
   fn text(self) -> Text { "line {@line}: {@message}" }
 }
 
+pub fn text_of(bytes: [u8]) -> Str {
+  bytes.utf8() else {
+    offset = bytes.find_invalid_utf8() else panic("it isn't valid")
+    fail Problem {
+      line: bytes[..offset].count(byte => byte == '\n') + 1,
+      message: "it isn't UTF-8 text",
+    }
+  }
+}
+
 // Calls `handle` with the line number and the trimmed cells of each row that isn't blank.
 pub fn each_row(text: Str, handle: fn(Size, [Str]) fails Problem) {
   var reader = csv.reader(text, ',')

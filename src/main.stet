@@ -31,8 +31,8 @@ const screen_options = ui.Options { uses_mouse: false, uses_alt: false }
 type Unreadable { message: LogLine }
 
 fn load<T: Owned>(file: cli.File, parse: fn(Str) -> T fails Problem) -> T {
-  text = io.read_text(file.path()) catch e { fail Unreadable { message: "{e}" } }
-  parse(text) catch problem {
+  bytes = io.read(file.path()) catch e { fail Unreadable { message: "{e}" } }
+  parse(input.text_of(bytes)) catch problem {
     fail Unreadable { message: system.unquoted_line("{file.path().display()}: {problem}") }
   }
 }

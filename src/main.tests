@@ -51,6 +51,16 @@ test "a mistake in the table is reported with its file and line" {
   expect Log.lines == ["blocked: kinds.csv: line 2: expected 2 cells, but found 1"]
 }
 
+test "a line that isn't UTF-8 is reported by its number" {
+  Fs.files["log.csv"] = concat([
+    "time,session,transaction,event,resource,kind\n1,é,t,commit,,\n2,a,t,grant,caf",
+    [0xe9],
+    ",X\n",
+  ])
+  expect main() == 1
+  expect Log.lines == ["blocked: log.csv: line 3: it isn't UTF-8 text"]
+}
+
 test "a missing file is reported" {
   _ = Fs.files.swap_remove("kinds.csv")
   expect main() == 1
