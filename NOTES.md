@@ -21,7 +21,7 @@
 - A transaction is known by its session and its name. A session never blocks itself.
 - Asking again for a lock that's held or queued changes nothing, and one release frees it. Releasing a queued request gives it up.
 - A lock or a wait that's never ended lasts until the log's last line.
-- A release or a cancel that follows its transaction's commit gets no warning.
+- A release or a cancel gets no warning if its transaction's commit ended that lock, and it hasn't been asked for again since.
 - A conflict that goes only one way is used as written, with a warning.
 - A head is a session with nothing in its way, or a member of a deadlock. If a waiter is stuck behind several heads, each is charged in full.
 - A deadlock has every session that's on a circle with the others. One that takes in another session counts as a new deadlock. One that forms and is broken at the same time is still shown at that instant.

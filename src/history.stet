@@ -230,6 +230,7 @@ fn Builder.request(edit self, at: Instant, key: LockKey) {
   lock = LockId.at(@history.locks, @history.locks.size - 1)
   @history.changes.push(Change { at, lock })
   @open_locks[key] = lock
+  _ = @ended_by_finish.swap_remove(key)
   @requested_by.get_or_insert(key.transaction, []).push(lock)
 }
 

@@ -49,6 +49,21 @@ test "releases may follow the commit" {
   expect history_of(["1 a grant r X", "2 a commit", "2 a release r X"]).warnings.is_empty()
 }
 
+test "a commit only excuses the locks that it ended, until they're taken again" {
+  log = history_of([
+    "1 a grant r X", "2 a commit", "2 a release q X", "3 a grant r X", "4 a release r X",
+    "5 a release r X",
+  ])
+  expect log.warnings.map(warning => warning.line) == [4, 7]
+}
+
+test "the lines that get a warning are those of the model" (seed: u64) {
+  world = World(seed)
+  log = samples.from_csv(world.log_rows(), world.conflict_table())
+  expect log.warnings.map(warning => warning.line)
+    == world.stray_lines().map(position => position + 2)
+}
+
 test "sessions are in numerical order, and know how long they've been silent" {
   log = history_of(["1 10 grant r S", "2 9 grant r S", "5 9 grant r S"])
   expect log.sessions.map(session => session.name) == ["9", "10"]

@@ -40,3 +40,34 @@ test "any text is read, or refused at a line that exists" (cells: [Text; 6]) {
   text = "{heading}{cells.join(",")}"
   _ = parsed(text) catch problem { expect 1 <= problem.line <= text.count("\n") + 1 }
 }
+
+table Filler  | row: Str                 | is_event: Bool {
+  event       | "1,a,t,grant,r,X"        | true
+  two_lines   | "1,a,t,grant,\"r\nq\",X" | true
+  blank       | ""                       | false
+  empty_cells | " ,,,,,"                 | false
+}
+
+const bad_rows: [Str] = [
+  "?", ",,,,,X", "1,a,t,grant,r", "1,a,t,grant,r,X,", ",a,t,commit,,", "1,a,,commit,,",
+  "1,a,t,,r,X", "1,a,t,release,r,", "# note", "time,session,transaction,event,resource,kind",
+  "1,a,t,grant,\"r,X",
+]
+
+test "no line is dropped, and a bad one is refused by its own number" (
+  rows: List<Filler>,
+  pick: u8,
+  is_crlf: Bool,
+) {
+  line_end = if is_crlf { "\r\n" } else { "\n" }
+  var text = "{heading}1,a,t,commit,,{line_end}", event_lines: List<Int> = [2]
+  for filler in rows {
+    if filler.is_event { event_lines.push(text.count("\n") + 1) }
+    text += filler.row + line_end
+  }
+
+  expect parsed(text).entries.map(entry => entry.line) == event_lines
+  bad_row = bad_rows[Int(pick) % bad_rows.size]
+  expect refusal("{text}{bad_row}{line_end}2,a,t,commit,,")
+    .starts_with("line {text.count("\n") + 1}: ")
+}

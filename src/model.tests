@@ -104,6 +104,26 @@ pub fn World.tickets(self, line_count: Int) -> List<Ticket> {
   tickets
 }
 
+// The positions of the releases and cancels that end nothing, unless a commit was the last to end
+// that lock.
+pub fn World.stray_lines(self) -> List<Int> {
+  var stray = List<Int>(), ended_by = Map<Text, Text>()
+  for number, line in @lines {
+    (before, after) = (@tickets(number), @tickets(number + 1))
+    for ticket in before {
+      if not after.any(kept => kept.number == ticket.number) {
+        ended_by[ticket.line.lock_name()] = line.event
+      }
+    }
+
+    if line.event is not "release" | "cancel" or after.size < before.size { continue }
+    is_held = before.any(ticket => ticket.line.lock_name() == line.lock_name())
+    if is_held or ended_by.get(line.lock_name()) != some("commit") { stray.push(number) }
+  }
+
+  stray
+}
+
 fn Line.has_owner_of(self, other: Line) -> Bool {
   @session == other.session and @transaction == other.transaction
 }
