@@ -30,4 +30,6 @@ test "durations" {
   expect [0, 999, 1000, 1_250_000, 59_999_999, 245 * second, 3 * hour + minute].map(
     n => duration(n)
   ) == ["0s", "999µs", "1ms", "1.2s", "59.9s", "4m05s", "3h01m"]
+  expect [second, minute, hour - 1, hour].map(n => duration(n))
+    == ["1.0s", "1m00s", "59m59s", "1h00m"]
 }

@@ -22,6 +22,19 @@ test "each member of a deadlock that's broken at once is shown waiting for the o
   ]
 }
 
+test "a deadlock that grows and is broken in one instant is shown once" {
+  traced = Timeline(samples.history_of([
+    "0 a grant r X", "0 b grant q X", "1 a request q X", "1 b request r X", "1 c request r X",
+    "1 c grant p X", "1 a request p X", "1 a abort",
+  ]))
+  groups = rows_at(traced, second).filter_map(row => {
+    :broken_deadlock(members) = row.role else return none
+    samples.session_names(traced.log, members.sorted())
+  })
+
+  expect groups == ["a b c"]
+}
+
 test "an instant shows each circle that the model has in it, and no other" (seed: u64) {
   world = World(seed)
   traced = Timeline(samples.from_csv(world.log_rows(), world.conflict_table()))

@@ -27,7 +27,7 @@ fn cursor_after(lines: [Str], typed: Str) -> Text {
 
 test "it opens on the worst pileup" {
   text = screen(pileup, "")
-  expect text.starts_with(" 30.000s  3 waiting  1m20s in view")
+  expect text.lines()[0].trim_end() == " 30.000s  3 waiting  1m20s in view"
   expect text.contains("a has been idle in transaction for 30.0s, with 3 stuck behind it")
 }
 
@@ -61,8 +61,25 @@ test "zooming out brings more of the waiting into the ranking" {
   expect far.contains("2m00s      3  a · ta  idle 1m00s") and far.contains("20.0s      2  b · tb")
 }
 
-test "the ranking's stuck column is the most that were stuck in view" {
+// a's pileup and its silences are larger both before and after 40s to 60s.
+const lull: [Str] = [
+  "0 a grant r X", "0 b request r S", "0 c request r S", "0 d request r S", "35 b abort",
+  "35 c abort", "40 a grant p S", "45 a grant q S", "52 a grant s S", "55 b request r S",
+  "60 a grant t S", "65 c request r S", "65 e request r S", "80 a commit",
+]
+
+const view_of_lull = "g50\r++"
+
+test "the ranking's stuck and idle columns are for the range in view" {
   expect screen(pileup, "g15\r+++").contains("10.0s      1  a · ta")
+  expect screen(lull, view_of_lull).contains("25.0s      2  a · ta  idle 8.0s")
+}
+
+test "the worst moment is the worst in view, and its head is selected" {
+  expect cursor_after(lull, view_of_lull + each("w", "\t\t\r")) == "55.000s"
+  expect cursor_after(pileup, "g20\r++w") == "30.000s"  // at the view's very edge
+  expect marked(screen(pileup, "jjjw")) == ["a", "a", "a"]
+  expect marked(screen(samples.deadlock, "jjd"))[0] == "a"
 }
 
 // The lines between the ranking's heading and the hints, with single spaces.
@@ -153,6 +170,7 @@ test "g goes to a time, or says why it can't" {
     == "12.500s"
   expect screen(pileup, "g{each("", "q", "+", "14:00")}\r").contains("That isn't a time.")
   expect screen(pileup, "g{each("81", "-1m")}\r").contains("That's outside the log.")
+  expect cursor_after(pileup, "g80\r") == "80.000s"
   expect screen(pileup, "g5\x1b") == screen(pileup, "")
 }
 
