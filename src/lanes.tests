@@ -1,7 +1,8 @@
+import ./model { World }
 import ./samples { history_of }
 
-fn drawn(state: App) -> List<Text> {
-  var frame = Frame((50, 7))
+fn drawn(state: App, size: (Int, Int) = (50, 7)) -> List<Text> {
+  var frame = Frame(size)
   draw(edit frame, state, 0)
   frame.text().lines()[1..].map(line => copy line.trim_end())
 }
@@ -29,4 +30,61 @@ test "the axis of a long log has dates, apart from one that would be cut off" {
   state =
     App(history_of(["2027-01-01T09:00:00+05:30 a grant r X", "2027-01-04T09:00:00+05:30 a commit"]))
   expect drawn(state)[0] == "                 ╷2027-01-02  ╷2027-01-03"
+}
+
+test "the axis follows a zoomed view" {
+  var state = App(history_of(samples.pileup))
+  state.scene.look(state.scene.view.jumped_to(42 * second).zoomed_in().zoomed_in())
+  expect (state.scene.view.from, state.scene.view.to) == (32 * second, 52 * second)
+  expect drawn(state)[0] == "              ╷35s      ╷40s      ╷45s      ╷50s"
+}
+
+test "a name has the color of the cursor's own instant" {
+  var state = App(history_of(samples.pileup))
+  (at, expected) = each((9, Activity.absent), (59, Activity.waiting), (60, Activity.blocking))
+  state.scene.look(state.scene.view.jumped_to(at * second))
+  var frame = Frame((50, 7))
+  draw(edit frame, state, 0)
+  expect frame.runs()[first_lane_row + 1].first_where(run => run.text.contains("b"))?.style
+    == some(expected.style)
+}
+
+// What each session is doing in the model at each instant, as a lane's glyph.
+fn model_glyphs(world: World) -> Map<(Text, Int), Text> {
+  var glyphs = Map<(Text, Int), Text>()
+  for at in 0..=world.end() {
+    tickets = world.tickets(world.lines_until(at))
+    for ticket in tickets { glyphs[("s{ticket.line.session}", at)] = "─" }
+    for ticket in tickets.filter(ticket => not ticket.is_held) {
+      glyphs[("s{ticket.line.session}", at)] = "░"
+    }
+
+    for owner, _ in world.charges(at) { glyphs[(copy owner.cut(' ').0, at)] = "█" }
+    for name in world.deadlocks(world.lines_until(at)).join(" ").words() {
+      glyphs[(copy name, at)] = "X"
+    }
+  }
+
+  for (at, members) in world.new_deadlocks() {
+    for name in members.words() { glyphs[(copy name, at)] = "X" }
+  }
+
+  glyphs
+}
+
+test "a lane with a column for each instant shows what the model does" (seed: u64) {
+  world = World(seed)
+  (state, glyphs) =
+    (App(samples.from_csv(world.log_rows(), world.conflict_table())), model_glyphs(world))
+  (first, last) = (world.lines[0].at, world.end())
+  lines = drawn(state, (last - first + 11, 10))
+  for row, session in state.log().sessions {
+    var expected = ""
+    for at in first..=last {
+      glyph = glyphs.get((copy session.name, at)) else " "
+      expected.add(if at == state.cursor() and glyph != "X" { "│" } else { glyph })
+    }
+
+    expect lines[row + 2].cut_text(session.name).1 == some("      {expected}".trim_end())
+  }
 }

@@ -185,6 +185,20 @@ pub fn World.deadlocks(self, line_count: Int) -> List<Text> {
   groups
 }
 
+// The time and the members of each deadlock that a line closes or adds a session to.
+pub fn World.new_deadlocks(self) -> List<(Int, Text)> {
+  var found = List<(Int, Text)>()
+  for position, line in @lines {
+    before = @deadlocks(position)
+    for members in @deadlocks(position + 1) {
+      is_old = before.any(earlier => members.words().all(member => earlier.contains(member)))
+      if not is_old { found.push((line.at, members)) }
+    }
+  }
+
+  found
+}
+
 // For each transaction at the head of a chain, how many other sessions are waiting because of it.
 pub fn World.charges(self, at: Int) -> Map<Text, Int> {
   tickets = @tickets(@lines_until(at))

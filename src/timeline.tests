@@ -40,15 +40,6 @@ test "the lanes and charges at every instant are those of the model" (seed: u64)
 test "a deadlock is recorded whenever a line of the model closes a circle" (seed: u64) {
   world = World(seed)
   log = samples.from_csv(world.log_rows(), world.conflict_table())
-  var expected = List<(Int, Text)>()
-  for position, line in world.lines {
-    before = world.deadlocks(position)
-    for members in world.deadlocks(position + 1) {
-      is_old = before.any(earlier => members.words().all(member => earlier.contains(member)))
-      if not is_old { expected.push((line.at, members)) }
-    }
-  }
-
   expect Timeline(log).deadlocks.map(found => (Int(found.at), session_names(log, found.members)))
-    == expected
+    == world.new_deadlocks()
 }

@@ -71,6 +71,7 @@ pub fn Viewport.column_of(self, at: Int, columns: Size) -> Int {
 // neighbors show the same one.
 pub fn Viewport.times_in(self, column: Size, columns: Size) -> (Int, Int) {
   require column < columns
+  claim @from <= result.0 < result.1 <= @to + 1
 
   end = @start_of(column + 1, columns)
   (min(@start_of(column, columns), end - 1), end)
