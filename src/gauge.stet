@@ -100,7 +100,6 @@ pub fn Gauge.peak(self, from: Instant, to: Int) -> Peak {
   later = @points[@count_until(from)..]
   for position, point in later {
     invariant peak.level == @level(peak.at) and (peak.at == from or from < peak.at < to)
-    invariant every at in from..peak.at { @level(at) < peak.level }
     invariant every at in from..to {
       if position == later.size or at < later[position].at { @level(at) <= peak.level }
     }

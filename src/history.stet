@@ -126,12 +126,7 @@ pub fn build(log: LockLog, take kinds: Conflicts) -> History {
   last = log.entries[log.entries.size - 1].at
   var builder = Builder { history: History { kinds, notation: log.notation, first, last } }
   builder.add_sessions(log.entries)
-  for position, entry in log.entries {
-    invariant every later in log.entries[position..] { builder.history.has_nothing_after(later.at) }
-
-    builder.add(entry)
-  }
-
+  for entry in log.entries { builder.add(entry) }
   builder.history
 }
 

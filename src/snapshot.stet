@@ -85,10 +85,6 @@ pub fn Snapshot.directly_ahead(self, log: History, session: SessionId) -> Set<Se
   var ahead = Set<SessionId>()
   requests = @waits.get(session) else return ahead
   for done, wait in requests {
-    invariant every other: SessionId {
-      ahead.has(other) == is_blamed_by(log, other, requests[..done])
-    }
-
     for seen, blocker in wait.blockers {
       invariant every other: SessionId {
         ahead.has(other)

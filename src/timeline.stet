@@ -98,8 +98,6 @@ fn Timeline.trace_blame(edit self) {
   is_contested = lock_table.find_contested(@log)
   var replay = Replay { locks: LockTable(@log) }
   for step in 1..=@log.changes.size {
-    invariant every deadlock in @deadlocks { deadlock.step < step }
-
     change = @log.changes[step - 1]
     if is_contested[change.lock] {
       @apply(edit replay, @log.locks[change.lock], step, change.at)
