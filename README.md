@@ -74,18 +74,38 @@ S,-,X
 X,X,X
 ```
 
-A line that can't be read is reported by its number, and the program exits with 1. A release or a cancel that matches no lock is a warning.
+Both files are UTF-8. A line that can't be read is reported by its number, and the program exits with 1. A release or a cancel that matches no lock is a warning.
 
 A log of a million lines takes about a second and 300 MB to open, or about ten seconds if a hundred sessions queue for one lock throughout.
 
 ## What's proved
-These hold for the locks and the conflict table as they were read. Reading the files, looking a pair of kinds up in the table, and pairing lines into locks are only tested.
+These hold for the locks and the conflict table as they were read, whenever the program doesn't panic. Reading the files and pairing lines into locks are only tested. So is putting the answers into words and onto the screen, except where this says otherwise.
 
-- A lock is listed as being in a request's way only if it's another session's, is on the same resource, conflicts, and was held or queued earlier.
-- Every queued request is listed, with every such lock. The exception is that an upgrade needn't blame an earlier request (see NOTES.md).
+**Time**
+- An instant takes in every change to a lock up to its own microsecond, and none after it. A lock is wanted from the time of its request, and held from the time of its grant, until the time of its end.
 - The chain that's kept for the screen depends only on the log and the cursor's instant, however the cursor got there. Likewise, the ranking depends only on the log and the range in view.
-- The ranking has every transaction that's charged in view, with the largest total first. Working out the charges and adding them up are only tested.
-- The cursor stays in view, and zooming in or out by a step doesn't move it.
+- The cursor stays in view, and zooming in or out by a step doesn't move it. Each column of a lane covers some time, all of it in view.
+
+**Blame**
+- A waiter's row in the chain has a request of that session's own, and a lock that's another session's, is on the same resource, conflicts, and was held or queued earlier. The row is right about whether it was held. That's as of the cursor's instant, or for a deadlock's members, as of some change within it.
+- A row has "no blocker in the log" only if nothing is in that request's way, and a session that's called idle or active isn't waiting.
+- The lists behind a session's page have just the locks that it wants and holds at that instant, and every lock that's in its way and no other. The page's words "has held" and "has wanted" are right.
+- In the last two, an upgrade needn't blame an earlier request (see NOTES.md). When it does is only tested.
+- The count for "+N more" is the number of other sessions in the waiter's way. That it reaches the row unchanged is only tested.
+
+Which rows the chain has, and where, is only tested. That includes that every waiter has one, which sessions are shown as heads or as deadlocked, and how many are stuck behind them.
+
+**Idleness**
+- The chain's words for a head are "is active" unless it has logged nothing for a second.
+- The ranking's `idle` is the longest silence of a second or more in which the session wasn't waiting, and its transaction was charged in view.
+
+**The ranking**
+- It has each transaction that's charged in view, once, with the largest total first.
+- `waiting` is the sum of the transaction's charge over each microsecond in view, and `stuck` is its highest charge in view.
+
+A charge is the number of sessions that are stuck behind a transaction at an instant. Working out the charges, and when each session was waiting for `idle`, is only tested.
 
 ## What's only tested
-Deadlocks, the rows of the chain, the lanes' states and the ranking's amounts are compared with a slow, separate model on random logs. The wording, the drawing and the keys are tested on rendered screens, which includes reaching one instant forward, backward and by a jump. Two scripts run the built program on a terminal, one of them with a million lines. Indexes and arithmetic are checked at run time.
+On random logs, a slow, separate model is compared with the locks, the warnings, the deadlocks, the charges, each sentence of the chain and its place in the tree, each session's page, the drawn lanes, and the count of waiters and the ranking as they're drawn after scrolling and zooming. The model shares this program's reading of the rules, and no real server's log has been tried.
+
+Bad lines are tried at random places in a log, and have to be refused by their numbers. The keys are tested on rendered screens, which includes reaching one instant forward, backward and by a jump. Two scripts run the built program on a terminal, one of them with a million lines. Indexes and arithmetic are checked at run time.
