@@ -76,6 +76,31 @@ test "the largest pileup comes first, even if its head isn't the idlest" {
   expect drawn(lines, 5)[0] == "        c is active, with 2 stuck behind it"
 }
 
+test "readers that an upgrade overtook are still in the idle holder's pileup" {
+  lines: [Str] = [
+    "0 idler grant r S", "0 a grant r S", "1 b request r X", "2 c request r S", "3 a request r X",
+    "4 b abort", "20 idler commit", "20 a grant r X", "21 a commit", "21 c grant r S",
+  ]
+  expect drawn(lines, 10) == [
+    "        idler has been idle in transaction for 10.0s, with 2 stuck behind it",
+    "   7.0s └ a wants X on r, idler holds S",
+    "   8.0s   └ c wants S on r, queued behind a",
+  ]
+}
+
+test "an upgrade that overtook the front of a queue isn't deadlocked with the back of it" {
+  lines: [Str] = [
+    "0 idler grant r S", "0 a grant r S", "1 b request r X", "2 c request r X", "3 a request r X",
+    "15 c abort", "20 idler commit", "20 a grant r X", "21 a commit", "21 b grant r X",
+  ]
+  expect drawn(lines, 10) == [
+    "        idler has been idle in transaction for 10.0s, with 3 stuck behind it",
+    "   9.0s ├ b wants X on r, idler holds S (+1 more)",
+    "   8.0s ├ c wants X on r, idler holds S (+2 more)",
+    "   7.0s └ a wants X on r, idler holds S",
+  ]
+}
+
 test "a long chain is drawn to its end, without running off the screen" {
   var lines = List<Text>()
   for n in 0..300 {
