@@ -1,4 +1,5 @@
 import ./clock
+import ./database { Policy }
 import ./model { World }
 import ./samples { history_of, lock_name }
 
@@ -55,5 +56,25 @@ test "the waits at every instant are those of the model" (seed: u64) {
       )
     )
     expect found == expected
+  }
+}
+
+// The program numbers its locks as the database numbers its requests.
+test "the waits are those that a database really had, as far as its log shows" (seed: u64) {
+  real = database.run(seed, each(Policy.all))
+  log = samples.from_csv(real.world.log_rows(), real.world.conflict_table())
+  for at in 0..database.run_time {
+    truth = real.waits.filter(wait => wait.at == at).map(wait => (wait.waiter, wait.blocker))
+    found = waits_at(log, log.step_at(at))
+      .flat_map(wait => wait.blockers.map(blocker => (Int(wait.lock), Int(blocker))))
+    for (waiter, blocker) in found {
+      expect truth.has((waiter, blocker)) or real.is_unseen_jump(waiter)
+    }
+
+    // Once either has jumped, only a grant shows which of two requests was ahead.
+    for (waiter, blocker) in truth {
+      is_in_order = blocker < waiter and real.requests[waiter].passed.is_empty()
+      if is_in_order or real.is_seen_ahead(blocker, waiter) { expect found.has((waiter, blocker)) }
+    }
   }
 }

@@ -6,7 +6,7 @@ pub data Line { at: Int, session: Int, transaction: Int, event: Text, resource: 
 pub data World { lines: List<Line>, conflicts: List<Bool> }
 
 pub const sessions: [Int] = [0, 1, 2, 3, 4, 5, 6]
-const kind_count = 3
+pub const kind_count = 3
 
 const events: [Str] = [
   "request", "request", "request", "grant", "grant", "release", "cancel", "commit",
