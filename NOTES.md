@@ -3,7 +3,7 @@
 ## Open questions
 - **What do the two files look like?** SPEC.md names no database and no format. Both are CSV, as README.md describes, so a real server's log has to be converted first.
 - **Who "caused" a wait in a long chain?** The ranking charges the transaction at the head of the chain, and not the waiters in between, who could otherwise outrank the one that they were all stuck behind.
-- **Is an upgrade queued behind earlier requests?** Databases differ. It is here, unless the log shows it being granted before them. So where upgrades go first, one that's never granted can be shown in a deadlock that the database didn't have.
+- **Does the database let an upgrade jump the queue?** Databases differ, so here it keeps its place unless the log shows it being granted while an earlier, conflicting request still waits. Where upgrades go first, a deadlock that the database didn't have can be shown if the upgrade is never granted, or if all that it passed give up first. The alternative is an option that says which kind of database it is.
 - **What about a lock that was taken before the log begins?** Its release doesn't say since when it was held, so nobody is blamed for it. The release gets a warning, and the waits behind it are shown as unexplained.
 - **What is "idle"?** A lock log can't tell an idle session from one that runs a long statement. A session is called idle once it has logged nothing for a second, and isn't waiting.
 
@@ -23,6 +23,7 @@
 - A lock or a wait that's never ended lasts until the log's last line.
 - A release or a cancel gets no warning if its transaction's commit ended that lock, and it hasn't been asked for again since.
 - A conflict that goes only one way is used as written, with a warning.
+- An upgrade that's seen to jump the queue is ahead of the earlier requests that still wait at its grant, and behind those that are granted first. If one gives up before then, neither blames the other's request.
 - A head is a session with nothing in its way, or a member of a deadlock. If a waiter is stuck behind several heads, each is charged in full.
 - A deadlock has every session that's on a circle with the others. One that takes in another session counts as a new deadlock. One that forms and is broken at the same time is still shown at that instant.
 - A waiter has one row in the chain, under the blocker that's nearest to the head, and "+N more" counts its other blockers.

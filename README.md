@@ -87,10 +87,10 @@ These hold for the locks and the conflict table as they were read, whenever the 
 - The cursor stays in view, and zooming in or out by a step doesn't move it. Each column of a lane covers some time, all of it in view.
 
 **Blame**
-- A waiter's row in the chain has a request of that session's own, and a lock that's another session's, is on the same resource, conflicts, and was held or queued earlier. The row is right about whether it was held. That's as of the cursor's instant, or for a deadlock's members, as of some change within it.
+- A waiter's row in the chain has a request of that session's own, and a lock that's another session's, is on the same resource, conflicts, and was held or queued ahead. The row is right about whether it was held. That's as of the cursor's instant, or for a deadlock's members, as of some change within it.
 - A row has "no blocker in the log" only if nothing is in that request's way, and a session that's called idle or active isn't waiting.
 - The lists behind a session's page have just the locks that it wants and holds at that instant, and every lock that's in its way and no other. The page's words "has held" and "has wanted" are right.
-- In the last two, an upgrade needn't blame an earlier request (see NOTES.md). When it does is only tested.
+- "Ahead" means earlier, except for an upgrade that jumps the queue, whose place is as NOTES.md says. Finding which upgrades jump is only tested.
 - The count for "+N more" is the number of other sessions in the waiter's way. That it reaches the row unchanged is only tested.
 
 Which rows the chain has, and where, is only tested. That includes that every waiter has one, which sessions are shown as heads or as deadlocked, and how many are stuck behind them.
@@ -106,6 +106,6 @@ Which rows the chain has, and where, is only tested. That includes that every wa
 A charge is the number of sessions that are stuck behind a transaction at an instant. Working out the charges, and when each session was waiting for `idle`, is only tested.
 
 ## What's only tested
-On random logs, a slow, separate model is compared with the locks, the warnings, the deadlocks, the charges, each sentence of the chain and its place in the tree, each session's page, the drawn lanes, and the count of waiters and the ranking as they're drawn after scrolling and zooming. The model shares this program's reading of the rules, and no real server's log has been tried.
+On random logs, a slow, separate model is compared with the locks, the warnings, the deadlocks, the charges, each sentence of the chain and its place in the tree, each session's page, the drawn lanes, and the count of waiters and the ranking as they're drawn after scrolling and zooming. The model shares this program's reading of the rules, so blame is also compared with the real queues of a simulated database. No real server's log has been tried.
 
 Bad lines are tried at random places in a log, and have to be refused by their numbers. The keys are tested on rendered screens, which includes reaching one instant forward, backward and by a jump. Two scripts run the built program on a terminal, one of them with a million lines. Indexes and arithmetic are checked at run time.

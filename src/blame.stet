@@ -22,25 +22,25 @@ pub spec fn was_waiting(lock: Lock, step: Step) -> Bool {
   lock.requested <= step and is_yet_to_come(lock.granted, step) and is_yet_to_come(lock.ended, step)
 }
 
-pub spec fn may_be_blamed(kinds: Conflicts, other: Lock, waiter: Lock, step: Step) -> Bool {
+// Both are queued. Where one jumped the queue, only a grant shows which was ahead.
+spec fn was_ahead(other: Lock, waiter: Lock) -> Bool {
+  went_first = other.granted is some(grant) and was_waiting(waiter, grant)
+  came_first = other.requested < waiter.requested
+  (came_first and not waiter.jumps_queue) or (went_first and (came_first or other.jumps_queue))
+}
+
+pub spec fn is_to_blame(kinds: Conflicts, other: Lock, waiter: Lock, step: Step) -> Bool {
   was_waiting(waiter, step)
     and other.session != waiter.session
     and other.resource == waiter.resource
     and kinds.is_marked(waiter.kind, other.kind)
-    and (was_holding(other, step)
-      or (was_waiting(other, step) and other.requested < waiter.requested))
-}
-
-// Only an upgrade may let off a request that was queued before it.
-pub spec fn must_be_blamed(kinds: Conflicts, other: Lock, waiter: Lock, step: Step) -> Bool {
-  may_be_blamed(kinds, other, waiter, step) and (was_holding(other, step) or not waiter.is_upgrade)
+    and (was_holding(other, step) or (was_waiting(other, step) and was_ahead(other, waiter)))
 }
 
 pub fn blocks(kinds: Conflicts, other: Lock, waiter: Lock, step: Step) -> Bool {
-  claim if result { may_be_blamed(kinds, other, waiter, step) }
-  claim if must_be_blamed(kinds, other, waiter, step) { result }
+  claim result == is_to_blame(kinds, other, waiter, step)
 
-  // Nobody is blamed for a lock that they've let go of, or for a request that came later.
+  // Nobody is blamed for a lock that they've let go of, or for a later request that never got one.
   claim if other.ended is some(end) and end <= step { not result }
   claim if other.granted is none and other.requested >= waiter.requested { not result }
 
@@ -51,11 +51,15 @@ pub fn blocks(kinds: Conflicts, other: Lock, waiter: Lock, step: Step) -> Bool {
     and (other.is_held(step) or (other.is_queued(step) and is_ahead(other, waiter)))
 }
 
-// A queue is in order of arrival, except that some databases put an upgrade at its front. The log
-// shows that by granting the upgrade first. Without this, each such upgrade would be a deadlock.
+// A queue is in order of arrival, except that some databases let an upgrade jump it. The log
+// doesn't say how far, so it's ahead of an earlier request, or behind one, only if the grants show
+// that.
 fn is_ahead(other: Lock, waiter: Lock) -> Bool {
-  is_overtaken = waiter.is_upgrade and waiter.granted is some(grant) and other.is_queued(grant)
-  other.requested < waiter.requested and not is_overtaken
+  if other.requested < waiter.requested {
+    not waiter.jumps_queue or other.is_served_before(waiter)
+  } else {
+    other.jumps_queue and other.is_served_before(waiter)
+  }
 }
 
 // Two requests in one queue never blame each other, which would show a deadlock that wasn't there.
@@ -123,15 +127,15 @@ pub fn held_by(log: History, session: SessionId, at: Instant) -> List<LockId> {
   locks_where(log, lock => lock.session == session and lock.is_held(step))
 }
 
-// The request is queued, and its blockers are all that must be blamed and only those that may be.
+// The request is queued, and its blockers are just the locks that are to blame.
 pub spec fn is_fair(log: History, wait: Wait, step: Step) -> Bool {
   waiter = log.locks.get(Int(wait.lock)) else return false
   was_waiting(waiter, step)
     and (every id in wait.blockers {
-      log.locks.get(Int(id)) is some(other) and may_be_blamed(log.kinds, other, waiter, step)
+      log.locks.get(Int(id)) is some(other) and is_to_blame(log.kinds, other, waiter, step)
     })
     and every id: LockId, other in log.locks {
-      if must_be_blamed(log.kinds, other, waiter, step) { wait.blockers.has(id) }
+      if is_to_blame(log.kinds, other, waiter, step) { wait.blockers.has(id) }
     }
 }
 

@@ -32,7 +32,7 @@ test "a wait that the log doesn't explain blames nobody" {
 
 test "an upgrade is behind an earlier request unless the log shows it going first" {
   start: List<Str> = ["1 a grant r S", "2 b request r X", "3 a request r X"]
-  expect blamed(start + ["4 a grant r X"], 3) == "b:a a:"
+  expect blamed(start + ["4 a grant r X"], 3) == "b:aa a:"  // for its lock and its request
   expect blamed(start + ["4 b rollback", "4 a grant r X"], 3) == "b:a a:b"
 }
 

@@ -1,6 +1,6 @@
 // Unfolds the waits at an instant into trees, with a row for each session. A session that waits for
 // several others is drawn once, under the one that's nearest to the head of its chain.
-import ./blame { may_be_blamed, must_be_blamed, was_holding, was_waiting }
+import ./blame { is_to_blame, was_holding, was_waiting }
 import ./clock { Instant }
 import ./history { History, LockId, SessionId, Step }
 import ./snapshot { Snapshot }
@@ -30,9 +30,7 @@ pub spec fn Row.is_fair(self, log: History, step: Step) -> Bool {
     :unexplained(id, _) => log.locks.get(Int(id)) is some(request)
       and request.session == @session
       and was_waiting(request, step)
-      and every _id: LockId, other in log.locks {
-        not must_be_blamed(log.kinds, other, request, step)
-      }
+      and every _id: LockId, other in log.locks { not is_to_blame(log.kinds, other, request, step) }
     :deadlock(_, _) | :broken_deadlock(_) | :shown_above(_) => true
   }
 }
@@ -41,7 +39,7 @@ spec fn Link.is_fair(self, log: History, waiter: SessionId, step: Step) -> Bool 
   request = log.locks.get(Int(@request)) else return false
   blocker = log.locks.get(Int(@blocker)) else return false
   request.session == waiter
-    and may_be_blamed(log.kinds, blocker, request, step)
+    and is_to_blame(log.kinds, blocker, request, step)
     and @is_held == was_holding(blocker, step)
 }
 

@@ -29,6 +29,8 @@ pub data Lock {
   resource: ResourceId,
   kind: Kind,
   is_upgrade: Bool,  // Its transaction already held another kind of lock on the resource.
+  // It's an upgrade that was granted while an earlier request that it conflicts with still waited.
+  jumps_queue: Bool = false,
   requested: Step,
   granted: Step? = none,
   ended: Step? = none,  // It was released, or given up before a grant.
@@ -82,6 +84,10 @@ pub fn Lock.is_queued(self, step: Step) -> Bool {
   @requested <= step and not has_happened(@granted, step) and not has_happened(@ended, step)
 }
 
+pub fn Lock.is_served_before(self, other: Lock) -> Bool {
+  @granted is some(grant) and other.is_queued(grant)
+}
+
 // An instant includes every line that has its time.
 pub fn History.step_at(self, at: Instant) -> Step {
   claim result <= @changes.size
@@ -127,7 +133,27 @@ pub fn build(log: LockLog, take kinds: Conflicts) -> History {
   var builder = Builder { history: History { kinds, notation: log.notation, first, last } }
   builder.add_sessions(log.entries)
   for entry in log.entries { builder.add(entry) }
+  builder.history.mark_queue_jumps()
   builder.history
+}
+
+fn History.mark_queue_jumps(edit self) {
+  var queues = SideTable<ResourceId, List<LockId>>.filled(@resources, [])
+  for position in 0..@locks.size {
+    id = LockId.at(@locks, position)
+    lock = @locks[id]
+    if not lock.is_queued(lock.requested) { continue }
+    edit queue = queues[lock.resource]
+    queue.retain(earlier => @locks[earlier].is_queued(lock.requested))
+    @locks[id].jumps_queue = lock.is_upgrade and queue.any(earlier => {
+      other = @locks[earlier]
+      other.session != lock.session
+        and @kinds.has(lock.kind, other.kind)
+        and lock.is_served_before(other)
+    })
+
+    queue.push(id)
+  }
 }
 
 data LockKey { transaction: TransactionId, resource: ResourceId, kind: Kind }

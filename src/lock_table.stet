@@ -110,10 +110,11 @@ pub fn LockTable.search(
       :behind => resource.queued
     })
 
-    // A queue is in order of its ids, and a request can't block those before it.
-    is_request = direction is :behind and lock.is_queued(@step)
+    // A queue is in order of its ids, and a request that keeps its place can't block those before
+    // it.
+    is_in_line = direction is :behind and lock.is_queued(@step) and not lock.jumps_queue
     var eligible = candidates.split_off(
-      if is_request { candidates.partition_point(other => other < id) } else { 0 }
+      if is_in_line { candidates.partition_point(other => other < id) } else { 0 }
     )
     eligible.retain(candidate => {
       other = log.locks[candidate]

@@ -132,23 +132,36 @@ fn Ticket.is_beside(self, line: Line) -> Bool {
   @line.has_owner_of(line) and @line.resource == line.resource
 }
 
-pub fn World.blocks(self, other: Ticket, waiter: Ticket) -> Bool {
-  if waiter.is_held or other.line.session == waiter.line.session { return false }
-  if other.line.resource != waiter.line.resource { return false }
-  if not @conflicts[waiter.line.kind * kind_count + other.line.kind] { return false }
-  other.is_held
-    or (other.number < waiter.number and not (waiter.is_upgrade and @overtakes(waiter, other)))
+fn World.clash(self, other: Ticket, waiter: Ticket) -> Bool {
+  other.line.session != waiter.line.session
+    and other.line.resource == waiter.line.resource
+    and @conflicts[waiter.line.kind * kind_count + other.line.kind]
 }
 
-fn World.overtakes(self, waiter: Ticket, other: Ticket) -> Bool {
-  for line_count in waiter.number..=@lines.size {
+pub fn World.blocks(self, other: Ticket, waiter: Ticket) -> Bool {
+  if waiter.is_held or not @clash(other, waiter) { return false }
+  if other.is_held { return true }
+  later = if other.number < waiter.number { waiter } else { other }
+  if not @jumps_queue(later) { return other.number < waiter.number }
+  @left_waiting_by(other).any(ticket => ticket.number == waiter.number)
+}
+
+fn World.jumps_queue(self, request: Ticket) -> Bool {
+  request.is_upgrade
+    and @left_waiting_by(request)
+      .any(other => other.number < request.number and @clash(other, request))
+}
+
+// The requests that are still queued when this one is granted, if it ever is.
+fn World.left_waiting_by(self, request: Ticket) -> List<Ticket> {
+  for line_count in request.number..=@lines.size {
     later = @tickets(line_count)
-    if later.any(ticket => ticket.number == waiter.number and ticket.is_held) {
-      return later.any(ticket => ticket.number == other.number and not ticket.is_held)
+    if later.any(ticket => ticket.number == request.number and ticket.is_held) {
+      return later.filter(ticket => not ticket.is_held)
     }
   }
 
-  false
+  []
 }
 
 // Each pair of sessions in which the first waits for the second, directly or not.
