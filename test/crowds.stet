@@ -1,0 +1,30 @@
+// Opens pileups that are short as logs, but slow for code that counts the same waits many times.
+import ./driver
+
+const crowd = 3000
+
+fn rows_for(count: Size, row: fn(Int) -> Text) -> Text {
+  List.filled_by(count, n => row(n)).join("")
+}
+
+fn time(second: Int, micros: Int) -> Text { "{second}.{micros.zero_pad(6)}" }
+
+// Each of the writers is on a circle: it waits for a, a for b, and b is queued behind it.
+fn deadlock_across_a_queue() {
+  rows = "0,a,1,grant,r,X\n0,b,1,grant,q,X\n2,b,1,request,r,X\n3,a,1,request,q,X\n"
+    + rows_for(crowd / 2, n => "{time(1, n)},w{n},1,request,r,X\n{time(4, n)},v{n},1,request,r,X\n")
+  driver.play(rows, [("", "and {crowd / 2 - 2} more, with {crowd / 2} stuck behind it")])
+}
+
+fn timeouts_on_many_rows() {
+  rows = rows_for(60_000, n => {
+    "0,a,1,grant,r{n},X\n{time(2, n)},w{n % 50},{n},request,r{n},X\n{time(2, n + 10)},w{n % 50},{n},abort,,\n"
+  })
+
+  driver.play(rows, [("", "a has been idle in transaction for 2.0s, with 10 stuck behind it")])
+}
+
+fn main() {
+  deadlock_across_a_queue()
+  timeouts_on_many_rows()
+}
