@@ -76,7 +76,7 @@ X,X,X
 
 Both files are UTF-8. A line that can't be read is reported by its number, and the program exits with 1. A release or a cancel that matches no lock is a warning.
 
-A log of a million lines takes about a second and 300 MB to open, or about ten seconds if a hundred sessions queue for one lock throughout.
+A log of a million lines takes about a second and 300 MB to open, or about ten seconds if a hundred sessions queue for one lock throughout. A pileup costs about the square of its size: 5,000 sessions in one queue take four seconds to open, and half a second for each move.
 
 ## What's proved
 These hold for the locks and the conflict table as they were read, whenever the program doesn't panic. Reading the files and pairing lines into locks are only tested. So is putting the answers into words and onto the screen, except where this says otherwise.

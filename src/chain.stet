@@ -109,9 +109,15 @@ fn heads(log: History, now: Snapshot, at: Instant) -> List<(SessionId, Int)> {
   claim every head in result { not now.is_blocked(head.0) }
 
   involved = Set.of(now.waiters.keys() + now.waits.keys()).keys()
+
+  // Heads that block the same sessions have the same pileup, which is counted once.
+  var counts = Map<List<SessionId>, Int>()
   involved
     .filter(session => not now.is_blocked(session))
-    .map(session => (session, now.count_behind([session])))
+    .map(session => {
+      blocked = copy now.directly_behind(session)
+      (session, counts.get_or_insert_by(blocked, () => now.count_behind([session])))
+    })
     .sorted_by(((session, stuck_count)) => {
       silence = log.sessions[session].silence(at) else panic("a session with a lock has a line")
       (-stuck_count, -silence, Int(session))

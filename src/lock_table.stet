@@ -54,6 +54,7 @@ pub fn find_contested(log: History) -> SideTable<LockId, Bool> {
 pub type LockTable {
   step: Step = 0,
   resources: SideTable<ResourceId, Resource>,
+  // Only the locks on resources that have a queue, since a session may hold very many others.
   by_session: SideTable<SessionId, List<LockId>>,
 }
 
@@ -69,11 +70,20 @@ pub fn LockTable.advance(edit self, log: History, step: Step) {
   id = log.changes[step - 1].lock
   lock = log.locks[id]
   @step = step
-  @resources[lock.resource].update(id, lock, step)
-  if lock.requested == step { @by_session[lock.session].push(id) }
-  if lock.ended == some(step) { remove(edit @by_session[lock.session], id) }
+  edit resource = @resources[lock.resource]
+  had_queue = not resource.queued.is_empty()
+  resource.update(id, lock, step)
+  has_queue = not resource.queued.is_empty()
+  if has_queue and lock.requested == step { @by_session[lock.session].push(id) }
+  if had_queue and lock.ended == some(step) { remove(edit @by_session[lock.session], id) }
+  if has_queue == had_queue { return }
+  for held in resource.held {
+    edit listed = @by_session[log.locks[held].session]
+    if has_queue { listed.push(held) } else { remove(edit listed, held) }
+  }
 }
 
+// Those of the session's locks that can be in a wait now.
 pub fn LockTable.locks_of(self, session: SessionId) -> [LockId] { @by_session[session] }
 
 pub fn LockTable.is_waiting(self, log: History, session: SessionId) -> Bool {
@@ -104,18 +114,14 @@ pub fn LockTable.search(
   while pending.pop() is some(id) {
     lock = log.locks[id]
     if direction is :ahead and not lock.is_queued(@step) { continue }
-    resource = @resources[lock.resource]
-    edit candidates = unreached.get_or_insert_by(lock.resource, () => match direction {
-      :ahead => resource.held + resource.queued
-      :behind => resource.queued
+    edit candidates =
+      unreached.get_or_insert_by(lock.resource, () => @candidates(log, lock.resource, direction))
+    skipped = candidates.partition_point(other => match direction {
+      :ahead => id < other and @is_in_line(log, other)
+      :behind => other < id and @is_in_line(log, id)
     })
 
-    // A queue is in order of its ids, and a request that keeps its place can't block those before
-    // it.
-    is_in_line = direction is :behind and lock.is_queued(@step) and not lock.jumps_queue
-    var eligible = candidates.split_off(
-      if is_in_line { candidates.partition_point(other => other < id) } else { 0 }
-    )
+    var eligible = candidates.split_off(skipped)
     eligible.retain(candidate => {
       other = log.locks[candidate]
       is_reached = match direction {
@@ -135,4 +141,18 @@ pub fn LockTable.search(
   }
 
   found
+}
+
+// Such a request can't block an earlier one. A queue is in order of its ids.
+fn LockTable.is_in_line(self, log: History, id: LockId) -> Bool {
+  log.locks[id].is_queued(@step) and not log.locks[id].jumps_queue
+}
+
+// What a search may reach on a resource. Those that it can skip by their place in line come first.
+fn LockTable.candidates(self, log: History, id: ResourceId, direction: Direction) -> List<LockId> {
+  resource = @resources[id]
+  if direction is :behind { return resource.queued }
+  var locks = resource.queued.filter(request => @is_in_line(log, request))
+  locks.reverse()
+  locks + resource.queued.filter(request => not @is_in_line(log, request)) + resource.held
 }

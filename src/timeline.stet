@@ -90,6 +90,10 @@ type Replay {
   maybe_deadlocked: Set<SessionId> = Set(),
   // Readers that hold the same locks have the same pileup, which is counted once in each instant.
   pileup_sizes: Map<List<(ResourceId, Kind)>, Size> = Map(),
+  // So do the members of a deadlock.
+  deadlock_pileups: Map<SessionId, Size> = Map(),
+  // The transactions that were charged when each session was last counted.
+  charged: Map<SessionId, List<TransactionId>> = Map(),
 }
 
 fn Timeline.trace_blame(edit self) {
@@ -106,6 +110,7 @@ fn Timeline.trace_blame(edit self) {
     if @log.changes.get(step)?.at == some(change.at) or replay.stale.is_empty() { continue }
     for session in replace(edit replay.stale, Set()) { @recount(edit replay, session, change.at) }
     replay.pileup_sizes = Map()
+    replay.deadlock_pileups = Map()
   }
 }
 
@@ -124,9 +129,6 @@ fn Timeline.apply(edit self, edit replay: Replay, lock: Lock, step: Step, at: In
     replay.maybe_deadlocked.add_all(circle)
     for member in circle { @lanes[member].deadlock_times.push(at) }
   }
-
-  // If this was the transaction's last lock, `recount` won't find it.
-  if edit @charges.get(lock.transaction) is some(charge) { charge.set(at, 0) }
 }
 
 // Returns the members of the deadlock that the lock's owner is in, if there is one.
@@ -141,25 +143,57 @@ fn Replay.mark_stale(edit self, log: History, lock: Lock) -> Set<SessionId> {
 }
 
 fn Timeline.recount(edit self, edit replay: Replay, session: SessionId, at: Instant) {
-  is_deadlocked = replay.check_deadlock(@log, session)
-  is_head = is_deadlocked or not replay.locks.is_blocked(@log, session)
-  var is_blocking = false
-  for transaction, locks in replay.locks.locks_of(session)
-      .group_by(id => @log.locks[id].transaction) {
-    stuck_count = if is_head { replay.pileup_size(@log, session, locks) } else { 0 }
-    @charges.get_or_insert(transaction, Gauge()).set(at, stuck_count)
-    if stuck_count > 0 { is_blocking = true }
+  charges = replay.charges_of(@log, session)
+  edit charged = replay.charged.get_or_insert(session, [])
+  while charged.pop() is some(transaction) { @charge(transaction, at, 0) }
+  for (transaction, stuck_count) in charges {
+    @charge(transaction, at, stuck_count)
+    charged.push(transaction)
   }
 
-  @lanes[session].is_blocking.set(at, one_if(is_blocking))
-  @lanes[session].is_deadlocked.set(at, one_if(is_deadlocked))
+  @lanes[session].is_blocking.set(at, one_if(not charges.is_empty()))
+  @lanes[session].is_deadlocked.set(at, one_if(replay.deadlock_pileup(@log, session) is not none))
 }
 
-fn Replay.check_deadlock(edit self, log: History, session: SessionId) -> Bool {
-  if not @maybe_deadlocked.has(session) { return false }
-  if @locks.search(log, @locks.locks_of(session), :behind).has(session) { return true }
-  _ = @maybe_deadlocked.swap_remove(session)
-  false
+fn Timeline.charge(edit self, transaction: TransactionId, at: Instant, stuck_count: Size) {
+  @charges.get_or_insert(transaction, Gauge()).set(at, stuck_count)
+}
+
+// If the session is a head, each of its transactions that has others stuck behind it, and how many.
+fn Replay.charges_of(edit self, log: History, session: SessionId) -> List<(TransactionId, Size)> {
+  behind_deadlock = @deadlock_pileup(log, session)
+  if behind_deadlock is none and @locks.is_blocked(log, session) { return [] }
+  by_transaction = @locks.locks_of(session).group_by(id => log.locks[id].transaction)
+  var charges = List<(TransactionId, Size)>()
+  for transaction, locks in by_transaction {
+    stuck_count = match behind_deadlock {
+      some(count) if by_transaction.size == 1 => count
+      else => @pileup_size(log, session, locks)
+    }
+
+    if stuck_count > 0 { charges.push((transaction, stuck_count)) }
+  }
+
+  charges
+}
+
+// If the session is deadlocked, how many others are stuck behind it, including the other members.
+fn Replay.deadlock_pileup(edit self, log: History, session: SessionId) -> Size? {
+  if not @maybe_deadlocked.has(session) { return none }
+  if @deadlock_pileups.get(session) is some(count) { return count }
+  own_locks = @locks.locks_of(session)
+  behind = @locks.search(log, own_locks, :behind)
+  if not behind.has(session) {
+    @maybe_deadlocked.swap_remove(session)
+    return none
+  }
+
+  count = behind.count(stuck => stuck != session)
+  for member in behind.intersection(@locks.search(log, own_locks, :ahead)) {
+    @deadlock_pileups[member] = count
+  }
+
+  count
 }
 
 // How many other sessions are stuck behind these locks of the session's.

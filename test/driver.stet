@@ -41,3 +41,9 @@ pub fn play(rows: Str, steps: [(Str, Str)]) {
   while tasks.limit_waits(10s, () => terminal.next()) is not none {}
   if not exec.wait_for_end(child) is :exited(0) { panic("it didn't end cleanly") }
 }
+
+pub fn rows_for(count: Size, row: fn(Int) -> Text) -> Text {
+  List.filled_by(count, n => row(n)).join("")
+}
+
+pub fn time(second: Int, micros: Int) -> Text { "{second}.{micros.zero_pad(6)}" }
