@@ -26,6 +26,14 @@ test "a column shows what took most of its time" {
   expect activity(lane, 0, 2 * second) == :waiting and activity(lane, 0, 3 * second) == :holding
 }
 
+test "a short wait that holds up another doesn't outweigh a longer time of holding" {
+  state = App(history_of([
+    "0 a request r X", "0 b request r X", "3 b abort", "3 a grant r X", "8 a commit",
+  ]))
+  lane = state.timeline().lanes[SessionId.at(state.log().sessions, 0)]
+  expect activity(lane, 0, 8 * second) == :holding
+}
+
 test "the axis of a long log has dates, apart from one that would be cut off" {
   state =
     App(history_of(["2027-01-01T09:00:00+05:30 a grant r X", "2027-01-04T09:00:00+05:30 a commit"]))
