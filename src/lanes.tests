@@ -96,3 +96,26 @@ test "a lane with a column for each instant shows what the model does" (seed: u6
     expect lines[row + 2].cut_text(session.name).1 == some("      {expected}".trim_end())
   }
 }
+
+test "a wider column shows the commonest of its instants, or any deadlock" (seed: u64, width: u8) {
+  world = World(seed)
+  (state, glyphs) =
+    (App(samples.from_csv(world.log_rows(), world.conflict_table())), model_glyphs(world))
+  for id: SessionId, session in state.log().sessions {
+    for from in 0..=world.end() {
+      to = min(from + 2 + Int(width) % 16, world.end() + 1)
+      instants = List
+        .filled_by(to - from, n => from + n)
+        .filter_map(at => copy glyphs.get((copy session.name, at)))
+      shown = activity(state.timeline().lanes[id], from, to).glyph
+      if instants.is_empty() {
+        expect shown == " "
+      } else if instants.has("X") {
+        expect shown == "X"
+      } else {
+        count = instants.count(glyph => glyph == shown)
+        expect instants.all(other => instants.count(glyph => glyph == other) <= count)
+      }
+    }
+  }
+}
