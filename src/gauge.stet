@@ -88,6 +88,16 @@ pub fn Gauge.area(self, from: Int, to: Int) -> i128 {
   @total_until(to) - @total_until(from)
 }
 
+// The same levels, but 0 wherever the other gauge isn't.
+pub fn Gauge.unless(self, other: Gauge) -> Gauge {
+  var rest = Gauge()
+  for at in (@points + other.points).map(point => point.at).sorted() {
+    rest.set(at, if other.level_at(at) == 0 { @level_at(at) } else { 0 })
+  }
+
+  rest
+}
+
 pub data Peak { at: Instant, level: Size }
 
 // The first instant with the highest level in `from..to`, or `from` if that range is empty.

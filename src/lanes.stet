@@ -38,7 +38,7 @@ fn activity(lane: Lane, from: Int, to: Int) -> Activity {
   present = lane.has_locks.area(from, to)
   if present == 0 { return :absent }
   blocking = lane.is_blocking.area(from, to)
-  waiting = lane.is_waiting.area(from, to)
+  waiting = lane.is_only_waiting.area(from, to)
   if present - blocking - waiting > max(blocking, waiting) { return :holding }
   if blocking >= waiting { :blocking } else { :waiting }
 }

@@ -13,7 +13,8 @@ import ./lock_table { LockTable }
 pub data Lane {
   has_locks: Gauge = Gauge(),  // held or queued
   is_waiting: Gauge = Gauge(),
-  is_blocking: Gauge = Gauge(),  // It's a head, with others behind it.
+  is_blocking: Gauge = Gauge(),      // It's a head, with others behind it.
+  is_only_waiting: Gauge = Gauge(),  // A head can be waiting too, and is drawn as blocking.
   is_deadlocked: Gauge = Gauge(),
   // When it was caught in each deadlock. The gauge misses one that's broken in the same instant.
   deadlock_times: List<Instant> = [],
@@ -47,6 +48,10 @@ pub fn Timeline.new(take log: History) -> Timeline {
   var timeline = Timeline { log, lanes }
   timeline.trace_locks()
   timeline.trace_blame()
+  for _, edit lane in timeline.lanes {
+    lane.is_only_waiting = lane.is_waiting.unless(lane.is_blocking)
+  }
+
   timeline
 }
 
