@@ -18,6 +18,11 @@ test "each session has a lane" {
   ]
 }
 
+test "a short name with many bytes doesn't cut the other names off" {
+  lines = drawn(App(history_of(["0 worker-10 commit", "0 worker-11 commit", "1 отчёт commit"])))
+  expect lines[2].contains("worker-10") and lines[3].contains("worker-11")
+}
+
 test "a column shows what took most of its time" {
   state = App(history_of([
     "0 a grant r X", "0 b request r X", "1 a commit", "1 b grant r X", "9 b commit",
