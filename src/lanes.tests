@@ -23,6 +23,15 @@ test "a short name with many bytes doesn't cut the other names off" {
   expect lines[2].contains("worker-10") and lines[3].contains("worker-11")
 }
 
+const letters: [Str] = ["a", "é", "ế", "日"]
+
+test "each name of up to twenty columns is drawn whole" (picks: [(u8, u8); 3]) {
+  names =
+    picks.map(((letter, count)) => letters[Int(letter) % letters.size].repeat(1 + Int(count) % 10))
+  state = App(samples.from_csv(names.map(name => "0,{name},t,commit,,").join("\n"), ",X\nX,X"))
+  for row, session in state.log().sessions { expect drawn(state)[row + 2].contains(session.name) }
+}
+
 test "a column shows what took most of its time" {
   state = App(history_of([
     "0 a grant r X", "0 b request r X", "1 a commit", "1 b grant r X", "9 b commit",
