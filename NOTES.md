@@ -28,3 +28,4 @@
 - A deadlock has every session that's on a circle with the others. One that takes in another session counts as a new deadlock. One that forms and is broken at the same time is still shown at that instant.
 - A waiter has one row in the chain, under the blocker that's nearest to the head, and "+N more" counts its other blockers.
 - A column of a lane shows what the session did for most of the time that it had locks there, but any deadlock shows.
+- A lane's name is cut off at 20 columns. The chain and the session's page don't have that limit.

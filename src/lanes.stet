@@ -26,9 +26,9 @@ const bars: [Str] = [" ", "▁", "▂", "▃", "▄", "▅", "▆", "▇", "█"
 pub data Track { left: Size, columns: Size }
 
 pub fn Track.new(log: History, screen_columns: Size) -> Track {
-  // The sessions are sorted by the lengths of their names.
-  longest = tui.display_width(log.sessions[log.sessions.size - 1].name)
-  left = longest.clamp(chart_label.size, max_name_width) + 2
+  widest = log.sessions.map(session => tui.display_width(session.name)).max()
+    else panic("a log has a session")
+  left = widest.clamp(chart_label.size, max_name_width) + 2
   Track { left, columns: max(screen_columns - left - 1, 1) }
 }
 
