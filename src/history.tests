@@ -26,6 +26,11 @@ test "an instant takes in the lines up to its own microsecond, wherever they are
   expect [4, 5, 6, 7, 1 << 58].map(at => log.step_at(at)) == [0, 2, 2, 3, 3]
 }
 
+test "a lock that's taken in a leap second is ended by the commit just after it" {
+  log = history_of(["2016-12-31T23:59:60.8Z a grant r X", "2017-01-01T00:00:00.2Z a commit"])
+  expect not log.locks[0].is_held(log.step_at(log.last))
+}
+
 test "a request can be given up" {
   log = history_of(["1 a request r X", each("2 a cancel r X", "2 a release r X", "2 a rollback")])
   expect state(log, 2) == "" and log.warnings.is_empty()
