@@ -26,6 +26,21 @@ test "an exact time reads back as itself" (micros: u32) {
   expect parse(Notation.timestamps(0).exact(micros)) == some((Instant(micros), :timestamps(0)))
 }
 
+// Each is three seconds in a row, and how their clock's offset is written.
+const midnights: [([Str; 3], Str)] = [
+  (["1969-12-31 23:59:58", "1969-12-31 23:59:59", "1970-01-01 00:00:00"], "Z"),
+  (["2016-12-31 23:59:59", "2016-12-31 23:59:60", "2017-01-01 00:00:00"], ""),
+  (["2015-06-30T23:59:59", "2015-06-30T23:59:60", "2015-07-01T00:00:00"], " UTC"),
+  (["2017-01-01 05:29:59", "2017-01-01 05:29:60", "2017-01-01 05:30:00"], "+05:30"),
+]
+
+test "times that are in order stay in order" (fractions: [u32; 4]) {
+  (seconds, offset) = each(midnights)
+  digits = fractions.map(fraction => "{fraction}").sorted()
+  written = seconds.flat_map(whole => digits.map(fraction => "{whole}.{fraction}{offset}"))
+  expect written.map(text => (parse(text) else panic("it's a time")).0).is_sorted()
+}
+
 test "durations" {
   expect [0, 999, 1000, 1_250_000, 59_999_999, 245 * second, 3 * hour + minute].map(
     n => duration(n)
