@@ -17,7 +17,7 @@
 
 ## Other rules
 - Lines are sorted by time, to the microsecond. Those with the same time keep the file's order, and an instant shows the state after all of them.
-- A timestamp with no offset is UTC. Times are shown at the offset of the log's first line.
+- A timestamp with no offset is UTC. Times are shown at the offset of the log's first line. All of a leap second counts as the microsecond before it.
 - A transaction is known by its session and its name. A session never blocks itself.
 - Asking again for a lock that's held or queued changes nothing, and one release frees it. Releasing a queued request gives it up.
 - A lock or a wait that's never ended lasts until the log's last line.

@@ -29,7 +29,11 @@ fn parse_seconds(text: Str) -> Instant? {
 
 fn parse_timestamp(text: Str) -> (Instant, Notation)? {
   (stamp, offset) = time.Timestamp.parse_zoned(text) catch _ { return none }
-  (Instant(stamp.moment().micros()), :timestamps(offset))
+  at = stamp.moment().micros()
+
+  // The library reads a leap second as the next second, which would shuffle the lines of the two.
+  is_leap = text.split(':').get(2) is some(seconds) and seconds.starts_with("60")
+  (Instant(if is_leap { at - at.floor_mod(second) - 1 } else { at }), :timestamps(offset))
 }
 
 // What a typed time could mean, likeliest first. A time of day may be on the cursor's day or next
