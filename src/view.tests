@@ -126,6 +126,10 @@ test "long lists scroll to the selection" {
   expect text.contains("93-100 of 100") and text.contains("95-100 of 100")
 }
 
+test "a pane with no room for a row says that it shows none" {
+  expect screen(pileup, "", (80, 14)).contains(" 0 of 2 ")
+}
+
 test "d and D go round the deadlocks" {
   twice =
     copy samples.deadlock + ["9 a grant r S", "9 b grant r S", "9 a request r X", "9 b request r X"]
