@@ -130,6 +130,17 @@ test "a pane with no room for a row says that it shows none" {
   expect screen(pileup, "", (80, 14)).contains(" 0 of 2 ")
 }
 
+test "at any height, a pane's position is a range of its rows" {
+  text = screen(pileup, each("", "jjj"), (80, each(0..20)))
+  for title in text.lines().filter(line => line.starts_with("─")) {
+    [.., range, "of", count, "─"] = title.words().list() else continue
+    (first, some(last)) = range.cut('-') else continue
+    expect ["1", first, last, count]
+      .map(number => number.to_int() else panic("it's a number"))
+      .is_sorted()
+  }
+}
+
 test "d and D go round the deadlocks" {
   twice =
     copy samples.deadlock + ["9 a grant r S", "9 b grant r S", "9 a request r X", "9 b request r X"]
