@@ -78,7 +78,7 @@ fn visible_rows(count: Size, selected: Size, room: Int) -> (Size, Size) {
 
 fn draw_position(edit frame: Frame, first: Size, end: Size, count: Size) {
   if end - first == count { return }
-  text = " {first + 1}-{end} of {count} "
+  text = if first == end { " 0 of {count} " } else { " {first + 1}-{end} of {count} " }
   frame.put(frame.columns - text.size - 1, 0, text, palette.muted)
 }
 
