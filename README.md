@@ -84,13 +84,13 @@ These hold for the locks and the conflict table as they were read, whenever the 
 **Time**
 - An instant takes in every change to a lock up to its own microsecond, and none after it. A lock is wanted from the time of its request, and held from the time of its grant, until the time of its end.
 - The chain that's kept for the screen depends only on the log and the cursor's instant, however the cursor got there. Likewise, the ranking depends only on the log and the range in view.
-- The cursor stays in view, and zooming in or out by a step doesn't move it. Each column of a lane covers some time, all of it in view.
+- The cursor stays in view, and zooming in or out by a step doesn't move it. A step in halves the range, and a step out doubles it or shows the whole log. Each column of a lane covers some time, all of it in view.
 
 **Blame**
 - A waiter's row in the chain has a request of that session's own, and a lock that's another session's, is on the same resource, conflicts, and was held or queued ahead. The row is right about whether it was held. That's as of the cursor's instant, or for a deadlock's members, as of some change within it.
 - A row has "no blocker in the log" only if nothing is in that request's way, and a session that's called idle or active isn't waiting.
 - The lists behind a session's page have just the locks that it wants and holds at that instant, and every lock that's in its way and no other. The page's words "has held" and "has wanted" are right.
-- "Ahead" means earlier, except for an upgrade that jumps the queue, whose place is as NOTES.md says. Finding which upgrades jump is only tested.
+- "Ahead" means earlier, except for an upgrade that jumps the queue, whose place is as NOTES.md says. Only an upgrade that's granted can jump. Finding which of them do is only tested.
 - The count for "+N more" is the number of other sessions in the waiter's way. That it reaches the row unchanged is only tested.
 
 Which rows the chain has, and where, is only tested. That includes that every waiter has one, which sessions are shown as heads or as deadlocked, and how many are stuck behind them.

@@ -63,6 +63,10 @@ pub type History {
       })
       and (if lock.ended is some(end) { is_change_to(@changes, end, id) and lock.requested < end })
   }
+  // A lock is only let off its place in the queue if it's an upgrade that was granted.
+  claim every lock in @locks {
+    if lock.jumps_queue { lock.is_upgrade and lock.granted is not none }
+  }
 
 spec fn is_change_to(changes: [Change], step: Step, id: LockId) -> Bool {
   1 <= step <= changes.size and changes[step - 1].lock == id

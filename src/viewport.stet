@@ -44,11 +44,14 @@ pub fn Viewport.moved_by(self, distance: Int) -> Viewport {
 
 // Moves the view and the cursor together.
 pub fn Viewport.panned_by(self, distance: Int) -> Viewport {
+  claim result.cursor == (@cursor + distance).clamp(@first, @last) and result.span() == @span()
+
   @placed(@cursor + distance, @from + distance, @span())
 }
 
 pub fn Viewport.zoomed_in(self) -> Viewport {
   claim result.cursor == @cursor
+  claim @span() <= 2 * result.span() <= @span() + 1
 
   @placed(@cursor, @cursor - @span() / 4, @span().ceil_div(2))
 }
@@ -56,6 +59,7 @@ pub fn Viewport.zoomed_in(self) -> Viewport {
 pub fn Viewport.zoomed_out(self) -> Viewport {
   claim result.cursor == @cursor
   claim result.from <= @from and @to <= result.to
+  claim result.span() == 2 * @span() or (result.from == @first and result.to == @last)
 
   @placed(@cursor, @from - @span() / 2, min(@span() * 2, @last - @first))
 }
