@@ -4,7 +4,9 @@
 - **What do the two files look like?** SPEC.md names no database and no format. Both are CSV, as README.md describes, so a real server's log has to be converted first.
 - **Who "caused" a wait in a long chain?** The ranking charges the transaction at the head of the chain, and not the waiters in between, who could otherwise outrank the one that they were all stuck behind.
 - **Does the database let an upgrade jump the queue?** Databases differ, so here it keeps its place unless the log shows it being granted while an earlier, conflicting request still waits. Where upgrades go first, a deadlock that the database didn't have can be shown if the upgrade is never granted, or if all that it passed give up first. The alternative is an option that says which kind of database it is.
-- **What about a lock that was taken before the log begins?** Its release doesn't say since when it was held, so nobody is blamed for it. The release gets a warning, and the waits behind it are shown as unexplained.
+- **What about a lock that was taken before the log begins?** Its release doesn't say since when it was held, so nobody is blamed for it. The release gets a warning, and the waits behind it are shown as unexplained. So if the log starts in the middle of a freeze, the first waiter tops the ranking, and the idle holder isn't in it. The alternative is to assume that the lock was held from the log's start, which may blame wrongly.
+- **Can a log leave out a release,** as when a session is killed? Here that session goes on being blamed and can top the ranking, with no warning, even after another is granted a conflicting lock. The alternative is to warn at that grant, or to end the older lock there.
+- **Does a transaction's name mean one transaction?** If a session uses a name again after a commit, the ranking adds them up in one row, so many short ones can outrank the idle one. The alternative is to start a new transaction at each commit. And a lock belongs to the name that took it: under another, its session can neither release it nor upgrade it, so a request that's granted at once can be shown in a deadlock.
 - **What is "idle"?** A lock log can't tell an idle session from one that runs a long statement. A session is called idle once it has logged nothing for a second, and isn't waiting.
 
 ## Rules that must always hold
