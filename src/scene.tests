@@ -35,6 +35,17 @@ test "a deadlock that grows and is broken in one instant is shown once" {
   expect groups == ["a b c"]
 }
 
+test "separate deadlocks that are broken in one instant are all shown" {
+  traced = Timeline(
+    samples.history_of(
+      copy samples.brief_deadlock
+        + ["0 c grant p S", "0 d grant p S", "2 c request p X", "2 d request p X", "2 d abort"]
+    )
+  )
+  members = rows_at(traced, 2 * second).filter(row => row.role is :deadlocked(_))
+  expect samples.session_names(traced.log, members.map(row => row.session).sorted()) == "a b c d"
+}
+
 test "an instant shows each circle that the model has in it, and no other" (seed: u64) {
   world = World(seed)
   traced = Timeline(samples.from_csv(world.log_rows(), world.conflict_table()))
