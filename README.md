@@ -76,7 +76,7 @@ X,X,X
 
 Both files are UTF-8. A line that can't be read is reported by its number, and the program exits with 1. A release or a cancel that matches no lock is a warning.
 
-A log of a million lines takes about a second and 300 MB to open, or about ten seconds if a hundred sessions queue for one lock throughout. A pileup costs about the square of its size: 5,000 sessions in one queue take four seconds to open, and half a second for each move.
+A log of a million lines takes about a second and 300 MB to open, or about ten seconds if a hundred sessions queue for one lock throughout. A pileup costs about the square of its size: 5,000 sessions in one queue take four seconds to open, and half a second for each move. It's much slower if hundreds of heads share a long queue and each also has a waiter of its own: 500 of them ahead of 2,000 take half a minute.
 
 ## What's proved
 These hold for the locks and the conflict table as they were read, whenever the program doesn't panic. Reading the files and pairing lines into locks are only tested. So is putting the answers into words and onto the screen, except where this says otherwise.
@@ -108,4 +108,4 @@ A charge is the number of sessions that are stuck behind a transaction at an ins
 ## What's only tested
 On random logs, a slow, separate model is compared with the locks, the warnings, the deadlocks, the charges, each sentence of the chain and its place in the tree, each session's page, the drawn lanes, and the count of waiters and the ranking as they're drawn after scrolling and zooming. The model shares this program's reading of the rules, so blame is also compared with the real queues of a simulated database. No real server's log has been tried.
 
-Bad lines are tried at random places in a log, and have to be refused by their numbers. The keys are tested on rendered screens, which includes reaching one instant forward, backward and by a jump. Two scripts run the built program on a terminal, one of them with a million lines. Indexes and arithmetic are checked at run time.
+Bad lines are tried at random places in a log, and have to be refused by their numbers. The keys are tested on rendered screens, which includes reaching one instant forward, backward and by a jump. Scripts run the built program on a terminal, with a million lines and with pileups of thousands. Indexes and arithmetic are checked at run time.
