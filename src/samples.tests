@@ -3,6 +3,8 @@ import ./conflicts
 import ./history { History }
 import ./lock_log
 
+const shared_and_exclusive = ",S,X\nS,-,X\nX,X,X"
+
 pub fn from_csv(rows: Str, conflict_table: Str) -> History {
   kinds = conflicts.parse(conflict_table)
   history.build(
@@ -20,7 +22,12 @@ pub fn history_of(lines: [Str]) -> History {
     rows.add("{words[0]},{words[1]},t{words[1]},{words[2]},{lock}\n")
   }
 
-  from_csv(rows, ",S,X\nS,-,X\nX,X,X")
+  from_csv(rows, shared_and_exclusive)
+}
+
+// The rows are CSV, with a space or a line break after each.
+pub fn from_rows(rows: Str) -> History {
+  from_csv(rows.words().list().join("\n"), shared_and_exclusive)
 }
 
 // a reads and goes idle, b queues behind it, and the readers c and d are stuck behind b.

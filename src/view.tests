@@ -1,4 +1,5 @@
 // A Session runs the view with no terminal.
+import ./history { History }
 import ./model { World }
 import ./samples { history_of, pileup }
 
@@ -178,6 +179,53 @@ test "warnings are counted in the header, and listed by !" {
   expect text.contains("!: 2 warnings")
   expect text.contains("conflict table: S waits for X, but not the reverse")
   expect text.contains("line 2: session a releases S on r")
+}
+
+// This is tall enough to show the whole ranking.
+fn screen_of(log: History, typed: Str) -> Text {
+  var state = App(log)
+  render(edit state, typed, (80, 40))
+}
+
+test "a killed session is blamed only until another is granted its lock" {
+  log = samples.from_rows("""
+    0,a,1,grant,r,X 10,b,2,request,r,X 20,b,2,grant,r,X 21,b,2,commit,, 30,c,3,grant,r,X
+    40,d,4,request,r,X 90,c,3,commit,, 90,d,4,grant,r,X 91,d,4,commit,,
+    """)
+  expect screen_of(log, "g15\r").contains("b wants X on r, a holds X")
+  later = screen_of(log, "g50\r")
+  expect later.contains("d wants X on r, c holds X") and not later.contains("more")
+  expect screen_of(log, "g50\rkkk\r").contains("It has no locks or requests.")
+  expect ranking_lines(later) == ["50.0s 1 c · 3 idle 1m00s", "10.0s 1 a · 1 idle 1m31s"]
+  expect log.warnings.size == 1
+  expect screen_of(log, "!")
+    .contains("line 4: the release of session a's X on r, granted on line 2, is missing")
+}
+
+test "a lock that the log ends later outlasts a conflicting grant" {
+  log = samples.from_rows("""
+    0,a,1,grant,r,X 10,b,2,request,r,X 20,b,2,grant,r,X 21,c,3,request,r,X
+    22,a,1,{each("commit,,", "rollback,,", "abort,,", "release,r,X")}
+    25,b,2,commit,, 25,c,3,grant,r,X
+    """)
+  text = screen_of(log, "g21\r")
+  expect text.contains("c wants X on r, a holds X (+1 more)")
+  expect ranking_lines(text) == ["11.0s 1 a · 1 idle 22.0s", "4.0s 1 b · 2 idle 5.0s"]
+  expect log.warnings.is_empty()
+}
+
+test "a grant ends each lost lock that it conflicts with, and no other" {
+  log = samples.from_rows("""
+    0,a,1,grant,r,S 0,a,1,grant,q,X 1,e,5,grant,r,S 10,b,2,request,r,X 20,b,2,grant,r,X
+    21,b,2,commit,, 30,c,3,request,q,S 40,c,3,cancel,q,S
+    """)
+  expect log.warnings.map(warning => "{warning}") == [
+    "line 6: the release of session a's S on r, granted on line 2, is missing",
+    "line 6: the release of session e's S on r, granted on line 4, is missing",
+  ]
+  text = screen_of(log, "g35\r")
+  expect text.contains("c wants S on q, a holds X")
+  expect ranking_lines(text) == ["20.0s 1 a · 1 idle 40.0s", "10.0s 1 e · 5 idle 39.0s"]
 }
 
 test "g goes to a time, or says why it can't" {
