@@ -12,6 +12,8 @@ pub data Request {
   granted_at: Int? = none,
   left_at: Int? = none,    // It was granted or given up.
   passed: List<Int> = [],  // the conflicting requests that it was put ahead of
+  ended_at: Int? = none,
+  is_killed: Bool = false,  // Its end isn't in the log.
 }
 
 // These are positions in `requests`.
@@ -27,7 +29,7 @@ pub data Database {
 
 pub const run_time = 40
 
-pub fn run(seed: u64, policy: Policy) -> Database {
+pub fn run(seed: u64, policy: Policy, has_kills: Bool = false) -> Database {
   var rng = random.new(seed)
 
   // k0 is shared, k2 is exclusive, and k1 is somewhere between them.
@@ -45,18 +47,24 @@ pub fn run(seed: u64, policy: Policy) -> Database {
   ]
   var database = Database { world: World { lines: [], conflicts } }
   resource_count = 1 + rng.below(2)
+
+  // A session that's killed comes back with a new name for its transactions.
+  var kill_counts = List.filled(model.sessions.size, 0)
   for at in 0..run_time {
+    session = rng.below(model.sessions.size)
     line = Line {
       at,
-      session: rng.below(model.sessions.size),
-      transaction: 0,
+      session,
+      transaction: kill_counts[session],
       event: "request",
       resource: rng.below(resource_count),
       kind: if at < 4 { 0 } else { rng.below(kind_count) },
     }
 
     if rng.below(4) == 0 {
-      database.commit(Line { ..line, event: "commit" })
+      is_killed = has_kills and rng.below(2) == 0
+      database.finish(Line { ..line, event: "commit" }, is_killed)
+      if is_killed { kill_counts[session] += 1 }
     } else {
       database.request(line, policy)
     }
@@ -67,21 +75,24 @@ pub fn run(seed: u64, policy: Policy) -> Database {
   database
 }
 
-fn Database.clash(self, a: Int, b: Int) -> Bool {
+pub fn Database.clash(self, a: Int, b: Int) -> Bool {
   (one, other) = (@requests[a].line, @requests[b].line)
   one.session != other.session
     and one.resource == other.resource
     and @world.conflicts[one.kind * kind_count + other.kind]
 }
 
-fn Database.commit(edit self, line: Line) {
-  @world.lines.push(line)
+fn Database.finish(edit self, line: Line, is_killed: Bool) {
+  if not is_killed { @world.lines.push(line) }
   for edit request in @requests {
-    if request.line.session == line.session { request.left_at = request.left_at else line.at }
+    if request.line.owner() != line.owner() or request.ended_at is not none { continue }
+    request.left_at = request.left_at else line.at
+    request.ended_at = line.at
+    request.is_killed = is_killed
   }
 
-  @held = @held.filter(id => @requests[id].line.session != line.session)
-  @queue = @queue.filter(id => @requests[id].line.session != line.session)
+  @held = @held.filter(id => @requests[id].ended_at is none)
+  @queue = @queue.filter(id => @requests[id].ended_at is none)
 }
 
 fn Database.request(edit self, line: Line, policy: Policy) {

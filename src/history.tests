@@ -1,3 +1,4 @@
+import ./database { Policy }
 import ./model { World }
 import ./samples { history_of }
 
@@ -62,11 +63,10 @@ test "a commit only excuses the locks that it ended, until they're taken again" 
   expect log.warnings.map(warning => warning.line) == [4, 7]
 }
 
-test "the lines that get a warning are those of the model" (seed: u64) {
+test "the warnings are those of the model" (seed: u64) {
   world = World(seed)
   log = samples.from_csv(world.log_rows(), world.conflict_table())
-  expect log.warnings.map(warning => warning.line)
-    == world.stray_lines().map(position => position + 2)
+  expect log.warnings.map(warning => "{warning}") == world.warnings()
 }
 
 test "sessions are in numerical order, and know how long they've been silent" {
@@ -84,5 +84,30 @@ test "the locks at every instant are those of the model" (seed: u64) {
     expect live.map(lock => (samples.lock_name(log, lock), lock.is_held(step), lock.is_upgrade))
       == world.tickets(world.lines_until(at))
         .map(ticket => (ticket.line.lock_name(), ticket.is_held, ticket.is_upgrade))
+  }
+}
+
+// The program numbers its locks as the database numbers its requests.
+test "when sessions are killed, no lock ends early or unannounced, or outlasts a rival's grant" (
+  seed: u64,
+) {
+  real = database.run(seed, each(Policy.all), has_kills: true)
+  log = samples.from_csv(real.world.log_rows(), real.world.conflict_table())
+  for position, lock in log.locks {
+    request = real.requests[position]
+    end = lock.ended.map(step => Int(log.time_of(step)))
+    if request.is_killed {
+      expect end is none or (end is some(shown) and request.ended_at is some(at) and at <= shown)
+    } else {
+      expect end == request.ended_at
+    }
+  }
+
+  positions = List.filled_by(log.locks.size, position => position)
+  killed = positions.filter(position => real.requests[position].is_killed)
+  expect log.warnings.size == killed.count(position => log.locks[position].ended is not none)
+  for step in 0..=log.changes.size {
+    held = positions.filter(position => log.locks[position].is_held(step))
+    expect not held.any(one => held.any(other => real.clash(one, other)))
   }
 }

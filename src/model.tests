@@ -62,8 +62,15 @@ pub fn World.conflict_table(self) -> Text {
 }
 
 // `number` is the position of the line that asked for it. It has been queued, or held, `since`
-// then.
-pub data Ticket { number: Int, line: Line, is_held: Bool, is_upgrade: Bool, since: Int }
+// then, which is the time of the line at `since_number`.
+pub data Ticket {
+  number: Int,
+  line: Line,
+  is_held: Bool,
+  is_upgrade: Bool,
+  since: Int,
+  since_number: Int,
+}
 
 pub fn Line.owner(self) -> Text { "s{@session} t{@transaction}" }
 pub fn Line.lock_name(self) -> Text { "{@owner()} r{@resource} k{@kind}" }
@@ -80,10 +87,12 @@ pub fn World.tickets(self, line_count: Int) -> List<Ticket> {
     }
 
     found = tickets.find_where(ticket => ticket.is_beside(line) and ticket.line.kind == line.kind)
+    is_new_grant = line.event == "grant" and not (found is some(at) and tickets[at].is_held)
     if found is some(at) {
-      if line.event == "grant" and not tickets[at].is_held {
+      if is_new_grant {
         tickets[at].is_held = true
         tickets[at].since = line.at
+        tickets[at].since_number = number
       }
 
       if line.event == "release" or (line.event == "cancel" and not tickets[at].is_held) {
@@ -97,31 +106,57 @@ pub fn World.tickets(self, line_count: Int) -> List<Ticket> {
         is_held: line.event == "grant",
         is_upgrade,
         since: line.at,
+        since_number: number,
       })
     }
+
+    if is_new_grant { tickets.retain(ticket => not @is_shown_lost(ticket, number)) }
   }
 
   tickets
 }
 
-// The positions of the releases and cancels that end nothing, unless a commit was the last to end
-// that lock.
-pub fn World.stray_lines(self) -> List<Int> {
-  var stray = List<Int>(), ended_by = Map<Text, Text>()
+// The grant at this position would have had to wait for the lock, which no later line ends.
+fn World.is_shown_lost(self, ticket: Ticket, grant: Int) -> Bool {
+  ticket.is_held
+    and @clash(ticket.line, @lines[grant])
+    and not @lines[grant..].any(later => match later.event {
+      "commit" => later.has_owner_of(ticket.line)
+      "release" => ticket.is_beside(later) and later.kind == ticket.line.kind
+      else => false
+    })
+}
+
+// There's one for each lock that a grant ends. There's also one for each release or cancel that
+// ends nothing, unless a commit was the last to end that lock.
+pub fn World.warnings(self) -> List<Text> {
+  var warnings = List<Text>(), ended_by = Map<Text, Text>()
   for number, line in @lines {
     (before, after) = (@tickets(number), @tickets(number + 1))
-    for ticket in before {
-      if not after.any(kept => kept.number == ticket.number) {
-        ended_by[ticket.line.lock_name()] = line.event
-      }
+    ended = before.filter(ticket => not after.any(kept => kept.number == ticket.number))
+    for ticket in ended.sorted_by(ticket => ticket.since_number) {
+      ended_by[ticket.line.lock_name()] = line.event
+      if line.event == "grant" { warnings.push("line {number + 2}: {ticket.lost_warning()}") }
     }
 
-    if line.event is not "release" | "cancel" or after.size < before.size { continue }
+    if line.event is not "release" | "cancel" or not ended.is_empty() { continue }
     is_held = before.any(ticket => ticket.line.lock_name() == line.lock_name())
-    if is_held or ended_by.get(line.lock_name()) != some("commit") { stray.push(number) }
+    if is_held or ended_by.get(line.lock_name()) != some("commit") {
+      warnings.push("line {number + 2}: {line.stray_warning()}")
+    }
   }
 
-  stray
+  warnings
+}
+
+fn Ticket.lost_warning(self) -> Text {
+  lock = "session s{@line.session}'s k{@line.kind} on r{@line.resource}"
+  "the release of {lock}, granted on line {@since_number + 2}, is missing"
+}
+
+fn Line.stray_warning(self) -> Text {
+  reason = if @event == "release" { "doesn't hold it" } else { "isn't waiting for it" }
+  "session s{@session} {@event}s k{@kind} on r{@resource}, but transaction t{@transaction} {reason}"
 }
 
 fn Line.has_owner_of(self, other: Line) -> Bool {
@@ -132,14 +167,14 @@ fn Ticket.is_beside(self, line: Line) -> Bool {
   @line.has_owner_of(line) and @line.resource == line.resource
 }
 
-fn World.clash(self, other: Ticket, waiter: Ticket) -> Bool {
-  other.line.session != waiter.line.session
-    and other.line.resource == waiter.line.resource
-    and @conflicts[waiter.line.kind * kind_count + other.line.kind]
+fn World.clash(self, other: Line, waiter: Line) -> Bool {
+  other.session != waiter.session
+    and other.resource == waiter.resource
+    and @conflicts[waiter.kind * kind_count + other.kind]
 }
 
 pub fn World.blocks(self, other: Ticket, waiter: Ticket) -> Bool {
-  if waiter.is_held or not @clash(other, waiter) { return false }
+  if waiter.is_held or not @clash(other.line, waiter.line) { return false }
   if other.is_held { return true }
   later = if other.number < waiter.number { waiter } else { other }
   if not @jumps_queue(later) { return other.number < waiter.number }
@@ -149,7 +184,7 @@ pub fn World.blocks(self, other: Ticket, waiter: Ticket) -> Bool {
 fn World.jumps_queue(self, request: Ticket) -> Bool {
   request.is_upgrade
     and @left_waiting_by(request)
-      .any(other => other.number < request.number and @clash(other, request))
+      .any(other => other.number < request.number and @clash(other.line, request.line))
 }
 
 // The requests that are still queued when this one is granted, if it ever is.
