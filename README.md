@@ -76,6 +76,8 @@ X,X,X
 
 Both files are UTF-8. A line that can't be read is reported by its number, and the program exits with 1. A release or a cancel that matches no lock is a warning.
 
+If the log never ends a lock, as when a session is killed, it ends when another session is granted a lock that would have had to wait for it. That's a warning too.
+
 A log of a million lines takes about a second and 300 MB to open, or about ten seconds if a hundred sessions queue for one lock throughout. A pileup costs about the square of its size: 5,000 sessions in one queue take four seconds to open, and half a second for each move. It's much slower if hundreds of heads share a long queue and each also has a waiter of its own: 500 of them ahead of 2,000 take half a minute.
 
 ## What's proved

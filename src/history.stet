@@ -4,6 +4,7 @@ import ./clock { Instant, Notation }
 import ./conflicts { Conflicts, Kind }
 import ./input { Problem }
 import ./lock_log { Entry, LockLog, Verb }
+import ./unended { Grant, UnendedLocks }
 
 pub type SessionId = index of History.sessions
 pub type TransactionId = index of History.transactions
@@ -33,7 +34,7 @@ pub data Lock {
   jumps_queue: Bool = false,
   requested: Step,
   granted: Step? = none,
-  ended: Step? = none,  // It was released, or given up before a grant.
+  ended: Step? = none,  // It was released, given up before a grant, or shown to have gone.
 }
 
 // A lock was requested, granted or ended.
@@ -76,6 +77,11 @@ spec fn History.has_nothing_after(self, at: Int) -> Bool {
   (every change in @changes { change.at <= at }) and every session in @sessions {
     every time in session.line_times { time <= at }
   }
+}
+
+// How many more locks have ended than there are warnings.
+spec fn History.unwarned_ends(self) -> Int {
+  @locks.count(lock => lock.ended is not none) - @warnings.size
 }
 
 fn has_happened(event: Step?, step: Step) -> Bool { event is some(then) and then <= step }
@@ -136,7 +142,8 @@ pub fn build(log: LockLog, take kinds: Conflicts) -> History {
   last = log.entries[log.entries.size - 1].at
   var builder = Builder { history: History { kinds, notation: log.notation, first, last } }
   builder.add_sessions(log.entries)
-  for entry in log.entries { builder.add(entry) }
+  unended_grants = unended.find_grants(log.entries)
+  for position, entry in log.entries { builder.add(entry, unended_grants.has(position)) }
   builder.history.mark_queue_jumps()
   builder.history
 }
@@ -162,6 +169,10 @@ fn History.mark_queue_jumps(edit self) {
 
 data LockKey { transaction: TransactionId, resource: ResourceId, kind: Kind }
 
+fn Lock.key(self) -> LockKey {
+  LockKey { transaction: @transaction, resource: @resource, kind: @kind }
+}
+
 type Builder {
   history: History,
   session_ids: Map<Text, SessionId> = Map(),
@@ -172,6 +183,7 @@ type Builder {
   requested_by: Map<TransactionId, List<LockId>> = Map(),
   // Some logs list a transaction's releases after its commit, which deserves no warning.
   ended_by_finish: Set<LockKey> = Set(),
+  unended_locks: UnendedLocks = UnendedLocks(),
 }
 
 // Shorter names come first, so that numbers are in order.
@@ -198,7 +210,7 @@ fn Builder.resource_id(edit self, name: Str) -> ResourceId {
   })
 }
 
-fn Builder.add(edit self, entry: Entry) {
+fn Builder.add(edit self, entry: Entry, is_unended: Bool) {
   proved require @history.has_nothing_after(entry.at)
   claim @history.has_nothing_after(entry.at)
 
@@ -208,20 +220,23 @@ fn Builder.add(edit self, entry: Entry) {
   match entry.action {
     :on_lock(verb, name, kind) => {
       resource = @resource_id(name)
-      @apply(entry, verb, LockKey { transaction, resource, kind })
+      @apply(entry, verb, LockKey { transaction, resource, kind }, is_unended)
     }
     :finish => @finish(entry.at, transaction)
   }
 }
 
-fn Builder.apply(edit self, entry: Entry, verb: Verb, key: LockKey) {
+fn Builder.apply(edit self, entry: Entry, verb: Verb, key: LockKey, is_unended: Bool) {
   proved require @history.has_nothing_after(entry.at)
   claim @history.has_nothing_after(entry.at)
+
+  // No lock is ended by inference without a warning.
+  claim if verb is :request | :grant { @history.unwarned_ends() <= (old @history).unwarned_ends() }
 
   is_open = @open_locks.has(key)
   match verb {
     :request => if not is_open { @request(entry.at, key) }
-    :grant => if not @holds(key) { @grant(entry.at, key) }
+    :grant => if not @holds(key) { @grant(entry, key, is_unended) }
     :release if is_open => @end(entry.at, key)
     :cancel if is_open and not @holds(key) => @end(entry.at, key)
     :release | :cancel if not is_open and @ended_by_finish.has(key) => {}
@@ -260,23 +275,49 @@ fn Builder.request(edit self, at: Instant, key: LockKey) {
 }
 
 // A grant with no request is a single change, so the lock is never seen in the queue.
-fn Builder.grant(edit self, at: Instant, key: LockKey) {
-  proved require @history.has_nothing_after(at)
-  claim @history.has_nothing_after(at)
+fn Builder.grant(edit self, entry: Entry, key: LockKey, is_unended: Bool) {
+  proved require @history.has_nothing_after(entry.at)
+  claim @history.has_nothing_after(entry.at)
+
+  session = @history.transactions[key.transaction].session
+  lost = @unended_locks.remove_conflicting(@history.kinds, session, key.resource, key.kind)
+  for earlier in lost.sorted_by(grant => grant.step) {
+    invariant @history.unwarned_ends() <= (old @history).unwarned_ends()
+
+    @end_lost(entry, earlier)
+  }
 
   if @open_locks.get(key) is some(queued) {
-    @history.changes.push(Change { at, lock: queued })
+    @history.changes.push(Change { at: entry.at, lock: queued })
   } else {
-    @request(at, key)
+    @request(entry.at, key)
   }
 
   lock = @open_locks.get(key) else panic("the lock has been requested")
-  @history.locks[lock].granted = @history.changes.size
+  step = @history.changes.size
+  @history.locks[lock].granted = step
+  if is_unended {
+    @unended_locks.add(key.resource, key.kind, Grant { lock, session, step, line: entry.line })
+  }
+}
+
+// `entry` is the grant that shows the earlier one's lock to have gone.
+fn Builder.end_lost(edit self, entry: Entry, earlier: Grant) {
+  proved require @history.has_nothing_after(entry.at)
+  claim @history.has_nothing_after(entry.at)
+  claim @history.unwarned_ends() <= (old @history).unwarned_ends()
+
+  key = @history.locks[earlier.lock].key()
+  @end(entry.at, key)
+  lock = "session {@history.sessions[earlier.session].name}'s {@lock_name(key)}"
+  message = "the release of {lock}, granted on line {earlier.line}, is missing"
+  @history.warnings.push(Problem { line: entry.line, message })
 }
 
 fn Builder.end(edit self, at: Instant, key: LockKey) {
   proved require @history.has_nothing_after(at)
   claim @history.has_nothing_after(at)
+  claim @history.unwarned_ends() <= (old @history).unwarned_ends() + 1
 
   lock = @open_locks.swap_remove(key) else panic("only an open lock is ended")
   @history.changes.push(Change { at, lock })
@@ -291,14 +332,18 @@ fn Builder.finish(edit self, at: Instant, transaction: TransactionId) {
   for id in requested {
     lock = @history.locks[id]
     if lock.ended is not none { continue }
-    key = LockKey { transaction, resource: lock.resource, kind: lock.kind }
+    key = lock.key()
     @end(at, key)
     @ended_by_finish.add(key)
   }
 }
 
 fn Builder.warn(edit self, entry: Entry, verb: Str, key: LockKey, reason: Str) {
-  lock = "{@history.kinds.names[key.kind]} on {@history.resources[key.resource]}"
+  lock = @lock_name(key)
   message = "session {entry.session} {verb} {lock}, but transaction {entry.transaction} {reason}"
   @history.warnings.push(Problem { line: entry.line, message })
+}
+
+fn Builder.lock_name(self, key: LockKey) -> Text {
+  "{@history.kinds.names[key.kind]} on {@history.resources[key.resource]}"
 }

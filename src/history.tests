@@ -63,6 +63,19 @@ test "a commit only excuses the locks that it ended, until they're taken again" 
   expect log.warnings.map(warning => warning.line) == [4, 7]
 }
 
+test "a lost lock's transaction keeps its requests, and can ask for that lock anew" {
+  log = history_of(["1 a grant r X", "2 a request q X", "3 b grant r X", "4 a request r X"])
+  expect state(log, 3) == "a wants, b holds" and state(log, 4) == "a wants, b holds, a wants"
+  expect log.warnings.map(warning => warning.line) == [4]
+}
+
+test "a lock isn't lost if it's asked for again and then released" {
+  log = history_of([
+    "1 a grant r X", "2 b grant r X", "3 b commit", "4 a grant r X", "5 a release r X",
+  ])
+  expect state(log, 3) == "a holds" and log.warnings.is_empty()
+}
+
 test "the warnings are those of the model" (seed: u64) {
   world = World(seed)
   log = samples.from_csv(world.log_rows(), world.conflict_table())

@@ -220,8 +220,10 @@ pub fn World.waiting_pairs(self, tickets: [Ticket]) -> Set<(Int, Int)> {
 }
 
 // The names of each deadlock's sessions after so many lines.
-pub fn World.deadlocks(self, line_count: Int) -> List<Text> {
-  pairs = @waiting_pairs(@tickets(line_count))
+pub fn World.deadlocks(self, line_count: Int) -> List<Text> { @circles(@tickets(line_count)) }
+
+fn World.circles(self, tickets: [Ticket]) -> List<Text> {
+  pairs = @waiting_pairs(tickets)
   var groups = List<Text>()
   for session in sessions {
     members = sessions.filter(other => pairs.has((session, other)) and pairs.has((other, session)))
@@ -237,7 +239,11 @@ pub fn World.deadlocks(self, line_count: Int) -> List<Text> {
 pub fn World.new_deadlocks(self) -> List<(Int, Text)> {
   var found = List<(Int, Text)>()
   for position, line in @lines {
-    before = @deadlocks(position)
+    // The locks that a grant shows to be lost had gone before it.
+    after = @tickets(position + 1).map(ticket => ticket.number)
+    before = @circles(
+      @tickets(position).filter(ticket => line.event != "grant" or after.has(ticket.number))
+    )
     for members in @deadlocks(position + 1) {
       is_old = before.any(earlier => members.words().all(member => earlier.contains(member)))
       if not is_old { found.push((line.at, members)) }

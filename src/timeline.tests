@@ -9,6 +9,15 @@ test "a deadlock is recorded even if it's broken in the same instant" {
     == [(2_000_000, "a b")]
 }
 
+test "a grant can break one circle by ending a lost lock, and close another" {
+  log = history_of([
+    "0 a grant r X", "0 b grant q X", "1 c request q X", "2 a request q X", "3 b request r X",
+    "4 c grant r X",
+  ])
+  expect Timeline(log).deadlocks.map(found => (found.at, session_names(log, found.members)))
+    == [(3_000_000, "a b c"), (4_000_000, "b c")]
+}
+
 test "the lanes and charges at every instant are those of the model" (seed: u64) {
   world = World(seed)
   log = samples.from_csv(world.log_rows(), world.conflict_table())

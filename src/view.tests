@@ -197,9 +197,9 @@ test "a killed session is blamed only until another is granted its lock" {
   expect later.contains("d wants X on r, c holds X") and not later.contains("more")
   expect screen_of(log, "g50\rkkk\r").contains("It has no locks or requests.")
   expect ranking_lines(later) == ["50.0s 1 c · 3 idle 1m00s", "10.0s 1 a · 1 idle 1m31s"]
-  expect log.warnings.size == 1
-  expect screen_of(log, "!")
-    .contains("line 4: the release of session a's X on r, granted on line 2, is missing")
+  expect later.contains("!: 1 warning")
+  expect pages.warnings(log).lines
+    == ["line 4: the release of session a's X on r, granted on line 2, is missing"]
 }
 
 test "a lock that the log ends later outlasts a conflicting grant" {
