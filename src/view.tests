@@ -228,6 +228,19 @@ test "a grant ends each lost lock that it conflicts with, and no other" {
   expect ranking_lines(text) == ["20.0s 1 a · 1 idle 40.0s", "10.0s 1 e · 5 idle 39.0s"]
 }
 
+test "a name that's used again after a commit is another transaction" {
+  log = samples.from_rows("""
+    0,a,1,grant,r,X 0,b,4,request,r,X 20,b,4,abort,, 20,a,1,commit,, 21,a,1,release,r,X
+    30,a,1,grant,r,X 30,b,5,request,r,X 45,b,5,abort,, 45,a,1,commit,,
+    50,c,7,grant,r,X 50,b,6,request,r,X 80,b,6,abort,,
+    """)
+  expect ranking_lines(screen_of(log, ""))
+    == ["30.0s 1 c · 7 idle 30.0s", "20.0s 1 a · 1 idle 20.0s", "15.0s 1 a · 1 #2 idle 15.0s"]
+  expect log.warnings.is_empty()
+  expect ranking_lines(screen_of(log, "g40\r++")) == ["15.0s 1 a · 1 #2 idle 15.0s"]
+  expect screen_of(log, "g40\r\r").contains("has held X on r for 10.0s, in transaction 1 #2")
+}
+
 test "g goes to a time, or says why it can't" {
   expect cursor_after(pileup, "g{each("12.5", " 12.500s ", "-17.5s", "0\rg+12500ms")}\r")
     == "12.500s"
