@@ -45,8 +45,8 @@ test "the waits at every instant are those of the model" (seed: u64) {
       .filter(ticket => not ticket.is_held)
       .map(
         waiter => (
-          waiter.line.lock_name(),
-          tickets.filter(other => world.blocks(other, waiter)).map(other => other.line.lock_name()),
+          waiter.lock_name(),
+          tickets.filter(other => world.blocks(other, waiter)).map(other => other.lock_name()),
         )
       )
     found = waits_at(log, log.step_at(at)).map(

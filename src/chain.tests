@@ -116,7 +116,7 @@ test "every waiter has one row, and blames only what the model does" (seed: u64)
   log = samples.from_csv(world.log_rows(), world.conflict_table())
   for at in 0..=world.end() {
     tickets = world.tickets(world.lines_until(at))
-    by_name = Map.of(tickets, ticket => (ticket.line.lock_name(), ticket))
+    by_name = Map.of(tickets, ticket => (ticket.lock_name(), ticket))
     var shown = List<Text>()
     for row in unfold(log, Snapshot(log, log.step_at(at)), at) {
       if row.role is :waiter(_) | :deadlocked(_) | :unexplained(_, _) {

@@ -85,7 +85,7 @@ pub fn Database.clash(self, a: Int, b: Int) -> Bool {
 fn Database.finish(edit self, line: Line, is_killed: Bool) {
   if not is_killed { @world.lines.push(line) }
   for edit request in @requests {
-    if request.line.owner() != line.owner() or request.ended_at is not none { continue }
+    if not request.line.has_owner_of(line) or request.ended_at is not none { continue }
     request.left_at = request.left_at else line.at
     request.ended_at = line.at
     request.is_killed = is_killed

@@ -96,7 +96,7 @@ test "the locks at every instant are those of the model" (seed: u64) {
     live = log.locks.filter(lock => lock.is_held(step) or lock.is_queued(step))
     expect live.map(lock => (samples.lock_name(log, lock), lock.is_held(step), lock.is_upgrade))
       == world.tickets(world.lines_until(at))
-        .map(ticket => (ticket.line.lock_name(), ticket.is_held, ticket.is_upgrade))
+        .map(ticket => (ticket.lock_name(), ticket.is_held, ticket.is_upgrade))
   }
 }
 

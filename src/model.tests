@@ -66,14 +66,35 @@ pub fn World.conflict_table(self) -> Text {
 pub data Ticket {
   number: Int,
   line: Line,
+  transaction: Text,
   is_held: Bool,
   is_upgrade: Bool,
   since: Int,
   since_number: Int,
 }
 
-pub fn Line.owner(self) -> Text { "s{@session} t{@transaction}" }
-pub fn Line.lock_name(self) -> Text { "{@owner()} r{@resource} k{@kind}" }
+pub fn Ticket.owner(self) -> Text { "s{@line.session} {@transaction}" }
+pub fn Ticket.lock_name(self) -> Text { "{@owner()} r{@line.resource} k{@line.kind}" }
+
+// A line doesn't say which of the transactions with that name it means.
+fn Line.lock_name(self) -> Text { "s{@session} t{@transaction} r{@resource} k{@kind}" }
+
+// What the transaction of the line at this position is called on the screen.
+fn World.transaction_at(self, number: Int) -> Text {
+  line = @lines[number]
+  var count = 1, previous: Str = ""
+  for earlier in @lines[..number + 1] {
+    if not earlier.has_owner_of(line) or earlier.event is "release" | "cancel" { continue }
+    if previous == "commit" and earlier.event != "commit" { count += 1 }
+    previous = earlier.event
+  }
+
+  if count == 1 { "t{line.transaction}" } else { "t{line.transaction} #{count}" }
+}
+
+fn World.owners(self) -> List<Text> {
+  List.filled_by(@lines.size, number => "s{@lines[number].session} {@transaction_at(number)}")
+}
 
 pub fn World.lines_until(self, at: Int) -> Int { @lines.count(line => line.at <= at) }
 
@@ -103,6 +124,7 @@ pub fn World.tickets(self, line_count: Int) -> List<Ticket> {
       tickets.push(Ticket {
         number,
         line,
+        transaction: @transaction_at(number),
         is_held: line.event == "grant",
         is_upgrade,
         since: line.at,
@@ -142,7 +164,7 @@ pub fn World.warnings(self) -> List<Text> {
     if line.event is not "release" | "cancel" or not ended.is_empty() { continue }
     is_held = before.any(ticket => ticket.line.lock_name() == line.lock_name())
     if is_held or ended_by.get(line.lock_name()) != some("commit") {
-      warnings.push("line {number + 2}: {line.stray_warning()}")
+      warnings.push("line {number + 2}: {line.stray_warning(@transaction_at(number))}")
     }
   }
 
@@ -154,12 +176,12 @@ fn Ticket.lost_warning(self) -> Text {
   "the release of {lock}, granted on line {@since_number + 2}, is missing"
 }
 
-fn Line.stray_warning(self) -> Text {
+fn Line.stray_warning(self, transaction: Str) -> Text {
   reason = if @event == "release" { "doesn't hold it" } else { "isn't waiting for it" }
-  "session s{@session} {@event}s k{@kind} on r{@resource}, but transaction t{@transaction} {reason}"
+  "session s{@session} {@event}s k{@kind} on r{@resource}, but transaction {transaction} {reason}"
 }
 
-fn Line.has_owner_of(self, other: Line) -> Bool {
+pub fn Line.has_owner_of(self, other: Line) -> Bool {
   @session == other.session and @transaction == other.transaction
 }
 
@@ -264,7 +286,7 @@ pub fn World.charges(self, at: Int) -> Map<Text, Int> {
     for waiter in tickets.filter(ticket => @blocks(cause, ticket)) {
       for session in sessions {
         is_stuck = session == waiter.line.session or pairs.has((session, waiter.line.session))
-        if is_stuck and session != own { victims.add((cause.line.owner(), session)) }
+        if is_stuck and session != own { victims.add((cause.owner(), session)) }
       }
     }
   }
@@ -286,7 +308,7 @@ pub fn World.last_heard(self, session: Int, at: Int) -> Int {
 // The longest silence, of a second or more, during which the transaction kept someone waiting in
 // `from..to` without waiting itself. It's in microseconds.
 pub fn World.longest_idle(self, owner: Text, from: Int, to: Int, tick: Int) -> Int? {
-  session = @lines.first_where(line => line.owner() == owner)?.session else return none
+  session = @lines[try @owners().find_where(name => name == owner)].session
   var longest = 0
   for at in from..to {
     is_waiting = @tickets(@lines_until(at))
@@ -305,10 +327,8 @@ pub data Standing { owner: Text, caused: Int, stuck: Int, idle: Int? }
 // The ranking for the microseconds `from..to`, which needn't be whole ticks.
 pub fn World.ranking(self, from: Int, to: Int, tick: Int) -> List<Standing> {
   (first, end) = (from / tick, to.ceil_div(tick))
-  var standings = Map.of(
-    @lines,
-    line => (line.owner(), Standing { owner: line.owner(), caused: 0, stuck: 0, idle: none }),
-  )
+  var standings =
+    Map.of(@owners(), owner => (owner, Standing { owner, caused: 0, stuck: 0, idle: none }))
   for at in first..end {
     time_in_view = min((at + 1) * tick, to) - max(at * tick, from)
     for owner, count in @charges(at) {

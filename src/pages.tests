@@ -24,7 +24,7 @@ test "a session's page leaves out those who wait for it" {
 
 fn described(ticket: Ticket, at: Int) -> Text {
   (line, verb) = (ticket.line, if ticket.is_held { "held" } else { "wanted" })
-  "has {verb} k{line.kind} on r{line.resource} for {clock.duration(at - ticket.since)}, in transaction t{line.transaction}"
+  "has {verb} k{line.kind} on r{line.resource} for {clock.duration(at - ticket.since)}, in transaction {ticket.transaction}"
 }
 
 fn model_page(world: World, session: Int, at: Int) -> List<Text> {

@@ -78,3 +78,16 @@ test "the ranking adds up the model's charges in each microsecond" (seed: u64, a
   ) == expected
   expect culprits.map(culprit => -culprit.caused).is_sorted()
 }
+
+test "no transaction is ranked on both sides of a commit under its name" (seed: u64) {
+  world = World(seed)
+  traced = Timeline(samples.from_csv(world.log_rows(), world.conflict_table()))
+  for commit in world.lines.filter(line => line.event == "commit") {
+    before = rank(traced, 0, commit.at).map(culprit => culprit.transaction)
+    for culprit in rank(traced, commit.at, world.end()) {
+      name = transaction_name(traced.log, culprit.transaction)
+      is_named = name.starts_with("s{commit.session} t{commit.transaction}")
+      expect not (is_named and before.has(culprit.transaction))
+    }
+  }
+}

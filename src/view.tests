@@ -106,7 +106,7 @@ test "after any scrolling and zooming, the header and the ranking are the model'
   expect text.contains("s  {waiting_count} waiting  {clock.duration(view.to - view.from)} in view")
   expect ranking_lines(text) == world.ranking(view.from, view.to, tick).map(row => {
     idle = if row.idle is some(spell) { " idle {clock.duration(spell)}" } else { "" }
-    "{clock.duration(row.caused)} {row.stuck} {row.owner.replace(" ", " · ")}{idle}"
+    "{clock.duration(row.caused)} {row.stuck} {row.owner.replace(" t", " · t")}{idle}"
   })
 }
 
