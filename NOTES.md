@@ -5,7 +5,7 @@
 - **Who "caused" a wait in a long chain?** The ranking charges the transaction at the head of the chain, and not the waiters in between, who could otherwise outrank the one that they were all stuck behind.
 - **Does the database let an upgrade jump the queue?** Databases differ, so here it keeps its place unless the log shows it being granted while an earlier, conflicting request still waits. Where upgrades go first, a deadlock that the database didn't have can be shown if the upgrade is never granted, or if all that it passed give up first. The alternative is an option that says which kind of database it is.
 - **What about a lock that was taken before the log begins?** Its release doesn't say since when it was held, so nobody is blamed for it. The release gets a warning, and the waits behind it are shown as unexplained. So if the log starts in the middle of a freeze, the first waiter tops the ranking, and the idle holder isn't in it. The alternative is to assume that the lock was held from the log's start, which may blame wrongly.
-- **Does a transaction's name mean one transaction?** If a session uses a name again after a commit, the ranking adds them up in one row, so many short ones can outrank the idle one. The alternative is to start a new transaction at each commit. And a lock belongs to the name that took it: under another, its session can neither release it nor upgrade it, so a request that's granted at once can be shown in a deadlock.
+- **Can a session upgrade a lock under another transaction's name?** A lock belongs to the name that took it: under another, its session can neither release it nor upgrade it, so a request that's granted at once can be shown in a deadlock.
 - **What is "idle"?** A lock log can't tell an idle session from one that runs a long statement. A session is called idle once it has logged nothing for a second, and isn't waiting.
 
 ## Rules that must always hold
@@ -16,16 +16,19 @@
 5. **The ranking counts exactly the waiting that's in view,** and puts the transaction that caused the most first.
 6. **A line that can't be understood is never dropped silently.** It's refused or warned about, by its number.
 7. **A lock is never ended by inference without a warning,** and never if the log itself ends it.
+8. **No row of the ranking adds up waiting from both sides of its transaction's commit.**
 
 ## Other rules
 - Lines are sorted by time, to the microsecond. Those with the same time keep the file's order, and an instant shows the state after all of them.
 - A timestamp with no offset is UTC. Times are shown at the offset of the log's first line. All of a leap second counts as the microsecond before it.
-- A transaction is known by its session and its name. A session never blocks itself.
+- A transaction is known by its session and its name. After a commit, rollback or abort, the session's next request or grant under that name begins a new one. A release, a cancel or a second commit begins none.
+- Wherever a transaction is named, the first is `1` and later ones are `1 #2`, `1 #3` and so on. They're counted over the whole log, and the first counts even if the log has only its commit.
+- A session never blocks itself.
 - Asking again for a lock that's held or queued changes nothing, and one release frees it. Releasing a queued request gives it up.
 - A held lock that no later line ends, by its release or by its transaction's commit, rollback or abort, ends when another session is first granted a lock that would have to wait for it. A repeated grant of a lock that's already held doesn't count. With no such grant, it lasts until the log's last line.
 - Each lock that ends so gets one warning, under the grant's line number, with its session, kind and resource and the line where it was granted. The transaction's other locks and requests go on, and asking for that lock again is a new request.
 - A lock that a later line does end is held until that line, even if another session was granted it, and its own asked for it again, in between.
-- A release or a cancel gets no warning if its transaction's commit ended that lock, and it hasn't been asked for again since.
+- A release or a cancel gets no warning if its transaction's commit ended that lock, and it hasn't been asked for again under that name since.
 - A conflict that goes only one way is used as written, with a warning.
 - An upgrade that's seen to jump the queue is ahead of the earlier requests that still wait at its grant, and behind those that are granted first. If one gives up before then, neither blames the other's request.
 - A head is a session with nothing in its way, or a member of a deadlock. If a waiter is stuck behind several heads, each is charged in full.

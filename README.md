@@ -34,7 +34,7 @@ It opens on the worst pileup. In this made-up log, 4103 read `orders` and went i
  ←→ time  +- zoom  g go to  w worst  Tab pane  Enter open  ? keys  q quit
 ```
 
-The ranking charges each transaction at the head of a chain for all the sessions behind it. `waiting` adds up their waits within the view, and `stuck` is the most that there were at once.
+The ranking charges each transaction at the head of a chain for all the sessions behind it. `waiting` adds up their waits within the view, and `stuck` is the most that there were at once. If a session uses the name `1` again after a commit, rollback or abort, that's another transaction, `1 #2`.
 
 ## Keys
 | Key | What it does |

@@ -22,7 +22,11 @@ pub type Session { pub readonly name: Text, pub readonly line_times: List<Instan
     every i in 0..j { @line_times[i] <= @line_times[j] }
   }
 
-pub data Transaction { name: Text, session: SessionId }
+pub data Transaction {
+  name: Text,  // as it's shown: "1 #2" for the session's second that the log calls 1
+  session: SessionId,
+  first_of_name: TransactionId? = none,  // if this one reuses its name
+}
 
 pub data Lock {
   session: SessionId,
@@ -173,15 +177,24 @@ fn Lock.key(self) -> LockKey {
   LockKey { transaction: @transaction, resource: @resource, kind: @kind }
 }
 
+// A session's transactions of one name, so far.
+data Namesakes {
+  first: TransactionId,
+  latest: TransactionId,
+  count: Size = 1,
+  is_finished: Bool = false,
+}
+
 type Builder {
   history: History,
   session_ids: Map<Text, SessionId> = Map(),
-  transaction_ids: Map<(SessionId, Text), TransactionId> = Map(),
+  namesakes: Map<(SessionId, Text), Namesakes> = Map(),
   resource_ids: Map<Text, ResourceId> = Map(),
   open_locks: Map<LockKey, LockId> = Map(),
-  // The locks that each transaction has requested since it last finished.
+  // The locks that each unfinished transaction has requested.
   requested_by: Map<TransactionId, List<LockId>> = Map(),
-  // Some logs list a transaction's releases after its commit, which deserves no warning.
+  // Some logs list a transaction's releases after its commit, which deserves no warning. They may
+  // come after the name has been used again, so these keys are `by_name`.
   ended_by_finish: Set<LockKey> = Set(),
   unended_locks: UnendedLocks = UnendedLocks(),
 }
@@ -196,11 +209,34 @@ fn Builder.add_sessions(edit self, entries: [Entry]) {
   }
 }
 
-fn Builder.transaction_id(edit self, session: SessionId, name: Str) -> TransactionId {
-  @transaction_ids.get_or_insert_by((session, copy name), () => {
-    @history.transactions.push(Transaction { name, session })
-    TransactionId.at(@history.transactions, @history.transactions.size - 1)
+// Once a transaction has finished, the next request or grant under its name begins another.
+fn Builder.transaction_id(edit self, session: SessionId, entry: Entry) -> TransactionId {
+  edit named = @namesakes.get_or_insert_by((session, copy entry.transaction), () => {
+    first = @history.add_transaction(Transaction { name: entry.transaction, session })
+    Namesakes { first, latest: first }
   })
+
+  if entry.action is :finish { named.is_finished = true }
+  if named.is_finished and entry.action is :on_lock(:request | :grant, _, _) {
+    count = named.count + 1
+    next = Transaction { name: "{entry.transaction} #{count}", session, first_of_name: named.first }
+    named = Namesakes { first: named.first, latest: @history.add_transaction(next), count }
+  }
+
+  named.latest
+}
+
+fn History.add_transaction(edit self, take added: Transaction) -> TransactionId {
+  @transactions.push(added)
+  TransactionId.at(@transactions, @transactions.size - 1)
+}
+
+// A key that's the same for all of a session's transactions of one name.
+fn Builder.by_name(self, key: LockKey) -> LockKey {
+  LockKey {
+    ..key,
+    transaction: @history.transactions[key.transaction].first_of_name else key.transaction,
+  }
 }
 
 fn Builder.resource_id(edit self, name: Str) -> ResourceId {
@@ -216,7 +252,7 @@ fn Builder.add(edit self, entry: Entry, is_unended: Bool) {
 
   session = @session_ids.get(entry.session) else panic("the sessions were added first")
   @history.sessions[session].line_times.push(entry.at)
-  transaction = @transaction_id(session, entry.transaction)
+  transaction = @transaction_id(session, entry)
   match entry.action {
     :on_lock(verb, name, kind) => {
       resource = @resource_id(name)
@@ -239,7 +275,7 @@ fn Builder.apply(edit self, entry: Entry, verb: Verb, key: LockKey, is_unended: 
     :grant => if not @holds(key) { @grant(entry, key, is_unended) }
     :release if is_open => @end(entry.at, key)
     :cancel if is_open and not @holds(key) => @end(entry.at, key)
-    :release | :cancel if not is_open and @ended_by_finish.has(key) => {}
+    :release | :cancel if not is_open and @ended_by_finish.has(@by_name(key)) => {}
     :release => @warn(entry, "releases", key, "doesn't hold it")
     :cancel => @warn(entry, "cancels", key, "isn't waiting for it")
   }
@@ -270,7 +306,7 @@ fn Builder.request(edit self, at: Instant, key: LockKey) {
   lock = LockId.at(@history.locks, @history.locks.size - 1)
   @history.changes.push(Change { at, lock })
   @open_locks[key] = lock
-  _ = @ended_by_finish.swap_remove(key)
+  _ = @ended_by_finish.swap_remove(@by_name(key))
   @requested_by.get_or_insert(key.transaction, []).push(lock)
 }
 
@@ -334,13 +370,14 @@ fn Builder.finish(edit self, at: Instant, transaction: TransactionId) {
     if lock.ended is not none { continue }
     key = lock.key()
     @end(at, key)
-    @ended_by_finish.add(key)
+    @ended_by_finish.add(@by_name(key))
   }
 }
 
 fn Builder.warn(edit self, entry: Entry, verb: Str, key: LockKey, reason: Str) {
   lock = @lock_name(key)
-  message = "session {entry.session} {verb} {lock}, but transaction {entry.transaction} {reason}"
+  transaction = @history.transactions[key.transaction].name
+  message = "session {entry.session} {verb} {lock}, but transaction {transaction} {reason}"
   @history.warnings.push(Problem { line: entry.line, message })
 }
 

@@ -63,6 +63,21 @@ test "a commit only excuses the locks that it ended, until they're taken again" 
   expect log.warnings.map(warning => warning.line) == [4, 7]
 }
 
+test "a release may trail its commit even after the name has been used again" {
+  log = history_of(["1 a grant r X", "2 a commit", "3 a grant q X", "4 a release r X"])
+  expect state(log, 4) == "a holds" and log.warnings.is_empty()
+}
+
+test "only a request or a grant begins another transaction of the same name" {
+  log = history_of([
+    "1 a commit", "2 a request r X", "3 a rollback", "4 a cancel r X", "5 a commit",
+    "6 a release q X", "7 a abort", "8 a grant r X",
+  ])
+  expect log.transactions.map(transaction => transaction.name) == ["ta", "ta #2", "ta #3"]
+  expect log.warnings.map(warning => "{warning}")
+    == ["line 7: session a releases X on q, but transaction ta #2 doesn't hold it"]
+}
+
 test "a lost lock's transaction keeps its requests, and can ask for that lock anew" {
   log = history_of(["1 a grant r X", "2 a request q X", "3 b grant r X", "4 a request r X"])
   expect state(log, 3) == "a wants, b holds" and state(log, 4) == "a wants, b holds, a wants"
