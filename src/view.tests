@@ -241,6 +241,27 @@ test "a name that's used again after a commit is another transaction" {
   expect screen_of(log, "g40\r\r").contains("has held X on r for 10.0s, in transaction 1 #2")
 }
 
+test "asking for one's own lock under another transaction's name isn't a deadlock" {
+  log = samples.from_rows("""
+    0,a,1,grant,r,S 1,b,2,request,r,X 2,a,9,request,r,S 2,a,9,grant,r,S
+    5,a,1,commit,, 5,a,9,commit,, 5,b,2,grant,r,X
+    """)
+  text = screen_of(log, "g2\r")
+  expect text.lines()[0].trim_end() == " 2.000s  1 waiting  5.0s in view"
+  expect text.contains("b wants X on r, a holds S") and not text.contains("DEADLOCK")
+}
+
+test "two readers that both upgrade are deadlocked, under whatever names" {
+  log = samples.from_rows("""
+    0,a,1,grant,r,S 0,b,2,grant,r,S 1,b,2,request,r,X 2,a,9,request,r,X
+    5,b,2,abort,, 5,a,9,grant,r,X
+    """)
+  expect screen_of(log, "").contains("d: 1 deadlock")
+  expect ["1.999999", "2", "4.999999", "5"].map(
+    time => screen_of(log, "g{time}\r").contains("DEADLOCK of a, b")
+  ) == [false, true, true, false]
+}
+
 test "g goes to a time, or says why it can't" {
   expect cursor_after(pileup, "g{each("12.5", " 12.500s ", "-17.5s", "0\rg+12500ms")}\r")
     == "12.500s"
