@@ -61,7 +61,7 @@ test "the waits at every instant are those of the model" (seed: u64) {
 
 // The program numbers its locks as the database numbers its requests.
 test "the waits are those that a database really had, as far as its log shows" (seed: u64) {
-  real = database.run(seed, each(Policy.all))
+  real = database.run(seed, each(Policy.all), name_count: each(1, 2))
   log = samples.from_csv(real.world.log_rows(), real.world.conflict_table())
   for at in 0..database.run_time {
     truth = real.waits.filter(wait => wait.at == at).map(wait => (wait.waiter, wait.blocker))

@@ -29,7 +29,8 @@ pub data Database {
 
 pub const run_time = 40
 
-pub fn run(seed: u64, policy: Policy, has_kills: Bool = false) -> Database {
+// Each session runs up to `name_count` transactions at once.
+pub fn run(seed: u64, policy: Policy, name_count: Int = 1, has_kills: Bool = false) -> Database {
   var rng = random.new(seed)
 
   // k0 is shared, k2 is exclusive, and k1 is somewhere between them.
@@ -48,14 +49,14 @@ pub fn run(seed: u64, policy: Policy, has_kills: Bool = false) -> Database {
   var database = Database { world: World { lines: [], conflicts } }
   resource_count = 1 + rng.below(2)
 
-  // A session that's killed comes back with a new name for its transactions.
+  // A session that's killed comes back with new names for its transactions.
   var kill_counts = List.filled(model.sessions.size, 0)
   for at in 0..run_time {
     session = rng.below(model.sessions.size)
     line = Line {
       at,
       session,
-      transaction: kill_counts[session],
+      transaction: kill_counts[session] * name_count + rng.below(name_count),
       event: "request",
       resource: rng.below(resource_count),
       kind: if at < 4 { 0 } else { rng.below(kind_count) },
@@ -100,7 +101,7 @@ fn Database.request(edit self, line: Line, policy: Policy) {
     id => @requests[id].line.session == line.session
       and @requests[id].line.resource == line.resource
   )
-  if own.any(id => @requests[id].line.kind == line.kind) { return }
+  if own.any(id => Line { ..@requests[id].line, at: line.at } == line) { return }
   if @queue.any(id => @requests[id].line.session == line.session) { return }
   place = match policy {
     :front if not own.is_empty() => 0

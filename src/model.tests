@@ -120,7 +120,11 @@ pub fn World.tickets(self, line_count: Int) -> List<Ticket> {
         tickets.remove(at)
       }
     } else if line.event is "request" | "grant" {
-      is_upgrade = tickets.any(ticket => ticket.is_held and ticket.is_beside(line))
+      is_upgrade = tickets.any(
+        ticket => ticket.is_held
+          and ticket.line.session == line.session
+          and ticket.line.resource == line.resource
+      )
       tickets.push(Ticket {
         number,
         line,
