@@ -5,7 +5,6 @@
 - **Who "caused" a wait in a long chain?** The ranking charges the transaction at the head of the chain, and not the waiters in between, who could otherwise outrank the one that they were all stuck behind.
 - **Does the database let an upgrade jump the queue?** Databases differ, so here it keeps its place unless the log shows it being granted while an earlier, conflicting request still waits. Where upgrades go first, a deadlock that the database didn't have can be shown if the upgrade is never granted, or if all that it passed give up first. The alternative is an option that says which kind of database it is.
 - **What about a lock that was taken before the log begins?** Its release doesn't say since when it was held, so nobody is blamed for it. The release gets a warning, and the waits behind it are shown as unexplained. So if the log starts in the middle of a freeze, the first waiter tops the ranking, and the idle holder isn't in it. The alternative is to assume that the lock was held from the log's start, which may blame wrongly.
-- **Can a session upgrade a lock under another transaction's name?** A lock belongs to the name that took it: under another, its session can neither release it nor upgrade it, so a request that's granted at once can be shown in a deadlock.
 - **What is "idle"?** A lock log can't tell an idle session from one that runs a long statement. A session is called idle once it has logged nothing for a second, and isn't waiting.
 
 ## Rules that must always hold
@@ -30,6 +29,7 @@
 - A lock that a later line does end is held until that line, even if another session was granted it, and its own asked for it again, in between.
 - A release or a cancel gets no warning if its transaction's commit ended that lock, and it hasn't been asked for again under that name since.
 - A conflict that goes only one way is used as written, with a warning.
+- A request is an upgrade if its session holds a lock on that resource, under any transaction's name. A lock belongs to the transaction that took it, so a release under another name is only a warning.
 - An upgrade that's seen to jump the queue is ahead of the earlier requests that still wait at its grant, and behind those that are granted first. If one gives up before then, neither blames the other's request.
 - A head is a session with nothing in its way, or a member of a deadlock. If a waiter is stuck behind several heads, each is charged in full.
 - A deadlock has every session that's on a circle with the others. One that takes in another session counts as a new deadlock. One that forms and is broken at the same time is still shown at that instant.

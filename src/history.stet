@@ -33,7 +33,7 @@ pub data Lock {
   transaction: TransactionId,
   resource: ResourceId,
   kind: Kind,
-  is_upgrade: Bool,  // Its transaction already held another kind of lock on the resource.
+  is_upgrade: Bool,  // Its session already held a lock on the resource, in any transaction.
   // It's an upgrade that was granted while an earlier request that it conflicts with still waited.
   jumps_queue: Bool = false,
   requested: Step,
@@ -191,6 +191,7 @@ type Builder {
   namesakes: Map<(SessionId, Text), Namesakes> = Map(),
   resource_ids: Map<Text, ResourceId> = Map(),
   open_locks: Map<LockKey, LockId> = Map(),
+  held_counts: Map<(SessionId, ResourceId), Int> = Map(),  // None is zero.
   // The locks that each unfinished transaction has requested.
   requested_by: Map<TransactionId, List<LockId>> = Map(),
   // Some logs list a transaction's releases after its commit, which deserves no warning. They may
@@ -289,17 +290,13 @@ fn Builder.request(edit self, at: Instant, key: LockKey) {
   proved require @history.has_nothing_after(at)
   claim @history.has_nothing_after(at)
 
-  var is_upgrade = false
-  for kind: Kind, _ in @history.kinds.names {
-    if @holds(LockKey { ..key, kind }) { is_upgrade = true }
-  }
-
+  session = @history.transactions[key.transaction].session
   @history.locks.push(Lock {
-    session: @history.transactions[key.transaction].session,
+    session,
     transaction: key.transaction,
     resource: key.resource,
     kind: key.kind,
-    is_upgrade,
+    is_upgrade: @held_counts.has((session, key.resource)),
     requested: @history.changes.size + 1,
   })
 
@@ -332,6 +329,7 @@ fn Builder.grant(edit self, entry: Entry, key: LockKey, is_unended: Bool) {
   lock = @open_locks.get(key) else panic("the lock has been requested")
   step = @history.changes.size
   @history.locks[lock].granted = step
+  @held_counts.increment((session, key.resource))
   if is_unended {
     @unended_locks.add(key.resource, key.kind, Grant { lock, session, step, line: entry.line })
   }
@@ -358,6 +356,10 @@ fn Builder.end(edit self, at: Instant, key: LockKey) {
   lock = @open_locks.swap_remove(key) else panic("only an open lock is ended")
   @history.changes.push(Change { at, lock })
   @history.locks[lock].ended = @history.changes.size
+  if @history.locks[lock].granted is none { return }
+  holder = (@history.locks[lock].session, key.resource)
+  @held_counts[holder] -= 1
+  if @held_counts[holder] == 0 { _ = @held_counts.swap_remove(holder) }
 }
 
 fn Builder.finish(edit self, at: Instant, transaction: TransactionId) {

@@ -51,6 +51,11 @@ test "a line that matches no lock gets a warning, and changes nothing" {
   ]
 }
 
+test "a lock can't be released under another transaction's name" {
+  log = samples.from_rows("1,a,1,grant,r,S 2,a,9,release,r,S")
+  expect state(log, 2) == "a holds" and log.warnings.map(warning => warning.line) == [3]
+}
+
 test "releases may follow the commit" {
   expect history_of(["1 a grant r X", "2 a commit", "2 a release r X"]).warnings.is_empty()
 }
