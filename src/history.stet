@@ -191,7 +191,7 @@ type Builder {
   namesakes: Map<(SessionId, Text), Namesakes> = Map(),
   resource_ids: Map<Text, ResourceId> = Map(),
   open_locks: Map<LockKey, LockId> = Map(),
-  held_counts: Map<(SessionId, ResourceId), Int> = Map(),  // None is zero.
+  held_counts: Map<(SessionId, ResourceId), Int> = Map(),  // A count of 0 is removed.
   // The locks that each unfinished transaction has requested.
   requested_by: Map<TransactionId, List<LockId>> = Map(),
   // Some logs list a transaction's releases after its commit, which deserves no warning. They may
