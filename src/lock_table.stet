@@ -5,13 +5,13 @@
 import ./blame { blocks }
 import ./history { History, Lock, LockId, ResourceId, SessionId, Step }
 
-type Resource { held: List<LockId> = [], queued: List<LockId> = [] }
+type Resource { held: Set<LockId> = Set(), queued: List<LockId> = [] }
 
 fn Resource.update(edit self, id: LockId, lock: Lock, step: Step) {
   if lock.is_queued(step - 1) { remove(edit @queued, id) }
-  if lock.is_held(step - 1) { remove(edit @held, id) }
+  if lock.is_held(step - 1) { @held.swap_remove(id) }
   if lock.is_queued(step) { @queued.push(id) }
-  if lock.is_held(step) { @held.push(id) }
+  if lock.is_held(step) { @held.add(id) }
 }
 
 fn remove(edit locks: List<LockId>, id: LockId) {
@@ -26,7 +26,7 @@ fn Resource.is_blocked(self, log: History, waiter: Lock, step: Step) -> Bool {
 
 fn Resource.blockers_of(self, log: History, waiter: Lock, step: Step) -> List<LockId> {
   if not @is_blocked(log, waiter, step) { return [] }  // the usual case, which needs no copy
-  (@held + @queued).filter(id => blocks(log.kinds, log.locks[id], waiter, step))
+  (@held.keys() + @queued).filter(id => blocks(log.kinds, log.locks[id], waiter, step))
 }
 
 fn Resource.blocked_by(self, log: History, lock: Lock, step: Step) -> List<LockId> {
@@ -56,12 +56,14 @@ pub type LockTable {
   resources: SideTable<ResourceId, Resource>,
   // Only the locks on resources that have a queue, since a session may hold very many others.
   by_session: SideTable<SessionId, List<LockId>>,
+  queued_counts: SideTable<SessionId, Size>,
 }
 
 pub fn LockTable.new(log: History) -> LockTable {
   LockTable {
     resources: SideTable<ResourceId, Resource>.filled(log.resources, Resource {}),
     by_session: SideTable<SessionId, List<LockId>>.filled(log.sessions, []),
+    queued_counts: SideTable<SessionId, Size>.filled(log.sessions, 0),
   }
 }
 
@@ -70,6 +72,8 @@ pub fn LockTable.advance(edit self, log: History, step: Step) {
   id = log.changes[step - 1].lock
   lock = log.locks[id]
   @step = step
+  if lock.is_queued(step - 1) { @queued_counts[lock.session] -= 1 }
+  if lock.is_queued(step) { @queued_counts[lock.session] += 1 }
   edit resource = @resources[lock.resource]
   had_queue = not resource.queued.is_empty()
   resource.update(id, lock, step)
@@ -86,9 +90,7 @@ pub fn LockTable.advance(edit self, log: History, step: Step) {
 // Those of the session's locks that can be in a wait now.
 pub fn LockTable.locks_of(self, session: SessionId) -> [LockId] { @by_session[session] }
 
-pub fn LockTable.is_waiting(self, log: History, session: SessionId) -> Bool {
-  @by_session[session].any(id => log.locks[id].is_queued(@step))
-}
+pub fn LockTable.is_waiting(self, session: SessionId) -> Bool { @queued_counts[session] > 0 }
 
 pub fn LockTable.is_blocked(self, log: History, session: SessionId) -> Bool {
   @by_session[session].any(
@@ -154,5 +156,5 @@ fn LockTable.candidates(self, log: History, id: ResourceId, direction: Direction
   if direction is :behind { return resource.queued }
   var locks = resource.queued.filter(request => @is_in_line(log, request))
   locks.reverse()
-  locks + resource.queued.filter(request => not @is_in_line(log, request)) + resource.held
+  locks + resource.queued.filter(request => not @is_in_line(log, request)) + resource.held.keys()
 }

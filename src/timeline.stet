@@ -138,11 +138,12 @@ fn Timeline.apply(edit self, edit replay: Replay, lock: Lock, step: Step, at: In
 
 // Returns the members of the deadlock that the lock's owner is in, if there is one.
 fn Replay.mark_stale(edit self, log: History, lock: Lock) -> Set<SessionId> {
+  @stale.add(lock.session)
+  @stale.extend(@locks.directly_behind(log, lock))
+  if not @locks.is_waiting(lock.session) { return Set() }
   own_locks = @locks.locks_of(lock.session)
   ahead = @locks.search(log, own_locks, :ahead)
-  @stale.add(lock.session)
   @stale.add_all(ahead)
-  @stale.extend(@locks.directly_behind(log, lock))
   if not ahead.has(lock.session) { return Set() }
   ahead.intersection(@locks.search(log, own_locks, :behind))
 }
@@ -203,7 +204,7 @@ fn Replay.deadlock_pileup(edit self, log: History, session: SessionId) -> Size? 
 
 // How many other sessions are stuck behind these locks of the session's.
 fn Replay.pileup_size(edit self, log: History, session: SessionId, locks: [LockId]) -> Size {
-  if @locks.is_waiting(log, session) {
+  if @locks.is_waiting(session) {
     return @locks.search(log, locks, :behind).count(stuck => stuck != session)
   }
 
