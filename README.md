@@ -78,10 +78,14 @@ Both files are UTF-8. A line that can't be read is reported by its number, and t
 
 If the log never ends a lock, as when a session is killed, it ends when another session is granted a lock that would have had to wait for it. That's a warning too.
 
-A log of a million lines takes about a second and 300 MB to open, or about ten seconds if a hundred sessions queue for one lock throughout. A pileup costs about the square of its size: 5,000 sessions in one queue take four seconds to open, and half a second for each move. It's much slower if hundreds of heads share a long queue and each also has a waiter of its own: 500 of them ahead of 2,000 take half a minute.
+A log of a million lines takes about a second and 300 MB to open, or about ten seconds if a hundred sessions queue for one lock throughout. A million missing releases take three seconds and 650 MB. A pileup costs about the square of its size: 5,000 sessions in one queue take four seconds to open, and half a second for each move. It's much slower if hundreds of heads share a long queue and each also has a waiter of its own: 500 of them ahead of 2,000 take half a minute.
+
+## Limits
+- A lock whose release is missing is blamed until a conflicting grant, though it may have gone sooner. A request whose end is missing waits until the log ends.
+- Where a database lets upgrades go first, an upgrade whose jump leaves no trace in the log can show a deadlock that the database didn't have.
 
 ## What's proved
-These hold for the locks and the conflict table as they were read, whenever the program doesn't panic. Reading the files and pairing lines into locks are only tested. So is putting the answers into words and onto the screen, except where this says otherwise.
+These hold for the locks and the conflict table as they were read, whenever the program doesn't panic. Reading the files is only tested. So are pairing lines into locks and transactions, and putting the answers into words and onto the screen, except where this says otherwise.
 
 **Time**
 - An instant takes in every change to a lock up to its own microsecond, and none after it. A lock is wanted from the time of its request, and held from the time of its grant, until the time of its end.
@@ -92,10 +96,16 @@ These hold for the locks and the conflict table as they were read, whenever the 
 - A waiter's row in the chain has a request of that session's own, and a lock that's another session's, is on the same resource, conflicts, and was held or queued ahead. The row is right about whether it was held. That's as of the cursor's instant, or for a deadlock's members, as of some change within it.
 - A row has "no blocker in the log" only if nothing is in that request's way, and a session that's called idle or active isn't waiting.
 - The lists behind a session's page have just the locks that it wants and holds at that instant, and every lock that's in its way and no other. The page's words "has held" and "has wanted" are right.
-- "Ahead" means earlier, except for an upgrade that jumps the queue, whose place is as NOTES.md says. Only an upgrade that's granted can jump. Finding which of them do is only tested.
+- "Ahead" means earlier, except for an upgrade that jumps the queue, whose place is as NOTES.md says. Only an upgrade that's granted can jump. Finding which requests are upgrades, and which of those jump, is only tested.
 - The count for "+N more" is the number of other sessions in the waiter's way. That it reaches the row unchanged is only tested.
 
 Which rows the chain has, and where, is only tested. That includes that every waiter has one, which sessions are shown as heads or as deadlocked, and how many are stuck behind them.
+
+**Missing releases**
+- The search for grants that no later line ends, by a release or by a commit, rollback or abort, finds all of those and no others.
+- A request or a grant never ends more locks than it adds warnings.
+
+That only those locks are ended by inference, at the first conflicting grant, is only tested. So is what the warnings say.
 
 **Idleness**
 - The chain's words for a head are "is active" unless it has logged nothing for a second.
@@ -105,9 +115,9 @@ Which rows the chain has, and where, is only tested. That includes that every wa
 - It has each transaction that's charged in view, once, with the largest total first.
 - `waiting` is the sum of the transaction's charge over each microsecond in view, and `stuck` is its highest charge in view.
 
-A charge is the number of sessions that are stuck behind a transaction at an instant. Working out the charges, and when each session was waiting for `idle`, is only tested.
+A charge is the number of sessions that are stuck behind a transaction at an instant. Working out the charges, and when each session was waiting for `idle`, is only tested. So is that no row adds up waiting from both sides of a commit.
 
 ## What's only tested
-On random logs, a slow, separate model is compared with the locks, the warnings, the deadlocks, the charges, each sentence of the chain and its place in the tree, each session's page, the drawn lanes, and the count of waiters and the ranking as they're drawn after scrolling and zooming. The model shares this program's reading of the rules, so blame is also compared with the real queues of a simulated database. No real server's log has been tried.
+On random logs, a slow, separate model is compared with the locks, the warnings, the deadlocks, the charges, each sentence of the chain and its place in the tree, each session's page, the drawn lanes, and the count of waiters and the ranking as they're drawn after scrolling and zooming. The model shares this program's reading of the rules, so blame is also compared with the real queues of a simulated database, whose sessions may run two transactions at once. When it kills sessions without logging that, each lock's end is compared with the real one. No real server's log has been tried.
 
-Bad lines are tried at random places in a log, and have to be refused by their numbers. The keys are tested on rendered screens, which includes reaching one instant forward, backward and by a jump. Scripts run the built program on a terminal, with a million lines and with pileups of thousands. Indexes and arithmetic are checked at run time.
+Bad lines are tried at random places in a log, and have to be refused by their numbers. The keys are tested on rendered screens, which includes reaching one instant forward, backward and by a jump. Scripts run the built program on a terminal, with a million lines, a million missing releases and with pileups of thousands. Indexes and arithmetic are checked at run time.
