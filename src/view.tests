@@ -195,7 +195,8 @@ test "a killed session is blamed only until another is granted its lock" {
   expect screen_of(log, "g15\r").contains("b wants X on r, a holds X")
   later = screen_of(log, "g50\r")
   expect later.contains("d wants X on r, c holds X") and not later.contains("more")
-  expect screen_of(log, "g50\rkkk\r").contains("It has no locks or requests.")
+  page = screen_of(log, "g50\rkkk\r")
+  expect page.contains("Session a at 50.000s") and page.contains("It has no locks or requests.")
   expect ranking_lines(later) == ["50.0s 1 c · 3 idle 1m00s", "10.0s 1 a · 1 idle 1m31s"]
   expect later.contains("!: 1 warning")
   expect pages.warnings(log).lines
