@@ -1,17 +1,19 @@
 # Notes
 
 ## Open question
-- **What about a lock that was taken before the log begins?** Its release doesn't say since when it was held, so nobody is blamed for it. The release gets a warning, and the waits behind it are shown as unexplained. So if the log starts in the middle of a freeze, the first waiter tops the ranking, and the idle holder isn't in it. The alternative is to assume that the lock was held from the log's start, which may blame wrongly.
+There is none.
 
 ## Rules that must always hold
-1. **Nobody is blamed wrongly.** A session is blamed only if it held a conflicting lock, or was queued ahead with a conflicting request.
+1. **Nobody is blamed wrongly.** A session is blamed only if it held a conflicting lock, or was queued ahead with a conflicting request. With `--late`, an earlier lock counts as held.
 2. **No wait is hidden.** Every session that's waiting at the cursor is in the chain, even if it's only stuck behind another waiter.
 3. **Every circular wait is shown as a deadlock,** and nothing else is.
-4. **An instant looks the same however I got there:** by scrolling forward, scrolling backward or jumping.
-5. **The ranking counts exactly the waiting that's in view,** and puts the transaction that caused the most first.
+4. **An instant looks the same however I got there:** by scrolling forward, scrolling backward or jumping, and whatever is in view.
+5. **The ranking counts exactly the waiting that's in view,** and puts the transaction or unknown blocker that caused the most first.
 6. **A line that can't be understood is never dropped silently.** It's refused or warned about, by its number.
 7. **A lock is never ended by inference without a warning,** and never if the log itself ends it.
 8. **No row of the ranking adds up waiting from both sides of its transaction's commit.**
+9. **No earlier lock is assumed without a warning.**
+10. **Being a suspect never gets a transaction blamed or charged.**
 
 ## Other rules
 - The log and the conflict table are CSV, as README.md describes, so a real server's log has to be converted first.
@@ -31,8 +33,27 @@
 - A request is an upgrade if its session holds a lock on that resource, under any transaction's name. A lock belongs to the transaction that took it, so a release under another name is only a warning.
 - An upgrade keeps its place in the queue unless the log shows it being granted while an earlier, conflicting request still waits. There's no option for the kind of database.
 - An upgrade that's seen to jump the queue is ahead of the earlier requests that still wait at its grant, and behind those that are granted first. If one gives up before then, neither blames the other's request.
-- A head is a session with nothing in its way, or a member of a deadlock. If a waiter is stuck behind several heads, each is charged in full.
+- A head is a session with nothing in its way, a member of a deadlock, or an unknown blocker. If a waiter is stuck behind several heads, each is charged in full.
 - A deadlock has every session that's on a circle with the others. One that takes in another session counts as a new deadlock. One that forms and is broken at the same time is still shown at that instant.
 - A waiter has one row in the chain, under the blocker that's nearest to the head, and "+N more" counts its other blockers.
 - A column of a lane shows what the session did for most of the time that it had locks there, but any deadlock shows.
 - A lane's name is cut off at 20 columns. The chain and the session's page don't have that limit.
+- Without `--late`, a row with "no blocker in the log" ends with `(try --late)` once its request has waited a second.
+
+### Earlier locks, with `--late`
+- A release shows an *earlier lock*, held since before the log, if all of these are so:
+  - No earlier line of its session, under any transaction's name, has that resource and kind.
+  - Its transaction is the first of its name.
+  - No other session was granted a conflicting lock at a time before this lock's end, or has one as an earlier lock that an earlier release showed. A conflict either way counts. A grant in the very instant of the end doesn't, whichever line is first.
+- An earlier lock is held from the log's first instant until its release, or until its transaction's commit, rollback or abort if that's sooner. It's a held lock for every rule.
+- That release's warning says that the lock was taken to be held since before the log, even if it trails the commit.
+- Until its first line, the silence of a session with an earlier lock counts from the log's first instant. A holding or idle time that's counted from there begins with `≥`. So does the ranking's `idle` if a later silence is just as long.
+
+### Unknown blockers, with `--late`
+- A *spell* is an unbroken stretch of time in which some request for one resource, not always the same one, is waiting with nothing in its way. It goes by the state after each instant, so nothing within an instant breaks it.
+- If a whole spell lasts a second or more, then from its start those requests wait for the resource's *unknown blocker*. A spell that's still going on is measured to the log's last line, and takes in that instant.
+- An unknown blocker is a head in the chain, and is charged as any head is. A session that waits for it is no head, unless it's deadlocked.
+- Each resource's unknown blocker has one row in the ranking, with no `idle`. It counts once in "+N more", shows on its waiters' pages, and has no lane. In a tie, it comes after the sessions or transactions.
+- Enter on it in the ranking goes to its worst moment, and elsewhere lists the requests that wait directly for it.
+- If a spell ends at an instant with a grant line on its resource, its *suspect* is the transaction of the last line, in that instant or less than a second before, whose transaction has no request or grant in the log. `1` and `1 #2` are two transactions here too. A spell that's still going on at the log's end has no suspect.
+- The chain names the suspect throughout its spell. The ranking names that of the latest spell that has one and has some of its waiting in view.
