@@ -38,7 +38,7 @@ test "an upgrade is behind an earlier request unless the log shows it going firs
 
 test "the waits at every instant are those of the model" (seed: u64) {
   world = World(seed)
-  log = samples.from_csv(world.log_rows(), world.conflict_table())
+  log = samples.from_world(world)
   for at in 0..=world.end() {
     tickets = world.tickets(world.lines_until(at))
     expected = tickets
@@ -62,7 +62,7 @@ test "the waits at every instant are those of the model" (seed: u64) {
 // The program numbers its locks as the database numbers its requests.
 test "the waits are those that a database really had, as far as its log shows" (seed: u64) {
   real = database.run(seed, each(Policy.all), name_count: each(1, 2))
-  log = samples.from_csv(real.world.log_rows(), real.world.conflict_table())
+  log = samples.from_world(real.world)
   for at in 0..database.run_time {
     truth = real.waits.filter(wait => wait.at == at).map(wait => (wait.waiter, wait.blocker))
     found = waits_at(log, log.step_at(at))

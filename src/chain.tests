@@ -113,7 +113,7 @@ test "a long chain is drawn to its end, without running off the screen" {
 
 test "every waiter has one row, and blames only what the model does" (seed: u64) {
   world = World(seed)
-  log = samples.from_csv(world.log_rows(), world.conflict_table())
+  log = samples.from_world(world)
   for at in 0..=world.end() {
     tickets = world.tickets(world.lines_until(at))
     by_name = Map.of(tickets, ticket => (ticket.lock_name(), ticket))

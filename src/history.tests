@@ -98,7 +98,7 @@ test "a lock isn't lost if it's asked for again and then released" {
 
 test "the warnings are those of the model" (seed: u64) {
   world = World(seed)
-  log = samples.from_csv(world.log_rows(), world.conflict_table())
+  log = samples.from_world(world)
   expect log.warnings.map(warning => "{warning}") == world.warnings()
 }
 
@@ -110,7 +110,7 @@ test "sessions are in numerical order, and know how long they've been silent" {
 
 test "the locks at every instant are those of the model" (seed: u64) {
   world = World(seed)
-  log = samples.from_csv(world.log_rows(), world.conflict_table())
+  log = samples.from_world(world)
   for at in 0..=world.end() {
     step = log.step_at(at)
     live = log.locks.filter(lock => lock.is_held(step) or lock.is_queued(step))
@@ -125,7 +125,7 @@ test "when sessions are killed, no lock ends early or unannounced, or outlasts a
   seed: u64,
 ) {
   real = database.run(seed, each(Policy.all), has_kills: true)
-  log = samples.from_csv(real.world.log_rows(), real.world.conflict_table())
+  log = samples.from_world(real.world)
   for position, lock in log.locks {
     request = real.requests[position]
     end = lock.ended.map(step => Int(log.time_of(step)))

@@ -96,8 +96,7 @@ fn model_glyphs(world: World) -> Map<(Text, Int), Text> {
 
 test "a lane with a column for each instant shows what the model does" (seed: u64) {
   world = World(seed)
-  (state, glyphs) =
-    (App(samples.from_csv(world.log_rows(), world.conflict_table())), model_glyphs(world))
+  (state, glyphs) = (App(samples.from_world(world)), model_glyphs(world))
   (first, last) = (world.lines[0].at, world.end())
   lines = drawn(state, (last - first + 11, 10))
   for row, session in state.log().sessions {
@@ -113,8 +112,7 @@ test "a lane with a column for each instant shows what the model does" (seed: u6
 
 test "a wider column shows the commonest of its instants, or any deadlock" (seed: u64, width: u8) {
   world = World(seed)
-  (state, glyphs) =
-    (App(samples.from_csv(world.log_rows(), world.conflict_table())), model_glyphs(world))
+  (state, glyphs) = (App(samples.from_world(world)), model_glyphs(world))
   for id: SessionId, session in state.log().sessions {
     for from in 0..=world.end() {
       to = min(from + 2 + Int(width) % 16, world.end() + 1)

@@ -7,7 +7,7 @@ fn sorted_names(log: History, sessions: Set<SessionId>) -> List<Text> {
 
 test "a table of the contested locks finds the same waits as the model" (seed: u64) {
   world = World(seed)
-  log = samples.from_csv(world.log_rows(), world.conflict_table())
+  log = samples.from_world(world)
   is_contested = find_contested(log)
   var locks = LockTable(log)
   for at in 0..=world.end() {

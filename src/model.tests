@@ -3,7 +3,9 @@
 import random
 
 pub data Line { at: Int, session: Int, transaction: Int, event: Text, resource: Int, kind: Int }
-pub data World { lines: List<Line>, conflicts: List<Bool> }
+
+// Each unit of the model's time is written as `tick` microseconds.
+pub data World { lines: List<Line>, conflicts: List<Bool>, tick: Int = 1 }
 
 pub const sessions: [Int] = [0, 1, 2, 3, 4, 5, 6]
 pub const kind_count = 3
@@ -13,7 +15,7 @@ const events: [Str] = [
 ]
 
 // Times are small numbers. The lines needn't make sense, and the table needn't be symmetric.
-pub fn World.new(seed: u64) -> World {
+pub fn World.new(seed: u64, tick: Int = 1) -> World {
   var rng = random.new(seed), lines = List<Line>(), at = 0
   session_count = 2 + rng.below(sessions.size - 1)
   resource_count = 1 + rng.below(4)
@@ -35,16 +37,15 @@ pub fn World.new(seed: u64) -> World {
     })
   }
 
-  World { lines, conflicts: List.filled_by(kind_count * kind_count, _ => rng.below(3) > 0) }
+  World { lines, conflicts: List.filled_by(kind_count * kind_count, _ => rng.below(3) > 0), tick }
 }
 
 pub fn World.end(self) -> Int { @lines[@lines.size - 1].at }
 
-// Each unit of the model's time is written as `tick` microseconds.
-pub fn World.log_rows(self, tick: Int = 1) -> Text {
+pub fn World.log_rows(self) -> Text {
   @lines
     .map(
-      line => "{seconds(line.at * tick)},s{line.session},t{line.transaction},{line.event},r{line.resource},k{line.kind}"
+      line => "{seconds(line.at * @tick)},s{line.session},t{line.transaction},{line.event},r{line.resource},k{line.kind}"
     )
     .join("\n")
 }
@@ -311,7 +312,7 @@ pub fn World.last_heard(self, session: Int, at: Int) -> Int {
 
 // The longest silence, of a second or more, during which the transaction kept someone waiting in
 // `from..to` without waiting itself. It's in microseconds.
-pub fn World.longest_idle(self, owner: Text, from: Int, to: Int, tick: Int) -> Int? {
+pub fn World.longest_idle(self, owner: Text, from: Int, to: Int) -> Int? {
   session = @lines[try @owners().find_where(name => name == owner)].session
   var longest = 0
   for at in from..to {
@@ -319,7 +320,7 @@ pub fn World.longest_idle(self, owner: Text, from: Int, to: Int, tick: Int) -> I
       .any(ticket => ticket.line.session == session and not ticket.is_held)
     if is_waiting or not @charges(at).has(owner) { continue }
     next = @lines.first_where(line => line.session == session and line.at > at)?.at else @end()
-    longest = max(longest, (next - @last_heard(session, at)) * tick)
+    longest = max(longest, (next - @last_heard(session, at)) * @tick)
   }
 
   if longest >= 1_000_000 { longest } else { none }
@@ -329,12 +330,12 @@ pub fn World.longest_idle(self, owner: Text, from: Int, to: Int, tick: Int) -> I
 pub data Standing { owner: Text, caused: Int, stuck: Int, idle: Int? }
 
 // The ranking for the microseconds `from..to`, which needn't be whole ticks.
-pub fn World.ranking(self, from: Int, to: Int, tick: Int) -> List<Standing> {
-  (first, end) = (from / tick, to.ceil_div(tick))
+pub fn World.ranking(self, from: Int, to: Int) -> List<Standing> {
+  (first, end) = (from / @tick, to.ceil_div(@tick))
   var standings =
     Map.of(@owners(), owner => (owner, Standing { owner, caused: 0, stuck: 0, idle: none }))
   for at in first..end {
-    time_in_view = min((at + 1) * tick, to) - max(at * tick, from)
+    time_in_view = min((at + 1) * @tick, to) - max(at * @tick, from)
     for owner, count in @charges(at) {
       edit standing = standings.get(owner) else panic("an owner has a line")
       standing.caused += count * time_in_view
@@ -344,6 +345,6 @@ pub fn World.ranking(self, from: Int, to: Int, tick: Int) -> List<Standing> {
 
   standings.values()
     .filter(standing => standing.caused > 0)
-    .map(standing => Standing { ..standing, idle: @longest_idle(standing.owner, first, end, tick) })
+    .map(standing => Standing { ..standing, idle: @longest_idle(standing.owner, first, end) })
     .sorted_by(standing => -standing.caused)
 }

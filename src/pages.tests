@@ -44,7 +44,7 @@ fn model_page(world: World, session: Int, at: Int) -> List<Text> {
 
 test "every session's page at every instant is the model's" (seed: u64) {
   world = World(seed)
-  log = samples.from_csv(world.log_rows(), world.conflict_table())
+  log = samples.from_world(world)
   for session in Set.of(world.lines.map(line => line.session)) {
     for at in 0..=world.end() {
       expect page_of(log, "s{session}", at) == model_page(world, session, at)

@@ -51,19 +51,20 @@ test "of several idle spells, it's the longest that kept someone waiting in view
 }
 
 test "the longest idle spells are those of the model" (seed: u64, a: u8, b: u8) {
-  (world, tick) = (World(seed), each(model.idle_ticks))
-  traced = Timeline(samples.from_csv(world.log_rows(tick), world.conflict_table()))
+  tick = each(model.idle_ticks)
+  world = World(seed, tick)
+  traced = Timeline(samples.from_world(world))
   from = Int(a) % (world.end() + 1)
   to = world.end() - Int(b) % (world.end() - from + 1)
   for culprit in rank(traced, from * tick, to * tick) {
     expect culprit.longest_idle(traced, from * tick, to * tick)
-      == world.longest_idle(transaction_name(traced.log, culprit.transaction), from, to, tick)
+      == world.longest_idle(transaction_name(traced.log, culprit.transaction), from, to)
   }
 }
 
 test "the ranking adds up the model's charges in each microsecond" (seed: u64, a: u8, b: u8) {
   world = World(seed)
-  traced = Timeline(samples.from_csv(world.log_rows(), world.conflict_table()))
+  traced = Timeline(samples.from_world(world))
   from = Int(a) % (world.end() + 1)
   to = world.end() - Int(b) % (world.end() - from + 1)
   var expected = Map<Text, Int>()
@@ -81,7 +82,7 @@ test "the ranking adds up the model's charges in each microsecond" (seed: u64, a
 
 test "no transaction is ranked on both sides of a commit under its name" (seed: u64) {
   world = World(seed)
-  traced = Timeline(samples.from_csv(world.log_rows(), world.conflict_table()))
+  traced = Timeline(samples.from_world(world))
   for commit in world.lines.filter(line => line.event == "commit") {
     before = rank(traced, 0, commit.at).map(culprit => culprit.transaction)
     for culprit in rank(traced, commit.at, world.end()) {

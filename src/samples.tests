@@ -2,6 +2,7 @@
 import ./conflicts
 import ./history { History }
 import ./lock_log
+import ./model { World }
 
 const shared_and_exclusive = ",S,X\nS,-,X\nX,X,X"
 
@@ -12,6 +13,8 @@ pub fn from_csv(rows: Str, conflict_table: Str) -> History {
     kinds,
   )
 }
+
+pub fn from_world(world: World) -> History { from_csv(world.log_rows(), world.conflict_table()) }
 
 // A line is like "1 a grant orders S" or "2 a commit". Session a's transaction is called ta.
 pub fn history_of(lines: [Str]) -> History {

@@ -27,7 +27,7 @@ test "two readers that both upgrade are deadlocked, but one alone isn't" {
 
 test "the deadlocks and pileups at every instant are those of the model" (seed: u64) {
   world = World(seed)
-  log = samples.from_csv(world.log_rows(), world.conflict_table())
+  log = samples.from_world(world)
   for at in 0..=world.end() {
     expect deadlocks_at(log, at) == world.deadlocks(world.lines_until(at))
     now = Snapshot(log, log.step_at(at))

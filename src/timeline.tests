@@ -20,7 +20,7 @@ test "a grant can break one circle by ending a lost lock, and close another" {
 
 test "the lanes and charges at every instant are those of the model" (seed: u64) {
   world = World(seed)
-  log = samples.from_csv(world.log_rows(), world.conflict_table())
+  log = samples.from_world(world)
   timeline = Timeline(log)
   for at in 0..=world.end() {
     charges = world.charges(at)
@@ -48,7 +48,7 @@ test "the lanes and charges at every instant are those of the model" (seed: u64)
 
 test "a deadlock is recorded whenever a line of the model closes a circle" (seed: u64) {
   world = World(seed)
-  log = samples.from_csv(world.log_rows(), world.conflict_table())
+  log = samples.from_world(world)
   expect Timeline(log).deadlocks.map(found => (Int(found.at), session_names(log, found.members)))
     == world.new_deadlocks()
 }

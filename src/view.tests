@@ -96,15 +96,15 @@ test "after any scrolling and zooming, the header and the ranking are the model'
   seed: u64,
   choices: [u8; 5],
 ) {
-  (world, tick) = (World(seed), model.idle_ticks[Int(seed % 2)])
-  var state = App(samples.from_csv(world.log_rows(tick), world.conflict_table()))
+  world = World(seed, model.idle_ticks[Int(seed % 2)])
+  var state = App(samples.from_world(world))
   text = render(edit state, keys_from("hlHL,.dw+++-", choices), (80, 90))
   view = state.scene.view
   waiting =
-    world.tickets(world.lines_until(view.cursor / tick)).filter(ticket => not ticket.is_held)
+    world.tickets(world.lines_until(view.cursor / world.tick)).filter(ticket => not ticket.is_held)
   waiting_count = Set.of(waiting.map(ticket => ticket.line.session)).size
   expect text.contains("s  {waiting_count} waiting  {clock.duration(view.to - view.from)} in view")
-  expect ranking_lines(text) == world.ranking(view.from, view.to, tick).map(row => {
+  expect ranking_lines(text) == world.ranking(view.from, view.to).map(row => {
     idle = if row.idle is some(spell) { " idle {clock.duration(spell)}" } else { "" }
     "{clock.duration(row.caused)} {row.stuck} {row.owner.replace(" t", " · t")}{idle}"
   })
@@ -283,7 +283,7 @@ test "an instant looks the same going forward, going backward and jumping" (seed
   world = World(seed)
   times = Set.of(world.lines.map(line => line.at)).keys()
   at = times[Int(pick) % times.size]
-  opened = App(samples.from_csv(world.log_rows(), world.conflict_table()))
+  opened = App(samples.from_world(world))
 
   // These logs are so short that a column is a microsecond.
   routes: List<Text> = [
@@ -302,7 +302,7 @@ test "an instant looks the same going forward, going backward and jumping" (seed
 test "any keys work on a screen of any size" (seed: u64, choices: [u8; 20], columns: u8, rows: u8) {
   typed = keys_from("hlHL,.gdDw+++-0\tjk\r\r!?", choices)
   world = World(seed)
-  var state = App(samples.from_csv(world.log_rows(), world.conflict_table()))
+  var state = App(samples.from_world(world))
   _ = render(edit state, typed, (Int(columns), Int(rows) % 50))
   expect state.log().first <= state.cursor() <= state.log().last
 }

@@ -4,14 +4,14 @@ import ./samples
 import ./scene { Scene }
 
 // The model's lock table after so many lines, as it's read at the time `at`.
-type Truth { world: World, tick: Int, at: Int, tickets: List<Ticket>, pairs: Set<(Int, Int)> }
+type Truth { world: World, at: Int, tickets: List<Ticket>, pairs: Set<(Int, Int)> }
 
-fn Truth.new(world: World, tick: Int, at: Int, line_count: Int) -> Truth {
+fn Truth.new(world: World, at: Int, line_count: Int) -> Truth {
   tickets = world.tickets(line_count)
-  Truth { world, tick, at, tickets, pairs: world.waiting_pairs(tickets) }
+  Truth { world, at, tickets, pairs: world.waiting_pairs(tickets) }
 }
 
-fn Truth.since(self, then: Int) -> Text { clock.duration((@at - then) * @tick) }
+fn Truth.since(self, then: Int) -> Text { clock.duration((@at - then) * @world.tick) }
 
 fn Truth.requests(self, session: Int) -> List<Ticket> {
   @tickets.filter(ticket => ticket.line.session == session and not ticket.is_held)
@@ -68,7 +68,7 @@ fn Truth.head_line(self, session: Int) -> Text? {
 
   if stuck.is_empty() { return none }
   heard = @world.last_heard(session, @at)
-  if (@at - heard) * @tick < 1_000_000 { return "s{session} is active{stuck}" }
+  if (@at - heard) * @world.tick < 1_000_000 { return "s{session} is active{stuck}" }
   "s{session} has been idle in transaction for {@since(heard)}{stuck}"
 }
 
@@ -146,12 +146,12 @@ fn check_head(log: History, truth: Truth, tree: [Sentence]) {
 }
 
 test "each sentence of the chain is true in the model, and no head is left out" (seed: u64) {
-  (world, tick) = (World(seed), model.idle_ticks[Int(seed % 2)])
-  log = samples.from_csv(world.log_rows(tick), world.conflict_table())
+  world = World(seed, model.idle_ticks[Int(seed % 2)])
+  log = samples.from_world(world)
   var scene = Scene(Timeline(log))
   for at in world.lines[0].at..=world.end() {
-    scene.look(scene.view.jumped_to(at * tick))
-    truth = Truth(world, tick, at, world.lines_until(at))
+    scene.look(scene.view.jumped_to(at * world.tick))
+    truth = Truth(world, at, world.lines_until(at))
     var heads = List<Text>()
     for tree in trees(scene) {
       match tree[0].role {
@@ -165,10 +165,8 @@ test "each sentence of the chain is true in the model, and no head is left out" 
           members = ids.map(id => number(log, id))
           expect tree[0].text == "DEADLOCK of {listed(members)}, broken in this same instant"
           before = world.lines_until(at - 1)
-          during = List.filled_by(
-            world.lines_until(at) - before,
-            n => Truth(world, tick, at, before + n + 1),
-          )
+          during =
+            List.filled_by(world.lines_until(at) - before, n => Truth(world, at, before + n + 1))
           expect during.any(then => is_true_circle(then, tree, members))
         }
         else => {
