@@ -37,10 +37,10 @@ test "an upgrade is behind an earlier request unless the log shows it going firs
 }
 
 test "the waits at every instant are those of the model" (seed: u64) {
-  world = World(seed)
+  world = model.each_world(seed)
   log = samples.from_world(world)
   for at in 0..=world.end() {
-    tickets = world.tickets(world.lines_until(at))
+    tickets = world.tickets_at(at)
     expected = tickets
       .filter(ticket => not ticket.is_held)
       .map(

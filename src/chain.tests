@@ -112,10 +112,10 @@ test "a long chain is drawn to its end, without running off the screen" {
 }
 
 test "every waiter has one row, and blames only what the model does" (seed: u64) {
-  world = World(seed)
+  world = model.each_world(seed)
   log = samples.from_world(world)
   for at in 0..=world.end() {
-    tickets = world.tickets(world.lines_until(at))
+    tickets = world.tickets_at(at)
     by_name = Map.of(tickets, ticket => (ticket.lock_name(), ticket))
     var shown = List<Text>()
     for row in unfold(log, Snapshot(log, log.step_at(at)), at) {

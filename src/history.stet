@@ -2,6 +2,7 @@
 // the state at any point is read from the locks, and nothing has to be played forward or undone.
 import ./clock { Instant, Notation }
 import ./conflicts { Conflicts, Kind }
+import ./earlier
 import ./input { Problem }
 import ./lock_log { Entry, LockLog, Verb }
 import ./unended { Grant, UnendedLocks }
@@ -17,7 +18,13 @@ pub type Step = Size
 // A session that isn't waiting is idle once it has logged nothing for this long.
 pub const idle_after = clock.second
 
-pub type Session { pub readonly name: Text, pub readonly line_times: List<Instant> = [] }
+// With an earlier lock, the times begin with the log's first instant, which stands for the line
+// that took that lock.
+pub type Session {
+  pub readonly name: Text,
+  pub readonly line_times: List<Instant> = [],
+  pub readonly has_earlier_lock: Bool = false,
+}
   claim every j in 0..@line_times.size {
     every i in 0..j { @line_times[i] <= @line_times[j] }
   }
@@ -36,6 +43,7 @@ pub data Lock {
   is_upgrade: Bool,  // Its session already held a lock on the resource, in any transaction.
   // It's an upgrade that was granted while an earlier request that it conflicts with still waited.
   jumps_queue: Bool = false,
+  is_earlier: Bool = false,  // It's taken to be held since before the log.
   requested: Step,
   granted: Step? = none,
   ended: Step? = none,  // It was released, given up before a grant, or shown to have gone.
@@ -141,13 +149,24 @@ pub fn Session.idle_time(self, at: Instant) -> Int? {
   if silence >= idle_after { silence } else { none }
 }
 
-pub fn build(log: LockLog, take kinds: Conflicts) -> History {
+// If `is_late`, the log began while transactions were open.
+pub fn build(log: LockLog, take kinds: Conflicts, is_late: Bool) -> History {
   first = log.entries[0].at
   last = log.entries[log.entries.size - 1].at
   var builder = Builder { history: History { kinds, notation: log.notation, first, last } }
   builder.add_sessions(log.entries)
   unended_grants = unended.find_grants(log.entries)
-  for position, entry in log.entries { builder.add(entry, unended_grants.has(position)) }
+  earlier_releases = if is_late {
+    earlier.find_releases(log.entries, builder.history.kinds)
+  } else {
+    Set<Int>()
+  }
+
+  for position in earlier_releases { builder.assume_held(log.entries[position]) }
+  for position, entry in log.entries {
+    builder.add(entry, unended_grants.has(position), earlier_releases.has(position))
+  }
+
   builder.history.mark_queue_jumps()
   builder.history
 }
@@ -247,7 +266,23 @@ fn Builder.resource_id(edit self, name: Str) -> ResourceId {
   })
 }
 
-fn Builder.add(edit self, entry: Entry, is_unended: Bool) {
+// Grants the lock that this release shows, at the log's first instant.
+fn Builder.assume_held(edit self, release: Entry) {
+  proved require @history.has_nothing_after(@history.first)
+  claim @history.has_nothing_after(@history.first)
+
+  :on_lock(:release, name, kind) = release.action else panic("only a release shows an earlier lock")
+  session = @session_ids.get(release.session) else panic("the sessions were added first")
+  edit holder = @history.sessions[session]
+  holder.has_earlier_lock = true
+  holder.line_times = [@history.first]
+  transaction = @transaction_id(session, release)
+  resource = @resource_id(name)
+  @grant(Entry { ..release, at: @history.first }, LockKey { transaction, resource, kind }, false)
+  @history.locks[LockId.at(@history.locks, @history.locks.size - 1)].is_earlier = true
+}
+
+fn Builder.add(edit self, entry: Entry, is_unended: Bool, shows_earlier: Bool) {
   proved require @history.has_nothing_after(entry.at)
   claim @history.has_nothing_after(entry.at)
 
@@ -256,8 +291,12 @@ fn Builder.add(edit self, entry: Entry, is_unended: Bool) {
   transaction = @transaction_id(session, entry)
   match entry.action {
     :on_lock(verb, name, kind) => {
-      resource = @resource_id(name)
-      @apply(entry, verb, LockKey { transaction, resource, kind }, is_unended)
+      key = LockKey { transaction, resource: @resource_id(name), kind }
+      if shows_earlier {
+        @release_earlier(entry, key)
+      } else {
+        @apply(entry, verb, key, is_unended)
+      }
     }
     :finish => @finish(entry.at, transaction)
   }
@@ -280,6 +319,18 @@ fn Builder.apply(edit self, entry: Entry, verb: Verb, key: LockKey, is_unended: 
     :release => @warn(entry, "releases", key, "doesn't hold it")
     :cancel => @warn(entry, "cancels", key, "isn't waiting for it")
   }
+}
+
+// Its transaction's commit may have ended the lock already.
+fn Builder.release_earlier(edit self, entry: Entry, key: LockKey) {
+  proved require @history.has_nothing_after(entry.at)
+  claim @history.has_nothing_after(entry.at)
+
+  if @open_locks.has(key) { @end(entry.at, key) }
+  lock = @lock_name(key)
+  message =
+    "session {entry.session} releases {lock}, which was taken to be held since before the log"
+  @history.warnings.push(Problem { line: entry.line, message })
 }
 
 fn Builder.holds(self, key: LockKey) -> Bool {

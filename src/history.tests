@@ -97,7 +97,7 @@ test "a lock isn't lost if it's asked for again and then released" {
 }
 
 test "the warnings are those of the model" (seed: u64) {
-  world = World(seed)
+  world = model.each_world(seed)
   log = samples.from_world(world)
   expect log.warnings.map(warning => "{warning}") == world.warnings()
 }
@@ -109,14 +109,13 @@ test "sessions are in numerical order, and know how long they've been silent" {
 }
 
 test "the locks at every instant are those of the model" (seed: u64) {
-  world = World(seed)
+  world = model.each_world(seed)
   log = samples.from_world(world)
   for at in 0..=world.end() {
     step = log.step_at(at)
     live = log.locks.filter(lock => lock.is_held(step) or lock.is_queued(step))
     expect live.map(lock => (samples.lock_name(log, lock), lock.is_held(step), lock.is_upgrade))
-      == world.tickets(world.lines_until(at))
-        .map(ticket => (ticket.lock_name(), ticket.is_held, ticket.is_upgrade))
+      == world.tickets_at(at).map(ticket => (ticket.lock_name(), ticket.is_held, ticket.is_upgrade))
   }
 }
 

@@ -75,7 +75,7 @@ test "a name has the color of the cursor's own instant" {
 fn model_glyphs(world: World) -> Map<(Text, Int), Text> {
   var glyphs = Map<(Text, Int), Text>()
   for at in 0..=world.end() {
-    tickets = world.tickets(world.lines_until(at))
+    tickets = world.tickets_at(at)
     for ticket in tickets { glyphs[("s{ticket.line.session}", at)] = "─" }
     for ticket in tickets.filter(ticket => not ticket.is_held) {
       glyphs[("s{ticket.line.session}", at)] = "░"
@@ -95,7 +95,7 @@ fn model_glyphs(world: World) -> Map<(Text, Int), Text> {
 }
 
 test "a lane with a column for each instant shows what the model does" (seed: u64) {
-  world = World(seed)
+  world = model.each_world(seed)
   (state, glyphs) = (App(samples.from_world(world)), model_glyphs(world))
   (first, last) = (world.lines[0].at, world.end())
   lines = drawn(state, (last - first + 11, 10))
@@ -111,7 +111,7 @@ test "a lane with a column for each instant shows what the model does" (seed: u6
 }
 
 test "a wider column shows the commonest of its instants, or any deadlock" (seed: u64, width: u8) {
-  world = World(seed)
+  world = model.each_world(seed)
   (state, glyphs) = (App(samples.from_world(world)), model_glyphs(world))
   for id: SessionId, session in state.log().sessions {
     for from in 0..=world.end() {

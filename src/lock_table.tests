@@ -6,7 +6,7 @@ fn sorted_names(log: History, sessions: Set<SessionId>) -> List<Text> {
 }
 
 test "a table of the contested locks finds the same waits as the model" (seed: u64) {
-  world = World(seed)
+  world = model.each_world(seed)
   log = samples.from_world(world)
   is_contested = find_contested(log)
   var locks = LockTable(log)
@@ -15,7 +15,7 @@ test "a table of the contested locks finds the same waits as the model" (seed: u
       if is_contested[log.changes[position].lock] { locks.advance(log, position + 1) }
     }
 
-    pairs = world.waiting_pairs(world.tickets(world.lines_until(at)))
+    pairs = world.waiting_pairs(world.tickets_at(at))
     for id: SessionId, session in log.sessions {
       ahead = pairs.keys().filter(pair => "s{pair.0}" == session.name).map(pair => "s{pair.1}")
       behind = pairs.keys().filter(pair => "s{pair.1}" == session.name).map(pair => "s{pair.0}")

@@ -18,6 +18,7 @@ import ./view
 data Options {
   log: cli.File,        // a CSV log: time, session, transaction, event, resource, kind
   conflicts: cli.File,  // a CSV table of which lock kinds conflict
+  late: Bool,           // the log began while transactions were open
 }
 
 Options is cli.Cli { log as "LOG", conflicts as "CONFLICTS" }
@@ -40,7 +41,7 @@ fn load<T: Owned>(file: cli.File, parse: fn(Str) -> T fails Problem) -> T {
 fn load_history(options: Options) -> History {
   kinds = load(options.conflicts, conflicts.parse)
   log = load(options.log, text => lock_log.parse(text, kinds))
-  history.build(log, kinds)
+  history.build(log, kinds, options.late)
 }
 
 // Takes over the terminal, runs the view until it ends, and then puts the terminal back.

@@ -72,3 +72,11 @@ test "a log that doesn't go with the table is reported with its file and line" {
   expect main() == 1
   expect Log.lines == [`blocked: log.csv: line 2: the conflict table has no lock kind "X"`]
 }
+
+test "--late finds a lock that was taken before the log" {
+  run_as_written()
+  Fs.files["log.csv"].extend("\n5,b,u,release,r,X")
+  Env.arguments = ["--late", "log.csv", "kinds.csv"]
+  Stdin.after(2s, "q")
+  expect main() == 0 and Stdout.out.contains("holds")
+}

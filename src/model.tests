@@ -5,7 +5,13 @@ import random
 pub data Line { at: Int, session: Int, transaction: Int, event: Text, resource: Int, kind: Int }
 
 // Each unit of the model's time is written as `tick` microseconds.
-pub data World { lines: List<Line>, conflicts: List<Bool>, tick: Int = 1 }
+pub data World {
+  lines: List<Line>,
+  conflicts: List<Bool>,
+  tick: Int = 1,
+  is_late: Bool = false,
+  earlier_releases: List<Int> = [],  // the positions of those that show an earlier lock
+}
 
 pub const sessions: [Int] = [0, 1, 2, 3, 4, 5, 6]
 pub const kind_count = 3
@@ -40,6 +46,40 @@ pub fn World.new(seed: u64, tick: Int = 1) -> World {
   World { lines, conflicts: List.filled_by(kind_count * kind_count, _ => rng.below(3) > 0), tick }
 }
 
+// The same log, as it's read with --late.
+pub fn World.late(self) -> World {
+  var world = World { ..self, is_late: true }
+  for number in 0..@lines.size {
+    if world.shows_earlier_lock(number) { world.earlier_releases.push(number) }
+  }
+
+  world
+}
+
+// A log as it's read without --late, and then the same log with its start cut off, read with it.
+pub fn each_world(seed: u64, tick: Int = 1) -> World {
+  whole = World(seed, tick)
+  if each(true, false) { return whole }
+  World { ..whole, lines: copy whole.lines[whole.lines.size / 4..] }.late()
+}
+
+fn World.shows_earlier_lock(self, number: Int) -> Bool {
+  (release, before) = (@lines[number], @lines[..number])
+  is_mentioned = before.any(
+    line => line.event != "commit"
+      and (line.session, line.resource, line.kind)
+        == (release.session, release.resource, release.kind)
+  )
+  commit = before.first_where(line => line.event == "commit" and line.has_owner_of(release))
+  end = commit?.at else release.at
+  rivals = @lines.filter(line => line.event == "grant" and line.at < end)
+    + @earlier_releases.map(shown => @lines[shown])
+  release.event == "release"
+    and not is_mentioned
+    and not @transaction_at(number).contains("#")
+    and not rivals.any(rival => @clash(rival, release) or @clash(release, rival))
+}
+
 pub fn World.end(self) -> Int { @lines[@lines.size - 1].at }
 
 pub fn World.log_rows(self) -> Text {
@@ -63,7 +103,7 @@ pub fn World.conflict_table(self) -> Text {
 }
 
 // `number` is the position of the line that asked for it. It has been queued, or held, `since`
-// then, which is the time of the line at `since_number`.
+// then, which is the time of the line at `since_number`. An earlier lock has negative numbers.
 pub data Ticket {
   number: Int,
   line: Line,
@@ -97,11 +137,29 @@ fn World.owners(self) -> List<Text> {
   List.filled_by(@lines.size, number => "s{@lines[number].session} {@transaction_at(number)}")
 }
 
+// The lock table at an instant. Nothing is known from before the log.
+pub fn World.tickets_at(self, at: Int) -> List<Ticket> {
+  if at < @lines[0].at { [] } else { @tickets(@lines_until(at)) }
+}
+
 pub fn World.lines_until(self, at: Int) -> Int { @lines.count(line => line.at <= at) }
 
 // The lock table after so many lines, with the oldest request first.
 pub fn World.tickets(self, line_count: Int) -> List<Ticket> {
   var tickets = List<Ticket>()
+  for release in @earlier_releases {
+    (line, number) = (@lines[release], release - @lines.size)
+    tickets.push(Ticket {
+      number,
+      line,
+      transaction: @transaction_at(release),
+      is_held: true,
+      is_upgrade: tickets.any(ticket => ticket.is_held_by_session_of(line)),
+      since: @lines[0].at,
+      since_number: number,
+    })
+  }
+
   for number, line in @lines[..line_count] {
     if line.event == "commit" {
       tickets.retain(ticket => not ticket.line.has_owner_of(line))
@@ -121,11 +179,7 @@ pub fn World.tickets(self, line_count: Int) -> List<Ticket> {
         tickets.remove(at)
       }
     } else if line.event is "request" | "grant" {
-      is_upgrade = tickets.any(
-        ticket => ticket.is_held
-          and ticket.line.session == line.session
-          and ticket.line.resource == line.resource
-      )
+      is_upgrade = tickets.any(ticket => ticket.is_held_by_session_of(line))
       tickets.push(Ticket {
         number,
         line,
@@ -155,7 +209,7 @@ fn World.is_shown_lost(self, ticket: Ticket, grant: Int) -> Bool {
 }
 
 // There's one for each lock that a grant ends. There's also one for each release or cancel that
-// ends nothing, unless a commit was the last to end that lock.
+// ends nothing, unless a commit was the last to end that lock, and one for each earlier lock.
 pub fn World.warnings(self) -> List<Text> {
   var warnings = List<Text>(), ended_by = Map<Text, Text>()
   for number, line in @lines {
@@ -164,6 +218,11 @@ pub fn World.warnings(self) -> List<Text> {
     for ticket in ended.sorted_by(ticket => ticket.since_number) {
       ended_by[ticket.line.lock_name()] = line.event
       if line.event == "grant" { warnings.push("line {number + 2}: {ticket.lost_warning()}") }
+    }
+
+    if @earlier_releases.has(number) {
+      warnings.push("line {number + 2}: {line.earlier_warning()}")
+      continue
     }
 
     if line.event is not "release" | "cancel" or not ended.is_empty() { continue }
@@ -181,6 +240,11 @@ fn Ticket.lost_warning(self) -> Text {
   "the release of {lock}, granted on line {@since_number + 2}, is missing"
 }
 
+fn Line.earlier_warning(self) -> Text {
+  lock = "k{@kind} on r{@resource}"
+  "session s{@session} releases {lock}, which was taken to be held since before the log"
+}
+
 fn Line.stray_warning(self, transaction: Str) -> Text {
   reason = if @event == "release" { "doesn't hold it" } else { "isn't waiting for it" }
   "session s{@session} {@event}s k{@kind} on r{@resource}, but transaction {transaction} {reason}"
@@ -188,6 +252,10 @@ fn Line.stray_warning(self, transaction: Str) -> Text {
 
 pub fn Line.has_owner_of(self, other: Line) -> Bool {
   @session == other.session and @transaction == other.transaction
+}
+
+fn Ticket.is_held_by_session_of(self, line: Line) -> Bool {
+  @is_held and @line.session == line.session and @line.resource == line.resource
 }
 
 fn Ticket.is_beside(self, line: Line) -> Bool {
@@ -282,7 +350,7 @@ pub fn World.new_deadlocks(self) -> List<(Int, Text)> {
 
 // For each transaction at the head of a chain, how many other sessions are waiting because of it.
 pub fn World.charges(self, at: Int) -> Map<Text, Int> {
-  tickets = @tickets(@lines_until(at))
+  tickets = @tickets_at(at)
   pairs = @waiting_pairs(tickets)
   var victims = Set<(Text, Int)>()
   for cause in tickets {
@@ -304,10 +372,9 @@ pub fn World.charges(self, at: Int) -> Map<Text, Int> {
 // With these, a silence can last exactly a second, or a microsecond less.
 pub const idle_ticks: [Int] = [333_333, 500_000]
 
-// When the session's latest line was. It has to have one by then.
+// When the session's latest line was. Until its first, it's the log's first instant.
 pub fn World.last_heard(self, session: Int, at: Int) -> Int {
-  @lines.last_where(line => line.session == session and line.at <= at)?.at
-    else panic("the session has no line yet")
+  @lines.last_where(line => line.session == session and line.at <= at)?.at else @lines[0].at
 }
 
 // The longest silence, of a second or more, during which the transaction kept someone waiting in
@@ -316,8 +383,8 @@ pub fn World.longest_idle(self, owner: Text, from: Int, to: Int) -> Int? {
   session = @lines[try @owners().find_where(name => name == owner)].session
   var longest = 0
   for at in from..to {
-    is_waiting = @tickets(@lines_until(at))
-      .any(ticket => ticket.line.session == session and not ticket.is_held)
+    is_waiting =
+      @tickets_at(at).any(ticket => ticket.line.session == session and not ticket.is_held)
     if is_waiting or not @charges(at).has(owner) { continue }
     next = @lines.first_where(line => line.session == session and line.at > at)?.at else @end()
     longest = max(longest, (next - @last_heard(session, at)) * @tick)

@@ -28,7 +28,7 @@ fn described(ticket: Ticket, at: Int) -> Text {
 }
 
 fn model_page(world: World, session: Int, at: Int) -> List<Text> {
-  tickets = world.tickets(world.lines_until(at))
+  tickets = world.tickets_at(at)
   own = tickets.filter(ticket => ticket.line.session == session)
   if own.is_empty() { return ["It has no locks or requests."] }
   var lines = List<Text>()

@@ -52,7 +52,7 @@ test "of several idle spells, it's the longest that kept someone waiting in view
 
 test "the longest idle spells are those of the model" (seed: u64, a: u8, b: u8) {
   tick = each(model.idle_ticks)
-  world = World(seed, tick)
+  world = model.each_world(seed, tick)
   traced = Timeline(samples.from_world(world))
   from = Int(a) % (world.end() + 1)
   to = world.end() - Int(b) % (world.end() - from + 1)
@@ -63,7 +63,7 @@ test "the longest idle spells are those of the model" (seed: u64, a: u8, b: u8) 
 }
 
 test "the ranking adds up the model's charges in each microsecond" (seed: u64, a: u8, b: u8) {
-  world = World(seed)
+  world = model.each_world(seed)
   traced = Timeline(samples.from_world(world))
   from = Int(a) % (world.end() + 1)
   to = world.end() - Int(b) % (world.end() - from + 1)
@@ -81,7 +81,7 @@ test "the ranking adds up the model's charges in each microsecond" (seed: u64, a
 }
 
 test "no transaction is ranked on both sides of a commit under its name" (seed: u64) {
-  world = World(seed)
+  world = model.each_world(seed)
   traced = Timeline(samples.from_world(world))
   for commit in world.lines.filter(line => line.event == "commit") {
     before = rank(traced, 0, commit.at).map(culprit => culprit.transaction)

@@ -6,15 +6,18 @@ import ./model { World }
 
 const shared_and_exclusive = ",S,X\nS,-,X\nX,X,X"
 
-pub fn from_csv(rows: Str, conflict_table: Str) -> History {
+pub fn from_csv(rows: Str, conflict_table: Str, is_late: Bool = false) -> History {
   kinds = conflicts.parse(conflict_table)
   history.build(
     lock_log.parse("time,session,transaction,event,resource,kind\n{rows}", kinds),
     kinds,
+    is_late,
   )
 }
 
-pub fn from_world(world: World) -> History { from_csv(world.log_rows(), world.conflict_table()) }
+pub fn from_world(world: World) -> History {
+  from_csv(world.log_rows(), world.conflict_table(), world.is_late)
+}
 
 // A line is like "1 a grant orders S" or "2 a commit". Session a's transaction is called ta.
 pub fn history_of(lines: [Str]) -> History {
@@ -29,8 +32,8 @@ pub fn history_of(lines: [Str]) -> History {
 }
 
 // The rows are CSV, with a space or a line break after each.
-pub fn from_rows(rows: Str) -> History {
-  from_csv(rows.words().list().join("\n"), shared_and_exclusive)
+pub fn from_rows(rows: Str, is_late: Bool = false) -> History {
+  from_csv(rows.words().list().join("\n"), shared_and_exclusive, is_late)
 }
 
 // a reads and goes idle, b queues behind it, and the readers c and d are stuck behind b.

@@ -47,7 +47,7 @@ test "separate deadlocks that are broken in one instant are all shown" {
 }
 
 test "an instant shows each circle that the model has in it, and no other" (seed: u64) {
-  world = World(seed)
+  world = model.each_world(seed)
   traced = Timeline(samples.from_world(world))
   for at in 0..=world.end() {
     var lasting = List<Text>(), broken = List<Text>()

@@ -26,12 +26,12 @@ test "two readers that both upgrade are deadlocked, but one alone isn't" {
 }
 
 test "the deadlocks and pileups at every instant are those of the model" (seed: u64) {
-  world = World(seed)
+  world = model.each_world(seed)
   log = samples.from_world(world)
   for at in 0..=world.end() {
     expect deadlocks_at(log, at) == world.deadlocks(world.lines_until(at))
     now = Snapshot(log, log.step_at(at))
-    pairs = world.waiting_pairs(world.tickets(world.lines_until(at)))
+    pairs = world.waiting_pairs(world.tickets_at(at))
     for id: SessionId, session in log.sessions {
       expect now.count_behind([id])
         == pairs.count(((from, to)) => from != to and "s{to}" == session.name)

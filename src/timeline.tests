@@ -19,7 +19,7 @@ test "a grant can break one circle by ending a lost lock, and close another" {
 }
 
 test "the lanes and charges at every instant are those of the model" (seed: u64) {
-  world = World(seed)
+  world = model.each_world(seed)
   log = samples.from_world(world)
   timeline = Timeline(log)
   for at in 0..=world.end() {
@@ -29,7 +29,7 @@ test "the lanes and charges at every instant are those of the model" (seed: u64)
         == (charges.get(samples.transaction_name(log, id)) else 0)
     }
 
-    tickets = world.tickets(world.lines_until(at))
+    tickets = world.tickets_at(at)
     deadlocked = world.deadlocks(world.lines_until(at)).join(" ")
     for id: SessionId, session in log.sessions {
       lane = timeline.lanes[id]
@@ -47,7 +47,7 @@ test "the lanes and charges at every instant are those of the model" (seed: u64)
 }
 
 test "a deadlock is recorded whenever a line of the model closes a circle" (seed: u64) {
-  world = World(seed)
+  world = model.each_world(seed)
   log = samples.from_world(world)
   expect Timeline(log).deadlocks.map(found => (Int(found.at), session_names(log, found.members)))
     == world.new_deadlocks()
