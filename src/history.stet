@@ -140,6 +140,11 @@ pub spec fn Session.is_silent_for_a_second(self, at: Int) -> Bool {
     and every time in @line_times { time <= at - 1_000_000 or at < time }
 }
 
+// Whether a silence that's counted from this instant really began before the log.
+pub fn Session.was_silent_before(self, since: Int) -> Bool {
+  @has_earlier_lock and since < @line_times[1]
+}
+
 // How long a session that isn't waiting has been idle, or none if it's active.
 pub fn Session.idle_time(self, at: Instant) -> Int? {
   claim (result is not none) == @is_silent_for_a_second(at)

@@ -377,24 +377,33 @@ pub fn World.last_heard(self, session: Int, at: Int) -> Int {
   @lines.last_where(line => line.session == session and line.at <= at)?.at else @lines[0].at
 }
 
+// "≥" if the session's silence is counted from the log's first instant, for want of a line.
+pub fn World.silence_mark(self, session: Int, at: Int) -> Text {
+  if @lines.any(line => line.session == session and line.at <= at) { "" } else { "≥" }
+}
+
+// `length` is in microseconds.
+pub data Idle { length: Int, mark: Text }
+
 // The longest silence, of a second or more, during which the transaction kept someone waiting in
-// `from..to` without waiting itself. It's in microseconds.
-pub fn World.longest_idle(self, owner: Text, from: Int, to: Int) -> Int? {
+// `from..to` without waiting itself.
+pub fn World.longest_idle(self, owner: Text, from: Int, to: Int) -> Idle? {
   session = @lines[try @owners().find_where(name => name == owner)].session
-  var longest = 0
+  var longest = Idle { length: 0, mark: "" }
   for at in from..to {
     is_waiting =
       @tickets_at(at).any(ticket => ticket.line.session == session and not ticket.is_held)
     if is_waiting or not @charges(at).has(owner) { continue }
     next = @lines.first_where(line => line.session == session and line.at > at)?.at else @end()
-    longest = max(longest, (next - @last_heard(session, at)) * @tick)
+    length = (next - @last_heard(session, at)) * @tick
+    if length > longest.length { longest = Idle { length, mark: @silence_mark(session, at) } }
   }
 
-  if longest >= 1_000_000 { longest } else { none }
+  if longest.length >= 1_000_000 { longest } else { none }
 }
 
-// `caused` and `idle` are in microseconds.
-pub data Standing { owner: Text, caused: Int, stuck: Int, idle: Int? }
+// `caused` is in microseconds.
+pub data Standing { owner: Text, caused: Int, stuck: Int, idle: Idle? }
 
 // The ranking for the microseconds `from..to`, which needn't be whole ticks.
 pub fn World.ranking(self, from: Int, to: Int) -> List<Standing> {

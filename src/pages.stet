@@ -59,7 +59,8 @@ fn describe(log: History, id: LockId, at: Instant) -> Text {
   lock = log.locks[id]
   transaction = "transaction {log.transactions[lock.transaction].name}"
   if lock.granted is some(grant) and log.time_of(grant) <= at {
-    return "has held {lock_name(log, id)} for {clock.duration(at - log.time_of(grant))}, in {transaction}"
+    held = wording.duration(at - log.time_of(grant), lock.is_earlier)
+    return "has held {lock_name(log, id)} for {held}, in {transaction}"
   }
 
   "has wanted {lock_name(log, id)} for {time_waited(log, id, at)}, in {transaction}"

@@ -24,7 +24,8 @@ test "a session's page leaves out those who wait for it" {
 
 fn described(ticket: Ticket, at: Int) -> Text {
   (line, verb) = (ticket.line, if ticket.is_held { "held" } else { "wanted" })
-  "has {verb} k{line.kind} on r{line.resource} for {clock.duration(at - ticket.since)}, in transaction {ticket.transaction}"
+  mark = if ticket.number < 0 { "≥" } else { "" }
+  "has {verb} k{line.kind} on r{line.resource} for {mark}{clock.duration(at - ticket.since)}, in transaction {ticket.transaction}"
 }
 
 fn model_page(world: World, session: Int, at: Int) -> List<Text> {
@@ -43,7 +44,7 @@ fn model_page(world: World, session: Int, at: Int) -> List<Text> {
 }
 
 test "every session's page at every instant is the model's" (seed: u64) {
-  world = World(seed)
+  world = model.each_world(seed)
   log = samples.from_world(world)
   for session in Set.of(world.lines.map(line => line.session)) {
     for at in 0..=world.end() {

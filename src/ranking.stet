@@ -74,28 +74,33 @@ spec fn Culprit.idle_spell(self, timeline: Timeline, line: Int, from: Int, to: I
   if is_idle and is_to_blame { end - start } else { none }
 }
 
-// The whole length of its longest idle spell during which it kept someone waiting in `from..to`.
-pub fn Culprit.longest_idle(self, timeline: Timeline, from: Instant, to: Instant) -> Int? {
+pub data Silence { since: Instant, length: Int }
+
+// The whole of its longest idle spell during which it kept someone waiting in `from..to`. Of two
+// that are as long, it's the first.
+pub fn Culprit.longest_idle(self, timeline: Timeline, from: Instant, to: Instant) -> Silence? {
   spec lines = timeline.log.sessions[timeline.log.transactions[@transaction].session].line_times
   claim every line in 0..lines.size {
     if @idle_spell(timeline, line, from, to) is some(spell) {
-      result is some(longest) and spell <= longest
+      result is some(longest) and spell <= longest.length
     }
   }
 
   claim if result is some(longest) {
     any line in 0..lines.size {
-      @idle_spell(timeline, line, from, to) is some(spell) and spell == longest
+      @idle_spell(timeline, line, from, to) is some(spell)
+        and spell == longest.length
+        and lines[line] == longest.since
     }
   }
 
   session = timeline.log.transactions[@transaction].session
   times = timeline.log.sessions[session].line_times
-  var spells = List<Int>()
+  var spells = List<Silence>()
   for position, start in times {
     invariant every line in 0..position {
       if @idle_spell(timeline, line, from, to) is some(spell) {
-        any found in spells { found == spell }
+        any found in spells { found.length == spell }
       }
     }
 
@@ -103,9 +108,9 @@ pub fn Culprit.longest_idle(self, timeline: Timeline, from: Instant, to: Instant
     if end - start >= history.idle_after
         and timeline.lanes[session].is_waiting.level_at(start) == 0
         and @charge(timeline).area(max(start, from), min(end, to)) > 0 {
-      spells.push(end - start)
+      spells.push(Silence { since: start, length: end - start })
     }
   }
 
-  spells.max()
+  spells.max_by(spell => spell.length)
 }

@@ -8,7 +8,7 @@ fn ranked(lines: [Str], from_second: Int, to_second: Int) -> List<Text> {
   rank(traced, from, to).map(culprit => {
     name = traced.log.transactions[culprit.transaction].name
     idle = if culprit.longest_idle(traced, from, to) is some(spell) {
-      ", idle {spell / second}"
+      ", idle {spell.length / second}"
     } else {
       ""
     }
@@ -57,8 +57,8 @@ test "the longest idle spells are those of the model" (seed: u64, a: u8, b: u8) 
   from = Int(a) % (world.end() + 1)
   to = world.end() - Int(b) % (world.end() - from + 1)
   for culprit in rank(traced, from * tick, to * tick) {
-    expect culprit.longest_idle(traced, from * tick, to * tick)
-      == world.longest_idle(transaction_name(traced.log, culprit.transaction), from, to)
+    expect culprit.longest_idle(traced, from * tick, to * tick)?.length
+      == world.longest_idle(transaction_name(traced.log, culprit.transaction), from, to)?.length
   }
 }
 

@@ -96,7 +96,7 @@ test "after any scrolling and zooming, the header and the ranking are the model'
   seed: u64,
   choices: [u8; 5],
 ) {
-  world = World(seed, model.idle_ticks[Int(seed % 2)])
+  world = model.each_world(seed, model.idle_ticks[Int(seed % 2)])
   var state = App(samples.from_world(world))
   text = render(edit state, keys_from("hlHL,.dw+++-", choices), (80, 90))
   view = state.scene.view
@@ -105,7 +105,12 @@ test "after any scrolling and zooming, the header and the ranking are the model'
   waiting_count = Set.of(waiting.map(ticket => ticket.line.session)).size
   expect text.contains("s  {waiting_count} waiting  {clock.duration(view.to - view.from)} in view")
   expect ranking_lines(text) == world.ranking(view.from, view.to).map(row => {
-    idle = if row.idle is some(spell) { " idle {clock.duration(spell)}" } else { "" }
+    idle = if row.idle is some(spell) {
+      " idle {spell.mark}{clock.duration(spell.length)}"
+    } else {
+      ""
+    }
+
     "{clock.duration(row.caused)} {row.stuck} {row.owner.replace(" t", " · t")}{idle}"
   })
 }
@@ -316,4 +321,79 @@ test "a log can be a single commit, or span ten thousand years" {
   ]
   expect screen(ages, "+{home}L{end}0").contains("c wants X on r, a holds X (+1 more)")
   _ = screen(ages, "+hL-", each((1, 9), (11, 9)))
+}
+
+// The rows of the chain, without their times and the lines of the tree. Each level is a dash.
+fn chain_lines(text: Str) -> List<Text> {
+  lines = text.lines()
+  title = lines.find_where(line => line.contains("Chain of waits")) else panic("it has a chain")
+  end_of_pane =
+    lines.find_where(line => line.contains("Waiting caused")) else panic("it has a ranking")
+  lines[title + 1..end_of_pane].filter(line => not line.is_blank()).map(line => {
+    drawn = line.char_list()[9..].map(char => "{char}").join("")
+    branches = drawn.char_list().find_where(char => char is not ' ' | '├' | '└' | '│') else 0
+    "-".repeat(branches / 2)
+      + drawn.char_list()[branches..].map(char => "{char}").join("").trim_end()
+  })
+}
+
+fn warned_lines(log: History) -> List<Size> { log.warnings.map(warning => warning.line) }
+
+const late_release = """
+  0,e,5,grant,q,S 10,b,2,request,r,X 20,c,3,request,r,S 60,a,1,release,r,S 60,b,2,grant,r,X
+  62,b,2,commit,, 62,c,3,grant,r,S
+  """
+
+const release_after_commit = """
+  0,e,5,grant,q,S 10,b,2,request,r,X 20,c,3,request,r,S 60,a,1,commit,, 60,e,5,commit,,
+  60,b,2,grant,r,X 61,a,1,release,r,S 62,b,2,commit,, 62,c,3,grant,r,S
+  """
+
+test "with --late, the holder of an earlier lock is blamed from the log's first instant" {
+  (rows, line) = each((late_release, 5), (release_after_commit, 8))
+  log = samples.from_rows(rows, is_late: true)
+  text = screen_of(log, "g30\r")
+  expect chain_lines(text) == [
+    "a has been idle in transaction for ≥30.0s, with 2 stuck behind it",
+    "-b wants X on r, a holds S",
+    "--c wants S on r, queued behind b",
+  ]
+  expect screen_of(log, "g30\r\r").contains("has held S on r for ≥30.0s")
+  expect ranking_lines(text) == ["1m30s 2 a · 1 idle ≥1m00s", "2.0s 1 b · 2 idle 2.0s"]
+  expect warned_lines(log) == [line]
+}
+
+test "without --late, the first waiter is ranked in its place" {
+  expect ranking_lines(screen_of(samples.from_rows(late_release), ""))
+    == ["42.0s 1 b · 2 idle 2.0s"]
+}
+
+test "a silence is exact from the holder's first line, though its holding time isn't" {
+  (first_line, idle) = each((0, "9.0s"), (4, "5.0s"))
+  log = samples.from_rows(
+    "0,b,2,request,r,X {first_line},a,1,grant,q,S 9,b,2,request,r,X 10,a,1,release,r,S",
+    is_late: true,
+  )
+  expect screen_of(log, "g9\r").contains("a has been idle in transaction for {idle}")
+  expect screen_of(log, "g9\r\r").contains("has held S on r for ≥9.0s")
+  expect ranking_lines(screen_of(log, "")) == ["10.0s 1 a · 1 idle {10 - first_line}.0s"]
+}
+
+test "of two silences that are as long, the ranking has the one that began before the log" {
+  log = samples.from_rows("0,b,2,request,r,X 5,a,1,grant,q,S 10,a,1,release,r,S", is_late: true)
+  expect ranking_lines(screen_of(log, "")) == ["10.0s 1 a · 1 idle ≥5.0s"]
+}
+
+test "an earlier lock can close a deadlock" {
+  rows = """
+    0,b,2,grant,q,X 2,b,2,request,r,X 5,a,1,request,q,S 8,b,2,abort,, 8,a,1,grant,q,S
+    9,a,1,release,r,S
+    """
+  log = samples.from_rows(rows, is_late: true)
+  expect screen_of(log, "").contains("d: 1 deadlock")
+  expect ["4.999999", "5", "7.999999", "8"].map(
+    time => screen_of(log, "g{time}\r").contains("DEADLOCK of a, b")
+  ) == [false, true, true, false]
+  expect ranking_lines(screen_of(log, "")) == ["6.0s 1 a · 1 idle ≥5.0s", "3.0s 1 b · 2"]
+  expect not screen_of(samples.from_rows(rows), "").contains("d: 1 deadlock")
 }

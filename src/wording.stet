@@ -56,7 +56,7 @@ pub fn ranking_row(traced: Timeline, culprit: Culprit, view: Viewport) -> List<R
   transaction = traced.log.transactions[culprit.transaction]
   stuck = "{culprit.peak(traced, view.from, view.to).level}"
   idle = match culprit.longest_idle(traced, view.from, view.to) {
-    some(spell) => "  idle {clock.duration(spell)}"
+    some(spell) => "  idle {time_idle(traced.log, transaction.session, spell.since, spell.length)}"
     none => ""
   }
 
@@ -81,7 +81,16 @@ fn activity(log: History, session: SessionId, at: Instant) -> Text {
   claim (result == "is active") == not log.sessions[session].is_silent_for_a_second(at)
 
   idle = log.sessions[session].idle_time(at) else return "is active"
-  "has been idle in transaction for {clock.duration(idle)}"
+  "has been idle in transaction for {time_idle(log, session, at - idle, idle)}"
+}
+
+fn time_idle(log: History, session: SessionId, since: Int, length: Int) -> Text {
+  duration(length, log.sessions[session].was_silent_before(since))
+}
+
+// All that's known of something that began before the log is how long it has lasted at least.
+pub fn duration(micros: Int, began_earlier: Bool) -> Text {
+  if began_earlier { "≥{clock.duration(micros)}" } else { clock.duration(micros) }
 }
 
 fn behind(stuck_count: Int) -> Text {

@@ -69,7 +69,7 @@ fn Truth.head_line(self, session: Int) -> Text? {
   if stuck.is_empty() { return none }
   heard = @world.last_heard(session, @at)
   if (@at - heard) * @world.tick < 1_000_000 { return "s{session} is active{stuck}" }
-  "s{session} has been idle in transaction for {@since(heard)}{stuck}"
+  "s{session} has been idle in transaction for {@world.silence_mark(session, @at)}{@since(heard)}{stuck}"
 }
 
 fn listed(sessions: [Int]) -> Text {
@@ -146,7 +146,7 @@ fn check_head(log: History, truth: Truth, tree: [Sentence]) {
 }
 
 test "each sentence of the chain is true in the model, and no head is left out" (seed: u64) {
-  world = World(seed, model.idle_ticks[Int(seed % 2)])
+  world = model.each_world(seed, model.idle_ticks[Int(seed % 2)])
   log = samples.from_world(world)
   var scene = Scene(Timeline(log))
   for at in world.lines[0].at..=world.end() {
