@@ -6,7 +6,7 @@ fn drawn(lines: [Str], seconds: Int) -> List<Text> {
   log = history_of(lines)
   at = seconds * clock.second
   unfold(log, Snapshot(log, log.step_at(at)), at)
-    .map(row => wording.chain_row(log, row, at).map(run => run.text).join(""))
+    .map(row => samples.text_of(wording.chain_row(log, row, at)))
 }
 
 test "the chain leads from the idle holder to those stuck behind a waiter" {
@@ -57,7 +57,7 @@ test "of two holders the idler comes first, and an unexplained wait comes last" 
     "   2.0s └ c wants X on r, b holds S (+1 more)",
     "        a has been idle in transaction for 3.0s, with 1 stuck behind it",
     "        └ c (shown above)",
-    "   1.0s d wants S on q, no blocker in the log",
+    "   1.0s d wants S on q, no blocker in the log (try --late)",
   ]
 }
 

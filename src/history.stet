@@ -57,6 +57,7 @@ pub type History {
   pub readonly notation: Notation,
   pub readonly first: Instant,
   pub readonly last: Instant,
+  pub readonly is_late: Bool,                 // The log began while transactions were open.
   pub readonly sessions: List<Session> = [],  // in order of their names
   pub readonly transactions: List<Transaction> = [],
   pub readonly resources: List<Text> = [],
@@ -154,11 +155,10 @@ pub fn Session.idle_time(self, at: Instant) -> Int? {
   if silence >= idle_after { silence } else { none }
 }
 
-// If `is_late`, the log began while transactions were open.
 pub fn build(log: LockLog, take kinds: Conflicts, is_late: Bool) -> History {
   first = log.entries[0].at
   last = log.entries[log.entries.size - 1].at
-  var builder = Builder { history: History { kinds, notation: log.notation, first, last } }
+  var builder = Builder { history: History { kinds, notation: log.notation, first, last, is_late } }
   builder.add_sessions(log.entries)
   unended_grants = unended.find_grants(log.entries)
   earlier_releases = if is_late {

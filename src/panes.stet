@@ -1,11 +1,11 @@
 // Draws the header and the panes.
-import extra/tui { Frame, Run, Style }
+import extra/tui { Frame, Style }
 import ./app { App, Pane }
 import ./clock
 import ./lanes { Activity }
 import ./pages
 import ./palette
-import ./wording
+import ./wording { Line }
 
 pub fn draw_header(edit frame: Frame, state: App) {
   frame.put(1, 0, state.log().notation.exact(state.cursor()), palette.accent)
@@ -88,7 +88,7 @@ fn draw_list(
   pane: Pane,
   top: Int,
   count: Size,
-  runs: fn(Size) -> List<Run>,
+  line: fn(Size) -> Line,
 ) {
   selected = state.selected_row(pane)
   (first, end) = visible_rows(count, selected else 0, frame.rows - top)
@@ -101,17 +101,22 @@ fn draw_list(
       if is_selected { palette.selection_mark } else { " " },
       palette.accent,
     )
-    append_runs(edit frame, runs(row), is_selected and state.focus == pane)
+    append_line(edit frame, line(row), is_selected and state.focus == pane)
   }
 }
 
-fn append_runs(edit frame: Frame, runs: [Run], is_highlighted: Bool) {
-  (column, line) = frame.write_position()
-  for run in runs {
+fn append_line(edit frame: Frame, line: Line, is_highlighted: Bool) {
+  (column, row) = frame.write_position()
+  for run in line.runs {
     frame.append(run.text, Style { ..run.style, reverse: is_highlighted })
   }
 
-  if column + tui.row_width(runs) > frame.columns {
-    frame.put(frame.columns - 1, line, "…", palette.muted)
+  note_style = Style { ..palette.strong, reverse: is_highlighted }
+  frame.append(line.note, note_style)
+  if column + tui.row_width(line.runs) + tui.display_width(line.note) > frame.columns {
+    // A long note mustn't crowd out what it's about.
+    note = tui.truncate(line.note, frame.columns / 2)
+    frame.put(frame.columns - tui.display_width(note) - 1, row, "…", palette.muted)
+    frame.append(note, note_style)
   }
 }

@@ -3,6 +3,7 @@ import ./conflicts
 import ./history { History }
 import ./lock_log
 import ./model { World }
+import ./wording
 
 const shared_and_exclusive = ",S,X\nS,-,X\nX,X,X"
 
@@ -90,3 +91,5 @@ pub fn transaction_name(log: History, id: history.TransactionId) -> Text {
   transaction = log.transactions[id]
   "{log.sessions[transaction.session].name} {transaction.name}"
 }
+
+pub fn text_of(line: wording.Line) -> Text { line.runs.map(run => run.text).join("") + line.note }

@@ -368,6 +368,21 @@ test "without --late, the first waiter is ranked in its place" {
     == ["42.0s 1 b · 2 idle 2.0s"]
 }
 
+test "without --late, a wait with no blocker suggests it after a second" {
+  log = samples.from_rows(late_release)
+  expect chain_lines(screen_of(log, "g{each("10.5", "10.999999")}\r"))
+    == ["b wants X on r, no blocker in the log"]
+  expect chain_lines(screen_of(log, "g11\r"))
+    == ["b wants X on r, no blocker in the log (try --late)"]
+}
+
+test "a row that's too long is cut short before its note" {
+  var state = App(samples.from_rows(late_release))
+  expect render(edit state, "", (83, 24)).contains("with 1 stuck behind it (try --late)")
+  expect render(edit state, "", (82, 24)).contains("with 1 stuck behind … (try --late)")
+  expect render(edit state, "", (20, 24)).contains("10.0s … (try --l…")
+}
+
 test "a silence is exact from the holder's first line, though its holding time isn't" {
   (first_line, idle) = each((0, "9.0s"), (4, "5.0s"))
   log = samples.from_rows(

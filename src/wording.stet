@@ -10,8 +10,11 @@ import ./viewport { Viewport }
 
 const gutter_width = 7
 
+// If a line is too long for its pane, it's cut short before its note.
+pub data Line { runs: List<Run>, note: Text = "" }
+
 // A waiter's row begins with how long it has waited.
-pub fn chain_row(log: History, row: Row, at: Instant) -> List<Run> {
+pub fn chain_row(log: History, row: Row, at: Instant) -> Line {
   name = log.sessions[row.session].name
   (subject, style, rest) = match row.role {
     :head(stuck_count) =>
@@ -39,16 +42,23 @@ pub fn chain_row(log: History, row: Row, at: Instant) -> List<Run> {
     :head(_) | :deadlock(_, _) | :broken_deadlock(_) | :shown_above(_) => ""
   }
 
-  [
+  runs: List<Run> = [
     Run { text: "{waited.pad_start(gutter_width)} {row.branches}", style: palette.muted },
     Run { text: subject, style },
     Run { text: " {rest}" },
   ]
+  Line { runs, note: chain_note(log, row, at) }
+}
+
+fn chain_note(log: History, row: Row, at: Instant) -> Text {
+  :unexplained(request, _) = row.role else return ""
+  is_long = at - log.time_of(log.locks[request].requested) >= clock.second
+  if is_long and not log.is_late { " (try --late)" } else { "" }
 }
 
 pub const ranking_heading = "waiting  stuck  session · transaction"
 
-pub fn ranking_row(traced: Timeline, culprit: Culprit, view: Viewport) -> List<Run> {
+pub fn ranking_row(traced: Timeline, culprit: Culprit, view: Viewport) -> Line {
   // These columns are worked out here, so the scene's claim about the ranking doesn't cover them.
   claim before Culprit.peak(_, _, from, to) { from == view.from and to == view.to }
   claim before Culprit.longest_idle(_, _, from, to) { from == view.from and to == view.to }
@@ -60,12 +70,13 @@ pub fn ranking_row(traced: Timeline, culprit: Culprit, view: Viewport) -> List<R
     none => ""
   }
 
-  [
+  runs: List<Run> = [
     Run { text: "{clock.duration(culprit.caused).pad_start(gutter_width)} {stuck.pad_start(6)}  " },
     Run { text: traced.log.sessions[transaction.session].name, style: palette.blocking },
     Run { text: " · {transaction.name}" },
     Run { text: idle, style: palette.strong },
   ]
+  Line { runs }
 }
 
 pub fn lock_name(log: History, id: LockId) -> Text {

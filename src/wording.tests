@@ -63,7 +63,9 @@ fn Truth.head_line(self, session: Int) -> Text? {
   if @pairs.any(pair => pair.0 == session) { return none }
   stuck = @stuck_behind([session])
   if @requests(session).first() is some(request) {
-    return "{@wants(request)}, no blocker in the log{stuck}"
+    has_hint = not @world.is_late and (@at - request.line.at) * @world.tick >= 1_000_000
+    hint = if has_hint { " (try --late)" } else { "" }
+    return "{@wants(request)}, no blocker in the log{stuck}{hint}"
   }
 
   if stuck.is_empty() { return none }
@@ -89,12 +91,8 @@ fn trees(scene: Scene) -> List<List<Sentence>> {
   log = scene.timeline.log
   var trees = List<List<Sentence>>()
   for row in scene.rows.value {
-    words = chain_row(log, row, scene.view.cursor)
-      .map(run => run.text)
-      .join("")
-      .words()
-      .list()
-      .map(word => copy word)
+    words =
+      samples.text_of(chain_row(log, row, scene.view.cursor)).words().list().map(word => copy word)
     text = words.filter(word => word is not "├" | "└" | "│").join(" ")
     depth = row.branches.char_count() / 2
     if depth == 0 { trees.push([]) }
