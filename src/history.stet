@@ -5,6 +5,7 @@ import ./conflicts { Conflicts, Kind }
 import ./earlier
 import ./input { Problem }
 import ./lock_log { Entry, LockLog, Verb }
+import ./spells { Spells }
 import ./unended { Grant, UnendedLocks }
 
 pub type SessionId = index of History.sessions
@@ -64,6 +65,7 @@ pub type History {
   pub readonly locks: List<Lock> = [],  // in the order that they were requested
   pub readonly changes: List<Change> = [],
   pub readonly warnings: List<Problem> = [],
+  pub readonly spells: Spells = Spells(),  // There are none unless it began late.
 }
   // The changes are in order of time.
   claim every j in 0..@changes.size {
@@ -173,6 +175,7 @@ pub fn build(log: LockLog, take kinds: Conflicts, is_late: Bool) -> History {
   }
 
   builder.history.mark_queue_jumps()
+  if is_late { builder.history.spells = spells.find(builder.history) }
   builder.history
 }
 

@@ -3,6 +3,7 @@
 // A queue of n requests has about n * n waits in it, and changes n times. So the searches here
 // never list the waits, as a Snapshot does. They strike each lock off once they have reached it.
 import ./blame { blocks }
+import ./clock { Instant }
 import ./history { History, Lock, LockId, ResourceId, SessionId, Step }
 
 type Resource { held: Set<LockId> = Set(), queued: List<LockId> = [] }
@@ -49,6 +50,46 @@ pub fn find_contested(log: History) -> SideTable<LockId, Bool> {
   }
 
   is_contested
+}
+
+// A request was waiting with nothing in its way at each instant of `from..to`.
+pub data Stall { request: LockId, from: Instant, to: Int }
+
+// They're in order of their starts. Each request keeps a count of its blockers, since to search for
+// one after every change would take too long with many holders.
+pub fn find_stalls(log: History) -> List<Stall> {
+  var resources = SideTable<ResourceId, Resource>.filled(log.resources, Resource {})
+  var blocker_counts = SideTable<LockId, Int>.filled(log.locks, 0)
+  var stalls = List<Stall>(), open_stalls = Map<LockId, Size>(), touched = List<LockId>()
+  for position, change in log.changes {
+    step = position + 1
+    lock = log.locks[change.lock]
+    edit resource = resources[lock.resource]
+    resource.update(change.lock, lock, step)
+    touched.push(change.lock)
+    if lock.is_queued(step) {
+      blocker_counts[change.lock] = resource.blockers_of(log, lock, step).size
+    }
+
+    for id in resource.queued {
+      is_blocking = blocks(log.kinds, lock, log.locks[id], step)
+      if is_blocking == blocks(log.kinds, lock, log.locks[id], step - 1) { continue }
+      blocker_counts[id] += if is_blocking { 1 } else { -1 }
+      if blocker_counts[id] <= 1 { touched.push(id) }
+    }
+
+    if log.changes.get(step)?.at == some(change.at) { continue }
+    while touched.pop() is some(id) {
+      if not log.locks[id].is_queued(step) or blocker_counts[id] > 0 {
+        if open_stalls.swap_remove(id) is some(ended) { stalls[ended].to = change.at }
+      } else if not open_stalls.has(id) {
+        open_stalls[id] = stalls.size
+        stalls.push(Stall { request: id, from: change.at, to: log.last + 1 })
+      }
+    }
+  }
+
+  stalls
 }
 
 pub type LockTable {

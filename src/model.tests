@@ -11,7 +11,11 @@ pub data World {
   tick: Int = 1,
   is_late: Bool = false,
   earlier_releases: List<Int> = [],  // the positions of those that show an earlier lock
+  spells: List<Spell> = [],          // those of a second or more
 }
+
+// `last` is the last instant that's in it.
+pub data Spell { resource: Int, first: Int, last: Int }
 
 pub const sessions: [Int] = [0, 1, 2, 3, 4, 5, 6]
 pub const kind_count = 3
@@ -53,6 +57,7 @@ pub fn World.late(self) -> World {
     if world.shows_earlier_lock(number) { world.earlier_releases.push(number) }
   }
 
+  world.spells = world.find_spells()
   world
 }
 
@@ -292,6 +297,36 @@ fn World.left_waiting_by(self, request: Ticket) -> List<Ticket> {
   }
 
   []
+}
+
+fn World.unblocked(self, tickets: [Ticket]) -> List<Ticket> {
+  tickets.filter(
+    request => not request.is_held and not tickets.any(other => @blocks(other, request))
+  )
+}
+
+fn World.find_spells(self) -> List<Spell> {
+  var spells = List<Spell>()
+  for at in 0..=@end() {
+    for resource in Set.of(@unblocked(@tickets_at(at)).map(request => request.line.resource)) {
+      match spells.find_where(spell => spell.resource == resource and spell.last == at - 1) {
+        some(going_on) => spells[going_on].last = at
+        none => spells.push(Spell { resource, first: at, last: at })
+      }
+    }
+  }
+
+  spells.filter(spell => (min(spell.last + 1, @end()) - spell.first) * @tick >= 1_000_000)
+}
+
+// The requests that wait directly for their resource's unknown blocker.
+pub fn World.unknown_waits(self, tickets: [Ticket], at: Int) -> List<Ticket> {
+  if @spells.is_empty() { return [] }
+  @unblocked(tickets).filter(request => {
+    @spells.any(
+      spell => spell.resource == request.line.resource and spell.first <= at <= spell.last
+    )
+  })
 }
 
 // Each pair of sessions in which the first waits for the second, directly or not.

@@ -1,0 +1,50 @@
+import ./samples { from_rows }
+import ./model
+
+// Each spell's resource, and its start and end in milliseconds.
+fn spells_in(rows: Str) -> List<Text> {
+  log = from_rows(rows, is_late: true)
+  log.spells.by_resource.keys().flat_map(resource => {
+    log.spells.within(resource, log.first, log.last + 1)
+      .map(spell => "{log.resources[resource]} {spell.from / 1000}-{spell.to / 1000}")
+  })
+}
+
+test "a spell counts if it lasts a second, by its end or by the log's" {
+  ending = each("b,2,grant,r,X", "b,2,cancel,r,X", "e,5,commit,,")
+  expect spells_in("0,b,2,request,r,X 1,{ending}") == ["r 0-1000"]
+  expect spells_in("0,b,2,request,r,X 0.999999,{ending}").is_empty()
+  expect from_rows("0,b,2,request,r,X 1,{ending}").spells.stalls.is_empty()
+}
+
+test "a spell passes from one request to the next, unless there's a gap" {
+  start = "0,b,2,request,r,X 0.6,b,2,abort,,"
+  expect spells_in("{start} 0.6,c,3,request,r,X 1.2,c,3,abort,,") == ["r 0-1200"]
+  expect spells_in("{start} 0.600001,c,3,request,r,X 1.2,c,3,abort,,").is_empty()
+  expect spells_in("{start} 0.6,c,3,request,q,X 1.2,c,3,abort,,").is_empty()
+}
+
+test "a lock in the way breaks a spell, unless it's gone in the same instant" {
+  start = "0,b,2,request,r,X 2,a,1,grant,r,S"
+  expect spells_in("{start} 3,a,1,commit,, 5,b,2,abort,,") == ["r 0-2000", "r 3000-5000"]
+  expect spells_in("{start} 2,a,1,commit,, 5,b,2,abort,,") == ["r 0-5000"]
+}
+
+test "a wait behind an earlier lock is no spell" {
+  expect spells_in("0,b,2,request,r,X 5,a,1,release,r,S 7,b,2,grant,r,X") == ["r 5000-7000"]
+}
+
+test "the spells and their requests at every instant are those of the model" (seed: u64) {
+  world = model.each_world(seed, model.idle_ticks[Int(seed % 2)])
+  log = samples.from_world(world)
+  for at in 0..=world.end() {
+    time = at * world.tick
+    expected = world.unknown_waits(world.tickets_at(at), at)
+    found = log.spells.stalls.filter(stall => stall.from <= time < stall.to)
+    expect found.map(stall => samples.lock_name(log, log.locks[stall.request])).sorted()
+      == expected.map(ticket => ticket.lock_name()).sorted()
+    for id: ResourceId, name in log.resources {
+      expect log.spells.has(id, time) == expected.any(ticket => "r{ticket.line.resource}" == name)
+    }
+  }
+}
