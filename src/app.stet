@@ -4,6 +4,7 @@ import ./history { History, SessionId }
 import ./keys { Command }
 import ./pages { Page }
 import ./scene { Scene }
+import ./snapshot { Party }
 import ./timeline { Timeline }
 
 const page_rows = 10
@@ -16,9 +17,9 @@ pub data Prompt { typed: Text = "", complaint: Text = "" }
 pub data App {
   scene: Scene,
   focus: Pane = :sessions,
-  // The panes share one selected session. Scrolling through time leaves the selection alone, so
-  // that the screen doesn't depend on the instants that it has passed through.
-  session: SessionId,
+  // The panes share one selected session or unknown blocker. Scrolling through time leaves the
+  // selection alone, so that the screen doesn't depend on the instants that it has passed through.
+  selected: Party,
   // The rows that were last chosen, since a session can have several in one pane.
   chosen_chain_row: Size = 0,
   chosen_ranking_row: Size = 0,
@@ -28,8 +29,8 @@ pub data App {
 }
 
 pub fn App.new(take log: History) -> App {
-  session = SessionId.at(log.sessions, 0)
-  var state = App { scene: Scene(Timeline(log)), session }
+  selected = Party.session(SessionId.at(log.sessions, 0))
+  var state = App { scene: Scene(Timeline(log)), selected }
   state.select(:chain, 0)
   state
 }
@@ -71,7 +72,10 @@ pub fn App.apply(edit self, command: Command, columns: Size) {
     :page_up => @move_selection(-page_rows)
     :page_down => @move_selection(page_rows)
     :open if @focus is :ranking => @visit_culprit()
-    :open => @page = Frozen.of(pages.session_locks(@log(), @session, view.cursor))
+    :open => @page = Frozen.of(match @selected {
+      :session(session) => pages.session_locks(@log(), session, view.cursor)
+      :unknown(resource) => pages.unknown_waiters(@log(), resource, view.cursor)
+    })
     :warnings => @page = Frozen.of(pages.warnings(@log()))
     :show_help => @page = Frozen.of(pages.help())
     :quit => @has_quit = true
@@ -109,26 +113,29 @@ fn App.move_focus(edit self, distance: Int) {
   @move_selection(0)
 }
 
-// The session that each of the pane's rows is about.
-fn App.row_sessions(self, pane: Pane) -> List<SessionId> {
+// Who each of the pane's rows is about.
+fn App.row_parties(self, pane: Pane) -> List<Party> {
   log = @log()
   match pane {
-    :sessions => List.filled_by(log.sessions.size, row => SessionId.at(log.sessions, row))
-    :chain => @scene.rows.value.map(row => row.session)
-    :ranking => @scene.culprits.value.map(culprit => log.transactions[culprit.transaction].session)
+    :sessions =>
+      List.filled_by(log.sessions.size, row => Party.session(SessionId.at(log.sessions, row)))
+    :chain => @scene.rows.value.map(row => row.party)
+    :ranking => @scene.culprits.value.map(
+      culprit => Party.session(log.transactions[culprit.transaction].session)
+    )
   }
 }
 
-// This is none if the selected session has no row in that pane.
+// This is none if the selection has no row in that pane.
 pub fn App.selected_row(self, pane: Pane) -> Size? {
   chosen = match pane {
-    :sessions => return Int(@session)
+    :sessions => return if @selected is :session(session) { Int(session) } else { none }
     :chain => @chosen_chain_row
     :ranking => @chosen_ranking_row
   }
 
-  sessions = @row_sessions(pane)
-  if sessions.get(chosen) == some(@session) { chosen } else { sessions.find(@session) }
+  parties = @row_parties(pane)
+  if parties.get(chosen) == some(@selected) { chosen } else { parties.find(@selected) }
 }
 
 fn App.move_selection(edit self, distance: Int) {
@@ -137,10 +144,10 @@ fn App.move_selection(edit self, distance: Int) {
 
 // Selects the nearest row that the pane has.
 fn App.select(edit self, pane: Pane, wanted: Int) {
-  sessions = @row_sessions(pane)
-  if sessions.is_empty() { return }
-  row = wanted.clamp(0, sessions.size - 1)
-  @session = sessions[row]
+  parties = @row_parties(pane)
+  if parties.is_empty() { return }
+  row = wanted.clamp(0, parties.size - 1)
+  @selected = parties[row]
   match pane {
     :sessions => {}
     :chain => @chosen_chain_row = row

@@ -3,8 +3,9 @@ import ./clock { Instant }
 import ./conflicts { Conflicts }
 import ./history { History, Lock, LockId, ResourceId, SessionId, Step }
 
-// A request that's queued, and the locks that are in its way. There may be none in the log.
-pub data Wait { lock: LockId, blockers: List<LockId> }
+// A request that's queued, and the locks that are in its way. There may be none in the log, and
+// then in a long spell it waits for its resource's unknown blocker.
+pub data Wait { lock: LockId, blockers: List<LockId>, is_for_unknown: Bool }
 
 // The claims use these terms, which go by the log's own steps and share no code with `blocks`.
 spec fn is_yet_to_come(event: Step?, step: Step) -> Bool {
@@ -95,15 +96,15 @@ pub fn waits_at(log: History, step: Step) -> List<Wait> {
 
   queued = locks_where(log, lock => lock.is_queued(step))
   wanted = Set.of(queued.map(id => log.locks[id].resource))
-  suspects = locks_where(
+  nearby = locks_where(
     log,
     lock => (lock.is_held(step) or lock.is_queued(step)) and wanted.has(lock.resource),
   )
-  queued.map(waiter => Wait {
-    lock: waiter,
-    blockers: suspects.filter(
-      other => blocks(log.kinds, log.locks[other], log.locks[waiter], step)
-    ),
+  queued.map(id => {
+    waiter = log.locks[id]
+    blockers = nearby.filter(other => blocks(log.kinds, log.locks[other], waiter, step))
+    is_for_unknown = blockers.is_empty() and log.spells.has(waiter.resource, log.time_of(step))
+    Wait { lock: id, blockers, is_for_unknown }
   })
 }
 
@@ -116,6 +117,12 @@ pub fn waits_of(log: History, session: SessionId, at: Instant) -> List<Wait> {
   }
 
   waits_at(log, log.step_at(at)).filter(wait => log.locks[wait.lock].session == session)
+}
+
+// The requests that wait directly for a resource's unknown blocker at an instant.
+pub fn waits_for_unknown(log: History, resource: ResourceId, at: Instant) -> List<Wait> {
+  waits_at(log, log.step_at(at))
+    .filter(wait => wait.is_for_unknown and log.locks[wait.lock].resource == resource)
 }
 
 pub fn held_by(log: History, session: SessionId, at: Instant) -> List<LockId> {

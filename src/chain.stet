@@ -2,33 +2,35 @@
 // several others is drawn once, under the one that's nearest to the head of its chain.
 import ./blame { is_to_blame, was_holding, was_waiting }
 import ./clock { Instant }
-import ./history { History, LockId, SessionId, Step }
-import ./snapshot { Snapshot }
+import ./history { History, LockId, ResourceId, SessionId, Step }
+import ./snapshot { Party, Snapshot }
 
-// Why a session waits. `other_count` more sessions are in its way, besides the blocker's.
+// Why a session waits. `other_count` more sessions and unknown blockers are in its way.
 pub data Link { request: LockId, blocker: LockId, is_held: Bool, other_count: Int }
 
 pub type Role =
-  | head(stuck_count: Int)
+  | head(stuck_count: Int)  // This is the only role of an unknown blocker.
   | deadlock(members: List<SessionId>, stuck_count: Int)
   | broken_deadlock(members: List<SessionId>)  // It formed and ended in this instant.
   | deadlocked(Link)
   | waiter(Link)
+  | behind_unknown(request: LockId, other_count: Int)
   | shown_above(waiters: List<SessionId>)  // A head blocks these too.
   | unexplained(request: LockId, stuck_count: Int)
 
 // `branches` draws the tree, to the left of the row's text.
-pub data Row { session: SessionId, role: Role, branches: Text = "" }
+pub data Row { party: Party, role: Role, branches: Text = "" }
 
 // What the row says of its own session was so at that step.
 pub spec fn Row.is_fair(self, log: History, step: Step) -> Bool {
+  :session(session) = @party else return @role is :head(_)
   match @role {
-    :waiter(reason) | :deadlocked(reason) => reason.is_fair(log, @session, step)
+    :waiter(reason) | :deadlocked(reason) => reason.is_fair(log, session, step)
     :head(_) => every _id: LockId, lock in log.locks {
-      lock.session != @session or not was_waiting(lock, step)
+      lock.session != session or not was_waiting(lock, step)
     }
-    :unexplained(id, _) => log.locks.get(Int(id)) is some(request)
-      and request.session == @session
+    :unexplained(id, _) | :behind_unknown(id, _) => log.locks.get(Int(id)) is some(request)
+      and request.session == session
       and was_waiting(request, step)
       and every _id: LockId, other in log.locks { not is_to_blame(log.kinds, other, request, step) }
     :deadlock(_, _) | :broken_deadlock(_) | :shown_above(_) => true
@@ -53,7 +55,7 @@ const max_indent = 24
 type Unfolding {
   rows: List<Row> = [],
   placed: Set<SessionId> = Set(),
-  children: Map<SessionId, List<SessionId>> = Map(),
+  children: Map<Party, List<SessionId>> = Map(),
 }
 
 // Deadlocks come first, and then the largest pileup.
@@ -78,10 +80,10 @@ pub fn unfold_broken(log: History, then: Snapshot, members: [SessionId]) -> List
   claim every row in result { row.role is :broken_deadlock(_) | :deadlocked(_) }
 
   (ordered, circle) = (around_circle(log, then, members), Set.of(members))
-  var rows: List<Row> = [Row { session: ordered[0], role: :broken_deadlock(ordered) }]
+  var rows: List<Row> = [Row { party: :session(ordered[0]), role: :broken_deadlock(ordered) }]
   for position, member in ordered {
     role = Role.deadlocked(link(log, then, member, blamed => circle.has(blamed)))
-    rows.push(Row { session: member, role, branches: branch(position == ordered.size - 1) })
+    rows.push(Row { party: :session(member), role, branches: branch(position == ordered.size - 1) })
   }
 
   rows
@@ -104,23 +106,30 @@ fn around_circle(log: History, now: Snapshot, members: [SessionId]) -> List<Sess
   ordered.keys()
 }
 
-// Of two heads with as many stuck behind them, the one that has been silent for longer is first.
-fn heads(log: History, now: Snapshot, at: Instant) -> List<(SessionId, Int)> {
-  claim every head in result { not now.is_blocked(head.0) }
+// Of two heads with as many stuck behind them, the one that has been silent for longer is first,
+// and an unknown blocker is last.
+fn heads(log: History, now: Snapshot, at: Instant) -> List<(Party, Int)> {
+  claim every head in result {
+    if head.0 is :session(session) { not now.is_blocked(session) }
+  }
 
   involved = Set.of(now.waiters.keys() + now.waits.keys()).keys()
 
   // Heads that block the same sessions have the same pileup, which is counted once.
   var counts = Map<List<SessionId>, Int>()
-  involved
-    .filter(session => not now.is_blocked(session))
-    .map(session => {
-      blocked = copy now.directly_behind(session)
-      (session, counts.get_or_insert_by(blocked, () => now.count_behind([session])))
+  parties = involved.filter(session => not now.is_blocked(session)).map(id => Party.session(id))
+    + now.unknown_waiters.keys().map(id => Party.unknown(id))
+  parties
+    .map(party => {
+      blocked = now.directly_behind(party)
+      (party, counts.get_or_insert_by(copy blocked, () => now.count_from(blocked)))
     })
-    .sorted_by(((session, stuck_count)) => {
-      silence = log.sessions[session].silence(at) else panic("a session with a lock has a line")
-      (-stuck_count, -silence, Int(session))
+    .sorted_by(((party, stuck_count)) => match party {
+      :session(session) => {
+        silence = log.sessions[session].silence(at) else panic("a session with a lock has a line")
+        (-stuck_count, false, -silence, Int(session))
+      }
+      :unknown(resource) => (-stuck_count, true, 0, Int(resource))
     })
 }
 
@@ -128,57 +137,67 @@ fn Unfolding.add_deadlock(edit self, log: History, now: Snapshot, members: [Sess
   proved require now.is_true_to(log)
   claim if are_fair(old @rows, log, now.step) { are_fair(@rows, log, now.step) }
 
-  @rows.push(Row { session: members[0], role: :deadlock(members, now.count_behind(members)) })
-  @place_waiters(now, members)
+  @rows.push(Row {
+    party: :session(members[0]),
+    role: :deadlock(members, now.count_behind(members)),
+  })
+
+  @place_waiters(now, members.map(member => Party.session(member)))
   circle = Set.of(members)
   for position, member in members {
     is_last = position == members.size - 1
     reason = link(log, now, member, blamed => circle.has(blamed))
-    @rows.push(Row { session: member, role: :deadlocked(reason), branches: branch(is_last) })
-    @add_descendants(log, now, member, deeper("", is_last), false)
+    @rows.push(Row {
+      party: :session(member),
+      role: :deadlocked(reason),
+      branches: branch(is_last),
+    })
+
+    @add_descendants(log, now, :session(member), deeper("", is_last), false)
   }
 }
 
-fn Unfolding.add_head(edit self, log: History, now: Snapshot, head: SessionId, stuck_count: Int) {
-  proved require not now.is_blocked(head)
+fn Unfolding.add_head(edit self, log: History, now: Snapshot, head: Party, stuck_count: Int) {
+  proved require if head is :session(session) { not now.is_blocked(session) }
   proved require now.is_true_to(log)
   claim if are_fair(old @rows, log, now.step) { are_fair(@rows, log, now.step) }
 
-  role: Role = match now.waits.get(head) {
-    some(requests) => :unexplained(requests[0].lock, stuck_count)
-    none => :head(stuck_count)
+  role: Role = if head is :session(session) and now.waits.get(session) is some(requests) {
+    :unexplained(requests[0].lock, stuck_count)
+  } else {
+    :head(stuck_count)
   }
 
-  prove Row { session: head, role }.is_fair(log, now.step)
-  @rows.push(Row { session: head, role })
+  prove Row { party: head, role }.is_fair(log, now.step)
+  @rows.push(Row { party: head, role })
   above = now.directly_behind(head).filter(waiter => @placed.has(waiter))
   @place_waiters(now, [head])
   @add_descendants(log, now, head, "", not above.is_empty())
   if not above.is_empty() {
-    @rows.push(Row { session: above[0], role: :shown_above(above), branches: branch(true) })
+    @rows.push(Row { party: :session(above[0]), role: :shown_above(above), branches: branch(true) })
   }
 }
 
 // Searches breadth first, so that a queue for one lock is a flat list under its holder.
-fn Unfolding.place_waiters(edit self, now: Snapshot, roots: [SessionId]) {
-  var pending = Deque<SessionId>()
+fn Unfolding.place_waiters(edit self, now: Snapshot, roots: [Party]) {
+  var pending = Deque<Party>()
   for root in roots { pending.push_back(root) }
   while pending.pop_front() is some(parent) {
     children = now.directly_behind(parent).filter(waiter => not @placed.has(waiter))
     @placed.extend(children)
-    for child in children { pending.push_back(child) }
+    for child in children { pending.push_back(:session(child)) }
     @children[parent] = children
   }
 }
 
-type Visit { parent: SessionId, indent: Text, next_child: Size = 0 }
+type Visit { parent: Party, indent: Text, next_child: Size = 0 }
 
 // If `has_sequel`, the caller adds one more row below the root's last child.
 fn Unfolding.add_descendants(
   edit self,
   log: History,
   now: Snapshot,
-  root: SessionId,
+  root: Party,
   indent: Str,
   has_sequel: Bool,
 ) {
@@ -190,15 +209,15 @@ fn Unfolding.add_descendants(
     children = @children.get(visit.parent) else panic("its waiters have been placed")
     child = children.get(visit.next_child) else continue
     is_last = visit.next_child == children.size - 1 and not (has_sequel and visit.parent == root)
-    reason = link(log, now, child, blamed => blamed == visit.parent)
-    @rows.push(Row {
-      session: child,
-      role: :waiter(reason),
-      branches: visit.indent + branch(is_last),
-    })
+    role: Role = match visit.parent {
+      :session(parent) => :waiter(link(log, now, child, blamed => blamed == parent))
+      :unknown(resource) => behind_unknown(log, now, child, resource)
+    }
+
+    @rows.push(Row { party: :session(child), role, branches: visit.indent + branch(is_last) })
 
     path.push(Visit { ..visit, next_child: visit.next_child + 1 })
-    path.push(Visit { parent: child, indent: deeper(visit.indent, is_last) })
+    path.push(Visit { parent: :session(child), indent: deeper(visit.indent, is_last) })
   }
 }
 
@@ -214,10 +233,10 @@ fn deeper(indent: Str, is_last: Bool) -> Text {
 fn link(log: History, now: Snapshot, waiter: SessionId, is_parent: fn(SessionId) -> Bool) -> Link {
   claim if now.is_true_to(log) { result.is_fair(log, waiter, now.step) }
   claim now.directly_ahead(log, waiter).has(log.locks[result.blocker].session)
-  claim result.other_count == now.directly_ahead(log, waiter).size - 1
+  claim result.other_count == count_in_way(log, now, waiter) - 1
 
   requests = now.waits.get(waiter) else panic("only a waiter has a link")
-  other_count = now.directly_ahead(log, waiter).size - 1
+  other_count = count_in_way(log, now, waiter) - 1
   for wait in requests {
     blocker = wait.blockers.first_where(id => is_parent(log.locks[id].session)) else continue
     is_held = log.locks[blocker].is_held(now.step)
@@ -225,4 +244,18 @@ fn link(log: History, now: Snapshot, waiter: SessionId, is_parent: fn(SessionId)
   }
 
   panic("a waiter is only placed under a session that blocks it")
+}
+
+fn behind_unknown(log: History, now: Snapshot, waiter: SessionId, resource: ResourceId) -> Role {
+  requests = now.waits.get(waiter) else panic("only a waiter is behind an unknown blocker")
+  found = requests.first_where(
+    wait => wait.is_for_unknown and log.locks[wait.lock].resource == resource
+  ) else panic("a waiter is only placed under an unknown blocker that it waits for")
+  :behind_unknown(found.lock, count_in_way(log, now, waiter) - 1)
+}
+
+// The sessions and the unknown blockers.
+fn count_in_way(log: History, now: Snapshot, waiter: SessionId) -> Int {
+  requests = now.waits.get(waiter) else return 0
+  now.directly_ahead(log, waiter).size + snapshot.unknown_blockers(log, requests).size
 }

@@ -120,7 +120,7 @@ test "every waiter has one row, and blames only what the model does" (seed: u64)
     var shown = List<Text>()
     for row in unfold(log, Snapshot(log, log.step_at(at)), at) {
       if row.role is :waiter(_) | :deadlocked(_) | :unexplained(_, _) {
-        shown.push(log.sessions[row.session].name)
+        shown.push(log.sessions[samples.session_of(row)].name)
       }
 
       if row.role is :waiter(reason) | :deadlocked(reason) {

@@ -130,7 +130,7 @@ fn draw_lane(edit frame: Frame, state: App, track: Track, row: Int, session: Ses
   // The name has the color of the cursor's exact instant.
   now = activity(lane, view.cursor, view.cursor + 1)
   name = tui.truncate(state.log().sessions[session].name, track.left - 2)
-  is_selected = session == state.session
+  is_selected = state.selected == :session(session)
   if is_selected { frame.put(0, row, palette.selection_mark, palette.accent) }
   frame.put(1, row, name, Style { ..now.style, reverse: is_selected and state.focus is :sessions })
 }

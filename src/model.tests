@@ -19,6 +19,7 @@ pub data Spell { resource: Int, first: Int, last: Int }
 
 pub const sessions: [Int] = [0, 1, 2, 3, 4, 5, 6]
 pub const kind_count = 3
+pub const resources: [Int] = [0, 1, 2, 3]
 
 const events: [Str] = [
   "request", "request", "request", "grant", "grant", "release", "cancel", "commit",
@@ -28,7 +29,7 @@ const events: [Str] = [
 pub fn World.new(seed: u64, tick: Int = 1) -> World {
   var rng = random.new(seed), lines = List<Line>(), at = 0
   session_count = 2 + rng.below(sessions.size - 1)
-  resource_count = 1 + rng.below(4)
+  resource_count = 1 + rng.below(resources.size)
   for _ in 0..=rng.below(45) {
     at += rng.below(3)
     event = events[rng.below(events.size)]
@@ -327,6 +328,18 @@ pub fn World.unknown_waits(self, tickets: [Ticket], at: Int) -> List<Ticket> {
       spell => spell.resource == request.line.resource and spell.first <= at <= spell.last
     )
   })
+}
+
+pub fn World.stuck_behind_unknown(self, resource: Int, at: Int) -> Int {
+  if not @spells.any(spell => spell.resource == resource) { return 0 }
+  tickets = @tickets_at(at)
+  direct = @unknown_waits(tickets, at).filter(request => request.line.resource == resource)
+  pairs = @waiting_pairs(tickets)
+  sessions.count(
+    session => direct.any(
+      request => request.line.session == session or pairs.has((session, request.line.session))
+    )
+  )
 }
 
 // Each pair of sessions in which the first waits for the second, directly or not.

@@ -2,7 +2,7 @@
 import ./blame
 import ./clock { Instant }
 import ./conflicts { Kind }
-import ./history { History, LockId, SessionId }
+import ./history { History, LockId, ResourceId, SessionId }
 import ./keys { Command }
 import ./wording { lock_name, time_waited }
 
@@ -41,15 +41,35 @@ pub fn session_locks(log: History, session: SessionId, at: Instant) -> Page {
   var lines = List<Text>()
   for wait in blame.waits_of(log, session, at) {
     lines.push(describe(log, wait.lock, at))
-    if wait.blockers.is_empty() { lines.push("  The log has nothing in its way.") }
-    for blocker in wait.blockers {
-      lines.push("  {log.sessions[log.locks[blocker].session].name} {describe(log, blocker, at)}")
+    if wait.is_for_unknown {
+      lines.push(
+        "  The {wording.party_name(log, :unknown(log.locks[wait.lock].resource))} is in its way."
+      )
+    } else if wait.blockers.is_empty() {
+      lines.push("  The log has nothing in its way.")
     }
+
+    for blocker in wait.blockers { lines.push("  {describe_with_owner(log, blocker, at)}") }
   }
 
   for id in blame.held_by(log, session, at) { lines.push(describe(log, id, at)) }
   if lines.is_empty() { lines.push("It has no locks or requests.") }
   Page { title: "Session {log.sessions[session].name} at {log.notation.exact(at)}", lines }
+}
+
+// The requests that wait directly for a resource's unknown blocker at an instant.
+pub fn unknown_waiters(log: History, resource: ResourceId, at: Instant) -> Page {
+  var lines =
+    blame.waits_for_unknown(log, resource, at).map(wait => describe_with_owner(log, wait.lock, at))
+  if lines.is_empty() { lines.push("Nobody is waiting for it.") }
+  Page {
+    title: "The {wording.party_name(log, :unknown(resource))} at {log.notation.exact(at)}",
+    lines,
+  }
+}
+
+fn describe_with_owner(log: History, id: LockId, at: Instant) -> Text {
+  "{log.sessions[log.locks[id].session].name} {describe(log, id, at)}"
 }
 
 fn describe(log: History, id: LockId, at: Instant) -> Text {

@@ -22,10 +22,10 @@ test "a session's page leaves out those who wait for it" {
     == ["has held S on orders for 30.0s, in transaction ta"]
 }
 
-fn described(ticket: Ticket, at: Int) -> Text {
+fn described(world: World, ticket: Ticket, at: Int) -> Text {
   (line, verb) = (ticket.line, if ticket.is_held { "held" } else { "wanted" })
   mark = if ticket.number < 0 { "≥" } else { "" }
-  "has {verb} k{line.kind} on r{line.resource} for {mark}{clock.duration(at - ticket.since)}, in transaction {ticket.transaction}"
+  "has {verb} k{line.kind} on r{line.resource} for {mark}{clock.duration((at - ticket.since) * world.tick)}, in transaction {ticket.transaction}"
 }
 
 fn model_page(world: World, session: Int, at: Int) -> List<Text> {
@@ -34,21 +34,43 @@ fn model_page(world: World, session: Int, at: Int) -> List<Text> {
   if own.is_empty() { return ["It has no locks or requests."] }
   var lines = List<Text>()
   for request in own.filter(ticket => not ticket.is_held) {
-    lines.push(described(request, at))
+    lines.push(described(world, request, at))
     blockers = tickets.filter(other => world.blocks(other, request))
-    if blockers.is_empty() { lines.push("  The log has nothing in its way.") }
-    lines += blockers.map(other => "  s{other.line.session} {described(other, at)}")
+    if world.unknown_waits(tickets, at).has(request) {
+      lines.push("  The unknown blocker of r{request.line.resource} is in its way.")
+    } else if blockers.is_empty() {
+      lines.push("  The log has nothing in its way.")
+    }
+
+    lines += blockers.map(other => "  s{other.line.session} {described(world, other, at)}")
   }
 
-  lines + own.filter(ticket => ticket.is_held).map(ticket => described(ticket, at))
+  lines + own.filter(ticket => ticket.is_held).map(ticket => described(world, ticket, at))
 }
 
 test "every session's page at every instant is the model's" (seed: u64) {
-  world = model.each_world(seed)
+  world = model.each_world(seed, each(1, model.idle_ticks[Int(seed % 2)]))
   log = samples.from_world(world)
   for session in Set.of(world.lines.map(line => line.session)) {
     for at in 0..=world.end() {
-      expect page_of(log, "s{session}", at) == model_page(world, session, at)
+      expect page_of(log, "s{session}", at * world.tick) == model_page(world, session, at)
+    }
+  }
+}
+
+test "an unknown blocker's page has the requests that wait directly for it in the model" (
+  seed: u64,
+) {
+  world = World(seed, model.idle_ticks[Int(seed % 2)]).late()
+  log = samples.from_world(world)
+  for at in 0..=world.end() {
+    requests = world.unknown_waits(world.tickets_at(at), at)
+    for id: ResourceId, name in log.resources {
+      var expected = requests
+        .filter(request => "r{request.line.resource}" == name)
+        .map(request => "s{request.line.session} {described(world, request, at)}")
+      if expected.is_empty() { expected.push("Nobody is waiting for it.") }
+      expect unknown_waiters(log, id, at * world.tick).lines == expected
     }
   }
 }

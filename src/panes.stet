@@ -32,7 +32,8 @@ pub fn draw_lanes(edit frame: Frame, state: App) {
   }
 
   count = state.log().sessions.size
-  (first, end) = visible_rows(count, Int(state.session), frame.rows - lanes.first_lane_row)
+  (first, end) =
+    visible_rows(count, state.selected_row(:sessions) else 0, frame.rows - lanes.first_lane_row)
   draw_position(edit frame, first, end, count)
   lanes.draw(edit frame, state, first)
 }

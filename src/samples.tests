@@ -1,4 +1,5 @@
 // Small logs for tests, with shared locks (S) and exclusive ones (X).
+import ./chain
 import ./conflicts
 import ./history { History }
 import ./lock_log
@@ -93,3 +94,8 @@ pub fn transaction_name(log: History, id: history.TransactionId) -> Text {
 }
 
 pub fn text_of(line: wording.Line) -> Text { line.runs.map(run => run.text).join("") + line.note }
+
+pub fn session_of(row: chain.Row) -> history.SessionId {
+  :session(session) = row.party else panic("it's a session's row")
+  session
+}

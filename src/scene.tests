@@ -43,7 +43,8 @@ test "separate deadlocks that are broken in one instant are all shown" {
     )
   )
   members = rows_at(traced, 2 * second).filter(row => row.role is :deadlocked(_))
-  expect samples.session_names(traced.log, members.map(row => row.session).sorted()) == "a b c d"
+  expect samples.session_names(traced.log, members.map(row => samples.session_of(row)).sorted())
+    == "a b c d"
 }
 
 test "an instant shows each circle that the model has in it, and no other" (seed: u64) {

@@ -1,7 +1,10 @@
 // The waits between sessions at one step of the log, and where their chains end.
 import graph
 import ./blame { Wait }
-import ./history { History, LockId, SessionId, Step }
+import ./history { History, LockId, ResourceId, SessionId, Step }
+
+// Someone who can be waited for: a session, or a resource's unknown blocker.
+pub type Party = session(SessionId) | unknown(ResourceId)
 
 pub data Snapshot {
   step: Step,
@@ -9,6 +12,8 @@ pub data Snapshot {
   waits: Map<SessionId, List<Wait>>,
   // For each session that's blamed, those that wait directly for it.
   waiters: Map<SessionId, List<SessionId>>,
+  // Likewise for each resource's unknown blocker.
+  unknown_waiters: Map<ResourceId, List<SessionId>>,
   // Each is a largest group of sessions that all wait for each other, directly or not.
   deadlocks: List<List<SessionId>>,
 }
@@ -32,7 +37,12 @@ pub fn Snapshot.new(log: History, step: Step) -> Snapshot {
 
   waits = blame.waits_at(log, step).group_by(wait => log.locks[wait.lock].session)
   var waiters = Map<SessionId, List<SessionId>>()
+  var unknown_waiters = Map<ResourceId, List<SessionId>>()
   for session, requests in waits {
+    for resource in unknown_blockers(log, requests) {
+      unknown_waiters.get_or_insert(resource, []).push(session)
+    }
+
     for wait in requests {
       for blocker in wait.blockers {
         edit behind = waiters.get_or_insert(log.locks[blocker].session, [])
@@ -42,7 +52,12 @@ pub fn Snapshot.new(log: History, step: Step) -> Snapshot {
   }
 
   deadlocks = find_deadlocks(log, waiters)
-  Snapshot { step, waits, waiters, deadlocks }
+  Snapshot { step, waits, waiters, unknown_waiters, deadlocks }
+}
+
+// The resources whose unknown blockers these requests wait for.
+pub fn unknown_blockers(log: History, requests: [Wait]) -> Set<ResourceId> {
+  Set.of(requests.filter(wait => wait.is_for_unknown).map(wait => log.locks[wait.lock].resource))
 }
 
 fn find_deadlocks(log: History, waiters: Map<SessionId, List<SessionId>>) -> List<List<SessionId>> {
@@ -61,8 +76,11 @@ fn find_deadlocks(log: History, waiters: Map<SessionId, List<SessionId>>) -> Lis
   members.values()
 }
 
-pub fn Snapshot.directly_behind(self, session: SessionId) -> [SessionId] {
-  if @waiters.get(session) is some(behind) { behind[..] } else { [] }
+pub fn Snapshot.directly_behind(self, party: Party) -> [SessionId] {
+  match party {
+    :session(session) => (@waiters.get(session) else return [])[..]
+    :unknown(resource) => (@unknown_waiters.get(resource) else return [])[..]
+  }
 }
 
 spec fn has_lock_among(log: History, session: SessionId, ids: [LockId]) -> Bool {
@@ -99,12 +117,18 @@ pub fn Snapshot.directly_ahead(self, log: History, session: SessionId) -> Set<Se
   ahead
 }
 
-// Whether the log shows anything in the session's way.
+// Whether anything is in the session's way, even if it's an unknown blocker.
 pub fn Snapshot.is_blocked(self, session: SessionId) -> Bool {
-  @waits.get(session) is some(requests) and requests.any(wait => not wait.blockers.is_empty())
+  @waits.get(session) is some(requests)
+    and requests.any(wait => wait.is_for_unknown or not wait.blockers.is_empty())
 }
 
 // How many other sessions wait for these, directly or behind another waiter.
 pub fn Snapshot.count_behind(self, sessions: [SessionId]) -> Int {
-  graph.reachable(sessions, session => copy @directly_behind(session)).size - sessions.size
+  @count_from(sessions) - sessions.size
+}
+
+// The same, but counting these too.
+pub fn Snapshot.count_from(self, sessions: [SessionId]) -> Int {
+  graph.reachable(sessions, session => copy @directly_behind(:session(session))).size
 }

@@ -412,3 +412,45 @@ test "an earlier lock can close a deadlock" {
   expect ranking_lines(screen_of(log, "")) == ["6.0s 1 a · 1 idle ≥5.0s", "3.0s 1 b · 2"]
   expect not screen_of(samples.from_rows(rows), "").contains("d: 1 deadlock")
 }
+
+// Whoever holds r only logs a commit.
+const unnamed_holder = """
+  0,e,5,grant,q,S 10,b,2,request,r,X 20,c,3,request,r,S 59.5,f,6,commit,, 60,a,1,commit,,
+  60,e,5,commit,, 60,b,2,grant,r,X 62,b,2,commit,, 62,c,3,grant,r,S
+  """
+
+test "an unknown blocker is a head from the start of its spell" {
+  log = samples.from_rows(unnamed_holder, is_late: true)
+  expect chain_lines(screen_of(log, "g30\r")) == [
+    "unknown blocker of r, with 2 stuck behind it",
+    "-b wants X on r, behind the unknown blocker",
+    "--c wants S on r, queued behind b",
+  ]
+  expect chain_lines(screen_of(log, "g10\r"))[0] == "unknown blocker of r, with 1 stuck behind it"
+}
+
+test "Enter on an unknown blocker lists its own waiters, whose pages name it" {
+  log = samples.from_rows(unnamed_holder, is_late: true)
+  page = screen_of(log, "g30\r\t\r")
+  expect page.contains("The unknown blocker of r at 30.000s")
+  expect page.contains("b has wanted X on r for 20.0s") and not page.contains("c has wanted")
+  expect screen_of(log, "g30\r\tj\r").contains("The unknown blocker of r is in its way.")
+}
+
+test "each resource's unknown blocker counts once in +N more, and comes after a session" {
+  log = samples.from_rows(
+    """
+      0,a,1,grant,p,X 0,b,2,request,r,S 0,b,2,request,r,X 0,b,2,request,q,S 0,b,2,request,p,S
+      5,b,2,abort,,
+      """,
+    is_late: true,
+  )
+  expect chain_lines(screen_of(log, "")) == [
+    "a is active, with 1 stuck behind it",
+    "-b wants S on p, a holds X (+2 more)",
+    "unknown blocker of r, with 1 stuck behind it",
+    "-b (shown above)",
+    "unknown blocker of q, with 1 stuck behind it",
+    "-b (shown above)",
+  ]
+}

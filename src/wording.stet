@@ -5,6 +5,7 @@ import ./clock { Instant }
 import ./history { History, LockId, SessionId }
 import ./palette
 import ./ranking { Culprit }
+import ./snapshot { Party }
 import ./timeline { Timeline }
 import ./viewport { Viewport }
 
@@ -15,37 +16,50 @@ pub data Line { runs: List<Run>, note: Text = "" }
 
 // A waiter's row begins with how long it has waited.
 pub fn chain_row(log: History, row: Row, at: Instant) -> Line {
-  name = log.sessions[row.session].name
+  name = party_name(log, row.party)
   (subject, style, rest) = match row.role {
-    :head(stuck_count) =>
-      (name, palette.blocking, "{activity(log, row.session, at)}{behind(stuck_count)}")
-    :deadlock(members, stuck_count) =>
-      (copy "DEADLOCK", palette.deadlocked, "of {names(log, members)}{behind(stuck_count)}")
-    :broken_deadlock(members) => {
-      (copy "DEADLOCK", palette.deadlocked, "of {names(log, members)}, broken in this same instant")
+    :head(stuck_count) => {
+      state = if row.party is :session(session) { " {activity(log, session, at)}" } else { "" }
+      (name, palette.blocking, "{state}{behind(stuck_count)}")
     }
-    :deadlocked(link) => (name, palette.deadlocked, reason(log, link))
-    :waiter(link) => (name, palette.waiting, reason(log, link))
-    :shown_above(waiters) => (names(log, waiters), palette.waiting, copy "(shown above)")
+    :deadlock(members, stuck_count) =>
+      (copy "DEADLOCK", palette.deadlocked, " of {names(log, members)}{behind(stuck_count)}")
+    :broken_deadlock(members) => {
+      (
+        copy "DEADLOCK",
+        palette.deadlocked,
+        " of {names(log, members)}, broken in this same instant",
+      )
+    }
+    :deadlocked(link) => (name, palette.deadlocked, " {reason(log, link)}")
+    :waiter(link) => (name, palette.waiting, " {reason(log, link)}")
+    :behind_unknown(request, other_count) => {
+      (
+        name,
+        palette.waiting,
+        " wants {lock_name(log, request)}, behind the unknown blocker{more(other_count)}",
+      )
+    }
+    :shown_above(waiters) => (names(log, waiters), palette.waiting, copy " (shown above)")
     :unexplained(request, stuck_count) => {
       (
         name,
         palette.waiting,
-        "wants {lock_name(log, request)}, no blocker in the log{behind(stuck_count)}",
+        " wants {lock_name(log, request)}, no blocker in the log{behind(stuck_count)}",
       )
     }
   }
 
   waited = match row.role {
     :deadlocked(link) | :waiter(link) => time_waited(log, link.request, at)
-    :unexplained(request, _) => time_waited(log, request, at)
+    :unexplained(request, _) | :behind_unknown(request, _) => time_waited(log, request, at)
     :head(_) | :deadlock(_, _) | :broken_deadlock(_) | :shown_above(_) => ""
   }
 
   runs: List<Run> = [
     Run { text: "{waited.pad_start(gutter_width)} {row.branches}", style: palette.muted },
     Run { text: subject, style },
-    Run { text: " {rest}" },
+    Run { text: rest },
   ]
   Line { runs, note: chain_note(log, row, at) }
 }
@@ -77,6 +91,13 @@ pub fn ranking_row(traced: Timeline, culprit: Culprit, view: Viewport) -> Line {
     Run { text: idle, style: palette.strong },
   ]
   Line { runs }
+}
+
+pub fn party_name(log: History, party: Party) -> Text {
+  match party {
+    :session(session) => log.sessions[session].name
+    :unknown(resource) => "unknown blocker of {log.resources[resource]}"
+  }
 }
 
 pub fn lock_name(log: History, id: LockId) -> Text {
@@ -119,6 +140,9 @@ fn reason(log: History, link: Link) -> Text {
   owner = log.sessions[blocker.session].name
   kind = log.kinds.names[blocker.kind]
   cause = if link.is_held { "{owner} holds {kind}" } else { "queued behind {owner}" }
-  others = if link.other_count == 0 { "" } else { " (+{link.other_count} more)" }
-  "wants {lock_name(log, link.request)}, {cause}{others}"
+  "wants {lock_name(log, link.request)}, {cause}{more(link.other_count)}"
+}
+
+fn more(other_count: Int) -> Text {
+  if other_count == 0 { "" } else { " (+{other_count} more)" }
 }

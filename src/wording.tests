@@ -4,11 +4,26 @@ import ./samples
 import ./scene { Scene }
 
 // The model's lock table after so many lines, as it's read at the time `at`.
-type Truth { world: World, at: Int, tickets: List<Ticket>, pairs: Set<(Int, Int)> }
+type Truth {
+  world: World,
+  at: Int,
+  tickets: List<Ticket>,
+  pairs: Set<(Int, Int)>,
+  unknown_waits: List<Ticket>,
+}
+
+// Here a blocker is a session's number, or this one for a resource's unknown blocker.
+fn unknown(resource: Int) -> Int { -1 - resource }
 
 fn Truth.new(world: World, at: Int, line_count: Int) -> Truth {
   tickets = world.tickets(line_count)
-  Truth { world, at, tickets, pairs: world.waiting_pairs(tickets) }
+  Truth {
+    world,
+    at,
+    tickets,
+    pairs: world.waiting_pairs(tickets),
+    unknown_waits: world.unknown_waits(tickets, at),
+  }
 }
 
 fn Truth.since(self, then: Int) -> Text { clock.duration((@at - then) * @world.tick) }
@@ -17,12 +32,19 @@ fn Truth.requests(self, session: Int) -> List<Ticket> {
   @tickets.filter(ticket => ticket.line.session == session and not ticket.is_held)
 }
 
-fn Truth.blocks(self, blocker: Int, waiter: Int) -> Bool {
-  @requests(waiter).any(
-    request => @tickets.any(
-      other => other.line.session == blocker and @world.blocks(other, request)
-    )
+fn Truth.waits_for_unknown(self, blocker: Int, waiter: Int) -> List<Ticket> {
+  @unknown_waits.filter(
+    request => request.line.session == waiter and unknown(request.line.resource) == blocker
   )
+}
+
+fn Truth.blocks(self, blocker: Int, waiter: Int) -> Bool {
+  not @waits_for_unknown(blocker, waiter).is_empty()
+    or @requests(waiter).any(
+      request => @tickets.any(
+        other => other.line.session == blocker and @world.blocks(other, request)
+      )
+    )
 }
 
 fn Truth.stuck_behind(self, group: [Int]) -> Text {
@@ -39,9 +61,11 @@ fn Truth.wants(self, request: Ticket) -> Text {
 
 // Each true way to say that one session waits for another.
 fn Truth.reasons(self, blocker: Int, waiter: Int) -> List<Text> {
-  other_count = model.sessions.count(other => other != blocker and @blocks(other, waiter))
+  blockers = model.resources.map(resource => unknown(resource)) + model.sessions
+  other_count = blockers.count(other => other != blocker and @blocks(other, waiter))
   more = if other_count == 0 { "" } else { " (+{other_count} more)" }
-  var reasons = List<Text>()
+  var reasons = @waits_for_unknown(blocker, waiter)
+    .map(request => "{@wants(request)}, behind the unknown blocker{more}")
   for request in @requests(waiter) {
     for other in @tickets {
       if other.line.session != blocker or not @world.blocks(other, request) { continue }
@@ -61,6 +85,7 @@ fn Truth.reasons(self, blocker: Int, waiter: Int) -> List<Text> {
 // What's said of a session that has nothing in its way, if it waits or keeps another waiting.
 fn Truth.head_line(self, session: Int) -> Text? {
   if @pairs.any(pair => pair.0 == session) { return none }
+  if @unknown_waits.any(request => request.line.session == session) { return none }
   stuck = @stuck_behind([session])
   if @requests(session).first() is some(request) {
     has_hint = not @world.is_late and (@at - request.line.at) * @world.tick >= 1_000_000
@@ -74,6 +99,15 @@ fn Truth.head_line(self, session: Int) -> Text? {
   "s{session} has been idle in transaction for {@world.silence_mark(session, @at)}{@since(heard)}{stuck}"
 }
 
+fn Truth.unknown_line(self, resource: Int) -> Text? {
+  count = @world.stuck_behind_unknown(resource, @at)
+  if count == 0 {
+    none
+  } else {
+    "unknown blocker of r{resource}, with {count} stuck behind it"
+  }
+}
+
 fn listed(sessions: [Int]) -> Text {
   rest = if sessions.size > 4 { " and {sessions.size - 4} more" } else { "" }
   sessions.first_items(4).map(session => "s{session}").join(", ") + rest
@@ -81,6 +115,13 @@ fn listed(sessions: [Int]) -> Text {
 
 fn number(log: History, session: SessionId) -> Int {
   log.sessions[session].name[1..].to_int() else panic("the model's sessions are numbered")
+}
+
+fn party_number(log: History, party: Party) -> Int {
+  match party {
+    :session(session) => number(log, session)
+    :unknown(id) => unknown(log.resources[id][1..].to_int() else panic("its resources are too"))
+  }
 }
 
 // A row as it's read, without the lines of the tree. `depth` is how far those indent it.
@@ -98,7 +139,7 @@ fn trees(scene: Scene) -> List<List<Sentence>> {
     if depth == 0 { trees.push([]) }
     trees[trees.size - 1].push(Sentence {
       role: row.role,
-      session: number(log, row.session),
+      session: party_number(log, row.party),
       depth,
       text,
     })
@@ -174,6 +215,8 @@ test "each sentence of the chain is true in the model, and no head is left out" 
       }
     }
 
-    expect heads.sorted() == model.sessions.filter_map(session => truth.head_line(session)).sorted()
+    expected = model.sessions.filter_map(session => truth.head_line(session))
+      + model.resources.filter_map(resource => truth.unknown_line(resource))
+    expect heads.sorted() == expected.sorted()
   }
 }
