@@ -120,9 +120,10 @@ fn App.row_parties(self, pane: Pane) -> List<Party> {
     :sessions =>
       List.filled_by(log.sessions.size, row => Party.session(SessionId.at(log.sessions, row)))
     :chain => @scene.rows.value.map(row => row.party)
-    :ranking => @scene.culprits.value.map(
-      culprit => Party.session(log.transactions[culprit.transaction].session)
-    )
+    :ranking => @scene.culprits.value.map(culprit => match culprit.cause {
+      :transaction(id) => Party.session(log.transactions[id].session)
+      :unknown(resource) => Party.unknown(resource)
+    })
   }
 }
 

@@ -146,19 +146,28 @@ pub fn LockTable.directly_behind(self, log: History, lock: Lock) -> List<Session
 pub type Direction = ahead | behind
 
 // The sessions that these locks wait for (ahead) or that wait for them (behind), directly or not.
-// That includes the locks' own session only if it's deadlocked.
+// That includes the locks' own session only if it's deadlocked. The search doesn't go to or
+// through those that are `left_out`.
 pub fn LockTable.search(
   self,
   log: History,
   start: [LockId],
   direction: Direction,
+  left_out: Set<SessionId> = Set(),
 ) -> Set<SessionId> {
   var found = Set<SessionId>(), unreached = Map<ResourceId, List<LockId>>(), pending = copy start
   while pending.pop() is some(id) {
     lock = log.locks[id]
     if direction is :ahead and not lock.is_queued(@step) { continue }
-    edit candidates =
-      unreached.get_or_insert_by(lock.resource, () => @candidates(log, lock.resource, direction))
+    edit candidates = unreached.get_or_insert_by(lock.resource, () => {
+      var all = @candidates(log, lock.resource, direction)
+      if not left_out.is_empty() {
+        all.retain(other => not left_out.has(log.locks[other].session))
+      }
+
+      all
+    })
+
     skipped = candidates.partition_point(other => match direction {
       :ahead => id < other and @is_in_line(log, other)
       :behind => other < id and @is_in_line(log, id)
@@ -184,6 +193,13 @@ pub fn LockTable.search(
   }
 
   found
+}
+
+// How many sessions these are, with all that wait for them, directly or not.
+pub fn LockTable.count_from(self, log: History, sessions: Set<SessionId>) -> Size {
+  var locks = List<LockId>()
+  for session in sessions { locks.extend(@by_session[session]) }
+  sessions.size + @search(log, locks, :behind, left_out: sessions).size
 }
 
 // Such a request can't block an earlier one. A queue is in order of its ids.

@@ -396,14 +396,18 @@ pub fn World.new_deadlocks(self) -> List<(Int, Text)> {
   found
 }
 
-// For each transaction at the head of a chain, how many other sessions are waiting because of it.
+// For each transaction or unknown blocker at the head of a chain, how many other sessions are
+// waiting because of it.
 pub fn World.charges(self, at: Int) -> Map<Text, Int> {
   tickets = @tickets_at(at)
   pairs = @waiting_pairs(tickets)
+  unknown_waits = @unknown_waits(tickets, at)
   var victims = Set<(Text, Int)>()
   for cause in tickets {
     own = cause.line.session
-    if pairs.any(pair => pair.0 == own) and not pairs.has((own, own)) { continue }
+    is_blocked =
+      pairs.any(pair => pair.0 == own) or unknown_waits.any(request => request.line.session == own)
+    if is_blocked and not pairs.has((own, own)) { continue }
     for waiter in tickets.filter(ticket => @blocks(cause, ticket)) {
       for session in sessions {
         is_stuck = session == waiter.line.session or pairs.has((session, waiter.line.session))
@@ -414,6 +418,10 @@ pub fn World.charges(self, at: Int) -> Map<Text, Int> {
 
   var counts = Map<Text, Int>()
   for (owner, _) in victims { counts.increment(owner) }
+  for resource in Set.of(unknown_waits.map(request => request.line.resource)) {
+    counts["unknown r{resource}"] = @stuck_behind_unknown(resource, at)
+  }
+
   counts
 }
 
@@ -456,8 +464,14 @@ pub data Standing { owner: Text, caused: Int, stuck: Int, idle: Idle? }
 // The ranking for the microseconds `from..to`, which needn't be whole ticks.
 pub fn World.ranking(self, from: Int, to: Int) -> List<Standing> {
   (first, end) = (from / @tick, to.ceil_div(@tick))
+
+  // A transaction with an earlier lock began first. Unknown blockers are in their resources' order.
+  numbers = @earlier_releases + List.filled_by(@lines.size, number => number)
+  named = numbers.map(number => @lines[number]).filter(line => line.event != "commit")
+  owners = @owners()
+  causes = numbers.map(number => owners[number]) + named.map(line => "unknown r{line.resource}")
   var standings =
-    Map.of(@owners(), owner => (owner, Standing { owner, caused: 0, stuck: 0, idle: none }))
+    Map.of(causes, owner => (owner, Standing { owner, caused: 0, stuck: 0, idle: none }))
   for at in first..end {
     time_in_view = min((at + 1) * @tick, to) - max(at * @tick, from)
     for owner, count in @charges(at) {

@@ -1,54 +1,58 @@
-// Ranks transactions by the waiting that they caused in a range of time.
+// Ranks transactions and unknown blockers by the waiting that they caused in a range of time.
 import ./clock { Instant }
 import ./gauge { Gauge, Peak }
-import ./history { TransactionId }
-import ./timeline { Timeline }
+import ./history { SessionId }
+import ./timeline { Cause, Timeline }
 
 // `caused` adds up the microseconds that each session waited.
-pub data Culprit { transaction: TransactionId, caused: i128 }
+pub data Culprit { cause: Cause, caused: i128 }
 
-// Of two that caused as much, the one that began earlier is first.
+// Of two that caused as much, the one that began earlier is first, and an unknown blocker is last.
 pub fn rank(timeline: Timeline, from: Instant, to: Instant) -> List<Culprit> {
   claim every i in 1..result.size { result[i - 1].caused >= result[i].caused }
   claim every culprit in result {
     culprit.caused > 0
-      and timeline.charges.get(culprit.transaction) is some(charge)
+      and timeline.charges.get(culprit.cause) is some(charge)
       and culprit.caused == charge.level_sum(from, to)
   }
 
-  claim every transaction, charge in timeline.charges {
+  claim every cause, charge in timeline.charges {
     if charge.level_sum(from, to) > 0 {
-      any culprit in result { culprit.transaction == transaction }
+      any culprit in result { culprit.cause == cause }
     }
   }
 
   // Nobody is ranked twice, or for waiting that's out of view.
   claim every j in 0..result.size {
-    every i in 0..j { result[i].transaction != result[j].transaction }
+    every i in 0..j { result[i].cause != result[j].cause }
   }
 
   claim every culprit in result {
-    timeline.charges.get(culprit.transaction) is some(charge)
+    timeline.charges.get(culprit.cause) is some(charge)
       and any at in from..to { charge.level(at) > 0 }
   }
 
   var culprits = List<Culprit>()
-  for transaction, charge in timeline.charges {
-    invariant every culprit in culprits { not _rest.has(culprit.transaction) }
+  for cause, charge in timeline.charges {
+    invariant every culprit in culprits { not _rest.has(culprit.cause) }
     invariant every j in 0..culprits.size {
-      every i in 0..j { culprits[i].transaction != culprits[j].transaction }
+      every i in 0..j { culprits[i].cause != culprits[j].cause }
     }
 
     caused = charge.area(from, to)
-    if caused > 0 { culprits.push(Culprit { transaction, caused }) }
+    if caused > 0 { culprits.push(Culprit { cause, caused }) }
   }
 
-  culprits.sort_by(culprit => (-culprit.caused, Int(culprit.transaction)))
+  culprits.sort_by(culprit => match culprit.cause {
+    :transaction(id) => (-culprit.caused, false, Int(id))
+    :unknown(resource) => (-culprit.caused, true, Int(resource))
+  })
+
   culprits
 }
 
 fn Culprit.charge(self, timeline: Timeline) -> read Gauge {
-  timeline.charges.get(@transaction) else panic("a culprit has been charged")
+  timeline.charges.get(@cause) else panic("a culprit has been charged")
 }
 
 // When the most sessions were stuck behind it.
@@ -62,13 +66,19 @@ pub fn Culprit.peak(self, timeline: Timeline, from: Instant, to: Instant) -> Pea
 
 // The silence that follows one of the session's lines, if it was idle then and kept someone waiting
 // in view. The claims use this, and it shares no code with `longest_idle`.
-spec fn Culprit.idle_spell(self, timeline: Timeline, line: Int, from: Int, to: Int) -> Int? {
-  session = timeline.log.transactions[@transaction].session
+spec fn Culprit.idle_spell(
+  self,
+  timeline: Timeline,
+  session: SessionId,
+  line: Int,
+  from: Int,
+  to: Int,
+) -> Int? {
   times = timeline.log.sessions[session].line_times
   start = try times.get(line)
   end = if line + 1 < times.size { times[line + 1] } else { timeline.log.last }
   lane = try timeline.lanes.get(session)
-  charge = try timeline.charges.get(@transaction)
+  charge = try timeline.charges.get(@cause)
   is_idle = end - start >= 1_000_000 and lane.is_waiting.level(start) == 0
   is_to_blame = any at in from..to { start <= at < end and charge.level(at) > 0 }
   if is_idle and is_to_blame { end - start } else { none }
@@ -76,30 +86,35 @@ spec fn Culprit.idle_spell(self, timeline: Timeline, line: Int, from: Int, to: I
 
 pub data Silence { since: Instant, length: Int }
 
-// The whole of its longest idle spell during which it kept someone waiting in `from..to`. Of two
-// that are as long, it's the first.
-pub fn Culprit.longest_idle(self, timeline: Timeline, from: Instant, to: Instant) -> Silence? {
-  spec lines = timeline.log.sessions[timeline.log.transactions[@transaction].session].line_times
+// The whole of its session's longest idle spell during which it kept someone waiting in `from..to`.
+// Of two that are as long, it's the first.
+pub fn Culprit.longest_idle(
+  self,
+  timeline: Timeline,
+  session: SessionId,
+  from: Instant,
+  to: Instant,
+) -> Silence? {
+  spec lines = timeline.log.sessions[session].line_times
   claim every line in 0..lines.size {
-    if @idle_spell(timeline, line, from, to) is some(spell) {
+    if @idle_spell(timeline, session, line, from, to) is some(spell) {
       result is some(longest) and spell <= longest.length
     }
   }
 
   claim if result is some(longest) {
     any line in 0..lines.size {
-      @idle_spell(timeline, line, from, to) is some(spell)
+      @idle_spell(timeline, session, line, from, to) is some(spell)
         and spell == longest.length
         and lines[line] == longest.since
     }
   }
 
-  session = timeline.log.transactions[@transaction].session
   times = timeline.log.sessions[session].line_times
   var spells = List<Silence>()
   for position, start in times {
     invariant every line in 0..position {
-      if @idle_spell(timeline, line, from, to) is some(spell) {
+      if @idle_spell(timeline, session, line, from, to) is some(spell) {
         any found in spells { found.length == spell }
       }
     }

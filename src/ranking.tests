@@ -1,19 +1,24 @@
 import ./clock { second }
 import ./model { World }
-import ./samples { history_of, transaction_name }
+import ./samples { cause_name, history_of }
+
+fn transaction_of(traced: Timeline, culprit: Culprit) -> history.Transaction? {
+  :transaction(id) = culprit.cause else return none
+  traced.log.transactions[id]
+}
 
 fn ranked(lines: [Str], from_second: Int, to_second: Int) -> List<Text> {
   traced = Timeline(history_of(lines))
   (from, to) = (from_second * second, to_second * second)
   rank(traced, from, to).map(culprit => {
-    name = traced.log.transactions[culprit.transaction].name
-    idle = if culprit.longest_idle(traced, from, to) is some(spell) {
+    transaction = transaction_of(traced, culprit) else panic("it isn't read with --late")
+    idle = if culprit.longest_idle(traced, transaction.session, from, to) is some(spell) {
       ", idle {spell.length / second}"
     } else {
       ""
     }
 
-    "{name} caused {culprit.caused / second}, peak {culprit.peak(traced, from, to).level}{idle}"
+    "{transaction.name} caused {culprit.caused / second}, peak {culprit.peak(traced, from, to).level}{idle}"
   })
 }
 
@@ -57,8 +62,9 @@ test "the longest idle spells are those of the model" (seed: u64, a: u8, b: u8) 
   from = Int(a) % (world.end() + 1)
   to = world.end() - Int(b) % (world.end() - from + 1)
   for culprit in rank(traced, from * tick, to * tick) {
-    expect culprit.longest_idle(traced, from * tick, to * tick)?.length
-      == world.longest_idle(transaction_name(traced.log, culprit.transaction), from, to)?.length
+    session = transaction_of(traced, culprit)?.session else continue
+    expect culprit.longest_idle(traced, session, from * tick, to * tick)?.length
+      == world.longest_idle(cause_name(traced.log, culprit.cause), from, to)?.length
   }
 }
 
@@ -73,10 +79,8 @@ test "the ranking adds up the model's charges in each microsecond" (seed: u64, a
   }
 
   culprits = rank(traced, from, to)
-  expect Map.of(
-    culprits,
-    culprit => (transaction_name(traced.log, culprit.transaction), Int(culprit.caused)),
-  ) == expected
+  expect Map.of(culprits, culprit => (cause_name(traced.log, culprit.cause), Int(culprit.caused)))
+    == expected
   expect culprits.map(culprit => -culprit.caused).is_sorted()
 }
 
@@ -84,11 +88,11 @@ test "no transaction is ranked on both sides of a commit under its name" (seed: 
   world = model.each_world(seed)
   traced = Timeline(samples.from_world(world))
   for commit in world.lines.filter(line => line.event == "commit") {
-    before = rank(traced, 0, commit.at).map(culprit => culprit.transaction)
+    before = rank(traced, 0, commit.at).map(culprit => culprit.cause)
     for culprit in rank(traced, commit.at, world.end()) {
-      name = transaction_name(traced.log, culprit.transaction)
+      name = cause_name(traced.log, culprit.cause)
       is_named = name.starts_with("s{commit.session} t{commit.transaction}")
-      expect not (is_named and before.has(culprit.transaction))
+      expect not (is_named and before.has(culprit.cause))
     }
   }
 }

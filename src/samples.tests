@@ -4,6 +4,7 @@ import ./conflicts
 import ./history { History }
 import ./lock_log
 import ./model { World }
+import ./timeline
 import ./wording
 
 const shared_and_exclusive = ",S,X\nS,-,X\nX,X,X"
@@ -98,4 +99,12 @@ pub fn text_of(line: wording.Line) -> Text { line.runs.map(run => run.text).join
 pub fn session_of(row: chain.Row) -> history.SessionId {
   :session(session) = row.party else panic("it's a session's row")
   session
+}
+
+// As the model writes it.
+pub fn cause_name(log: History, cause: timeline.Cause) -> Text {
+  match cause {
+    :transaction(id) => transaction_name(log, id)
+    :unknown(resource) => "unknown {log.resources[resource]}"
+  }
 }

@@ -2,12 +2,14 @@
 // transaction caused, and the deadlocks. It's worked out once, by playing the whole log.
 //
 // A session is a *head* while nothing is in its way, or while it's deadlocked. A head's transaction
-// is charged for each other session that waits for it, directly or behind another waiter.
+// is charged for each other session that waits for it, directly or behind another waiter. An
+// unknown blocker is always a head, and is charged in the same way.
 import ./clock { Instant }
 import ./conflicts { Kind }
 import ./gauge { Gauge }
 import ./history { History, Lock, LockId, ResourceId, SessionId, Step, TransactionId }
 import ./lock_table { LockTable }
+import ./unknown_waits { UnknownWaits }
 
 // Each gauge is 1 while that's true of the session.
 pub data Lane {
@@ -28,11 +30,14 @@ pub fn Lane.has_deadlock_in(self, from: Int, to: Int) -> Bool {
 // A circular wait formed at this step, or took in another session.
 pub data Deadlock { at: Instant, step: Step, members: List<SessionId> }
 
+// What's charged for waiting: a transaction, or a resource's unknown blocker.
+pub type Cause = transaction(TransactionId) | unknown(ResourceId)
+
 pub type Timeline {
   pub readonly log: History,
   pub readonly lanes: SideTable<SessionId, Lane>,
   pub readonly waiting_count: Gauge = Gauge(),
-  pub readonly charges: Map<TransactionId, Gauge> = Map(),
+  pub readonly charges: Map<Cause, Gauge> = Map(),
   pub readonly deadlocks: List<Deadlock> = [],
 }
   // Each deadlock has the time of its step, and they're in order.
@@ -89,6 +94,7 @@ fn Timeline.trace_locks(edit self) {
 
 type Replay {
   locks: LockTable,
+  unknown_waits: UnknownWaits,
   // The sessions whose charges may have changed in the current instant.
   stale: Set<SessionId> = Set(),
   // This has every deadlocked session, and stale ones whose deadlock has just been broken.
@@ -105,14 +111,16 @@ fn Timeline.trace_blame(edit self) {
   proved require @deadlocks.is_empty()
 
   is_contested = lock_table.find_contested(@log)
-  var replay = Replay { locks: LockTable(@log) }
+  var replay = Replay { locks: LockTable(@log), unknown_waits: UnknownWaits(@log) }
   for step in 1..=@log.changes.size {
     change = @log.changes[step - 1]
     if is_contested[change.lock] {
       @apply(edit replay, @log.locks[change.lock], step, change.at)
     }
 
-    if @log.changes.get(step)?.at == some(change.at) or replay.stale.is_empty() { continue }
+    if @log.changes.get(step)?.at == some(change.at) { continue }
+    if not @log.spells.stalls.is_empty() { @recount_unknown(edit replay, change.at) }
+    if replay.stale.is_empty() { continue }
     for session in replace(edit replay.stale, Set()) { @recount(edit replay, session, change.at) }
     replay.pileup_sizes = Map()
     replay.deadlock_pileups = Map()
@@ -148,12 +156,31 @@ fn Replay.mark_stale(edit self, log: History, lock: Lock) -> Set<SessionId> {
   ahead.intersection(@locks.search(log, own_locks, :behind))
 }
 
+// An unknown blocker's pileup changes with its own waiters, and with their pileups. A session that
+// begins or ceases to wait for one is left stale, since that can unmake or make a head.
+fn Timeline.recount_unknown(edit self, edit replay: Replay, at: Instant) {
+  var resources = Set<ResourceId>()
+  for session in replay.stale {
+    resources.extend(replay.unknown_waits.directly_ahead(session))
+  }
+
+  while replay.unknown_waits.advance(@log, at) is some(request) {
+    resources.add(@log.locks[request].resource)
+    replay.stale.add(@log.locks[request].session)
+  }
+
+  for resource in resources {
+    stuck_count = replay.locks.count_from(@log, replay.unknown_waits.directly_behind(resource))
+    @charge(:unknown(resource), at, stuck_count)
+  }
+}
+
 fn Timeline.recount(edit self, edit replay: Replay, session: SessionId, at: Instant) {
   charges = replay.charges_of(@log, session)
   edit charged = replay.charged.get_or_insert(session, [])
-  while charged.pop() is some(transaction) { @charge(transaction, at, 0) }
+  while charged.pop() is some(transaction) { @charge(:transaction(transaction), at, 0) }
   for (transaction, stuck_count) in charges {
-    @charge(transaction, at, stuck_count)
+    @charge(:transaction(transaction), at, stuck_count)
     charged.push(transaction)
   }
 
@@ -161,14 +188,18 @@ fn Timeline.recount(edit self, edit replay: Replay, session: SessionId, at: Inst
   @lanes[session].is_deadlocked.set(at, one_if(replay.deadlock_pileup(@log, session) is not none))
 }
 
-fn Timeline.charge(edit self, transaction: TransactionId, at: Instant, stuck_count: Size) {
-  @charges.get_or_insert(transaction, Gauge()).set(at, stuck_count)
+fn Timeline.charge(edit self, cause: Cause, at: Instant, stuck_count: Size) {
+  @charges.get_or_insert(cause, Gauge()).set(at, stuck_count)
 }
 
 // If the session is a head, each of its transactions that has others stuck behind it, and how many.
 fn Replay.charges_of(edit self, log: History, session: SessionId) -> List<(TransactionId, Size)> {
   behind_deadlock = @deadlock_pileup(log, session)
-  if behind_deadlock is none and @locks.is_blocked(log, session) { return [] }
+  if behind_deadlock is none
+      and (@unknown_waits.is_waiting(session) or @locks.is_blocked(log, session)) {
+    return []
+  }
+
   by_transaction = @locks.locks_of(session).group_by(id => log.locks[id].transaction)
   var charges = List<(TransactionId, Size)>()
   for transaction, locks in by_transaction {

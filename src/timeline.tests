@@ -19,30 +19,30 @@ test "a grant can break one circle by ending a lost lock, and close another" {
 }
 
 test "the lanes and charges at every instant are those of the model" (seed: u64) {
-  world = model.each_world(seed)
+  world = model.each_world(seed, model.idle_ticks[Int(seed % 2)])
   log = samples.from_world(world)
   timeline = Timeline(log)
   for at in 0..=world.end() {
-    charges = world.charges(at)
-    for id: TransactionId, _ in log.transactions {
-      expect (timeline.charges.get(id)?.level_at(at) else 0)
-        == (charges.get(samples.transaction_name(log, id)) else 0)
-    }
+    (charges, time) = (world.charges(at), at * world.tick)
+    levels = timeline.charges.map(
+      (cause, charge) => (samples.cause_name(log, cause), Int(charge.level_at(time)))
+    )
+    expect Map.of_pairs(levels.filter(level => level.1 > 0)) == charges
 
     tickets = world.tickets_at(at)
     deadlocked = world.deadlocks(world.lines_until(at)).join(" ")
     for id: SessionId, session in log.sessions {
       lane = timeline.lanes[id]
       own = tickets.filter(ticket => "s{ticket.line.session}" == session.name)
-      expect (lane.has_locks.level_at(at) == 1) == not own.is_empty()
-      expect (lane.is_waiting.level_at(at) == 1) == own.any(ticket => not ticket.is_held)
-      expect (lane.is_blocking.level_at(at) == 1)
+      expect (lane.has_locks.level_at(time) == 1) == not own.is_empty()
+      expect (lane.is_waiting.level_at(time) == 1) == own.any(ticket => not ticket.is_held)
+      expect (lane.is_blocking.level_at(time) == 1)
         == charges.any((name, _) => name.starts_with(session.name))
-      expect (lane.is_deadlocked.level_at(at) == 1) == deadlocked.contains(session.name)
+      expect (lane.is_deadlocked.level_at(time) == 1) == deadlocked.contains(session.name)
     }
 
     waiting = tickets.filter(ticket => not ticket.is_held).map(ticket => ticket.line.session)
-    expect timeline.waiting_count.level_at(at) == Set.of(waiting).size
+    expect timeline.waiting_count.level_at(time) == Set.of(waiting).size
   }
 }
 

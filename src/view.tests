@@ -111,7 +111,8 @@ test "after any scrolling and zooming, the header and the ranking are the model'
       ""
     }
 
-    "{clock.duration(row.caused)} {row.stuck} {row.owner.replace(" t", " · t")}{idle}"
+    name = row.owner.replace(" t", " · t").replace(" r", " · r")
+    "{clock.duration(row.caused)} {row.stuck} {name}{idle}"
   })
 }
 
@@ -285,7 +286,7 @@ test "a typed time is on the log's clock, and may be across midnight" {
 }
 
 test "an instant looks the same going forward, going backward and jumping" (seed: u64, pick: u8) {
-  world = World(seed)
+  world = model.each_world(seed)
   times = Set.of(world.lines.map(line => line.at)).keys()
   at = times[Int(pick) % times.size]
   opened = App(samples.from_world(world))
@@ -306,7 +307,7 @@ test "an instant looks the same going forward, going backward and jumping" (seed
 
 test "any keys work on a screen of any size" (seed: u64, choices: [u8; 20], columns: u8, rows: u8) {
   typed = keys_from("hlHL,.gdDw+++-0\tjk\r\r!?", choices)
-  world = World(seed)
+  world = model.each_world(seed, each(1, model.idle_ticks[0]))
   var state = App(samples.from_world(world))
   _ = render(edit state, typed, (Int(columns), Int(rows) % 50))
   expect state.log().first <= state.cursor() <= state.log().last
@@ -453,4 +454,71 @@ test "each resource's unknown blocker counts once in +N more, and comes after a 
     "unknown blocker of q, with 1 stuck behind it",
     "-b (shown above)",
   ]
+}
+
+test "an unknown blocker is ranked in place of its first waiter, and has no lane" {
+  log = samples.from_rows(unnamed_holder, is_late: true)
+  text = screen_of(log, "")
+  expect ranking_lines(text) == ["1m30s 2 unknown · r", "2.0s 1 b · 2 idle 2.0s"]
+  lanes = text.lines()[4..].filter(line => line.contains("│") or line.contains("█"))
+  expect lanes.map(line => (line[1..2], line.count("█")))
+    == [("a", 0), ("b", 2), ("c", 0), ("e", 0), ("f", 0)]
+}
+
+test "Enter on a ranked unknown blocker goes to its worst moment" {
+  log = samples.from_rows(unnamed_holder, is_late: true)
+  text = screen_of(log, "{end}\t\tk\r")
+  expect text.starts_with(" 20.000s") and marked(text) == ["unknown", "unknown"]
+}
+
+test "readers wait directly for an unknown blocker if a writer queued before the log" {
+  log = samples.from_rows(
+    """
+      0,c,3,request,r,S 10,d,4,request,r,S 40,a,1,release,r,S 40,b,2,grant,r,X 42,b,2,commit,,
+      42,c,3,grant,r,S 42,d,4,grant,r,S
+      """,
+    is_late: true,
+  )
+  text = screen_of(log, "g15\r")
+  expect chain_lines(text) == [
+    "unknown blocker of r, with 2 stuck behind it",
+    "-c wants S on r, behind the unknown blocker",
+    "-d wants S on r, behind the unknown blocker",
+  ]
+  expect ranking_lines(text) == ["1m10s 2 unknown · r", "4.0s 2 b · 2 idle 2.0s"]
+}
+
+test "where a grant rules out an earlier lock, the blocker is unknown" {
+  log = samples.from_rows(
+    "0,b,2,grant,r,X 1,b,2,commit,, 5,c,3,request,r,X 19,a,1,release,r,S 20,c,3,grant,r,X",
+    is_late: true,
+  )
+  expect pages.warnings(log).lines
+    == ["line 5: session a releases S on r, but transaction 1 doesn't hold it"]
+  text = screen_of(log, "")
+  expect ranking_lines(text) == ["15.0s 1 unknown · r"]
+  expect chain_lines(text)[0] == "unknown blocker of r, with 1 stuck behind it"
+}
+
+test "a short spell has no unknown blocker, and a resource's long ones share a row" {
+  log = samples.from_rows(
+    """
+      0,b,2,request,r,X 0.5,c,3,request,r,X 0.9,b,2,grant,r,X 2,b,2,commit,, 2,c,3,grant,r,X
+      10,d,4,request,q,X 11,a,1,commit,, 11,d,4,cancel,q,X 20,d,4,request,q,X 25,c,3,commit,,
+      """,
+    is_late: true,
+  )
+  expect chain_lines(screen_of(log, "g0.5\r"))[0]
+    == "b wants X on r, no blocker in the log, with 1 stuck behind it"
+  expect chain_lines(screen_of(log, "g{each("10", "10.999999", "20", "25")}\r"))[0]
+    == "unknown blocker of q, with 1 stuck behind it"
+  expect ranking_lines(screen_of(log, "")) == ["6.0s 1 unknown · q", "1.5s 1 b · 2 idle 1.1s"]
+}
+
+test "with --late, a long wait whose blocker left a moment ago has no hint" {
+  log = samples.from_rows(
+    "0,a,1,grant,r,X 0,b,2,request,r,X 5,a,1,commit,, 5.5,b,2,grant,r,X",
+    is_late: true,
+  )
+  expect chain_lines(screen_of(log, "g5\r")) == ["b wants X on r, no blocker in the log"]
 }

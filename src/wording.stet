@@ -75,22 +75,31 @@ pub const ranking_heading = "waiting  stuck  session · transaction"
 pub fn ranking_row(traced: Timeline, culprit: Culprit, view: Viewport) -> Line {
   // These columns are worked out here, so the scene's claim about the ranking doesn't cover them.
   claim before Culprit.peak(_, _, from, to) { from == view.from and to == view.to }
-  claim before Culprit.longest_idle(_, _, from, to) { from == view.from and to == view.to }
+  claim before Culprit.longest_idle(_, _, _, from, to) { from == view.from and to == view.to }
 
-  transaction = traced.log.transactions[culprit.transaction]
+  log = traced.log
   stuck = "{culprit.peak(traced, view.from, view.to).level}"
-  idle = match culprit.longest_idle(traced, view.from, view.to) {
-    some(spell) => "  idle {time_idle(traced.log, transaction.session, spell.since, spell.length)}"
-    none => ""
-  }
-
-  runs: List<Run> = [
+  var runs: List<Run> = [
     Run { text: "{clock.duration(culprit.caused).pad_start(gutter_width)} {stuck.pad_start(6)}  " },
-    Run { text: traced.log.sessions[transaction.session].name, style: palette.blocking },
-    Run { text: " · {transaction.name}" },
-    Run { text: idle, style: palette.strong },
   ]
-  Line { runs }
+  match culprit.cause {
+    :transaction(id) => {
+      (session, name) = (log.transactions[id].session, log.transactions[id].name)
+      runs.push(Run { text: log.sessions[session].name, style: palette.blocking })
+      runs.push(Run { text: " · {name}" })
+      if culprit.longest_idle(traced, session, view.from, view.to) is some(spell) {
+        idle = time_idle(log, session, spell.since, spell.length)
+        runs.push(Run { text: "  idle {idle}", style: palette.strong })
+      }
+
+      Line { runs }
+    }
+    :unknown(resource) => {
+      runs.push(Run { text: "unknown", style: palette.blocking })
+      runs.push(Run { text: " · {log.resources[resource]}" })
+      Line { runs }
+    }
+  }
 }
 
 pub fn party_name(log: History, party: Party) -> Text {
