@@ -170,12 +170,17 @@ pub fn build(log: LockLog, take kinds: Conflicts, is_late: Bool) -> History {
   }
 
   for position in earlier_releases { builder.assume_held(log.entries[position]) }
+  var owners = List<TransactionId>()
   for position, entry in log.entries {
-    builder.add(entry, unended_grants.has(position), earlier_releases.has(position))
+    owner = builder.add(entry, unended_grants.has(position), earlier_releases.has(position))
+    if is_late { owners.push(owner) }
   }
 
   builder.history.mark_queue_jumps()
-  if is_late { builder.history.spells = spells.find(builder.history) }
+  if is_late {
+    builder.history.spells = spells.find(builder.history, log.entries, owners)
+  }
+
   builder.history
 }
 
@@ -290,7 +295,8 @@ fn Builder.assume_held(edit self, release: Entry) {
   @history.locks[LockId.at(@history.locks, @history.locks.size - 1)].is_earlier = true
 }
 
-fn Builder.add(edit self, entry: Entry, is_unended: Bool, shows_earlier: Bool) {
+// Returns the line's transaction.
+fn Builder.add(edit self, entry: Entry, is_unended: Bool, shows_earlier: Bool) -> TransactionId {
   proved require @history.has_nothing_after(entry.at)
   claim @history.has_nothing_after(entry.at)
 
@@ -308,6 +314,8 @@ fn Builder.add(edit self, entry: Entry, is_unended: Bool, shows_earlier: Bool) {
     }
     :finish => @finish(entry.at, transaction)
   }
+
+  transaction
 }
 
 fn Builder.apply(edit self, entry: Entry, verb: Verb, key: LockKey, is_unended: Bool) {

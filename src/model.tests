@@ -330,6 +330,34 @@ pub fn World.unknown_waits(self, tickets: [Ticket], at: Int) -> List<Ticket> {
   })
 }
 
+fn World.suspect_of(self, spell: Spell) -> Text? {
+  end = spell.last + 1
+  if not @lines.any(
+    line => (line.at, line.resource) == (end, spell.resource) and line.event == "grant"
+  ) {
+    return none
+  }
+
+  owners = @owners()
+  numbers = List.filled_by(@lines.size, number => number)
+  askers = numbers.filter(n => @lines[n].event is "request" | "grant").map(n => owners[n])
+  owners[
+    try numbers.last_where(
+      n => 0 <= (end - @lines[n].at) * @tick < 1_000_000 and not askers.has(owners[n])
+    )
+  ]
+}
+
+// What ends an unknown blocker's row, for the instants `from..to`.
+pub fn World.suspect_note(self, name: Str, from: Int, to: Int) -> Text {
+  suspects = @spells
+    .filter(
+      spell => name == "unknown r{spell.resource}" and spell.first < to and from <= spell.last
+    )
+    .filter_map(spell => @suspect_of(spell))
+  " (suspect: {(suspects.last() else return "").replace(" t", " · t")})"
+}
+
 pub fn World.stuck_behind_unknown(self, resource: Int, at: Int) -> Int {
   if not @spells.any(spell => spell.resource == resource) { return 0 }
   tickets = @tickets_at(at)

@@ -48,3 +48,28 @@ test "the spells and their requests at every instant are those of the model" (se
     }
   }
 }
+
+// b waits for r from 0s, and these rows follow.
+fn suspect_in(rows: Str) -> Text? {
+  log = from_rows("0,b,2,request,r,X {rows}", is_late: true)
+  r = ResourceId.at(log.resources, log.resources.find("r") else panic("b asks for it"))
+  samples.transaction_name(log, try log.spells.suspect(r, 0, 1))
+}
+
+test "the suspect is the last to log in the second up to the grant that ends a spell" {
+  expect suspect_in("8.000001,a,1,commit,, 9,b,2,grant,r,X") == "a 1"
+  expect suspect_in("{each("8", "9.000001")},a,1,commit,, 9,b,2,grant,r,X") is none
+  expect suspect_in("9,a,1,commit,, 9,b,2,grant,r,X 9,f,6,cancel,q,S") == "f 6"
+}
+
+test "a spell has no suspect unless it ends at a grant on its resource" {
+  expect suspect_in("9,a,1,commit,, 9,b,2,cancel,r,X") is none
+  expect suspect_in("9,a,1,commit,, 9,b,2,cancel,r,X 9,c,3,grant,q,S 9,c,3,grant,r,S") == "a 1"
+  expect suspect_in("9,a,1,commit,, 9,b,2,cancel,r,X 9,c,3,grant,q,S 10,c,3,grant,r,S") is none
+  expect suspect_in("9,a,1,commit,, 9,b,2,grant,r,S") is none  // Its X is still waiting.
+}
+
+test "a transaction that ever asks for a lock is no suspect, but its namesake can be" {
+  expect suspect_in("9,a,1,release,q,S 9,b,2,grant,r,X 20,a,1,request,r,S") is none
+  expect suspect_in("9,a,1,commit,, 9,b,2,grant,r,X 20,a,1,request,r,S") == "a 1"
+}

@@ -14,6 +14,9 @@ const hints = " ←→ time  +- zoom  g go to  w worst  Tab pane  Enter open  ? 
 const wide_columns = 140
 const ranking_columns = 48
 
+// Both are this much more if the ranking may have to name a suspect.
+const suspect_columns = 24
+
 // This runs several times for each key, so only a handler may change the state.
 pub fn show(edit state: App) {
   ui.with_size((columns, rows) => {
@@ -30,11 +33,12 @@ pub fn show(edit state: App) {
 fn show_panes(state: App, columns: Size, rows: Size) {
   lane_rows = min(lanes.first_lane_row + state.log().sessions.size, rows / 2)
   ui.canvas(height: :fixed(lane_rows), (edit frame) => panes.draw_lanes(edit frame, state))
-  if columns >= wide_columns {
+  extra_columns = if state.log().spells.has_suspects { suspect_columns } else { 0 }
+  if columns >= wide_columns + extra_columns {
     ui.row(gap: 1, () => {
       ui.canvas((edit frame) => panes.draw_chain(edit frame, state))
       ui.canvas(
-        width: :fixed(ranking_columns),
+        width: :fixed(ranking_columns + extra_columns),
         (edit frame) => panes.draw_ranking(edit frame, state),
       )
     })

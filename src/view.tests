@@ -112,7 +112,8 @@ test "after any scrolling and zooming, the header and the ranking are the model'
     }
 
     name = row.owner.replace(" t", " · t").replace(" r", " · r")
-    "{clock.duration(row.caused)} {row.stuck} {name}{idle}"
+    note = world.suspect_note(row.owner, view.from / world.tick, view.to.ceil_div(world.tick))
+    "{clock.duration(row.caused)} {row.stuck} {name}{idle}{note}"
   })
 }
 
@@ -423,11 +424,12 @@ const unnamed_holder = """
 test "an unknown blocker is a head from the start of its spell" {
   log = samples.from_rows(unnamed_holder, is_late: true)
   expect chain_lines(screen_of(log, "g30\r")) == [
-    "unknown blocker of r, with 2 stuck behind it",
+    "unknown blocker of r, with 2 stuck behind it (suspect: a · 1)",
     "-b wants X on r, behind the unknown blocker",
     "--c wants S on r, queued behind b",
   ]
-  expect chain_lines(screen_of(log, "g10\r"))[0] == "unknown blocker of r, with 1 stuck behind it"
+  expect chain_lines(screen_of(log, "g10\r"))[0]
+    == "unknown blocker of r, with 1 stuck behind it (suspect: a · 1)"
 }
 
 test "Enter on an unknown blocker lists its own waiters, whose pages name it" {
@@ -459,7 +461,7 @@ test "each resource's unknown blocker counts once in +N more, and comes after a 
 test "an unknown blocker is ranked in place of its first waiter, and has no lane" {
   log = samples.from_rows(unnamed_holder, is_late: true)
   text = screen_of(log, "")
-  expect ranking_lines(text) == ["1m30s 2 unknown · r", "2.0s 1 b · 2 idle 2.0s"]
+  expect ranking_lines(text) == ["1m30s 2 unknown · r (suspect: a · 1)", "2.0s 1 b · 2 idle 2.0s"]
   lanes = text.lines()[4..].filter(line => line.contains("│") or line.contains("█"))
   expect lanes.map(line => (line[1..2], line.count("█")))
     == [("a", 0), ("b", 2), ("c", 0), ("e", 0), ("f", 0)]
@@ -481,11 +483,11 @@ test "readers wait directly for an unknown blocker if a writer queued before the
   )
   text = screen_of(log, "g15\r")
   expect chain_lines(text) == [
-    "unknown blocker of r, with 2 stuck behind it",
+    "unknown blocker of r, with 2 stuck behind it (suspect: a · 1)",
     "-c wants S on r, behind the unknown blocker",
     "-d wants S on r, behind the unknown blocker",
   ]
-  expect ranking_lines(text) == ["1m10s 2 unknown · r", "4.0s 2 b · 2 idle 2.0s"]
+  expect ranking_lines(text) == ["1m10s 2 unknown · r (suspect: a · 1)", "4.0s 2 b · 2 idle 2.0s"]
 }
 
 test "where a grant rules out an earlier lock, the blocker is unknown" {
@@ -521,4 +523,54 @@ test "with --late, a long wait whose blocker left a moment ago has no hint" {
     is_late: true,
   )
   expect chain_lines(screen_of(log, "g5\r")) == ["b wants X on r, no blocker in the log"]
+}
+
+// The first two spells end at a grant just after a stranger's commit, and the third doesn't.
+const three_spells = """
+  0,b,2,request,r,X 10,a,1,commit,, 10,b,2,grant,r,X 11,b,2,commit,,
+  30,c,3,request,r,X 39.000001,f,6,commit,, 40,c,3,grant,r,X 41,c,3,commit,,
+  60,d,4,request,r,X 70,d,4,grant,r,X 80,d,4,commit,,
+  """
+
+test "the ranking has the latest suspect in view, and the chain its own spell's" {
+  log = samples.from_rows(three_spells, is_late: true)
+  whole = screen_of(log, "g5\r")
+  expect chain_lines(whole)[0].ends_with("(suspect: a · 1)")
+  expect ranking_lines(whole) == ["30.0s 1 unknown · r (suspect: f · 6)"]
+  expect ranking_lines(screen_of(log, "{home}++")) == ["10.0s 1 unknown · r (suspect: a · 1)"]
+  expect ranking_lines(screen_of(log, "{end}+")) == ["10.0s 1 unknown · r"]
+  expect chain_lines(screen_of(log, "g5\r{each("+", "++++++++")}")) == chain_lines(whole)
+}
+
+const example_log: [u8] = embed "../examples/freeze.csv"
+const example_table: [u8] = embed "../examples/postgres-conflicts.csv"
+
+// The example's lines from this time of day.
+fn example(start: Str, is_late: Bool) -> History {
+  text = example_log.utf8_lossy()
+  rows = text.lines()[1..].filter(line => line >= "2027-01-07 {start}").join("\n")
+  samples.from_csv(rows, example_table.utf8_lossy(), is_late)
+}
+
+test "the example's culprit is the suspect if its log begins in the freeze" {
+  var state = App(example("14:01:00", true))
+  text = render(edit state, "", (100, 50))
+  expect text.starts_with(" 2027-01-07 14:04:27.345")
+  expect chain_lines(text)[0]
+    == "unknown blocker of orders, with 13 stuck behind it (suspect: 4103 · 88210)"
+  expect ranking_lines(text)[..2]
+    == ["39m57s 13 unknown · orders (suspect: 4103 · 88210)", "1m16s 12 4106 · 88214 idle 6.4s"]
+  expect ranking_lines(screen_of(example("14:01:00", false), ""))[0].starts_with("37m14s 12 4106")
+}
+
+test "the example's suspect shows in both panes at any usual width" {
+  var state = App(example("14:01:00", true))
+  text = render(edit state, "", (each(80, 139, 140, 163, 164, 250), 24))
+  expect text.contains("unknown · orders (suspect: 4103 · 88210)")
+  expect text.count("(suspect: 4103 · 88210)") == 2
+}
+
+test "--late changes nothing in the whole example" (choices: [u8; 8]) {
+  typed = keys_from("hlHL,.dw++-\tjk\r!", choices)
+  expect screen_of(example("14:00:00", true), typed) == screen_of(example("14:00:00", false), typed)
 }

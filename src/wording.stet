@@ -2,7 +2,7 @@
 import extra/tui { Run }
 import ./chain { Link, Row }
 import ./clock { Instant }
-import ./history { History, LockId, SessionId }
+import ./history { History, LockId, ResourceId, SessionId }
 import ./palette
 import ./ranking { Culprit }
 import ./snapshot { Party }
@@ -65,9 +65,15 @@ pub fn chain_row(log: History, row: Row, at: Instant) -> Line {
 }
 
 fn chain_note(log: History, row: Row, at: Instant) -> Text {
+  if row.party is :unknown(resource) { return suspect_note(log, resource, at, at + 1) }
   :unexplained(request, _) = row.role else return ""
   is_long = at - log.time_of(log.locks[request].requested) >= clock.second
   if is_long and not log.is_late { " (try --late)" } else { "" }
+}
+
+fn suspect_note(log: History, resource: ResourceId, from: Int, to: Int) -> Text {
+  suspect = log.transactions[log.spells.suspect(resource, from, to) else return ""]
+  " (suspect: {log.sessions[suspect.session].name} · {suspect.name})"
 }
 
 pub const ranking_heading = "waiting  stuck  session · transaction"
@@ -97,7 +103,7 @@ pub fn ranking_row(traced: Timeline, culprit: Culprit, view: Viewport) -> Line {
     :unknown(resource) => {
       runs.push(Run { text: "unknown", style: palette.blocking })
       runs.push(Run { text: " · {log.resources[resource]}" })
-      Line { runs }
+      Line { runs, note: suspect_note(log, resource, view.from, view.to) }
     }
   }
 }

@@ -101,11 +101,9 @@ fn Truth.head_line(self, session: Int) -> Text? {
 
 fn Truth.unknown_line(self, resource: Int) -> Text? {
   count = @world.stuck_behind_unknown(resource, @at)
-  if count == 0 {
-    none
-  } else {
-    "unknown blocker of r{resource}, with {count} stuck behind it"
-  }
+  if count == 0 { return none }
+  note = @world.suspect_note("unknown r{resource}", @at, @at + 1)
+  "unknown blocker of r{resource}, with {count} stuck behind it{note}"
 }
 
 fn listed(sessions: [Int]) -> Text {
