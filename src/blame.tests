@@ -78,3 +78,24 @@ test "the waits are those that a database really had, as far as its log shows" (
     }
   }
 }
+
+test "if a database's log begins late, only those who were really in the way are blamed" (
+  seed: u64,
+  cut: u8,
+) {
+  real = database.run(seed, :back)
+  log = samples.from_world(
+    real.late_log(Int(cut) % 20, has_releases: each(false, true)) else return
+  )
+  for at in 0..database.run_time {
+    truth = real.waits
+      .filter(wait => wait.at == at)
+      .map(wait => (real.requests[wait.waiter].name(), real.requests[wait.blocker].name()))
+    for wait in waits_at(log, log.step_at(at * clock.second)) {
+      waiter = samples.request_name(log, log.locks[wait.lock])
+      for id in wait.blockers {
+        expect truth.has((waiter, samples.request_name(log, log.locks[id])))
+      }
+    }
+  }
+}

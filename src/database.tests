@@ -142,3 +142,24 @@ pub fn Database.is_unseen_jump(self, id: Int) -> Bool {
   passed = @requests[id].passed
   not passed.is_empty() and not passed.any(other => @is_seen_ahead(id, other))
 }
+
+// The log from this time on, with a second for each tick, to be read with --late. If it
+// `has_releases`, each commit is followed by the releases of its locks.
+pub fn Database.late_log(self, start: Int, has_releases: Bool) -> World? {
+  var lines = List<Line>()
+  for line in @world.lines.filter(line => line.at >= start) {
+    lines.push(line)
+    if not has_releases or line.event != "commit" { continue }
+    for request in @requests {
+      if request.granted_at is not none and request.ended_at == some(line.at) {
+        lines.push(Line { ..request.line, at: line.at, event: "release" })
+      }
+    }
+  }
+
+  if lines.is_empty() { return none }
+  World { ..@world, lines, tick: 1_000_000, is_late: true }
+}
+
+// Without its transaction, whose number depends on where the log begins.
+pub fn Request.name(self) -> Text { "s{@line.session} r{@line.resource} k{@line.kind}" }

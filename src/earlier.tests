@@ -1,3 +1,4 @@
+import ./database
 import ./history { History }
 import ./samples { from_rows }
 
@@ -59,4 +60,23 @@ test "a conflict that goes one way rules it out either way" {
 test "a request is an upgrade of an earlier lock, and can jump the queue" {
   log = from_rows("0,b,2,request,r,X 1,a,1,request,r,X 2,a,1,grant,r,X 9,a,1,release,r,S", true)
   expect log.locks.map(lock => lock.jumps_queue) == [false, false, true]
+}
+
+test "the earlier locks are just those that a database had when its log began" (
+  seed: u64,
+  cut: u8,
+) {
+  (real, start) = (database.run(seed, each(database.Policy.all)), Int(cut) % 20)
+  log = samples.from_world(real.late_log(start, has_releases: true) else return)
+  found = log.locks.filter(lock => lock.is_earlier).map(lock => {
+    end = log.time_of(lock.ended else panic("it has a release"))
+    (samples.request_name(log, lock), end / clock.second)
+  })
+
+  expected = real.requests.filter_map(request => {
+    (granted, ended) = (try request.granted_at, try request.ended_at)
+    if granted < start <= ended { (request.name(), ended) } else { none }
+  })
+
+  expect found.sorted() == expected.sorted() and log.warnings.size == found.size
 }

@@ -108,13 +108,22 @@ fn draw_list(
 
 fn append_line(edit frame: Frame, line: Line, is_highlighted: Bool) {
   (column, row) = frame.write_position()
+  var excess = column + tui.row_width(line.runs) + tui.display_width(line.note) - frame.columns
   for run in line.runs {
-    frame.append(run.text, Style { ..run.style, reverse: is_highlighted })
+    // To make room for a note, a head gives up its empty gutter.
+    dropped = if run.text.is_blank() and not line.note.is_empty() {
+      excess.clamp(0, run.text.size)
+    } else {
+      0
+    }
+
+    excess -= dropped
+    frame.append(run.text[dropped..], Style { ..run.style, reverse: is_highlighted })
   }
 
   note_style = Style { ..palette.strong, reverse: is_highlighted }
   frame.append(line.note, note_style)
-  if column + tui.row_width(line.runs) + tui.display_width(line.note) > frame.columns {
+  if excess > 0 {
     // A long note mustn't crowd out what it's about.
     note = tui.truncate(line.note, frame.columns / 2)
     frame.put(frame.columns - tui.display_width(note) - 1, row, "…", palette.muted)

@@ -108,3 +108,8 @@ pub fn cause_name(log: History, cause: timeline.Cause) -> Text {
     :unknown(resource) => "unknown {log.resources[resource]}"
   }
 }
+
+// As the simulated database writes it.
+pub fn request_name(log: History, lock: history.Lock) -> Text {
+  "{log.sessions[lock.session].name} {log.resources[lock.resource]} {log.kinds.names[lock.kind]}"
+}

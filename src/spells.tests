@@ -1,4 +1,5 @@
 import ./samples { from_rows }
+import ./database
 import ./model
 
 // Each spell's resource, and its start and end in milliseconds.
@@ -72,4 +73,21 @@ test "a spell has no suspect unless it ends at a grant on its resource" {
 test "a transaction that ever asks for a lock is no suspect, but its namesake can be" {
   expect suspect_in("9,a,1,release,q,S 9,b,2,grant,r,X 20,a,1,request,r,S") is none
   expect suspect_in("9,a,1,commit,, 9,b,2,grant,r,X 20,a,1,request,r,S") == "a 1"
+}
+
+// This database ends one transaction at a time, so the guess can't be wrong.
+test "a suspect had asked a database for that resource before its log began" (seed: u64, cut: u8) {
+  (real, start) = (database.run(seed, each(database.Policy.all)), Int(cut) % 20)
+  log = samples.from_world(real.late_log(start, has_releases: false) else return)
+  if start == 0 { expect log.spells.stalls.is_empty() }
+  for resource, known in log.spells.by_resource {
+    for spell in known {
+      suspect = log.sessions[log.transactions[spell.suspect else continue].session].name
+      expect real.requests.any(request => {
+        request.name().starts_with("{suspect} {log.resources[resource]} ")
+          and request.line.at < start
+          and request.ended_at == some(spell.to / clock.second)
+      })
+    }
+  }
 }

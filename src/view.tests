@@ -567,7 +567,7 @@ test "the example's suspect shows in both panes at any usual width" {
   var state = App(example("14:01:00", true))
   text = render(edit state, "", (each(80, 139, 140, 163, 164, 250), 24))
   expect text.contains("unknown · orders (suspect: 4103 · 88210)")
-  expect text.count("(suspect: 4103 · 88210)") == 2
+  expect text.contains("unknown blocker of orders, with 13 stuck behind it (suspect: 4103 · 88210)")
 }
 
 test "--late changes nothing in the whole example" (choices: [u8; 8]) {

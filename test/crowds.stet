@@ -18,7 +18,15 @@ fn timeouts_on_many_rows() {
   driver.play(rows, [("", "a has been idle in transaction for 2.0s, with 10 stuck behind it")])
 }
 
+// None of the readers blocks another, and all wait directly for the unknown blocker.
+fn readers_behind_an_unseen_writer() {
+  rows = rows_for(crowd, n => "{time(1, n)},w{n},1,request,r,S\n{time(6, n)},w{n},1,grant,r,S\n")
+    + "5,a,1,grant,r,X\n6,a,1,commit,,\n"
+  driver.play(rows, [("", "unknown blocker of r, with {crowd} stuck behind it")], is_late: true)
+}
+
 fn main() {
   deadlock_across_a_queue()
   timeouts_on_many_rows()
+  readers_behind_an_unseen_writer()
 }

@@ -2,7 +2,6 @@
 import exec
 import io
 import net
-import settings
 import tasks
 import extra/tui
 
@@ -15,10 +14,10 @@ fn wait_for(terminal: net.Conn, edit screen: tui.Pane, text: Str) {
 }
 
 // Opens a log with these rows. Each step is the keys to type, and the text that has to appear.
-pub fn play(rows: Str, steps: [(Str, Str)]) {
+pub fn play(rows: Str, steps: [(Str, Str)], is_late: Bool = false) {
   io.save("kinds.csv", ",S,X\nS,-,X\nX,X,X\n")
   io.save("log.csv", "time,session,transaction,event,resource,kind\n{rows}")
-  program = settings.program("PROGRAM") else panic("PROGRAM isn't set")
+  program = Env.get("PROGRAM") else panic("PROGRAM isn't set")
   options = exec.Start {
     input: :terminal,
     output: :terminal,
@@ -27,7 +26,10 @@ pub fn play(rows: Str, steps: [(Str, Str)]) {
     input_permit: exec.any_input(),
   }
 
-  :started(child) = exec.start("{program} log.csv kinds.csv", options) else panic("it didn't start")
+  var words: List<Text> = ["log.csv", "kinds.csv"]
+  if is_late { words.push("--late") }
+  :started(child) =
+    exec.start(exec.any_program(program, words), options) else panic("it didn't start")
   terminal = Exec.stream(child, :input) else panic("it has no terminal")
   var screen = tui.Pane.new(80, 24, 0)
   for (keys, text) in steps {

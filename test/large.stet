@@ -1,5 +1,6 @@
 // Opens a log of a million lines, in which 2,000 sessions pile up behind one idle transaction for
-// four minutes while 500 others carry on with short waits of their own.
+// four minutes while 500 others carry on with short waits of their own. Then it opens
+// that log with --late, and without the idle transaction's grant.
 import ./driver
 
 fn seconds(ms: Int) -> Text { "{ms / 1000}.{(ms % 1000).zero_pad(3)}" }
@@ -17,7 +18,7 @@ fn background_rows() -> Text {
 }
 
 fn pileup_rows() -> Text {
-  var rows = "0,idler,7,grant,orders,S\n10,alter,8,request,orders,X\n"
+  var rows = "10,alter,8,request,orders,X\n"
   rows.add("250,idler,7,rollback,,\n250,alter,8,grant,orders,X\n251,alter,8,commit,,\n")
   for n in 1..=2000 {
     rows.add("{seconds(10_000 + n * 100)},{n},{n},request,orders,S\n")
@@ -29,10 +30,29 @@ fn pileup_rows() -> Text {
 }
 
 fn main() {
-  driver.play(background_rows() + pileup_rows(), [
+  late_rows = background_rows() + pileup_rows()
+  driver.play("0,idler,7,grant,orders,S\n" + late_rows, [
     ("", "idler has been idle in transaction for 3m30s, with 2001 stuck behind it"),
     ("", "77h49m   2001  idler · 7  idle 4m10s"),
     ("g110\r", "with 1001 stuck behind it"),
     ("g250.5\r", "alter is active, with 2000 stuck behind it"),
   ])
+
+  // The two seconds that it takes to grant the readers their locks are a spell too.
+  driver.play(
+    late_rows,
+    [
+      ("", "78h22m   2001  unknown · orders (suspect: idler · 7)"),
+      ("g110\r", "unknown blocker of orders, with 1001 stuck behind it"),
+    ],
+    is_late: true,
+  )
+  driver.play(
+    late_rows + "250,idler,7,release,orders,S\n",
+    [
+      ("", "77h49m   2001  idler · 7  idle ≥4m10s"),
+      ("g70\r", "idler has been idle in transaction for ≥1m10s, with 601 stuck behind it"),
+    ],
+    is_late: true,
+  )
 }
