@@ -134,16 +134,22 @@ pub fn held_by(log: History, session: SessionId, at: Instant) -> List<LockId> {
   locks_where(log, lock => lock.session == session and lock.is_held(step))
 }
 
-// The request is queued, and its blockers are just the locks that are to blame.
+// The request is queued, and its blockers are just the locks that are to blame. It waits for the
+// unknown blocker if there are none, and it's in a long spell.
 pub spec fn is_fair(log: History, wait: Wait, step: Step) -> Bool {
   waiter = log.locks.get(Int(wait.lock)) else return false
   was_waiting(waiter, step)
+    and wait.is_for_unknown == (wait.blockers.is_empty() and is_in_spell(log, waiter, step))
     and (every id in wait.blockers {
       log.locks.get(Int(id)) is some(other) and is_to_blame(log.kinds, other, waiter, step)
     })
     and every id: LockId, other in log.locks {
       if is_to_blame(log.kinds, other, waiter, step) { wait.blockers.has(id) }
     }
+}
+
+pub spec fn is_in_spell(log: History, waiter: Lock, step: Step) -> Bool {
+  log.changes.get(step - 1) is some(change) and log.spells.has(waiter.resource, change.at)
 }
 
 fn locks_where(log: History, is_wanted: pure fn(Lock) -> Bool) -> List<LockId> {

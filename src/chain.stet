@@ -32,7 +32,10 @@ pub spec fn Row.is_fair(self, log: History, step: Step) -> Bool {
     :unexplained(id, _) | :behind_unknown(id, _) => log.locks.get(Int(id)) is some(request)
       and request.session == session
       and was_waiting(request, step)
-      and every _id: LockId, other in log.locks { not is_to_blame(log.kinds, other, request, step) }
+      and (every _id: LockId, other in log.locks {
+        not is_to_blame(log.kinds, other, request, step)
+      })
+      and (@role is :behind_unknown(_, _)) == blame.is_in_spell(log, request, step)
     :deadlock(_, _) | :broken_deadlock(_) | :shown_above(_) => true
   }
 }
@@ -247,6 +250,14 @@ fn link(log: History, now: Snapshot, waiter: SessionId, is_parent: fn(SessionId)
 }
 
 fn behind_unknown(log: History, now: Snapshot, waiter: SessionId, resource: ResourceId) -> Role {
+  claim if now.is_true_to(log) {
+    Row { party: :session(waiter), role: result }.is_fair(log, now.step)
+  }
+
+  claim result is :behind_unknown(request, other_count)
+    and log.locks[request].resource == resource
+    and other_count == count_in_way(log, now, waiter) - 1
+
   requests = now.waits.get(waiter) else panic("only a waiter is behind an unknown blocker")
   found = requests.first_where(
     wait => wait.is_for_unknown and log.locks[wait.lock].resource == resource
@@ -256,6 +267,10 @@ fn behind_unknown(log: History, now: Snapshot, waiter: SessionId, resource: Reso
 
 // The sessions and the unknown blockers.
 fn count_in_way(log: History, now: Snapshot, waiter: SessionId) -> Int {
+  claim if now.waits.get(waiter) is some(waits) {
+    result == now.directly_ahead(log, waiter).size + snapshot.unknown_blockers(log, waits).size
+  }
+
   requests = now.waits.get(waiter) else return 0
   now.directly_ahead(log, waiter).size + snapshot.unknown_blockers(log, requests).size
 }

@@ -57,6 +57,12 @@ pub fn Snapshot.new(log: History, step: Step) -> Snapshot {
 
 // The resources whose unknown blockers these requests wait for.
 pub fn unknown_blockers(log: History, requests: [Wait]) -> Set<ResourceId> {
+  claim every resource: ResourceId {
+    result.has(resource) == any wait in requests {
+      wait.is_for_unknown and log.locks.get(Int(wait.lock))?.resource == some(resource)
+    }
+  }
+
   Set.of(requests.filter(wait => wait.is_for_unknown).map(wait => log.locks[wait.lock].resource))
 }
 
