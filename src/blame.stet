@@ -121,6 +121,15 @@ pub fn waits_of(log: History, session: SessionId, at: Instant) -> List<Wait> {
 
 // The requests that wait directly for a resource's unknown blocker at an instant.
 pub fn waits_for_unknown(log: History, resource: ResourceId, at: Instant) -> List<Wait> {
+  spec step = log.step_at(at)
+  claim every id: LockId, lock in log.locks {
+    (any wait in result { wait.lock == id })
+      == (lock.resource == resource
+        and was_waiting(lock, step)
+        and is_in_spell(log, lock, step)
+        and every _id: LockId, other in log.locks { not is_to_blame(log.kinds, other, lock, step) })
+  }
+
   waits_at(log, log.step_at(at))
     .filter(wait => wait.is_for_unknown and log.locks[wait.lock].resource == resource)
 }

@@ -99,6 +99,10 @@ spec fn History.unwarned_ends(self) -> Int {
   @locks.count(lock => lock.ended is not none) - @warnings.size
 }
 
+spec fn History.has_warning_on(self, line: Int) -> Bool {
+  any warning in @warnings { warning.line == line }
+}
+
 fn has_happened(event: Step?, step: Step) -> Bool { event is some(then) and then <= step }
 
 pub fn Lock.is_held(self, step: Step) -> Bool {
@@ -158,6 +162,13 @@ pub fn Session.idle_time(self, at: Instant) -> Int? {
 }
 
 pub fn build(log: LockLog, take kinds: Conflicts, is_late: Bool) -> History {
+  // No earlier lock is assumed without a warning.
+  claim if is_late {
+    every position in earlier.find_releases(log.entries, old kinds) {
+      result.has_warning_on(log.entries[position].line)
+    }
+  }
+
   first = log.entries[0].at
   last = log.entries[log.entries.size - 1].at
   var builder = Builder { history: History { kinds, notation: log.notation, first, last, is_late } }
@@ -172,6 +183,10 @@ pub fn build(log: LockLog, take kinds: Conflicts, is_late: Bool) -> History {
   for position in earlier_releases { builder.assume_held(log.entries[position]) }
   var owners = List<TransactionId>()
   for position, entry in log.entries {
+    invariant every release in earlier_releases {
+      if release < position { builder.history.has_warning_on(log.entries[release].line) }
+    }
+
     owner = builder.add(entry, unended_grants.has(position), earlier_releases.has(position))
     if is_late { owners.push(owner) }
   }
@@ -299,6 +314,13 @@ fn Builder.assume_held(edit self, release: Entry) {
 fn Builder.add(edit self, entry: Entry, is_unended: Bool, shows_earlier: Bool) -> TransactionId {
   proved require @history.has_nothing_after(entry.at)
   claim @history.has_nothing_after(entry.at)
+  claim every line: Int {
+    if (old @history).has_warning_on(line) { @history.has_warning_on(line) }
+  }
+
+  claim if shows_earlier and entry.action is :on_lock(_, _, _) {
+    @history.has_warning_on(entry.line)
+  }
 
   session = @session_ids.get(entry.session) else panic("the sessions were added first")
   @history.sessions[session].line_times.push(entry.at)
