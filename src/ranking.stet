@@ -1,7 +1,7 @@
 // Ranks transactions and unknown blockers by the waiting that they caused in a range of time.
 import ./clock { Instant }
 import ./gauge { Gauge, Peak }
-import ./history { SessionId }
+import ./history
 import ./timeline { Cause, Timeline }
 
 // `caused` adds up the microseconds that each session waited.
@@ -66,14 +66,9 @@ pub fn Culprit.peak(self, timeline: Timeline, from: Instant, to: Instant) -> Pea
 
 // The silence that follows one of the session's lines, if it was idle then and kept someone waiting
 // in view. The claims use this, and it shares no code with `longest_idle`.
-spec fn Culprit.idle_spell(
-  self,
-  timeline: Timeline,
-  session: SessionId,
-  line: Int,
-  from: Int,
-  to: Int,
-) -> Int? {
+spec fn Culprit.idle_spell(self, timeline: Timeline, line: Int, from: Int, to: Int) -> Int? {
+  :transaction(id) = @cause else return none
+  session = timeline.log.transactions[id].session
   times = timeline.log.sessions[session].line_times
   start = try times.get(line)
   end = if line + 1 < times.size { times[line + 1] } else { timeline.log.last }
@@ -84,37 +79,38 @@ spec fn Culprit.idle_spell(
   if is_idle and is_to_blame { end - start } else { none }
 }
 
+spec fn Culprit.line_times(self, timeline: Timeline) -> [Instant] {
+  :transaction(id) = @cause else return []
+  timeline.log.sessions[timeline.log.transactions[id].session].line_times
+}
+
 pub data Silence { since: Instant, length: Int }
 
-// The whole of its session's longest idle spell during which it kept someone waiting in `from..to`.
-// Of two that are as long, it's the first.
-pub fn Culprit.longest_idle(
-  self,
-  timeline: Timeline,
-  session: SessionId,
-  from: Instant,
-  to: Instant,
-) -> Silence? {
-  spec lines = timeline.log.sessions[session].line_times
+// The whole of its longest idle spell during which it kept someone waiting in `from..to`. Of two
+// that are as long, it's the first. An unknown blocker has none.
+pub fn Culprit.longest_idle(self, timeline: Timeline, from: Instant, to: Instant) -> Silence? {
+  spec lines = @line_times(timeline)
   claim every line in 0..lines.size {
-    if @idle_spell(timeline, session, line, from, to) is some(spell) {
+    if @idle_spell(timeline, line, from, to) is some(spell) {
       result is some(longest) and spell <= longest.length
     }
   }
 
   claim if result is some(longest) {
     any line in 0..lines.size {
-      @idle_spell(timeline, session, line, from, to) is some(spell)
+      @idle_spell(timeline, line, from, to) is some(spell)
         and spell == longest.length
         and lines[line] == longest.since
     }
   }
 
+  :transaction(id) = @cause else return none
+  session = timeline.log.transactions[id].session
   times = timeline.log.sessions[session].line_times
   var spells = List<Silence>()
   for position, start in times {
     invariant every line in 0..position {
-      if @idle_spell(timeline, session, line, from, to) is some(spell) {
+      if @idle_spell(timeline, line, from, to) is some(spell) {
         any found in spells { found.length == spell }
       }
     }

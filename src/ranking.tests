@@ -2,23 +2,19 @@ import ./clock { second }
 import ./model { World }
 import ./samples { cause_name, history_of }
 
-fn transaction_of(traced: Timeline, culprit: Culprit) -> history.Transaction? {
-  :transaction(id) = culprit.cause else return none
-  traced.log.transactions[id]
-}
-
 fn ranked(lines: [Str], from_second: Int, to_second: Int) -> List<Text> {
   traced = Timeline(history_of(lines))
   (from, to) = (from_second * second, to_second * second)
   rank(traced, from, to).map(culprit => {
-    transaction = transaction_of(traced, culprit) else panic("it isn't read with --late")
-    idle = if culprit.longest_idle(traced, transaction.session, from, to) is some(spell) {
+    :transaction(id) = culprit.cause else panic("it isn't read with --late")
+    name = traced.log.transactions[id].name
+    idle = if culprit.longest_idle(traced, from, to) is some(spell) {
       ", idle {spell.length / second}"
     } else {
       ""
     }
 
-    "{transaction.name} caused {culprit.caused / second}, peak {culprit.peak(traced, from, to).level}{idle}"
+    "{name} caused {culprit.caused / second}, peak {culprit.peak(traced, from, to).level}{idle}"
   })
 }
 
@@ -62,8 +58,7 @@ test "the longest idle spells are those of the model" (seed: u64, a: u8, b: u8) 
   from = Int(a) % (world.end() + 1)
   to = world.end() - Int(b) % (world.end() - from + 1)
   for culprit in rank(traced, from * tick, to * tick) {
-    session = transaction_of(traced, culprit)?.session else continue
-    expect culprit.longest_idle(traced, session, from * tick, to * tick)?.length
+    expect culprit.longest_idle(traced, from * tick, to * tick)?.length
       == world.longest_idle(cause_name(traced.log, culprit.cause), from, to)?.length
   }
 }

@@ -81,7 +81,7 @@ pub const ranking_heading = "waiting  stuck  session · transaction"
 pub fn ranking_row(traced: Timeline, culprit: Culprit, view: Viewport) -> Line {
   // These columns are worked out here, so the scene's claim about the ranking doesn't cover them.
   claim before Culprit.peak(_, _, from, to) { from == view.from and to == view.to }
-  claim before Culprit.longest_idle(_, _, _, from, to) { from == view.from and to == view.to }
+  claim before Culprit.longest_idle(_, _, from, to) { from == view.from and to == view.to }
 
   log = traced.log
   stuck = "{culprit.peak(traced, view.from, view.to).level}"
@@ -93,7 +93,7 @@ pub fn ranking_row(traced: Timeline, culprit: Culprit, view: Viewport) -> Line {
       (session, name) = (log.transactions[id].session, log.transactions[id].name)
       runs.push(Run { text: log.sessions[session].name, style: palette.blocking })
       runs.push(Run { text: " · {name}" })
-      if culprit.longest_idle(traced, session, view.from, view.to) is some(spell) {
+      if culprit.longest_idle(traced, view.from, view.to) is some(spell) {
         idle = time_idle(log, session, spell.since, spell.length)
         runs.push(Run { text: "  idle {idle}", style: palette.strong })
       }
