@@ -52,3 +52,18 @@ test "a deadlock is recorded whenever a line of the model closes a circle" (seed
   expect Timeline(log).deadlocks.map(found => (Int(found.at), session_names(log, found.members)))
     == world.new_deadlocks()
 }
+
+test "a head that waits for an unknown blocker passes its pileup on, as that grows and shrinks" {
+  log = samples.from_rows(
+    """
+      0,a,1,grant,q,X 0,b,2,request,q,X 2,a,1,request,r,X 3,c,3,request,q,X 4,c,3,abort,,
+      5,a,1,cancel,r,X 6,b,2,abort,,
+      """,
+    is_late: true,
+  )
+  levels = Timeline(log).charges.map((cause, charge) => {
+    (samples.cause_name(log, cause), List.filled_by(7, n => Int(charge.level_at(n * clock.second))))
+  })
+
+  expect levels == [("a 1", [1, 1, 0, 0, 0, 1, 0]), ("unknown r", [0, 0, 2, 3, 2, 0, 0])]
+}
