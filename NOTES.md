@@ -39,6 +39,7 @@ There is none.
 - A column of a lane shows what the session did for most of the time that it had locks there, but any deadlock shows.
 - A lane's name is cut off at 20 columns. The chain and the session's page don't have that limit.
 - Without `--late`, a row with "no blocker in the log" ends with `(try --late)` once its request has waited a second.
+- A row that's too long for its pane keeps its `(try --late)` or its suspect, and is cut short before that.
 
 ### Earlier locks, with `--late`
 - A release shows an *earlier lock*, held since before the log, if all of these are so:
@@ -55,5 +56,6 @@ There is none.
 - An unknown blocker is a head in the chain, and is charged as any head is. A session that waits for it is no head, unless it's deadlocked.
 - Each resource's unknown blocker has one row in the ranking, with no `idle`. It counts once in "+N more", shows on its waiters' pages, and has no lane. In a tie, it comes after the sessions or transactions.
 - Enter on it in the ranking goes to its worst moment, and elsewhere lists the requests that wait directly for it.
-- If a spell ends at an instant with a grant line on its resource, its *suspect* is the transaction of the last line, in that instant or less than a second before, whose transaction has no request or grant in the log. `1` and `1 #2` are two transactions here too. A spell that's still going on at the log's end has no suspect.
+- If a spell ends at an instant with a grant on its resource, even a repeated one, its *suspect* is the transaction of the last line, in that instant or less than a second before, whose transaction has no request or grant in the log. `1` and `1 #2` are two transactions here too. A spell that's still going on at the log's end has no suspect.
 - The chain names the suspect throughout its spell. The ranking names that of the latest spell that has one and has some of its waiting in view.
+- If the log has a suspect, the ranking is wider when it's beside the chain, and so goes beside it only from 164 columns.

@@ -36,6 +36,32 @@ It opens on the worst pileup. In this made-up log, 4103 read `orders` and went i
 
 The ranking charges each transaction at the head of a chain for all the sessions behind it. `waiting` adds up their waits within the view, and `stuck` is the most that there were at once. If a session uses the name `1` again after a commit, rollback or abort, that's another transaction, `1 #2`.
 
+## If the log begins in the middle of the freeze
+Tracing is usually turned on after the trouble starts, so the idle transaction's grant isn't in the log, and its first victim tops the ranking. Add `--late` to say that the log began while transactions were open. Here is the example without its first minute:
+
+    grep -v ' 14:00:' examples/freeze.csv > tmp/late.csv
+    tmp/main --late tmp/late.csv examples/postgres-conflicts.csv
+
+```text
+─ Chain of waits at the cursor ───────────────────────────────────── 1-6 of 14 ─
+›     unknown blocker of orders, with 13 stuck behind it (suspect: 4103 · 88210)
+   3m14s └ 4106 wants AccessExclusive on orders, behind the unknown blocker
+   3m00s   ├ 4112 wants RowExclusive on orders, queued behind 4106
+   2m57s   ├ 4114 wants RowExclusive on orders, queued behind 4106
+   2m53s   ├ 4107 wants RowExclusive on orders, queued behind 4106
+   2m53s   ├ 4102 wants AccessShare on orders, queued behind 4106
+─ Waiting caused in view ──────────────────────────────────────────── 1-2 of 5 ─
+ waiting  stuck  session · transaction
+› 39m57s     13  unknown · orders (suspect: 4103 · 88210)
+   1m16s     12  4106 · 88214  idle 6.4s
+```
+
+- **An earlier lock.** If a session releases a lock that the log never gave it, and nothing in the log rules that out, it's taken to have held it since before the log. That's a warning, and times that count from the log's start begin with `≥`. **Lost lines can cause a false earlier lock:** if its grant is missing, it's blamed from the log's first instant, though it may have been taken much later.
+- **An unknown blocker.** A commit names no lock, so often the holder can't be known. If a resource has waiters with nothing in their way for a second or more, they wait for its unknown blocker, which is ranked in their place.
+- **A suspect.** If that waiting ends with a grant, the suspect is the last transaction to log anything in the second up to it, among those that have no request or grant in the log. **A suspect is a guess,** and is never blamed or charged for being one.
+
+NOTES.md has the exact rules.
+
 ## Keys
 | Key | What it does |
 |-|-|
@@ -47,7 +73,7 @@ The ranking charges each transaction at the head of a chain for all the sessions
 | `d` `D` | Goes to the next or previous deadlock |
 | `+` `-` `0` | Zooms in, out, or to the whole log |
 | `Tab`, `↑` `↓` or `k` `j`, `PgUp` `PgDn` | Chooses a pane, and a row in it |
-| `Enter` | Lists a session's locks and all that's in its way. In the ranking, goes to that transaction's worst moment |
+| `Enter` | Lists a session's locks and all that's in its way. For an unknown blocker, lists its waiters. In the ranking, goes to that row's worst moment |
 | `!` `?` `q` | Lists the warnings, lists the keys, quits |
 
 ## The two files
@@ -80,9 +106,12 @@ If the log never ends a lock, as when a session is killed, it ends when another 
 
 A log of a million lines takes about a second and 300 MB to open, or about ten seconds if a hundred sessions queue for one lock throughout. A million missing releases take three seconds and 650 MB. A pileup costs about the square of its size: 5,000 sessions in one queue take four seconds to open, and half a second for each move. It's much slower if hundreds of heads share a long queue and each also has a waiter of its own: 500 of them ahead of 2,000 take half a minute.
 
+With `--late`, an ordinary million lines still take about a second, which is up to two thirds longer. A million earlier locks take three or four seconds and 850 MB.
+
 ## Limits
 - A lock whose release is missing is blamed until a conflicting grant, though it may have gone sooner. A request whose end is missing waits until the log ends.
 - Where a database lets upgrades go first, an upgrade whose jump leaves no trace in the log can show a deadlock that the database didn't have.
+- With `--late`, a lock from before the log is found only if the log has its release. A request from before the log is never shown as waiting.
 
 ## What's proved
 These hold for the locks and the conflict table as they were read, whenever the program doesn't panic. Reading the files is only tested. So are pairing lines into locks and transactions, and putting the answers into words and onto the screen, except where this says otherwise.
@@ -94,10 +123,10 @@ These hold for the locks and the conflict table as they were read, whenever the 
 
 **Blame**
 - A waiter's row in the chain has a request of that session's own, and a lock that's another session's, is on the same resource, conflicts, and was held or queued ahead. The row is right about whether it was held. That's as of the cursor's instant, or for a deadlock's members, as of some change within it.
-- A row has "no blocker in the log" only if nothing is in that request's way, and a session that's called idle or active isn't waiting.
-- The lists behind a session's page have just the locks that it wants and holds at that instant, and every lock that's in its way and no other. The page's words "has held" and "has wanted" are right.
+- A row has "no blocker in the log" or "behind the unknown blocker" only if no lock is in that request's way, and it has the second just if a long spell was found then. A session that's called idle or active isn't waiting.
+- The lists behind a session's page have just the locks that it wants and holds at that instant, and every lock that's in its way and no other. The list behind an unknown blocker's page has just the requests for its resource that have no lock in their way, during a spell. The page's words "has held" and "has wanted" are right.
 - "Ahead" means earlier, except for an upgrade that jumps the queue, whose place is as NOTES.md says. Only an upgrade that's granted can jump. Finding which requests are upgrades, and which of those jump, is only tested.
-- The count for "+N more" is the number of other sessions in the waiter's way. That it reaches the row unchanged is only tested.
+- The count for "+N more" is the number of other sessions and unknown blockers in the waiter's way. That it reaches the row unchanged is only tested.
 
 Which rows the chain has, and where, is only tested. That includes that every waiter has one, which sessions are shown as heads or as deadlocked, and how many are stuck behind them.
 
@@ -107,17 +136,25 @@ Which rows the chain has, and where, is only tested. That includes that every wa
 
 That only those locks are ended by inference, at the first conflicting grant, is only tested. So is what the warnings say.
 
+**Earlier locks**
+- The search for releases that show an earlier lock finds just those that meet the three conditions in NOTES.md.
+- Each of those releases has a warning under its line number.
+
+That the earlier locks are just the ones that those releases show is only tested. So are when they begin and end, what the warnings say, where `≥` appears, and finding the spells and their suspects. The compiler checks that only the wording of the screen asks who a suspect is, so the code that blames and charges can't.
+
 **Idleness**
 - The chain's words for a head are "is active" unless it has logged nothing for a second.
 - The ranking's `idle` is the longest silence of a second or more in which the session wasn't waiting, and its transaction was charged in view.
 
-**The ranking**
-- It has each transaction that's charged in view, once, with the largest total first.
-- `waiting` is the sum of the transaction's charge over each microsecond in view, and `stuck` is its highest charge in view.
+For a session with an earlier lock, both count the log's first instant as one of its lines.
 
-A charge is the number of sessions that are stuck behind a transaction at an instant. Working out the charges, and when each session was waiting for `idle`, is only tested. So is that no row adds up waiting from both sides of a commit.
+**The ranking**
+- It has each transaction and unknown blocker that's charged in view, once, with the largest total first.
+- `waiting` is the sum of its charge over each microsecond in view, and `stuck` is its highest charge in view.
+
+A charge is the number of sessions that are stuck behind a transaction or an unknown blocker at an instant. Working out the charges, and when each session was waiting for `idle`, is only tested. So is that no row adds up waiting from both sides of a commit.
 
 ## What's only tested
-On random logs, a slow, separate model is compared with the locks, the warnings, the deadlocks, the charges, each sentence of the chain and its place in the tree, each session's page, the drawn lanes, and the count of waiters and the ranking as they're drawn after scrolling and zooming. The model shares this program's reading of the rules, so blame is also compared with the real queues of a simulated database, whose sessions may run two transactions at once. When it kills sessions without logging that, each lock's end is compared with the real one. No real server's log has been tried.
+On random logs, a slow, separate model is compared with the locks, the warnings, the deadlocks, the charges, each sentence of the chain and its place in the tree, each session's page, the drawn lanes, and the count of waiters and the ranking as they're drawn after scrolling and zooming. That's done without `--late`, and with it on logs whose start is cut off, which takes in the spells and their suspects. The model shares this program's reading of the rules, so blame is also compared with the real queues of a simulated database, whose sessions may run two transactions at once. When it kills sessions without logging that, each lock's end is compared with the real one. When its log begins late, so are the earlier locks, the blame and the suspects. No real server's log has been tried.
 
-Bad lines are tried at random places in a log, and have to be refused by their numbers. The keys are tested on rendered screens, which includes reaching one instant forward, backward and by a jump. Scripts run the built program on a terminal, with a million lines, a million missing releases and with pileups of thousands. Indexes and arithmetic are checked at run time.
+Bad lines are tried at random places in a log, and have to be refused by their numbers. The keys are tested on rendered screens, which includes reaching one instant forward, backward and by a jump. Scripts run the built program on a terminal, with a million lines, with and without `--late`, a million missing releases and with pileups of thousands. Indexes and arithmetic are checked at run time.
