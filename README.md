@@ -110,7 +110,7 @@ With `--late`, an ordinary million lines still take about a second, which is up 
 
 ## Limits
 - A lock whose release is missing is blamed until a conflicting grant, though it may have gone sooner. A request whose end is missing waits until the log ends.
-- Where a database lets upgrades go first, an upgrade whose jump leaves no trace in the log can show a deadlock that the database didn't have.
+- Where a database lets upgrades go first, an upgrade whose jump leaves no trace in the log can show a deadlock that the database didn't have. With `--late`, those that it passed can seem to wait for an unknown blocker.
 - With `--late`, a lock from before the log is found only if the log has its release. A request from before the log is never shown as waiting.
 
 ## What's proved

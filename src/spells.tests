@@ -79,7 +79,6 @@ test "a transaction that ever asks for a lock is no suspect, but its namesake ca
 test "a suspect had asked a database for that resource before its log began" (seed: u64, cut: u8) {
   (real, start) = (database.run(seed, each(database.Policy.all)), Int(cut) % 20)
   log = samples.from_world(real.late_log(start, has_releases: false) else return)
-  if start == 0 { expect log.spells.stalls.is_empty() }
   for resource, known in log.spells.by_resource {
     for spell in known {
       suspect = log.sessions[log.transactions[spell.suspect else continue].session].name
@@ -88,6 +87,22 @@ test "a suspect had asked a database for that resource before its log began" (se
           and request.line.at < start
           and request.ended_at == some(spell.to / clock.second)
       })
+    }
+  }
+}
+
+// The program numbers its locks as the database numbers its requests.
+test "a whole log has an unknown blocker only where a jump in a queue left no trace" (seed: u64) {
+  real = database.run(each(seed, 98784247842), each(database.Policy.all))
+  log = samples.from_world(real.late_log(0, has_releases: false) else return)
+  for stall in log.spells.stalls {
+    truth = real.waits.filter(
+      wait => wait.waiter == Int(stall.request) and stall.from <= wait.at * clock.second < stall.to
+    )
+    expect not truth.is_empty()
+    for wait in truth {
+      expect [wait.waiter, wait.blocker].any(id => not real.requests[id].passed.is_empty())
+      expect not real.is_seen_ahead(wait.blocker, wait.waiter)
     }
   }
 }
