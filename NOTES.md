@@ -5,7 +5,7 @@ There is none.
 
 ## Rules that must always hold
 1. **Nobody is blamed wrongly.** A session is blamed only if it held a conflicting lock, or was queued ahead with a conflicting request. With `--late`, an earlier lock counts as held.
-2. **No wait is hidden.** Every session that's waiting at the cursor is in the chain, even if it's only stuck behind another waiter.
+2. **No wait is hidden.** Every session that's waiting at the cursor is in the chain, even if it's only stuck behind another waiter. With folding on, a row names it or counts it.
 3. **Every circular wait is shown as a deadlock,** and nothing else is.
 4. **An instant looks the same however I got there:** by scrolling forward, scrolling backward or jumping, and whatever is in view.
 5. **The ranking counts exactly the waiting that's in view,** and puts the transaction or unknown blocker that caused the most first.
@@ -14,6 +14,8 @@ There is none.
 8. **No row of the ranking adds up waiting from both sides of its transaction's commit.**
 9. **No earlier lock is assumed without a warning.**
 10. **Being a suspect never gets a transaction blamed or charged.**
+11. **A folded row's words are true of every session that it counts.**
+12. **Pressing `f` twice leaves the screen as it was.**
 
 ## Other rules
 - The log and the conflict table are CSV, as README.md describes, so a real server's log has to be converted first.
@@ -59,3 +61,11 @@ There is none.
 - If a spell ends at an instant with a grant on its resource, even a repeated one, its *suspect* is the transaction of the last line, in that instant or less than a second before, whose transaction has no request or grant in the log. `1` and `1 #2` are two transactions here too. A spell that's still going on at the log's end has no suspect.
 - The chain names the suspect throughout its spell. The ranking names that of the latest spell that has one and has some of its waiting in view.
 - If the log has a suspect, the ranking is wider when it's beside the chain, and so goes beside it only from 164 columns.
+
+### Folding, with `f`
+- Folding is off at first, and stays as it's set while the cursor moves. It changes only the chain's pane, and never who's selected.
+- Rows are *alike* if they're directly beneath the same row, and have the same words after the session's name, including any "+N more". Three or more that are alike become one row, with the place, the session and the time waited of the first. A deadlock's members fold too, and a row that's beneath no other never does.
+- Rows fold even if they have waiters of their own. Those go beneath the folded row, in the order that they had, and each still names its own blocker.
+- The branches, the keys that move the selection and the pane's position go by the rows as they're shown.
+- A folded row has the selection's mark if any of its sessions is selected. If the selection is on another row of that session's, such as "(shown above)" or DEADLOCK, both have the mark, and the highlight and the keys go by that other row.
+- Moving onto a folded row selects the session that it names. A key that stays on the row keeps the session that's selected: `Tab` into the pane, or `↓` on the last row.
