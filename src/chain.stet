@@ -18,8 +18,8 @@ pub type Role =
   | shown_above(waiters: List<SessionId>)  // A head blocks these too.
   | unexplained(request: LockId, stuck_count: Int)
 
-// `branches` draws the tree, to the left of the row's text.
-pub data Row { party: Party, role: Role, branches: Text = "" }
+// A row is directly beneath the last one before it that's less deep.
+pub data Row { party: Party, role: Role, depth: Size = 0 }
 
 // What the row says of its own session was so at that step.
 pub spec fn Row.is_fair(self, log: History, step: Step) -> Bool {
@@ -52,9 +52,6 @@ pub spec fn are_fair(rows: [Row], log: History, step: Step) -> Bool {
   every row in rows { row.is_fair(log, step) }
 }
 
-// Deeper rows aren't indented further, so that their text stays on the screen.
-const max_indent = 24
-
 type Unfolding {
   rows: List<Row> = [],
   placed: Set<SessionId> = Set(),
@@ -84,9 +81,9 @@ pub fn unfold_broken(log: History, then: Snapshot, members: [SessionId]) -> List
 
   (ordered, circle) = (around_circle(log, then, members), Set.of(members))
   var rows: List<Row> = [Row { party: :session(ordered[0]), role: :broken_deadlock(ordered) }]
-  for position, member in ordered {
+  for member in ordered {
     role = Role.deadlocked(link(log, then, member, blamed => circle.has(blamed)))
-    rows.push(Row { party: :session(member), role, branches: branch(position == ordered.size - 1) })
+    rows.push(Row { party: :session(member), role, depth: 1 })
   }
 
   rows
@@ -147,16 +144,10 @@ fn Unfolding.add_deadlock(edit self, log: History, now: Snapshot, members: [Sess
 
   @place_waiters(now, members.map(member => Party.session(member)))
   circle = Set.of(members)
-  for position, member in members {
-    is_last = position == members.size - 1
+  for member in members {
     reason = link(log, now, member, blamed => circle.has(blamed))
-    @rows.push(Row {
-      party: :session(member),
-      role: :deadlocked(reason),
-      branches: branch(is_last),
-    })
-
-    @add_descendants(log, now, :session(member), deeper("", is_last), false)
+    @rows.push(Row { party: :session(member), role: :deadlocked(reason), depth: 1 })
+    @add_descendants(log, now, :session(member), 1)
   }
 }
 
@@ -175,9 +166,9 @@ fn Unfolding.add_head(edit self, log: History, now: Snapshot, head: Party, stuck
   @rows.push(Row { party: head, role })
   above = now.directly_behind(head).filter(waiter => @placed.has(waiter))
   @place_waiters(now, [head])
-  @add_descendants(log, now, head, "", not above.is_empty())
+  @add_descendants(log, now, head, 0)
   if not above.is_empty() {
-    @rows.push(Row { party: :session(above[0]), role: :shown_above(above), branches: branch(true) })
+    @rows.push(Row { party: :session(above[0]), role: :shown_above(above), depth: 1 })
   }
 }
 
@@ -193,44 +184,33 @@ fn Unfolding.place_waiters(edit self, now: Snapshot, roots: [Party]) {
   }
 }
 
-type Visit { parent: Party, indent: Text, next_child: Size = 0 }
+type Visit { parent: Party, depth: Size, next_child: Size = 0 }
 
-// If `has_sequel`, the caller adds one more row below the root's last child.
 fn Unfolding.add_descendants(
   edit self,
   log: History,
   now: Snapshot,
   root: Party,
-  indent: Str,
-  has_sequel: Bool,
+  root_depth: Size,
 ) {
   proved require now.is_true_to(log)
   claim if are_fair(old @rows, log, now.step) { are_fair(@rows, log, now.step) }
 
-  var path: List<Visit> = [Visit { parent: root, indent }]
+  var path: List<Visit> = [Visit { parent: root, depth: root_depth }]
   while path.pop() is some(visit) {
     children = @children.get(visit.parent) else panic("its waiters have been placed")
     child = children.get(visit.next_child) else continue
-    is_last = visit.next_child == children.size - 1 and not (has_sequel and visit.parent == root)
+    depth = visit.depth + 1
     role: Role = match visit.parent {
       :session(parent) => :waiter(link(log, now, child, blamed => blamed == parent))
       :unknown(resource) => behind_unknown(log, now, child, resource)
     }
 
-    @rows.push(Row { party: :session(child), role, branches: visit.indent + branch(is_last) })
+    @rows.push(Row { party: :session(child), role, depth })
 
     path.push(Visit { ..visit, next_child: visit.next_child + 1 })
-    path.push(Visit { parent: :session(child), indent: deeper(visit.indent, is_last) })
+    path.push(Visit { parent: :session(child), depth })
   }
-}
-
-fn branch(is_last: Bool) -> Str {
-  if is_last { "└ " } else { "├ " }
-}
-
-fn deeper(indent: Str, is_last: Bool) -> Text {
-  if indent.char_count() >= max_indent { return indent }
-  indent + if is_last { "  " } else { "│ " }
 }
 
 fn link(log: History, now: Snapshot, waiter: SessionId, is_parent: fn(SessionId) -> Bool) -> Link {

@@ -1,12 +1,10 @@
 import ./model { World }
 import ./samples { history_of }
-import ./wording
 
 fn drawn(lines: [Str], seconds: Int) -> List<Text> {
   log = history_of(lines)
   at = seconds * clock.second
-  unfold(log, Snapshot(log, log.step_at(at)), at)
-    .map(row => samples.text_of(wording.chain_row(log, row, at)))
+  samples.drawn(log, unfold(log, Snapshot(log, log.step_at(at)), at), at)
 }
 
 test "the chain leads from the idle holder to those stuck behind a waiter" {

@@ -40,10 +40,10 @@ pub fn draw_lanes(edit frame: Frame, state: App) {
 
 pub fn draw_chain(edit frame: Frame, state: App) {
   draw_title(edit frame, "Chain of waits at the cursor", state.focus is :chain)
-  rows = state.scene.rows.value
-  if rows.is_empty() { return frame.put(2, 1, "Nobody is waiting.", palette.muted) }
-  draw_list(edit frame, state, :chain, 1, rows.size, row => {
-    wording.chain_row(state.log(), rows[row], state.cursor())
+  entries = state.scene.entries.value
+  if entries.is_empty() { return frame.put(2, 1, "Nobody is waiting.", palette.muted) }
+  draw_list(edit frame, state, :chain, 1, entries.size, row => {
+    wording.chain_row(state.log(), state.scene.rows.value, entries[row], state.cursor())
   })
 }
 

@@ -1,9 +1,11 @@
 // Small logs for tests, with shared locks (S) and exclusive ones (X).
 import ./chain
+import ./clock { Instant }
 import ./conflicts
 import ./history { History }
 import ./lock_log
 import ./model { World }
+import ./outline
 import ./timeline
 import ./wording
 
@@ -95,6 +97,10 @@ pub fn transaction_name(log: History, id: history.TransactionId) -> Text {
 }
 
 pub fn text_of(line: wording.Line) -> Text { line.runs.map(run => run.text).join("") + line.note }
+
+pub fn drawn(log: History, rows: [chain.Row], at: Instant) -> List<Text> {
+  outline.lay_out(rows).map(entry => text_of(wording.chain_row(log, rows, entry, at)))
+}
 
 pub fn session_of(row: chain.Row) -> history.SessionId {
   :session(session) = row.party else panic("it's a session's row")

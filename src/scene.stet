@@ -2,6 +2,7 @@
 // each key.
 import ./chain { Row }
 import ./clock { Instant }
+import ./outline { Entry }
 import ./ranking { Culprit }
 import ./snapshot { Snapshot }
 import ./timeline { Timeline }
@@ -11,10 +12,12 @@ pub type Scene {
   pub readonly timeline: Frozen<Timeline>,
   pub readonly view: Viewport,
   pub readonly rows: Frozen<List<Row>>,
+  pub readonly entries: Frozen<List<Entry>>,
   pub readonly culprits: Frozen<List<Culprit>>,
 }
   // The chain depends on the cursor's instant alone, and not on how it was reached.
   claim @rows.value == rows_at(@timeline.value, @view.cursor)
+  claim @entries.value == outline.lay_out(@rows.value)
   // The ranking is never left over from another range.
   claim @culprits.value == ranking.rank(@timeline.value, @view.from, @view.to)
 
@@ -45,14 +48,19 @@ pub fn Scene.new(take traced: Timeline) -> Scene {
   worst = traced.waiting_count.peak(traced.log.first, traced.log.last + 1)
   view = Viewport(traced.log.first, traced.log.last).jumped_to(worst.at)
   rows = Frozen.of(rows_at(traced, view.cursor))
+  entries = Frozen.of(outline.lay_out(rows.value))
   culprits = Frozen.of(ranking.rank(traced, view.from, view.to))
-  Scene { timeline: Frozen.of(traced), view, rows, culprits }
+  Scene { timeline: Frozen.of(traced), view, rows, entries, culprits }
 }
 
 pub fn Scene.look(edit self, view: Viewport) {
   claim @view == view and identical(@timeline, old @timeline)
 
-  if view.cursor != @view.cursor { @rows = Frozen.of(rows_at(@timeline.value, view.cursor)) }
+  if view.cursor != @view.cursor {
+    @rows = Frozen.of(rows_at(@timeline.value, view.cursor))
+    @entries = Frozen.of(outline.lay_out(@rows.value))
+  }
+
   if view.from != @view.from or view.to != @view.to {
     @culprits = Frozen.of(ranking.rank(@timeline.value, view.from, view.to))
   }

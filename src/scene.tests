@@ -1,7 +1,6 @@
 import ./clock { second }
 import ./model { World }
 import ./samples
-import ./wording
 
 test "a scene opens on the worst pileup, and follows the viewport" {
   var scene = Scene(Timeline(samples.history_of(samples.pileup)))
@@ -13,8 +12,7 @@ test "a scene opens on the worst pileup, and follows the viewport" {
 
 test "each member of a deadlock that's broken at once is shown waiting for the other" {
   traced = Timeline(samples.history_of(samples.brief_deadlock))
-  drawn = rows_at(traced, 2 * second)
-    .map(row => samples.text_of(wording.chain_row(traced.log, row, 2 * second)))
+  drawn = samples.drawn(traced.log, rows_at(traced, 2 * second), 2 * second)
   expect drawn == [
     "        DEADLOCK of a, b, broken in this same instant",
     "   1.0s ├ a wants X on q, b holds X",

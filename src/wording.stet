@@ -3,6 +3,7 @@ import extra/tui { Run }
 import ./chain { Link, Row }
 import ./clock { Instant }
 import ./history { History, LockId, ResourceId, SessionId }
+import ./outline { Entry }
 import ./palette
 import ./ranking { Culprit }
 import ./snapshot { Party }
@@ -15,7 +16,8 @@ const gutter_width = 7
 pub data Line { runs: List<Run>, note: Text = "" }
 
 // A waiter's row begins with how long it has waited.
-pub fn chain_row(log: History, row: Row, at: Instant) -> Line {
+pub fn chain_row(log: History, rows: [Row], entry: Entry, at: Instant) -> Line {
+  row = rows[entry.members[0]]
   name = party_name(log, row.party)
   (subject, style, rest) = match row.role {
     :head(stuck_count) => {
@@ -57,7 +59,7 @@ pub fn chain_row(log: History, row: Row, at: Instant) -> Line {
   }
 
   runs: List<Run> = [
-    Run { text: "{waited.pad_start(gutter_width)} {row.branches}", style: palette.muted },
+    Run { text: "{waited.pad_start(gutter_width)} {entry.branches}", style: palette.muted },
     Run { text: subject, style },
     Run { text: rest },
   ]
