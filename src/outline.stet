@@ -1,5 +1,10 @@
-// Lays out the chain's rows as the pane shows them, with the branches of their trees.
+// Lays out the chain's rows as they're shown: folded or not, with the branches of their trees.
 import ./chain { Row }
+import ./history { History }
+import ./wording
+
+// Fewer rows than this aren't folded.
+const min_fold = 3
 
 // Deeper rows aren't indented further, so that their text stays on the screen.
 const max_indent = 24
@@ -25,15 +30,17 @@ fn Forest.new(rows: [Row]) -> Forest {
 // `indent` goes before the branches of the entries directly beneath this one.
 type Visit { entry: Entry, indent: Text = "" }
 
-pub fn lay_out(rows: [Row]) -> List<Entry> {
+// So that no wait is hidden, the waiters of all of a folded row's sessions go beneath it.
+pub fn lay_out(log: History, rows: [Row], is_folded: Bool) -> List<Entry> {
   forest = Forest(rows)
   var entries = List<Entry>()
   var pending = forest.roots.reversed().map(root => Visit { entry: Entry { members: [root] } })
   while pending.pop() is some(visit) {
-    siblings = forest.children[visit.entry.members[0]]
-    for position, row in reverse siblings {
+    beneath = visit.entry.members.flat_map(member => forest.children[member])
+    siblings = if is_folded { fold(log, rows, beneath) } else { apart(beneath) }
+    for position, members in reverse siblings {
       is_last = position == siblings.size - 1
-      entry = Entry { members: [row], branches: visit.indent + branch(is_last) }
+      entry = Entry { members, branches: visit.indent + branch(is_last) }
       pending.push(Visit { entry, indent: deeper(visit.indent, is_last) })
     }
 
@@ -42,6 +49,22 @@ pub fn lay_out(rows: [Row]) -> List<Entry> {
 
   entries
 }
+
+// Groups the rows that are alike, in the place of the first. `siblings` are beneath the same row.
+fn fold(log: History, rows: [Row], siblings: [Size]) -> List<List<Size>> {
+  var groups = List<List<Size>>()
+  for words, alike in siblings.group_by(row => wording.wanted(log, rows[row])) {
+    if words is not none and alike.size >= min_fold {
+      groups.push(alike)
+    } else {
+      groups += apart(alike)
+    }
+  }
+
+  groups.sorted_by(members => members[0])
+}
+
+fn apart(siblings: [Size]) -> List<List<Size>> { siblings.map(row => [row]) }
 
 fn branch(is_last: Bool) -> Str {
   if is_last { "└ " } else { "├ " }

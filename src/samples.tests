@@ -56,6 +56,12 @@ pub const pileup: [Str] = [
   "80 d commit",
 ]
 
+// d, c and b all wait for r from 4s to 8s. e came among them, and waits for q.
+pub const three_readers = """
+  0,a,1,grant,r,X 0,a,1,grant,q,X 1,d,4,request,r,S 2,e,5,request,q,S 3,c,3,request,r,S
+  4,b,2,request,r,S 8,d,4,cancel,r,S 10,a,1,commit,,
+  """
+
 // A lock's name, as the model writes it.
 pub fn lock_name(log: History, lock: history.Lock) -> Text {
   owner = transaction_name(log, lock.transaction)
@@ -99,7 +105,7 @@ pub fn transaction_name(log: History, id: history.TransactionId) -> Text {
 pub fn text_of(line: wording.Line) -> Text { line.runs.map(run => run.text).join("") + line.note }
 
 pub fn drawn(log: History, rows: [chain.Row], at: Instant) -> List<Text> {
-  outline.lay_out(rows).map(entry => text_of(wording.chain_row(log, rows, entry, at)))
+  outline.lay_out(log, rows, false).map(entry => text_of(wording.chain_row(log, rows, entry, at)))
 }
 
 pub fn session_of(row: chain.Row) -> history.SessionId {

@@ -11,13 +11,15 @@ import ./viewport { Viewport }
 pub type Scene {
   pub readonly timeline: Frozen<Timeline>,
   pub readonly view: Viewport,
+  pub readonly is_folded: Bool = false,
   pub readonly rows: Frozen<List<Row>>,
   pub readonly entries: Frozen<List<Entry>>,
   pub readonly culprits: Frozen<List<Culprit>>,
 }
   // The chain depends on the cursor's instant alone, and not on how it was reached.
   claim @rows.value == rows_at(@timeline.value, @view.cursor)
-  claim @entries.value == outline.lay_out(@rows.value)
+  // How it's shown depends on nothing more than whether folding is on.
+  claim @entries.value == outline.lay_out(@timeline.log, @rows.value, @is_folded)
   // The ranking is never left over from another range.
   claim @culprits.value == ranking.rank(@timeline.value, @view.from, @view.to)
 
@@ -48,7 +50,7 @@ pub fn Scene.new(take traced: Timeline) -> Scene {
   worst = traced.waiting_count.peak(traced.log.first, traced.log.last + 1)
   view = Viewport(traced.log.first, traced.log.last).jumped_to(worst.at)
   rows = Frozen.of(rows_at(traced, view.cursor))
-  entries = Frozen.of(outline.lay_out(rows.value))
+  entries = Frozen.of(outline.lay_out(traced.log, rows.value, false))
   culprits = Frozen.of(ranking.rank(traced, view.from, view.to))
   Scene { timeline: Frozen.of(traced), view, rows, entries, culprits }
 }
@@ -58,7 +60,7 @@ pub fn Scene.look(edit self, view: Viewport) {
 
   if view.cursor != @view.cursor {
     @rows = Frozen.of(rows_at(@timeline.value, view.cursor))
-    @entries = Frozen.of(outline.lay_out(@rows.value))
+    @entries = Frozen.of(outline.lay_out(@timeline.log, @rows.value, @is_folded))
   }
 
   if view.from != @view.from or view.to != @view.to {
@@ -66,4 +68,9 @@ pub fn Scene.look(edit self, view: Viewport) {
   }
 
   @view = view
+}
+
+pub fn Scene.toggle_folding(edit self) {
+  @is_folded = not @is_folded
+  @entries = Frozen.of(outline.lay_out(@timeline.log, @rows.value, @is_folded))
 }

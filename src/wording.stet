@@ -19,6 +19,7 @@ pub data Line { runs: List<Run>, note: Text = "" }
 pub fn chain_row(log: History, rows: [Row], entry: Entry, at: Instant) -> Line {
   row = rows[entry.members[0]]
   name = party_name(log, row.party)
+  wants = if entry.members.size == 1 { "wants" } else { "and {entry.members.size - 1} others want" }
   (subject, style, rest) = match row.role {
     :head(stuck_count) => {
       state = if row.party is :session(session) { " {activity(log, session, at)}" } else { "" }
@@ -33,15 +34,10 @@ pub fn chain_row(log: History, rows: [Row], entry: Entry, at: Instant) -> Line {
         " of {names(log, members)}, broken in this same instant",
       )
     }
-    :deadlocked(link) => (name, palette.deadlocked, " {reason(log, link)}")
-    :waiter(link) => (name, palette.waiting, " {reason(log, link)}")
-    :behind_unknown(request, other_count) => {
-      (
-        name,
-        palette.waiting,
-        " wants {lock_name(log, request)}, behind the unknown blocker{more(other_count)}",
-      )
-    }
+    :deadlocked(link) => (name, palette.deadlocked, " {wants} {reason(log, link)}")
+    :waiter(link) => (name, palette.waiting, " {wants} {reason(log, link)}")
+    :behind_unknown(request, other_count) =>
+      (name, palette.waiting, " {wants} {unknown_reason(log, request, other_count)}")
     :shown_above(waiters) => (names(log, waiters), palette.waiting, copy " (shown above)")
     :unexplained(request, stuck_count) => {
       (
@@ -64,6 +60,15 @@ pub fn chain_row(log: History, rows: [Row], entry: Entry, at: Instant) -> Line {
     Run { text: rest },
   ]
   Line { runs, note: chain_note(log, row, at) }
+}
+
+// What a row says after "wants", if it's a waiter's that's beneath another row.
+pub fn wanted(log: History, row: Row) -> Text? {
+  match row.role {
+    :deadlocked(link) | :waiter(link) => reason(log, link)
+    :behind_unknown(request, other_count) => unknown_reason(log, request, other_count)
+    :head(_) | :deadlock(_, _) | :broken_deadlock(_) | :shown_above(_) | :unexplained(_, _) => none
+  }
 }
 
 fn chain_note(log: History, row: Row, at: Instant) -> Text {
@@ -157,7 +162,11 @@ fn reason(log: History, link: Link) -> Text {
   owner = log.sessions[blocker.session].name
   kind = log.kinds.names[blocker.kind]
   cause = if link.is_held { "{owner} holds {kind}" } else { "queued behind {owner}" }
-  "wants {lock_name(log, link.request)}, {cause}{more(link.other_count)}"
+  "{lock_name(log, link.request)}, {cause}{more(link.other_count)}"
+}
+
+fn unknown_reason(log: History, request: LockId, other_count: Int) -> Text {
+  "{lock_name(log, request)}, behind the unknown blocker{more(other_count)}"
 }
 
 fn more(other_count: Int) -> Text {

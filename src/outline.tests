@@ -1,0 +1,108 @@
+import ./clock
+import ./samples { from_rows, history_of }
+import ./scene { Scene }
+import ./timeline { Timeline }
+
+fn drawn(scene: Scene) -> List<Text> {
+  scene.entries.value.map(entry => {
+    samples.text_of(
+      wording.chain_row(scene.timeline.log, scene.rows.value, entry, scene.view.cursor)
+    )
+  })
+}
+
+fn folded(log: History, seconds: Int) -> List<Text> {
+  var scene = Scene(Timeline(log))
+  scene.toggle_folding()
+  scene.look(scene.view.jumped_to(seconds * clock.second))
+  drawn(scene)
+}
+
+test "three rows that are alike fold into the first, and two don't" {
+  log = from_rows(samples.three_readers)
+  expect folded(log, 3) == [
+    "        a has been idle in transaction for 3.0s, with 3 stuck behind it",
+    "   2.0s ├ d wants S on r, a holds X",
+    "   1.0s ├ e wants S on q, a holds X",
+    "     0s └ c wants S on r, a holds X",
+  ]
+  expect folded(log, 5) == [
+    "        a has been idle in transaction for 5.0s, with 4 stuck behind it",
+    "   4.0s ├ d and 2 others want S on r, a holds X",
+    "   3.0s └ e wants S on q, a holds X",
+  ]
+  expect folded(log, 8) == [
+    "        a has been idle in transaction for 8.0s, with 3 stuck behind it",
+    "   6.0s ├ e wants S on q, a holds X",
+    "   5.0s ├ c wants S on r, a holds X",
+    "   4.0s └ b wants S on r, a holds X",
+  ]
+}
+
+test "rows that differ in +N more aren't alike" {
+  log = from_rows("""
+    0,a,1,grant,r,X 1,d,4,request,r,S 2,e,5,request,r,X 3,c,3,request,r,S 4,b,2,request,r,S
+    5,g,7,request,r,S 9,g,7,cancel,r,S 10,a,1,commit,,
+    """)
+  expect folded(log, 6) == [
+    "        a has been idle in transaction for 6.0s, with 5 stuck behind it",
+    "   5.0s ├ d wants S on r, a holds X",
+    "   4.0s ├ e wants X on r, a holds X (+1 more)",
+    "   3.0s └ c and 2 others want S on r, a holds X (+1 more)",
+  ]
+}
+
+const unblocked_readers = """
+  0,b,2,request,r,S 1,c,3,request,r,S 2,d,4,request,r,S 9,a,1,commit,, 9,b,2,grant,r,S
+  9,c,3,grant,r,S 9,d,4,grant,r,S
+  """
+
+test "rows fold beneath an unknown blocker" {
+  expect folded(from_rows(unblocked_readers, is_late: true), 5) == [
+    "        unknown blocker of r, with 3 stuck behind it (suspect: a · 1)",
+    "   5.0s └ b and 2 others want S on r, behind the unknown blocker",
+  ]
+}
+
+test "rows that are beneath no row don't fold" {
+  expect folded(from_rows(unblocked_readers), 5) == [
+    "   5.0s b wants S on r, no blocker in the log (try --late)",
+    "   4.0s c wants S on r, no blocker in the log (try --late)",
+    "   3.0s d wants S on r, no blocker in the log (try --late)",
+  ]
+}
+
+test "the waiters of a folded row's sessions stay beneath it, and fold by their own blockers" {
+  log = history_of([
+    "0 a grant r X", "0 b grant p X", "0 d grant q X", "0 b request r S", "0 c request r S",
+    "0 d request r S", "0 e request q S", "0 f request q S", "0 g request q S", "0 h request p X",
+    "0 g grant s X", "0 i request s S",
+  ])
+  expect folded(log, 0) == [
+    "        a is active, with 8 stuck behind it",
+    "     0s └ b and 2 others want S on r, a holds X",
+    "     0s   ├ h wants X on p, b holds X",
+    "     0s   └ e and 2 others want S on q, d holds X",
+    "     0s     └ i wants S on s, g holds X",
+  ]
+}
+
+test "a deadlock's members fold, and its circle is still named" {
+  lines: List<Str> = [
+    "0 a grant r X", "0 b grant q S", "0 c grant q S", "0 d grant q S", "0 d request r S",
+    "0 c request r S", "0 b request r S", "1 a request q X",
+  ]
+  circle: List<Text> = [
+    "     0s ├ a wants X on q, b holds S (+2 more)",
+    "   1.0s └ b and 2 others want S on r, a holds X",
+  ]
+  (lasting, broken) = (folded(history_of(lines), 1), folded(history_of(lines + ["1 a abort"]), 1))
+  expect lasting[0] == "        DEADLOCK of a, b, c, d" and lasting[1..] == circle
+  expect broken[0] == "{lasting[0]}, broken in this same instant" and broken[1..3] == circle
+}
+
+test "rows fold where the tree is too deep to be indented further" {
+  links = List.filled_by(30, n => "0,s{n},1,grant,r{n},X 0,s{n + 1},1,request,r{n},S")
+  rows = folded(from_rows("{links.join(" ")} 0,x,1,request,r20,S 0,y,1,request,r20,S"), 0)
+  expect rows.size == 31 and rows[21].ends_with("└ s21 and 2 others want S on r20, s20 holds X")
+}
