@@ -2,6 +2,7 @@
 import ./clock { Instant }
 import ./history { History, SessionId }
 import ./keys { Command }
+import ./outline
 import ./pages { Page }
 import ./scene { Scene }
 import ./snapshot { Party }
@@ -20,7 +21,8 @@ pub data App {
   // The panes share one selected session or unknown blocker. Scrolling through time leaves the
   // selection alone, so that the screen doesn't depend on the instants that it has passed through.
   selected: Party,
-  // The rows that were last chosen, since a session can have several in one pane.
+  // The rows that were last chosen, since a session can have several in one pane. The chain's are
+  // numbered as if it weren't folded, so that folding leaves the choice alone.
   chosen_chain_row: Size = 0,
   chosen_ranking_row: Size = 0,
   page: Frozen<Page>? = none,
@@ -65,6 +67,7 @@ pub fn App.apply(edit self, command: Command, columns: Size) {
     :zoom_in => @scene.look(view.zoomed_in())
     :zoom_out => @scene.look(view.zoomed_out())
     :zoom_whole => @scene.look(view.whole())
+    :fold => @scene.toggle_folding()
     :next_pane => @move_focus(1)
     :previous_pane => @move_focus(-1)
     :up => @move_selection(-1)
@@ -128,7 +131,7 @@ fn App.row_parties(self, pane: Pane) -> List<Party> {
 }
 
 // This is none if the selection has no row in that pane.
-pub fn App.selected_row(self, pane: Pane) -> Size? {
+fn App.selected_row(self, pane: Pane) -> Size? {
   chosen = match pane {
     :sessions => return if @selected is :session(session) { Int(session) } else { none }
     :chain => @chosen_chain_row
@@ -139,8 +142,24 @@ pub fn App.selected_row(self, pane: Pane) -> Size? {
   if parties.get(chosen) == some(@selected) { chosen } else { parties.find(@selected) }
 }
 
+// Where the selected row is among those that the pane shows.
+pub fn App.selected_place(self, pane: Pane) -> Size? {
+  row = try @selected_row(pane)
+  if pane is :chain { outline.place_of(@scene.entries.value, row) } else { row }
+}
+
+// Whether the chain has a folded row at this place that counts the selected session.
+pub fn App.is_selection_folded_at(self, place: Size) -> Bool {
+  members = @scene.entries.value[place].members
+  members.size > 1 and members.any(row => @scene.rows.value[row].party == @selected)
+}
+
 fn App.move_selection(edit self, distance: Int) {
-  @select(@focus, @selected_row(@focus).map(row => row + distance) else 0)
+  row = @selected_row(@focus) else return @select(@focus, 0)
+  @select(@focus, match @focus {
+    :chain => outline.row_after_move(@scene.entries.value, row, distance)
+    :sessions | :ranking => row + distance
+  })
 }
 
 // Selects the nearest row that the pane has.

@@ -17,6 +17,7 @@ pub table Command   | keys: Str   | help: Str {
   zoom_in           | "+"         | "zoom in"
   zoom_out          | "-"         | "zoom out"
   zoom_whole        | "0"         | "show the whole log"
+  fold              | "f"         | "fold or unfold the chain's rows that say the same thing"
   next_pane         | "Tab"       | "focus the next pane"
   previous_pane     | "Shift-Tab" | "focus the previous pane"
   up                | "↑ k"       | "select the row above"
@@ -47,6 +48,7 @@ pub table command_for(key: tui.Key, mods: tui.Mods) -> Command? {
   :char('+') or :char('=') | :plain => :zoom_in
   :char('-')               | :plain => :zoom_out
   :char('0')               | :plain => :zoom_whole
+  :char('f')               | :plain => :fold
   :tab                     | :plain => :next_pane
   :tab                     | :shift => :previous_pane
   :up or :char('k')        | :plain => :up

@@ -66,6 +66,19 @@ fn fold(log: History, rows: [Row], siblings: [Size]) -> List<List<Size>> {
 
 fn apart(siblings: [Size]) -> List<List<Size>> { siblings.map(row => [row]) }
 
+// Where one of the chain's rows is shown.
+pub fn place_of(entries: [Entry], row: Size) -> Size {
+  entries.find_where(entry => entry.members.has(row)) else panic("every row is shown")
+}
+
+// The row that's named so many entries away, or at the nearest end. A move that doesn't leave a
+// folded entry stays on the same one of its rows.
+pub fn row_after_move(entries: [Entry], row: Size, distance: Int) -> Size {
+  from = place_of(entries, row)
+  to = (from + distance).clamp(0, entries.size - 1)
+  if to == from { row } else { entries[to].members[0] }
+}
+
 fn branch(is_last: Bool) -> Str {
   if is_last { "└ " } else { "├ " }
 }

@@ -33,13 +33,14 @@ pub fn draw_lanes(edit frame: Frame, state: App) {
 
   count = state.log().sessions.size
   (first, end) =
-    visible_rows(count, state.selected_row(:sessions) else 0, frame.rows - lanes.first_lane_row)
+    visible_rows(count, state.selected_place(:sessions) else 0, frame.rows - lanes.first_lane_row)
   draw_position(edit frame, first, end, count)
   lanes.draw(edit frame, state, first)
 }
 
 pub fn draw_chain(edit frame: Frame, state: App) {
-  draw_title(edit frame, "Chain of waits at the cursor", state.focus is :chain)
+  folded = if state.scene.is_folded { ", folded" } else { "" }
+  draw_title(edit frame, "Chain of waits at the cursor{folded}", state.focus is :chain)
   entries = state.scene.entries.value
   if entries.is_empty() { return frame.put(2, 1, "Nobody is waiting.", palette.muted) }
   draw_list(edit frame, state, :chain, 1, entries.size, row => {
@@ -91,15 +92,16 @@ fn draw_list(
   count: Size,
   line: fn(Size) -> Line,
 ) {
-  selected = state.selected_row(pane)
+  selected = state.selected_place(pane)
   (first, end) = visible_rows(count, selected else 0, frame.rows - top)
   draw_position(edit frame, first, end, count)
   for row in first..end {
     is_selected = selected == some(row)
+    has_mark = is_selected or (pane is :chain and state.is_selection_folded_at(row))
     frame.put(
       0,
       top + row - first,
-      if is_selected { palette.selection_mark } else { " " },
+      if has_mark { palette.selection_mark } else { " " },
       palette.accent,
     )
     append_line(edit frame, line(row), is_selected and state.focus == pane)

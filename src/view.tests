@@ -574,3 +574,79 @@ test "--late changes nothing in the whole example" (choices: [u8; 8]) {
   typed = keys_from("hlHL,.dw++-\tjk\r!", choices)
   expect screen_of(example("14:00:00", true), typed) == screen_of(example("14:00:00", false), typed)
 }
+
+// The chain's pane as it's drawn, from its title.
+fn chain_pane(text: Str) -> List<Text> {
+  lines = text.lines()
+  title = lines.find_where(line => line.contains("Chain of waits")) else panic("it has a chain")
+  lines[title..title + 1 + chain_lines(text).size].map(line => copy line.trim_end())
+}
+
+// The places of the chain's rows that have the selection's mark.
+fn chain_marks(text: Str) -> List<Int> {
+  rows = chain_pane(text)[1..]
+  List.filled_by(rows.size, n => n).filter(n => rows[n].starts_with(palette.selection_mark))
+}
+
+test "f folds the example's chain, and stays on while the cursor moves" {
+  log = example("14:00:00", false)
+  unfolded = chain_pane(screen_of(log, "g14:02:00\r"))
+  expect unfolded[0].starts_with("─ Chain of waits at the cursor ─") and unfolded[1..].size == 9
+  text = screen_of(log, each("g14:02:00\rf", "f{home}g14:02:00\r"))
+  expect text.contains("  8 waiting")
+  expect chain_pane(text)[0].starts_with("─ Chain of waits at the cursor, folded ─")
+  expect chain_pane(text)[1..] == [
+    "›        4103 has been idle in transaction for 1m18s, with 8 stuck behind it",
+    "   47.5s └ 4106 wants AccessExclusive on orders, 4103 holds AccessShare",
+    "   33.5s   ├ 4112 and 5 others want RowExclusive on orders, queued behind 4106",
+    "   25.7s   └ 4102 wants AccessShare on orders, queued behind 4106",
+  ]
+}
+
+test "? lists f" {
+  expect screen(pileup, "?")
+    .contains("f          fold or unfold the chain's rows that say the same thing")
+}
+
+test "a folded row has the mark for any of its sessions, and moving onto it selects the first" {
+  log = samples.from_rows(samples.three_readers)
+  on_b = "g5\r\tjjjjf"
+  expect marked(screen_of(log, on_b)) == ["b", "d"]
+  expect screen_of(log, "{on_b}\r").contains("Session b at 5.000s")
+  expect marked(screen_of(log, "{on_b}\r\rj")) == ["e", "e"]
+  expect marked(screen_of(log, "{on_b}\r\rjk")) == ["d", "d"]
+  expect marked(screen_of(log, "{on_b}f")) == ["b", "b"]
+}
+
+test "a key that stays on a folded row keeps the selected session" {
+  lines: [Str] = ["0 a grant r X", "0 b request r S", "0 c request r S", "0 d request r S"]
+  expect marked(screen(lines, "fjj\t{each("", "j", "\x1b[6~")}")) == ["c", "b"]
+}
+
+// x, y and z each wait for a and for b, so x also has a row that says "(shown above)".
+const shared_waiters = """
+  0,a,1,grant,r,X 0,b,2,grant,q,X 0,x,3,request,r,S 0,y,4,request,r,S 0,z,5,request,r,S
+  0,x,3,request,q,S 0,y,4,request,q,S 0,z,5,request,q,S 0,w,6,request,p,S
+  """
+
+test "the selection can pass a folded session's other row, where both have the mark" {
+  log = samples.from_rows(shared_waiters)
+  expect List.filled_by(6, n => chain_marks(screen_of(log, "f\t{"j".repeat(n)}")))
+    == [[0], [1], [2], [1, 3], [4], [4]]
+  expect chain_marks(screen_of(log, "f\tjjjk")) == [2]
+}
+
+test "f keeps the choice among a session's rows" {
+  log = samples.from_rows(shared_waiters)
+  expect chain_marks(screen_of(log, each("\tjjjjj", "\tjjjjjff", "f\tjjjf"))) == [5]
+  expect chain_marks(screen_of(log, "\tjjjjjfj")) == [4]
+}
+
+test "the chain's position and its paging go by the rows as they're shown" {
+  rows = List.filled_by(39, n => "0,a,1,grant,r{n / 3},X 0,s{n},1,request,r{n / 3},S")
+  var state = App(samples.from_rows(rows.join(" ")))
+  expect chain_pane(render(edit state, "f", (80, 24)))[0].ends_with(" 1-6 of 14 ─")
+  paged = render(edit state, "\t\x1b[6~", (80, 24))
+  expect chain_pane(paged)[0].ends_with(" 8-13 of 14 ─") and marked(paged) == ["s27", "s27"]
+  expect chain_pane(render(edit state, "f", (80, 24)))[0].ends_with(" 26-31 of 40 ─")
+}

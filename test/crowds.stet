@@ -25,8 +25,19 @@ fn readers_behind_an_unseen_writer() {
   driver.play(rows, [("", "unknown blocker of r, with {crowd} stuck behind it")], is_late: true)
 }
 
+fn readers_folded_into_one_row() {
+  rows = "0,a,1,grant,r,S\n1,b,2,request,r,X\n" + rows_for(crowd, n => "2,s{n + 1},1,request,r,S\n")
+  driver.play(rows, [
+    ("", " 1-6 of {crowd + 2} "),
+    ("f", "└ s1 and {crowd - 1} others want S on r, queued behind b"),
+    ("", "─ Chain of waits at the cursor, folded {"─".repeat(41)}"),  // with no position
+    ("f", " 1-6 of {crowd + 2} "),
+  ])
+}
+
 fn main() {
   deadlock_across_a_queue()
   timeouts_on_many_rows()
   readers_behind_an_unseen_writer()
+  readers_folded_into_one_row()
 }
