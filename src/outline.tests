@@ -106,3 +106,69 @@ test "rows fold where the tree is too deep to be indented further" {
   rows = folded(from_rows("{links.join(" ")} 0,x,1,request,r20,S 0,y,1,request,r20,S"), 0)
   expect rows.size == 31 and rows[21].ends_with("└ s21 and 2 others want S on r20, s20 holds X")
 }
+
+// A slow model of folding, which reads only the text of the unfolded chain.
+type Sentence { waited: Text, name: Text, words: Text, depth: Int, parent: Size? }
+
+fn read_sentences(lines: [Text]) -> List<Sentence> {
+  var sentences = List<Sentence>()
+  for line in lines {
+    plain = line[8..].replace("├", " ").replace("└", " ").replace("│", " ")
+    depth = plain.size - plain.trim_start().size
+    (name, some(words)) = plain.trim_start().cut(' ') else panic("a row has several words")
+    parent = sentences.find_last_where(above => above.depth < depth)
+    sentences.push(Sentence { waited: line[..8], name, words, depth, parent })
+  }
+
+  sentences
+}
+
+// The position of the row that names or counts this one.
+fn shown_by(sentences: [Sentence], position: Size) -> Size {
+  row = sentences[position]
+  alike = List
+    .filled_by(sentences.size, n => n)
+    .filter(n => sentences[n].parent == row.parent and sentences[n].words == row.words)
+  if row.parent is not none and alike.size >= 3 { alike[0] } else { position }
+}
+
+fn model_lines(sentences: [Sentence], above: Size? = none, indent: Str = "") -> List<Text> {
+  positions = List.filled_by(sentences.size, n => n)
+  beneath = positions.filter(n => {
+    shown_by(sentences, n) == n
+      and sentences[n].parent.map(parent => shown_by(sentences, parent)) == above
+  })
+
+  var lines = List<Text>()
+  for position in beneath {
+    (fork, stem) = if above is none {
+      ("", "")
+    } else if beneath.last() == some(position) {
+      ("└ ", "  ")
+    } else {
+      ("├ ", "│ ")
+    }
+
+    row = sentences[position]
+    others = positions.count(n => n != position and shown_by(sentences, n) == position)
+    words = if others == 0 {
+      row.words
+    } else {
+      row.words.replace("wants", "and {others} others want")
+    }
+
+    lines.push("{row.waited}{indent}{fork}{row.name} {words}")
+    lines += model_lines(sentences, position, indent + stem)
+  }
+
+  lines
+}
+
+test "the folded chain is what the model makes of the unfolded one" (seed: u64) {
+  log = samples.crowd(seed)
+  var scene = Scene(Timeline(log))
+  for seconds in 0..=4 {
+    scene.look(scene.view.jumped_to(seconds * clock.second))
+    expect folded(log, seconds) == model_lines(read_sentences(drawn(scene)))
+  }
+}

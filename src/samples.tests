@@ -1,4 +1,5 @@
 // Small logs for tests, with shared locks (S) and exclusive ones (X).
+import random
 import ./chain
 import ./clock { Instant }
 import ./conflicts
@@ -61,6 +62,24 @@ pub const three_readers = """
   0,a,1,grant,r,X 0,a,1,grant,q,X 1,d,4,request,r,S 2,e,5,request,q,S 3,c,3,request,r,S
   4,b,2,request,r,S 8,d,4,cancel,r,S 10,a,1,commit,,
   """
+
+// A random log from 0s to 4s. Unlike the model's, it has many readers that wait for the same lock.
+pub fn crowd(seed: u64) -> History {
+  var rng = random.new(seed), rows = "0,z,1,commit,, 4,z,1,commit,,"
+  (session_count, resource_count) = (6 + rng.below(18), 1 + rng.below(4))
+  for _ in 0..=resource_count {
+    kind = if rng.below(4) == 0 { "S" } else { "X" }
+    rows.add(" 0,s{rng.below(session_count)},1,grant,r{rng.below(resource_count)},{kind}")
+  }
+
+  for _ in 0..session_count {
+    kind = if rng.below(8) == 0 { "X" } else { "S" }
+    lock = "r{rng.below(resource_count)},{kind}"
+    rows.add(" {rng.below(4)},s{rng.below(session_count)},1,request,{lock}")
+  }
+
+  from_rows("{rows} 3,s{rng.below(session_count)},1,abort,,", is_late: rng.below(2) == 0)
+}
 
 // A lock's name, as the model writes it.
 pub fn lock_name(log: History, lock: history.Lock) -> Text {

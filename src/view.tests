@@ -307,7 +307,7 @@ test "an instant looks the same going forward, going backward and jumping" (seed
 }
 
 test "any keys work on a screen of any size" (seed: u64, choices: [u8; 20], columns: u8, rows: u8) {
-  typed = keys_from("hlHL,.gdDw+++-0\tjk\r\r!?", choices)
+  typed = keys_from("hlHL,.gdDw+++-0f\tjk\r\r!?", choices)
   world = model.each_world(seed, each(1, model.idle_ticks[0]))
   var state = App(samples.from_world(world))
   _ = render(edit state, typed, (Int(columns), Int(rows) % 50))
@@ -649,4 +649,37 @@ test "the chain's position and its paging go by the rows as they're shown" {
   paged = render(edit state, "\t\x1b[6~", (80, 24))
   expect chain_pane(paged)[0].ends_with(" 8-13 of 14 ─") and marked(paged) == ["s27", "s27"]
   expect chain_pane(render(edit state, "f", (80, 24)))[0].ends_with(" 26-31 of 40 ─")
+}
+
+// This is tall enough to show the whole of a crowd's chain.
+fn crowd_screen(edit state: App, typed: Str) -> Text { render(edit state, typed, (90, 90)) }
+
+fn outside_chain(text: Str) -> (Str, Str?) {
+  (text.cut_text("Chain of waits").0, text.cut_text("Waiting caused").1)
+}
+
+test "f changes only the chain's pane, and twice changes nothing" (seed: u64, choices: [u8; 12]) {
+  var state = App(samples.crowd(seed))
+  before = crowd_screen(edit state, "\t" + keys_from("jjjjjkf\t,.d+", choices))
+  selected = state.selected
+  expect outside_chain(crowd_screen(edit state, "f")) == outside_chain(before)
+  expect state.selected == selected
+  expect crowd_screen(edit state, "f") == before
+}
+
+test "a folded instant looks the same going forward, going backward and jumping" (seed: u64) {
+  opened = App(samples.crowd(seed))
+  times = Set.of(opened.log().changes.map(change => change.at)).keys()
+  position = Int(seed % 16) % times.size
+  routes: List<Text> = [
+    "f{home}{".".repeat(position)}",
+    "f....{",".repeat(times.size - 1 - position)}",
+    "g{times[position] / clock.second}\rf",
+  ]
+  screens = routes.map(typed => {
+    var state = copy opened
+    crowd_screen(edit state, typed)
+  })
+
+  expect screens[0] == screens[2] and screens[1] == screens[2]
 }
