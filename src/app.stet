@@ -45,6 +45,10 @@ pub fn App.cursor(self) -> Instant { @scene.view.cursor }
 pub fn App.apply(edit self, command: Command, columns: Size) {
   require columns > 0
 
+  // Only f turns folding on or off, and it changes nothing else.
+  claim (@scene.is_folded != old @scene.is_folded) == (command is :fold)
+  claim if command is :fold { identical(self, App { ..old self, scene: @scene }) }
+
   view = @scene.view
   column_time = max(view.span() / columns, 1)
   match command {

@@ -1,4 +1,6 @@
 // Lays out the chain's rows as they're shown: folded or not, with the branches of their trees.
+part proofs/outline
+
 import ./chain { Row }
 import ./history { History }
 import ./wording
@@ -17,8 +19,13 @@ pub data Entry { members: List<Size>, branches: Text = "" }
 type Forest { roots: List<Size>, children: List<List<Size>> }
 
 fn Forest.new(rows: [Row]) -> Forest {
+  claim every row in 0..rows.size { is_attached(result.roots, result.children, row) }
+
   var roots = List<Size>(), children = List.filled(rows.size, List<Size>()), path = List<Size>()
   for position, row in rows {
+    invariant every above in path { above < position }
+    invariant every done in 0..position { is_attached(roots, children, done) }
+
     path.truncate(row.depth)
     if path.last() is some(parent) { children[parent].push(position) } else { roots.push(position) }
     path.push(position)
@@ -32,32 +39,62 @@ type Visit { entry: Entry, indent: Text = "" }
 
 // So that no wait is hidden, the waiters of all of a folded row's sessions go beneath it.
 pub fn lay_out(log: History, rows: [Row], is_folded: Bool) -> List<Entry> {
+  claim every row in 0..rows.size { is_shown(result, row) }
+  claim every entry in result { may_share_entry(log, rows, entry.members) }
+  claim is_folded or every entry in result { entry.members.size == 1 }
+
   forest = Forest(rows)
   var entries = List<Entry>()
   var pending = forest.roots.reversed().map(root => Visit { entry: Entry { members: [root] } })
   while pending.pop() is some(visit) {
-    beneath = visit.entry.members.flat_map(member => forest.children[member])
-    siblings = if is_folded { fold(log, rows, beneath) } else { apart(beneath) }
-    for position, members in reverse siblings {
-      is_last = position == siblings.size - 1
-      entry = Entry { members, branches: visit.indent + branch(is_last) }
-      pending.push(Visit { entry, indent: deeper(visit.indent, is_last) })
+    invariant every entry in entries {
+      may_share_entry(log, rows, entry.members) and (is_folded or entry.members.size == 1)
     }
 
+    invariant every next in pending {
+      may_share_entry(log, rows, next.entry.members) and (is_folded or next.entry.members.size == 1)
+    }
+
+    invariant every root in forest.roots { is_reached(entries, pending, root) }
+    invariant every parent, children in forest.children {
+      if is_shown(entries, parent) {
+        every row in children { is_reached(entries, pending, row) }
+      }
+    }
+
+    beneath = visit.entry.members.flat_map(member => forest.children[member])
+    siblings = if is_folded { fold(log, rows, beneath) } else { apart(beneath) }
+    pending += with_branches(siblings, visit.indent).reversed()
     entries.push(visit.entry)
   }
 
+  proof shows_each_row(forest, entries, rows.size)
   entries
 }
 
 // Groups the rows that are alike, in the place of the first. `siblings` are beneath the same row.
 fn fold(log: History, rows: [Row], siblings: [Size]) -> List<List<Size>> {
-  var groups = List<List<Size>>()
-  for words, alike in siblings.group_by(row => wording.wanted(log, rows[row])) {
-    if words is not none and alike.size >= min_fold {
-      groups.push(alike)
+  claim every members in result { may_share_entry(log, rows, members) }
+  claim every row in siblings {
+    any members in result { members.has(row) }
+  }
+
+  by_words = siblings.group_by(row => wording.wanted(log, rows[row])).entry_list()
+  prove every row in siblings {
+    any alike in by_words { alike.value.has(row) }
+  }
+
+  groups = by_words.flat_map(alike => {
+    if alike.key is none or alike.value.size < min_fold {
+      apart(alike.value)
     } else {
-      groups += apart(alike)
+      [alike.value]
+    }
+  })
+
+  prove every alike in by_words {
+    every row in alike.value {
+      any members in groups { members.has(row) }
     }
   }
 
@@ -65,6 +102,26 @@ fn fold(log: History, rows: [Row], siblings: [Size]) -> List<List<Size>> {
 }
 
 fn apart(siblings: [Size]) -> List<List<Size>> { siblings.map(row => [row]) }
+
+fn with_branches(siblings: [List<Size>], indent: Str) -> List<Visit> {
+  claim result.size == siblings.size
+  claim every position, members in siblings { result[position].entry.members == members }
+
+  List.filled_by(siblings.size, position => {
+    is_last = position == siblings.size - 1
+    entry = Entry { members: siblings[position], branches: indent + branch(is_last) }
+    Visit { entry, indent: deeper(indent, is_last) }
+  })
+}
+
+fn branch(is_last: Bool) -> Str {
+  if is_last { "└ " } else { "├ " }
+}
+
+fn deeper(indent: Str, is_last: Bool) -> Text {
+  if indent.char_count() >= max_indent { return indent }
+  indent + if is_last { "  " } else { "│ " }
+}
 
 // Where one of the chain's rows is shown.
 pub fn place_of(entries: [Entry], row: Size) -> Size {
@@ -77,13 +134,4 @@ pub fn row_after_move(entries: [Entry], row: Size, distance: Int) -> Size {
   from = place_of(entries, row)
   to = (from + distance).clamp(0, entries.size - 1)
   if to == from { row } else { entries[to].members[0] }
-}
-
-fn branch(is_last: Bool) -> Str {
-  if is_last { "└ " } else { "├ " }
-}
-
-fn deeper(indent: Str, is_last: Bool) -> Text {
-  if indent.char_count() >= max_indent { return indent }
-  indent + if is_last { "  " } else { "│ " }
 }

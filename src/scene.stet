@@ -57,6 +57,7 @@ pub fn Scene.new(take traced: Timeline) -> Scene {
 
 pub fn Scene.look(edit self, view: Viewport) {
   claim @view == view and identical(@timeline, old @timeline)
+  claim @is_folded == old @is_folded
 
   if view.cursor != @view.cursor {
     @rows = Frozen.of(rows_at(@timeline.value, view.cursor))
@@ -71,6 +72,9 @@ pub fn Scene.look(edit self, view: Viewport) {
 }
 
 pub fn Scene.toggle_folding(edit self) {
+  claim @is_folded != old @is_folded
+  claim @view == old @view and identical(@timeline, old @timeline)
+
   @is_folded = not @is_folded
   @entries = Frozen.of(outline.lay_out(@timeline.log, @rows.value, @is_folded))
 }

@@ -17,6 +17,16 @@ pub data Line { runs: List<Run>, note: Text = "" }
 
 // A waiter's row begins with how long it has waited.
 pub fn chain_row(log: History, rows: [Row], entry: Entry, at: Instant) -> Line {
+  // The words that folding compares are those that are shown.
+  claim if wanted(log, rows[entry.members[0]]) is some(words) {
+    result.runs[2].text
+      == if entry.members.size == 1 {
+        " wants {words}"
+      } else {
+        " and {entry.members.size - 1} others want {words}"
+      }
+  }
+
   row = rows[entry.members[0]]
   name = party_name(log, row.party)
   wants = if entry.members.size == 1 { "wants" } else { "and {entry.members.size - 1} others want" }
