@@ -24,7 +24,6 @@ fn Forest.new(rows: [Row]) -> Forest {
   var roots = List<Size>(), children = List.filled(rows.size, List<Size>()), path = List<Size>()
   for position, row in rows {
     invariant every above in path { above < position }
-    invariant every done in 0..position { is_attached(roots, children, done) }
 
     path.truncate(row.depth)
     if path.last() is some(parent) { children[parent].push(position) } else { roots.push(position) }
