@@ -33,7 +33,12 @@ fn main() {
     for shape in Shape.all {
       driver.play(
         head_rows(head) + waiter_rows(shape),
-        [("", " {waiting} waiting"), (",", " {waiting - 1} waiting")],
+        [
+          ("", " {waiting} waiting"),
+          (",", " {waiting - 1} waiting"),
+          ("f", ", folded"),
+          (".", " {waiting} waiting"),
+        ],
         is_late: head is :earlier | :unknown,
       )
     }

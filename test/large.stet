@@ -36,6 +36,8 @@ fn main() {
     ("", "77h49m   2001  idler · 7  idle 4m10s"),
     ("g110\r", "with 1001 stuck behind it"),
     ("g250.5\r", "alter is active, with 2000 stuck behind it"),
+    ("f", "1 and 1999 others want S on orders, alter holds X"),
+    ("g110\r", "1 and 999 others want S on orders, queued behind alter"),
   ])
 
   // The two seconds that it takes to grant the readers their locks are a spell too.
