@@ -36,6 +36,19 @@ It opens on the worst pileup. In this made-up log, 4103 read `orders` and went i
 
 The ranking charges each transaction at the head of a chain for all the sessions behind it. `waiting` adds up their waits within the view, and `stuck` is the most that there were at once. If a session uses the name `1` again after a commit, rollback or abort, that's another transaction, `1 #2`.
 
+## Folding the chain
+In a large pileup, most rows say the same thing. `f` folds three or more into one, if they're directly beneath the same row and have the same words after the session's name. Here is the example at 14:02:00, which has nine rows unfolded:
+
+```text
+─ Chain of waits at the cursor, folded ─────────────────────────────────────────
+›        4103 has been idle in transaction for 1m18s, with 8 stuck behind it
+   47.5s └ 4106 wants AccessExclusive on orders, 4103 holds AccessShare
+   33.5s   ├ 4112 and 5 others want RowExclusive on orders, queued behind 4106
+   25.7s   └ 4102 wants AccessShare on orders, queued behind 4106
+```
+
+The time is that of the session that's named. The rows that were beneath any of a folded row's sessions are beneath it.
+
 ## If the log begins in the middle of the freeze
 Tracing is usually turned on after the trouble starts, so the idle transaction's grant isn't in the log, and its first victim tops the ranking. Add `--late` to say that the log began while transactions were open. Here is the example without its first minute:
 
@@ -72,6 +85,7 @@ NOTES.md has the exact rules.
 | `w` | Goes to the worst pileup in view |
 | `d` `D` | Goes to the next or previous deadlock |
 | `+` `-` `0` | Zooms in, out, or to the whole log |
+| `f` | Folds or unfolds the chain's rows that say the same thing |
 | `Tab`, `↑` `↓` or `k` `j`, `PgUp` `PgDn` | Chooses a pane, and a row in it |
 | `Enter` | Lists a session's locks and all that's in its way. For an unknown blocker, lists its waiters. In the ranking, goes to that row's worst moment |
 | `!` `?` `q` | Lists the warnings, lists the keys, quits |
@@ -118,7 +132,7 @@ These hold for the locks and the conflict table as they were read, whenever the 
 
 **Time**
 - An instant takes in every change to a lock up to its own microsecond, and none after it. A lock is wanted from the time of its request, and held from the time of its grant, until the time of its end.
-- The chain that's kept for the screen depends only on the log and the cursor's instant, however the cursor got there. Likewise, the ranking depends only on the log and the range in view.
+- The chain that's kept for the screen depends only on the log, the cursor's instant and whether folding is on, however the cursor got there. Likewise, the ranking depends only on the log and the range in view.
 - The cursor stays in view, and zooming in or out by a step doesn't move it. A step in halves the range, and a step out doubles it or shows the whole log. Each column of a lane covers some time, all of it in view.
 
 **Blame**
@@ -129,6 +143,13 @@ These hold for the locks and the conflict table as they were read, whenever the 
 - The count for "+N more" is the number of other sessions and unknown blockers in the waiter's way. That it reaches the row unchanged is only tested.
 
 Which rows the chain has, and where, is only tested. That includes that every waiter has one, which sessions are shown as heads or as deadlocked, and how many are stuck behind them.
+
+**Folding**
+- Folding hides no row of the chain: each is shown by itself, or counted in a folded row.
+- A folded row stands for three or more rows. Its words after "want" are those that each of them has after "wants", and its "N others" is one less than their number. With folding off, nothing is folded.
+- Only the command for `f` turns folding on or off, and it leaves the cursor, the view and the selection as they were.
+
+It's only tested that just the rows beneath the same row fold, that all of those that are alike do, and that none is counted twice. So are their order and branches, the selection's mark, and that the screen is as it was after `f` twice.
 
 **Missing releases**
 - The search for grants that no later line ends, by a release or by a commit, rollback or abort, finds all of those and no others.
@@ -156,5 +177,7 @@ A charge is the number of sessions that are stuck behind a transaction or an unk
 
 ## What's only tested
 On random logs, a slow, separate model is compared with the locks, the warnings, the deadlocks, the charges, each sentence of the chain and its place in the tree, each session's page, the drawn lanes, and the count of waiters and the ranking as they're drawn after scrolling and zooming. That's done without `--late`, and with it on logs whose start is cut off, which takes in the spells and their suspects. The model shares this program's reading of the rules, so blame is also compared with the real queues of a simulated database, whose sessions may run two transactions at once. When it kills sessions without logging that, each lock's end is compared with the real one. When its log begins late, so are the earlier locks, the blame and the suspects. No real server's log has been tried.
+
+On random crowds, the folded chain is compared with a slow model that folds the text of the unfolded one.
 
 Bad lines are tried at random places in a log, and have to be refused by their numbers. The keys are tested on rendered screens, which includes reaching one instant forward, backward and by a jump. Scripts run the built program on a terminal, with a million lines, with and without `--late`, a million missing releases and with pileups of thousands. Indexes and arithmetic are checked at run time.
