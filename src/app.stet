@@ -47,7 +47,9 @@ pub fn App.apply(edit self, command: Command, columns: Size) {
 
   // Only f turns folding on or off, and it changes nothing else.
   claim (@scene.is_folded != old @scene.is_folded) == (command is :fold)
-  claim if command is :fold { identical(self, App { ..old self, scene: @scene }) }
+  claim if command is :fold {
+    identical(self, App { ..old self, scene: @scene }) and @scene.view == old @scene.view
+  }
 
   view = @scene.view
   column_time = max(view.span() / columns, 1)
