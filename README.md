@@ -128,17 +128,19 @@ With `--late`, an ordinary million lines still take about a second, which is up 
 - With `--late`, a lock from before the log is found only if the log has its release. A request from before the log is never shown as waiting.
 
 ## What's proved
-These hold for the locks and the conflict table as they were read, whenever the program doesn't panic. Reading the files is only tested. So are pairing lines into locks and transactions, and putting the answers into words and onto the screen, except where this says otherwise.
+These hold for the locks and the conflict table as they were read, whenever the program doesn't panic. Except where this says otherwise, these jobs are only tested: reading the files, sorting their lines into locks, transactions and sessions, which key does what, and putting the answers into words and onto the screen.
 
 **Time**
 - An instant takes in every change to a lock up to its own microsecond, and none after it. A lock is wanted from the time of its request, and held from the time of its grant, until the time of its end.
-- The chain that's kept for the screen depends only on the log, the cursor's instant and whether folding is on, however the cursor got there. Likewise, the ranking depends only on the log and the range in view.
+- The chain's rows depend only on the log, the cursor's instant and whether folding is on, however the cursor got there. Likewise, the ranking depends only on the log and the range in view.
 - The cursor stays in view, and zooming in or out by a step doesn't move it. A step in halves the range, and a step out doubles it or shows the whole log. Each column of a lane covers some time, all of it in view.
 
 **Blame**
-- A waiter's row in the chain has a request of that session's own, and a lock that's another session's, is on the same resource, conflicts, and was held or queued ahead. The row is right about whether it was held. That's as of the cursor's instant, or for a deadlock's members, as of some change within it.
-- A row has "no blocker in the log" or "behind the unknown blocker" only if no lock is in that request's way, and it has the second just if a long spell was found then. A session that's called idle or active isn't waiting.
-- The lists behind a session's page have just the locks that it wants and holds at that instant, and every lock that's in its way and no other. The list behind an unknown blocker's page has just the requests for its resource that have no lock in their way, during a spell. The page's words "has held" and "has wanted" are right.
+- A waiter's row blames another session only if it held a conflicting lock on the resource that the waiter wanted, or was queued ahead with a conflicting request. The row is right about which. That's as of the cursor's instant, or for a deadlock's members, as of some change within that instant.
+- A row has "no blocker in the log" or "behind the unknown blocker" only if no lock is in that request's way. It has the second just when an unknown blocker was found for that resource at that time.
+- A session that the chain calls idle or active isn't waiting.
+- The search for a session's page finds just the locks that it wants and holds at that instant, and just those that are in its way. The words "has held" and "has wanted" are right.
+- The search for an unknown blocker's page finds just the requests for its resource that have no lock in their way, and none at a time when there's no such blocker.
 - "Ahead" means earlier, except for an upgrade that jumps the queue, whose place is as NOTES.md says. Only an upgrade that's granted can jump. Finding which requests are upgrades, and which of those jump, is only tested.
 - The count for "+N more" is the number of other sessions and unknown blockers in the waiter's way. That it reaches the row unchanged is only tested.
 
@@ -153,7 +155,7 @@ It's only tested that just the rows beneath the same row fold, that all of those
 
 **Missing releases**
 - The search for grants that no later line ends, by a release or by a commit, rollback or abort, finds all of those and no others.
-- A request or a grant never ends more locks than it adds warnings.
+- When a grant ends other locks by inference, it adds at least as many warnings.
 
 That only those locks are ended by inference, at the first conflicting grant, is only tested. So is what the warnings say.
 
@@ -161,19 +163,23 @@ That only those locks are ended by inference, at the first conflicting grant, is
 - The search for releases that show an earlier lock finds just those that meet the three conditions in NOTES.md.
 - Each of those releases has a warning under its line number.
 
-That the earlier locks are just the ones that those releases show is only tested. So are when they begin and end, what the warnings say, where `≥` appears, and finding the spells and their suspects. The compiler checks that only the wording of the screen asks who a suspect is, so the code that blames and charges can't.
+That the earlier locks are just the ones that those releases show is only tested. So are when they begin and end, what the warnings say, where `≥` appears, and finding the unknown blockers and their suspects. The compiler checks that only the wording of the screen asks who a suspect is, so the code that blames and charges can't.
 
 **Idleness**
-- The chain's words for a head are "is active" unless it has logged nothing for a second.
-- The ranking's `idle` is the longest silence of a second or more in which the session wasn't waiting, and its transaction was charged in view.
+- Where the chain calls a session active or idle, it says "is active" unless the session has logged nothing for a second.
+- The ranking's `idle` is the session's longest silence during which its transaction was charged for waiting in view. A silence counts if it lasts a second or more, and the session wasn't waiting when it began. All of it is counted, including any part that's out of view or that kept nobody waiting.
 
 For a session with an earlier lock, both count the log's first instant as one of its lines.
 
 **The ranking**
-- It has each transaction and unknown blocker that's charged in view, once, with the largest total first.
+
+A *charge* is the number of sessions that are stuck behind a transaction or an unknown blocker at an instant.
+- The ranking has each transaction and unknown blocker that's charged in view, once, with the largest total first.
 - `waiting` is the sum of its charge over each microsecond in view, and `stuck` is its highest charge in view.
 
-A charge is the number of sessions that are stuck behind a transaction or an unknown blocker at an instant. Working out the charges, and when each session was waiting for `idle`, is only tested. So is that no row adds up waiting from both sides of a commit.
+Here, "in view" leaves out the view's last instant, though the cursor can be on it. So if a log ends with a request, `stuck` can be lower than the chain's count (see REVIEWS.md).
+
+Working out the charges, and when each session was waiting for `idle`, is only tested. So is that no row adds up waiting from both sides of a commit.
 
 ## What's only tested
 On random logs, a slow, separate model is compared with the locks, the warnings, the deadlocks, the charges, each sentence of the chain and its place in the tree, each session's page, the drawn lanes, and the count of waiters and the ranking as they're drawn after scrolling and zooming. That's done without `--late`, and with it on logs whose start is cut off, which takes in the spells and their suspects. The model shares this program's reading of the rules, so blame is also compared with the real queues of a simulated database, whose sessions may run two transactions at once. When it kills sessions without logging that, each lock's end is compared with the real one. When its log begins late, so are the earlier locks, the blame and the suspects. No real server's log has been tried.
