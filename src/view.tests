@@ -683,3 +683,34 @@ test "a folded instant looks the same going forward, going backward and jumping"
 
   expect screens[0] == screens[2] and screens[1] == screens[2]
 }
+
+const newest_first_warning = "the log is newest first, and was read backwards"
+
+test "a log that's newest first doesn't blame a transaction that had committed" {
+  log = samples.from_rows("""
+    21,a,1,commit,, 20,a,1,grant,q,S 9,c,3,grant,r,X 9,b,2,commit,, 2,c,3,request,r,X
+    1,b,2,grant,r,S 0,a,1,commit,, 0,a,1,grant,r,S
+    """)
+  expect chain_lines(screen_of(log, "g5\r"))[1..] == ["-c wants X on r, b holds S"]
+  expect ranking_lines(screen_of(log, "")) == ["7.0s 1 b · 2 idle 8.0s"]
+  expect pages.warnings(log).lines == ["line 3: {newest_first_warning}"]
+}
+
+test "a log that's newest first has its queue reversed, and keeps the file's line numbers" {
+  log = samples.from_rows(
+    "9,b,2,commit,, 9,b,2,grant,r,X 1,c,3,request,r,X 1,b,2,request,r,X 0,a,1,grant,r,X"
+  )
+  expect chain_lines(screen_of(log, "g5\r"))[1..]
+    == ["-b wants X on r, a holds X", "-c wants X on r, a holds X (+1 more)"]
+  expect pages.warnings(log).lines == [
+    "line 3: the release of session a's X on r, granted on line 6, is missing",
+    "line 4: {newest_first_warning}",
+  ]
+}
+
+test "a log whose time rises anywhere is only sorted" {
+  log = samples.from_rows("1,b,2,request,r,X 1,c,3,request,r,X 0,a,1,grant,r,S 9,a,1,commit,,")
+  expect chain_lines(screen_of(log, "g5\r"))[1..]
+    == ["-b wants X on r, a holds S", "-c wants X on r, a holds S (+1 more)"]
+  expect log.warnings.is_empty()
+}
