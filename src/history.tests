@@ -102,6 +102,27 @@ test "the warnings are those of the model" (seed: u64) {
   expect log.warnings.map(warning => "{warning}") == world.warnings()
 }
 
+// Its times are written as timestamps, whose offset changes from each second to the next.
+fn with_timestamps(world: World) -> History {
+  rows = world.log_rows().lines().map(row => {
+    (seconds, some(rest)) = row.cut(',') else panic("a row has cells")
+    hour = Int(seconds[seconds.size - 8] - '0')
+    "2027-01-07T0{hour}:00:{seconds.pad_start(9, '0')}+0{hour},{rest}"
+  })
+
+  samples.from_csv(rows.join("\n"), world.conflict_table(), world.is_late)
+}
+
+// All that's shown comes from the history.
+test "a log that's newest first has the same history, but for its warnings" (seed: u64) {
+  world = model.each_world(seed, model.idle_ticks[Int(seed % 2)])
+  if world.lines[0].at == world.end() { return }  // Its time never falls.
+  backwards = World { ..world, is_written_backwards: true }
+  (forward, backward) = (with_timestamps(world), with_timestamps(backwards))
+  expect History { ..backward, warnings: [] } == History { ..forward, warnings: [] }
+  expect backward.warnings.map(warning => "{warning}") == backwards.warnings()
+}
+
 test "sessions are in numerical order, and know how long they've been silent" {
   log = history_of(["1 10 grant r S", "2 9 grant r S", "5 9 grant r S"])
   expect log.sessions.map(session => session.name) == ["9", "10"]

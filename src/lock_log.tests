@@ -21,6 +21,15 @@ test "lines are sorted by time, and ties keep the file's order" {
   expect log.entries.map(entry => entry.line) == [3, 5, 2, 4]
 }
 
+test "only a log whose time falls, and never rises, is read backwards" {
+  times = List.filled_by(4, _ => each(0..3))
+  log = parsed(heading + times.map(time => "{time},a,t,commit,,\n").join(""))
+  is_newest_first = times.reversed().is_sorted() and not times.is_sorted()
+  lines: List<Int> = [2, 3, 4, 5]
+  expect log.entries.map(entry => entry.line)
+    == if is_newest_first { lines.reversed() } else { lines.sorted_by(line => times[line - 2]) }
+}
+
 test "a line that can't be read is refused by its number" {
   expect refusal(each("", heading)) == "line 1: the log has no events"
   expect refusal("time,session") == `line 1: the header has no column "transaction"`

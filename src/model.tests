@@ -10,6 +10,7 @@ pub data World {
   conflicts: List<Bool>,
   tick: Int = 1,
   is_late: Bool = false,
+  is_written_backwards: Bool = false,
   earlier_releases: List<Int> = [],  // the positions of those that show an earlier lock
   spells: List<Spell> = [],          // those of a second or more
 }
@@ -89,11 +90,15 @@ fn World.shows_earlier_lock(self, number: Int) -> Bool {
 pub fn World.end(self) -> Int { @lines[@lines.size - 1].at }
 
 pub fn World.log_rows(self) -> Text {
-  @lines
-    .map(
-      line => "{seconds(line.at * @tick)},s{line.session},t{line.transaction},{line.event},r{line.resource},k{line.kind}"
-    )
-    .join("\n")
+  rows = @lines.map(
+    line => "{seconds(line.at * @tick)},s{line.session},t{line.transaction},{line.event},r{line.resource},k{line.kind}"
+  )
+  (if @is_written_backwards { rows.reversed() } else { rows }).join("\n")
+}
+
+// Where the line at this position is in the file, which has a header.
+fn World.file_line(self, number: Int) -> Int {
+  if @is_written_backwards { @lines.size + 1 - number } else { number + 2 }
 }
 
 pub fn seconds(micros: Int) -> Text { "{micros / 1_000_000}.{(micros % 1_000_000).zero_pad(6)}" }
@@ -216,34 +221,40 @@ fn World.is_shown_lost(self, ticket: Ticket, grant: Int) -> Bool {
 
 // There's one for each lock that a grant ends. There's also one for each release or cancel that
 // ends nothing, unless a commit was the last to end that lock, and one for each earlier lock.
+// The last says that the log is newest first.
 pub fn World.warnings(self) -> List<Text> {
   var warnings = List<Text>(), ended_by = Map<Text, Text>()
   for number, line in @lines {
+    place = "line {@file_line(number)}"
     (before, after) = (@tickets(number), @tickets(number + 1))
     ended = before.filter(ticket => not after.any(kept => kept.number == ticket.number))
     for ticket in ended.sorted_by(ticket => ticket.since_number) {
       ended_by[ticket.line.lock_name()] = line.event
-      if line.event == "grant" { warnings.push("line {number + 2}: {ticket.lost_warning()}") }
+      if line.event == "grant" { warnings.push("{place}: {@lost_warning(ticket)}") }
     }
 
     if @earlier_releases.has(number) {
-      warnings.push("line {number + 2}: {line.earlier_warning()}")
+      warnings.push("{place}: {line.earlier_warning()}")
       continue
     }
 
     if line.event is not "release" | "cancel" or not ended.is_empty() { continue }
     is_held = before.any(ticket => ticket.line.lock_name() == line.lock_name())
     if is_held or ended_by.get(line.lock_name()) != some("commit") {
-      warnings.push("line {number + 2}: {line.stray_warning(@transaction_at(number))}")
+      warnings.push("{place}: {line.stray_warning(@transaction_at(number))}")
     }
+  }
+
+  if @is_written_backwards and @lines.find_last_where(line => line.at < @end()) is some(fall) {
+    warnings.push("line {@file_line(fall)}: the log is newest first, and was read backwards")
   }
 
   warnings
 }
 
-fn Ticket.lost_warning(self) -> Text {
-  lock = "session s{@line.session}'s k{@line.kind} on r{@line.resource}"
-  "the release of {lock}, granted on line {@since_number + 2}, is missing"
+fn World.lost_warning(self, ticket: Ticket) -> Text {
+  lock = "session s{ticket.line.session}'s k{ticket.line.kind} on r{ticket.line.resource}"
+  "the release of {lock}, granted on line {@file_line(ticket.since_number)}, is missing"
 }
 
 fn Line.earlier_warning(self) -> Text {
