@@ -16,12 +16,14 @@ There is none.
 10. **Being a suspect never gets a transaction blamed or charged.**
 11. **A folded row's words are true of every session that it counts.**
 12. **Pressing `f` twice leaves the screen as it was.**
+13. **A log that's newest first gives the same answers as its lines oldest first,** and says that it was read backwards.
 
 ## Other rules
 - The log and the conflict table are CSV, as README.md describes, so a real server's log has to be converted first.
 - The ranking charges the transaction at the head of a chain, and not the waiters in between.
 - A session is idle once it has logged nothing for a second, and isn't waiting.
-- Lines are sorted by time, to the microsecond. Those with the same time keep the file's order, and an instant shows the state after all of them.
+- Lines are sorted by time, to the microsecond. Those with the same time keep the file's order, unless the log is newest first, and an instant shows the state after all of them.
+- In a log that's newest first, a rule's "first", "earlier" and "later" lines go by the order in which they're read, from the bottom. The warnings are in that order too, and the one that says it was read backwards is last.
 - A timestamp with no offset is UTC. Times are shown at the offset of the log's first line. All of a leap second counts as the microsecond before it.
 - A transaction is known by its session and its name. After a commit, rollback or abort, the session's next request or grant under that name begins a new one. A release, a cancel or a second commit begins none.
 - Wherever a transaction is named, the first is `1` and later ones are `1 #2`, `1 #3` and so on. They're counted over the whole log, and the first counts even if the log has only its commit.

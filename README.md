@@ -106,6 +106,8 @@ time,session,transaction,event,resource,kind
 - `event` is `request`, `grant`, `release`, or `cancel` for a request that was given up. A grant needs no request before it.
 - `commit`, `rollback` and `abort` are optional events, which end all of a transaction's locks and requests.
 
+A log is *newest first* if its time never rises from one line to the next, and falls at least once. It's then read from its last line to its first, with a warning under the first line whose time falls. Line numbers stay the file's. Any other log is sorted by time.
+
 **The conflict table** is CSV with a row for the kind that's requested, and a column for the kind that's in its way. `X` is a conflict, and `-` or a blank is none.
 
 ```csv
@@ -123,6 +125,7 @@ A log of a million lines takes about a second and 300 MB to open, or about ten s
 With `--late`, an ordinary million lines still take about a second, which is up to two thirds longer. A million earlier locks take three or four seconds and 850 MB.
 
 ## Limits
+- In a log that's newest first, lines with the same time are taken to be reversed too. A log whose time rises anywhere is only sorted, with no warning, so if it's mostly newest first, its lines with the same time stay backwards.
 - A lock whose release is missing is blamed until a conflicting grant, though it may have gone sooner. A request whose end is missing waits until the log ends.
 - Where a database lets upgrades go first, an upgrade whose jump leaves no trace in the log can show a deadlock that the database didn't have. With `--late`, those that it passed can seem to wait for an unknown blocker.
 - With `--late`, a lock from before the log is found only if the log has its release. A request from before the log is never shown as waiting.

@@ -169,6 +169,8 @@ pub fn build(log: LockLog, take kinds: Conflicts, is_late: Bool) -> History {
     }
   }
 
+  claim if log.first_fall is some(line) { result.has_warning_on(line) }
+
   first = log.entries[0].at
   last = log.entries[log.entries.size - 1].at
   var builder = Builder { history: History { kinds, notation: log.notation, first, last, is_late } }
@@ -189,6 +191,11 @@ pub fn build(log: LockLog, take kinds: Conflicts, is_late: Bool) -> History {
 
     owner = builder.add(entry, unended_grants.has(position), earlier_releases.has(position))
     if is_late { owners.push(owner) }
+  }
+
+  if log.first_fall is some(line) {
+    message = "the log is newest first, and was read backwards"
+    builder.history.warnings.push(Problem { line, message })
   }
 
   builder.history.mark_queue_jumps()

@@ -11,9 +11,14 @@ pub type Action =
 
 pub data Entry { line: Size, at: Instant, session: Text, transaction: Text, action: Action }
 
-pub type LockLog { pub readonly notation: Notation, pub readonly entries: List<Entry> }
-  where entries.size > 0
-  // The entries are in order of time. Those with the same time are in the file's order.
+pub type LockLog {
+  pub readonly notation: Notation,
+  pub readonly entries: List<Entry>,
+  // If the log is newest first, the number of the first line whose time falls.
+  pub readonly first_fall: Size?,
+} where entries.size > 0
+  // The entries are in order of time. Those with the same time are in the file's order, or the
+  // reverse if it's newest first.
   claim every j in 0..@entries.size {
     every i in 0..j { @entries[i].at <= @entries[j].at }
   }
@@ -24,7 +29,8 @@ type Column = time | session | transaction | event | resource | kind
 type Header { width: Size, positions: List<Size> }
 
 pub fn parse(text: Str, kinds: Conflicts) -> LockLog {
-  var header: Header? = none, first_notation: Notation? = none, entries = List<Entry>()
+  var header: Header? = none, entries = List<Entry>()
+  var notations: (Notation, Notation)? = none  // of the first line and the last
   input.each_row(text, (line, cells) => {
     known = header else {
       header = parse_header(line, cells)
@@ -32,18 +38,45 @@ pub fn parse(text: Str, kinds: Conflicts) -> LockLog {
     }
 
     (entry, notation) = parse_entry(known, line, cells, kinds)
-    first = first_notation else notation
+    first = notations?.0 else notation
     if (first is :seconds) != (notation is :seconds) {
       fail Problem { line, message: "the log mixes seconds with timestamps" }
     }
 
-    first_notation = first
+    notations = (first, notation)
     entries.push(entry)
   })
 
-  notation = first_notation else fail Problem { line: 1, message: "the log has no events" }
-  entries.sort_by_int(entry => entry.at)
-  LockLog { notation, entries }
+  (top, bottom) = notations else fail Problem { line: 1, message: "the log has no events" }
+  first_fall = put_in_order(edit entries)
+  LockLog { notation: if first_fall is none { top } else { bottom }, entries, first_fall }
+}
+
+spec fn is_newest_first(entries: [Entry]) -> Bool {
+  (every i in 1..entries.size { entries[i].at <= entries[i - 1].at })
+    and any i in 1..entries.size { entries[i].at < entries[i - 1].at }
+}
+
+// If they were newest first, returns the number of the first line whose time falls.
+fn put_in_order(edit entries: List<Entry>) -> Size? {
+  claim (result is not none) == is_newest_first(old entries)
+  claim if result is not none { entries == (old entries).reversed() }
+  claim every j in 0..entries.size {
+    every i in 0..j { entries[i].at <= entries[j].at }
+  }
+
+  first_fall = find_first_fall(entries)
+  if first_fall is none { entries.sort_by_int(entry => entry.at) } else { entries.reverse() }
+  first_fall
+}
+
+// This is none if the time rises anywhere.
+fn find_first_fall(entries: [Entry]) -> Size? {
+  for position in 1..entries.size {
+    if entries[position].at > entries[position - 1].at { return none }
+  }
+
+  entries.first_where(entry => entry.at < entries[0].at)?.line
 }
 
 fn parse_header(line: Size, cells: [Str]) -> Header {
