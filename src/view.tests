@@ -714,3 +714,26 @@ test "a log whose time rises anywhere is only sorted" {
     == ["-b wants X on r, a holds S", "-c wants X on r, a holds S (+1 more)"]
   expect log.warnings.is_empty()
 }
+
+test "stuck and the worst moment take in the end of a log that's taken during the freeze" {
+  rows = example_log.utf8_lossy().lines()[1..71].join("\n")
+  log = samples.from_csv(rows, example_table.utf8_lossy())
+  text = screen_of(log, each("", "{home}\t\t\r"))
+  expect text.starts_with(" 2027-01-07 14:04:27.345")
+  expect ranking_lines(text) == ["30m10s 13 4103 · 88210 idle 3m46s"]
+}
+
+const worst_at_five = "1,b,2,request,r,S 5,c,3,request,r,S 5,d,4,request,r,S"
+
+test "stuck and the worst moment take in the last instant in view" {
+  (last_row, zoom, idle) = each(("", "", "5.0s"), ("10,a,1,commit,,", "+", "10.0s"))
+  log = samples.from_rows("0,a,1,grant,r,X {worst_at_five} {last_row}")
+  expect ranking_lines(screen_of(log, "{home}{zoom}")) == ["4.0s 3 a · 1 idle {idle}"]
+  expect screen_of(log, "{home}{zoom}\t\t\r").starts_with(" 5.000s  3 waiting  5.0s in view")
+}
+
+test "an unknown blocker's stuck and worst moment take in the last instant too" {
+  log = samples.from_rows(worst_at_five, is_late: true)
+  expect ranking_lines(screen_of(log, "")) == ["4.0s 3 unknown · r"]
+  expect screen_of(log, "{home}\t\t\r").starts_with(" 5.000s")
+}
