@@ -183,5 +183,5 @@ fn App.select(edit self, pane: Pane, wanted: Int) {
 
 fn App.visit_culprit(edit self) {
   row = @selected_row(:ranking) else return
-  @jump(@scene.culprits.value[row].peak(@timeline(), @scene.view.from, @scene.view.to).at)
+  @jump(@scene.culprits.value[row].peak(@timeline(), @scene.view).at)
 }

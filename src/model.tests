@@ -497,10 +497,16 @@ pub fn World.longest_idle(self, owner: Text, from: Int, to: Int) -> Idle? {
   if longest.length >= 1_000_000 { longest } else { none }
 }
 
-// `caused` is in microseconds.
-pub data Standing { owner: Text, caused: Int, stuck: Int, idle: Idle? }
+// `caused` and the worst moment are in microseconds.
+pub data Standing {
+  owner: Text,
+  caused: Int = 0,
+  stuck: Int = 0,
+  worst: Int = 0,
+  idle: Idle? = none,
+}
 
-// The ranking for the microseconds `from..to`, which needn't be whole ticks.
+// The ranking when the cursor can be on the microseconds `from..=to`, which needn't be whole ticks.
 pub fn World.ranking(self, from: Int, to: Int) -> List<Standing> {
   (first, end) = (from / @tick, to.ceil_div(@tick))
 
@@ -509,14 +515,16 @@ pub fn World.ranking(self, from: Int, to: Int) -> List<Standing> {
   named = numbers.map(number => @lines[number]).filter(line => line.event != "commit")
   owners = @owners()
   causes = numbers.map(number => owners[number]) + named.map(line => "unknown r{line.resource}")
-  var standings =
-    Map.of(causes, owner => (owner, Standing { owner, caused: 0, stuck: 0, idle: none }))
-  for at in first..end {
+  var standings = Map.of(causes, owner => (owner, Standing { owner }))
+  for at in first..=to / @tick {
     time_in_view = min((at + 1) * @tick, to) - max(at * @tick, from)
     for owner, count in @charges(at) {
       edit standing = standings.get(owner) else panic("an owner has a line")
       standing.caused += count * time_in_view
-      standing.stuck = max(standing.stuck, count)
+      if count > standing.stuck {
+        standing.stuck = count
+        standing.worst = max(at * @tick, from)
+      }
     }
   }
 

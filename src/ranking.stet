@@ -3,6 +3,7 @@ import ./clock { Instant }
 import ./gauge { Gauge, Peak }
 import ./history
 import ./timeline { Cause, Timeline }
+import ./viewport { Viewport }
 
 // `caused` adds up the microseconds that each session waited.
 pub data Culprit { cause: Cause, caused: i128 }
@@ -55,13 +56,16 @@ fn Culprit.charge(self, timeline: Timeline) -> read Gauge {
   timeline.charges.get(@cause) else panic("a culprit has been charged")
 }
 
-// When the most sessions were stuck behind it.
-pub fn Culprit.peak(self, timeline: Timeline, from: Instant, to: Instant) -> Peak {
-  claim result.level == @charge(timeline).level(result.at)
-    and (result.at == from or from < result.at < to)
-  claim every at in from..to { @charge(timeline).level(at) <= result.level }
+// The first instant in view with the most sessions stuck behind it.
+pub fn Culprit.peak(self, timeline: Timeline, view: Viewport) -> Peak {
+  claim view.has(result.at) and result.level == @charge(timeline).level(result.at)
+  claim every at: Int {
+    if view.has(at) { @charge(timeline).level(at) <= result.level }
+  }
 
-  @charge(timeline).peak(from, to)
+  claim every at in view.from..result.at { @charge(timeline).level(at) < result.level }
+
+  @charge(timeline).peak(view.from, view.to)
 }
 
 // The silence that follows one of the session's lines, if it was idle then and kept someone waiting

@@ -14,7 +14,7 @@ fn ranked(lines: [Str], from_second: Int, to_second: Int) -> List<Text> {
       ""
     }
 
-    "{name} caused {culprit.caused / second}, peak {culprit.peak(traced, from, to).level}{idle}"
+    "{name} caused {culprit.caused / second}, peak {culprit.peak(traced, Viewport(from, to)).level}{idle}"
   })
 }
 

@@ -127,6 +127,23 @@ test "Enter goes to a ranked transaction's worst moment" {
   expect cursor_after(pileup, "\t\tj\r") == "60.000s"
 }
 
+test "wherever the view ends, Enter goes to the model's worst moment" (seed: u64) {
+  world = model.each_world(seed)
+  var state = App(samples.from_world(world))
+  _ = render(edit state, "{home}++\t\t", (80, 24))
+  for at in state.scene.view.to..=world.end() {
+    view = state.scene.view.moved_by(at - state.cursor())
+    state.scene.look(view)
+    standings = world.ranking(view.from, view.to)
+    state.apply(:page_up, 1)
+    for standing in standings {
+      state.apply(:open, 1)
+      expect state.scene.view == view.jumped_to(standing.worst)
+      state.apply(:down, 1)
+    }
+  }
+}
+
 test "long lists scroll to the selection" {
   lines = List.filled_by(100, n => "0 s{n} {if n == 0 { "grant" } else { "request" }} r X")
   text = screen(lines.map(line => line[..]), "\x1b[6~".repeat(10))

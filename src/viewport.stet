@@ -19,6 +19,9 @@ pub fn Viewport.new(first: Instant, last: Instant) -> Viewport {
 
 pub fn Viewport.span(self) -> Int { @to - @from }
 
+// The instants in view, which are those that the cursor can be on without scrolling.
+pub spec fn Viewport.has(self, at: Int) -> Bool { @from <= at <= @to }
+
 // The view is as near to starting at `from` as the log and the cursor allow.
 fn Viewport.placed(self, cursor: Int, from: Int, span: Int) -> Viewport {
   require 0 <= span <= @last - @first
@@ -31,6 +34,7 @@ fn Viewport.placed(self, cursor: Int, from: Int, span: Int) -> Viewport {
 // Centers the view on the cursor, unless it's in view already.
 pub fn Viewport.jumped_to(self, at: Int) -> Viewport {
   claim result.cursor == at.clamp(@first, @last) and result.span() == @span()
+  claim @has(at) == (result.cursor == at and result.from == @from)
 
   @placed(at, if @from <= at <= @to { @from } else { at - @span() / 2 }, @span())
 }

@@ -97,11 +97,11 @@ pub const ranking_heading = "waiting  stuck  session · transaction"
 
 pub fn ranking_row(traced: Timeline, culprit: Culprit, view: Viewport) -> Line {
   // These columns are worked out here, so the scene's claim about the ranking doesn't cover them.
-  claim before Culprit.peak(_, _, from, to) { from == view.from and to == view.to }
+  claim before Culprit.peak(_, _, range) { range == view }
   claim before Culprit.longest_idle(_, _, from, to) { from == view.from and to == view.to }
 
   log = traced.log
-  stuck = "{culprit.peak(traced, view.from, view.to).level}"
+  stuck = "{culprit.peak(traced, view).level}"
   var runs: List<Run> = [
     Run { text: "{clock.duration(culprit.caused).pad_start(gutter_width)} {stuck.pad_start(6)}  " },
   ]
