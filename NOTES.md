@@ -17,10 +17,12 @@ There is none.
 11. **A folded row's words are true of every session that it counts.**
 12. **Pressing `f` twice leaves the screen as it was.**
 13. **A log that's newest first gives the same answers as its lines oldest first,** and says that it was read backwards.
+14. **No instant in view has more sessions stuck behind a ranked transaction or unknown blocker than its `stuck`.**
 
 ## Other rules
 - The log and the conflict table are CSV, as README.md describes, so a real server's log has to be converted first.
 - The ranking charges the transaction at the head of a chain, and not the waiters in between.
+- A ranked row's worst moment is the earliest instant in view with that many stuck. It may be the view's last instant, but a charge in that instant alone adds no row, `waiting`, `idle` or suspect.
 - A session is idle once it has logged nothing for a second, and isn't waiting.
 - Lines are sorted by time, to the microsecond. Those with the same time keep the file's order, unless the log is newest first, and an instant shows the state after all of them.
 - In a log that's newest first, a rule's "first", "earlier" and "later" lines go by the order in which they're read, from the bottom. The warnings are in that order too, and the one that says it was read backwards is last.

@@ -178,9 +178,10 @@ For a session with an earlier lock, both count the log's first instant as one of
 
 A *charge* is the number of sessions that are stuck behind a transaction or an unknown blocker at an instant.
 - The ranking has each transaction and unknown blocker that's charged in view, once, with the largest total first.
-- `waiting` is the sum of its charge over each microsecond in view, and `stuck` is its highest charge in view.
+- `waiting` is the sum of its charge over each microsecond in view.
+- `stuck` is its highest charge at any instant in view that the cursor can be on, and its worst moment is the earliest of those with that charge.
 
-Here, "in view" leaves out the view's last instant, though the cursor can be on it. So if a log ends with a request, `stuck` can be lower than the chain's count (see REVIEWS.md).
+The view's last instant has no length in view, so only `stuck` and the worst moment take it in.
 
 Working out the charges, and when each session was waiting for `idle`, is only tested. So is that no row adds up waiting from both sides of a commit.
 

@@ -65,7 +65,7 @@ pub fn Culprit.peak(self, timeline: Timeline, view: Viewport) -> Peak {
 
   claim every at in view.from..result.at { @charge(timeline).level(at) < result.level }
 
-  @charge(timeline).peak(view.from, view.to)
+  @charge(timeline).peak(view.from, view.to + 1)
 }
 
 // The silence that follows one of the session's lines, if it was idle then and kept someone waiting

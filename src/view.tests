@@ -72,7 +72,7 @@ const lull: [Str] = [
 const view_of_lull = "g50\r++"
 
 test "the ranking's stuck and idle columns are for the range in view" {
-  expect screen(pileup, "g15\r+++").contains("10.0s      1  a · ta")
+  expect screen(pileup, "g15\r+++").contains("10.0s      2  a · ta")  // c asks at the view's end.
   expect screen(lull, view_of_lull).contains("25.0s      2  a · ta  idle 8.0s")
 }
 
