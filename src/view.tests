@@ -253,6 +253,23 @@ test "a grant ends each lost lock that it conflicts with, and no other" {
   expect ranking_lines(text) == ["20.0s 1 a · 1 idle 40.0s", "10.0s 1 e · 5 idle 39.0s"]
 }
 
+test "a killed session is idle only until it last ceased to be charged" {
+  (later_wait, row) = each(
+    ("", "10.0s 1 a · 1 idle 20.0s"),
+    ("30,c,3,request,q,S 40,c,3,cancel,q,S", "20.0s 1 a · 1 idle 40.0s"),
+  )
+  log = samples.from_rows("""
+    0,a,1,grant,r,X 0,a,1,grant,q,X 10,b,2,request,r,X 20,b,2,grant,r,X {later_wait} 91,b,2,commit,,
+    """)
+  expect ranking_lines(screen_of(log, "")) == [row]
+  expect ranking_lines(screen_of(log, "{home}+++"))[0].ends_with(row.last_bytes(10))
+}
+
+test "a session that loses no lock is idle for all of its silence" {
+  log = samples.from_rows("0,a,1,grant,r,X 10,b,2,request,r,X 20,b,2,cancel,r,X 91,a,1,commit,,")
+  expect ranking_lines(screen_of(log, "")) == ["10.0s 1 a · 1 idle 1m31s"]
+}
+
 test "a name that's used again after a commit is another transaction" {
   log = samples.from_rows("""
     0,a,1,grant,r,X 0,b,4,request,r,X 20,b,4,abort,, 20,a,1,commit,, 21,a,1,release,r,X
