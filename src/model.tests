@@ -477,11 +477,25 @@ pub fn World.silence_mark(self, session: Int, at: Int) -> Text {
   if @lines.any(line => line.session == session and line.at <= at) { "" } else { "≥" }
 }
 
+// Whether a grant among the lines `first..end` ends one of the transaction's locks.
+fn World.loses_lock(self, owner: Text, first: Int, end: Int) -> Bool {
+  for number in first..end {
+    if @lines[number].event != "grant" { continue }
+    kept = @tickets(number + 1).map(ticket => ticket.number)
+    if @tickets(number).any(ticket => ticket.owner() == owner and not kept.has(ticket.number)) {
+      return true
+    }
+  }
+
+  false
+}
+
 // `length` is in microseconds.
 pub data Idle { length: Int, mark: Text }
 
 // The longest silence, of a second or more, during which the transaction kept someone waiting in
-// `from..to` without waiting itself.
+// `from..to` without waiting itself. If it lost a lock in a silence, that ends with its last
+// charge.
 pub fn World.longest_idle(self, owner: Text, from: Int, to: Int) -> Idle? {
   session = @lines[try @owners().find_where(name => name == owner)].session
   var longest = Idle { length: 0, mark: "" }
@@ -489,8 +503,14 @@ pub fn World.longest_idle(self, owner: Text, from: Int, to: Int) -> Idle? {
     is_waiting =
       @tickets_at(at).any(ticket => ticket.line.session == session and not ticket.is_held)
     if is_waiting or not @charges(at).has(owner) { continue }
-    next = @lines.first_where(line => line.session == session and line.at > at)?.at else @end()
-    length = (next - @last_heard(session, at)) * @tick
+    previous = @lines.find_last_where(line => line.session == session and line.at <= at) else -1
+    next = @lines.find_where(line => line.session == session and line.at > at) else @lines.size
+    var end = @lines.get(next)?.at else @end()
+    if @loses_lock(owner, previous + 1, next) {
+      while not @charges(end - 1).has(owner) { end -= 1 }
+    }
+
+    length = (end - @last_heard(session, at)) * @tick
     if length > longest.length { longest = Idle { length, mark: @silence_mark(session, at) } }
   }
 

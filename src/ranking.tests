@@ -1,4 +1,5 @@
 import ./clock { second }
+import ./database { Policy }
 import ./model { World }
 import ./samples { cause_name, history_of }
 
@@ -60,6 +61,17 @@ test "the longest idle spells are those of the model" (seed: u64, a: u8, b: u8) 
   for culprit in rank(traced, from * tick, to * tick) {
     expect culprit.longest_idle(traced, from * tick, to * tick)?.length
       == world.longest_idle(cause_name(traced.log, culprit.cause), from, to)?.length
+  }
+}
+
+// A session that's killed here is silent until it comes back under a new transaction.
+test "when a database kills sessions, the idle spells are those of the model" (seed: u64) {
+  real = database.run(seed, Policy.all[Int(seed % 3)], has_kills: true)
+  world = World { ..real.world, tick: model.idle_ticks[Int(seed % 2)] }
+  traced = Timeline(samples.from_world(world))
+  for culprit in rank(traced, 0, traced.log.last) {
+    expect culprit.longest_idle(traced, 0, traced.log.last)?.length
+      == world.longest_idle(cause_name(traced.log, culprit.cause), 0, world.end())?.length
   }
 }
 
