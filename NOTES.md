@@ -24,6 +24,8 @@ There is none.
 - The ranking charges the transaction at the head of a chain, and not the waiters in between.
 - A ranked row's worst moment is the earliest instant in view with that many stuck. It may be the view's last instant, but a charge in that instant alone adds no row, `waiting`, `idle` or suspect.
 - A session is idle once it has logged nothing for a second, and isn't waiting.
+- If one of a transaction's locks ends by inference during a silence, the ranking counts that silence only until the transaction last ceased to be charged in it, in view or not, or to its end if it's still charged then. What's left must still last a second. The chain counts all of the silence, and so does the ranking for the session's other transactions.
+- A lock ends during the silence that follows its session's last line before the grant that ends it. Lines with the same time go by their order here too.
 - Lines are sorted by time, to the microsecond. Those with the same time keep the file's order, unless the log is newest first, and an instant shows the state after all of them.
 - In a log that's newest first, a rule's "first", "earlier" and "later" lines go by the order in which they're read, from the bottom. The warnings are in that order too, and the one that says it was read backwards is last.
 - A timestamp with no offset is UTC. Times are shown at the offset of the log's first line. All of a leap second counts as the microsecond before it.

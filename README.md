@@ -118,7 +118,7 @@ X,X,X
 
 Both files are UTF-8. A line that can't be read is reported by its number, and the program exits with 1. A release or a cancel that matches no lock is a warning.
 
-If the log never ends a lock, as when a session is killed, it ends when another session is granted a lock that would have had to wait for it. That's a warning too.
+If the log never ends a lock, as when a session is killed, it ends when another session is granted a lock that would have had to wait for it. That's a warning too, and the ranking's `idle` for that silence stops when the transaction last ceased to be charged in it.
 
 A log of a million lines takes about a second and 300 MB to open, or about ten seconds if a hundred sessions queue for one lock throughout. A million missing releases take three seconds and 650 MB. A pileup costs about the square of its size: 5,000 sessions in one queue take four seconds to open, and half a second for each move. It's much slower if hundreds of heads share a long queue and each also has a waiter of its own: 500 of them ahead of 2,000 take half a minute.
 
@@ -170,7 +170,7 @@ That the earlier locks are just the ones that those releases show is only tested
 
 **Idleness**
 - Where the chain calls a session active or idle, it says "is active" unless the session has logged nothing for a second.
-- The ranking's `idle` is the session's longest silence during which its transaction was charged for waiting in view. A silence counts if it lasts a second or more, and the session wasn't waiting when it began. All of it is counted, including any part that's out of view or that kept nobody waiting.
+- The ranking's `idle` is the session's longest silence during which its transaction was charged for waiting in view. A silence counts if it lasts a second or more, and the session wasn't waiting when it began. All of it is counted, including any part that's out of view or that kept nobody waiting, unless one of the transaction's locks ended by inference in it. Then it's counted only until the transaction last ceased to be charged in it, and that much has to last a second. Finding the silences in which a lock ended so is only tested.
 
 For a session with an earlier lock, both count the log's first instant as one of its lines.
 

@@ -88,6 +88,17 @@ pub fn Gauge.area(self, from: Int, to: Int) -> i128 {
   @total_until(to) - @total_until(from)
 }
 
+// The end of the last microsecond of `from..to` in which the level isn't 0, or else `from`.
+pub fn Gauge.last_end(self, from: Int, to: Int) -> Int {
+  require from <= to
+  claim from <= result <= to and (result == from or @level(result - 1) > 0)
+  claim every at in result..to { @level(at) == 0 }
+
+  earlier = @points[..@count_until(to - 1)]
+  last = earlier.find_last_where(point => point.level > 0) else return from
+  max(earlier.get(last + 1)?.at else to, from)
+}
+
 // The same levels, but 0 wherever the other gauge isn't.
 pub fn Gauge.unless(self, other: Gauge) -> Gauge {
   var rest = Gauge()

@@ -64,6 +64,9 @@ pub type History {
   pub readonly resources: List<Text> = [],
   pub readonly locks: List<Lock> = [],  // in the order that they were requested
   pub readonly changes: List<Change> = [],
+  // Each transaction that had a lock ended by inference, with the position in its session's
+  // `line_times` of the line that began the silence in which that happened.
+  pub readonly losses: Set<(TransactionId, Int)> = Set(),
   pub readonly warnings: List<Problem> = [],
   pub readonly spells: Spells = Spells(),  // There are none unless it began late.
 }
@@ -439,6 +442,7 @@ fn Builder.end_lost(edit self, entry: Entry, earlier: Grant) {
 
   key = @history.locks[earlier.lock].key()
   @end(entry.at, key)
+  @history.losses.add((key.transaction, @history.sessions[earlier.session].line_times.size - 1))
   lock = "session {@history.sessions[earlier.session].name}'s {@lock_name(key)}"
   message = "the release of {lock}, granted on line {earlier.line}, is missing"
   @history.warnings.push(Problem { line: entry.line, message })

@@ -68,16 +68,26 @@ pub fn Culprit.peak(self, timeline: Timeline, view: Viewport) -> Peak {
   @charge(timeline).peak(view.from, view.to + 1)
 }
 
-// The silence that follows one of the session's lines, if it was idle then and kept someone waiting
-// in view. The claims use this, and it shares no code with `longest_idle`.
+// Goes back from `end` until the microsecond before is charged.
+spec fn last_charged(charge: Gauge, start: Int, end: Int) -> Int {
+  claim min(start, end) <= result <= end and (result <= start or charge.level(result - 1) > 0)
+  claim every at in result..end { charge.level(at) == 0 }
+  decreases end - start
+
+  if end <= start or charge.level(end - 1) > 0 { end } else { last_charged(charge, start, end - 1) }
+}
+
+// What counts of the silence that follows one of the session's lines, if it was idle then and kept
+// someone waiting in view. The claims use this, and it shares no code with `longest_idle`.
 spec fn Culprit.idle_spell(self, timeline: Timeline, line: Int, from: Int, to: Int) -> Int? {
   :transaction(id) = @cause else return none
   session = timeline.log.transactions[id].session
   times = timeline.log.sessions[session].line_times
   start = try times.get(line)
-  end = if line + 1 < times.size { times[line + 1] } else { timeline.log.last }
+  next = if line + 1 < times.size { times[line + 1] } else { timeline.log.last }
   lane = try timeline.lanes.get(session)
   charge = try timeline.charges.get(@cause)
+  end = if timeline.log.losses.has((id, line)) { last_charged(charge, start, next) } else { next }
   is_idle = end - start >= 1_000_000 and lane.is_waiting.level(start) == 0
   is_to_blame = any at in from..to { start <= at < end and charge.level(at) > 0 }
   if is_idle and is_to_blame { end - start } else { none }
@@ -90,8 +100,8 @@ spec fn Culprit.line_times(self, timeline: Timeline) -> [Instant] {
 
 pub data Silence { since: Instant, length: Int }
 
-// The whole of its longest idle spell during which it kept someone waiting in `from..to`. Of two
-// that are as long, it's the first. An unknown blocker has none.
+// Its longest idle spell during which it kept someone waiting in `from..to`, including any part
+// that's outside. Of two that are as long, it's the first. An unknown blocker has none.
 pub fn Culprit.longest_idle(self, timeline: Timeline, from: Instant, to: Instant) -> Silence? {
   spec lines = @line_times(timeline)
   claim every line in 0..lines.size {
@@ -119,7 +129,10 @@ pub fn Culprit.longest_idle(self, timeline: Timeline, from: Instant, to: Instant
       }
     }
 
-    end = times.get(position + 1) else timeline.log.last
+    var end: Int = times.get(position + 1) else timeline.log.last
+
+    // A session that loses a lock has probably been killed, and isn't idle for the rest of the log.
+    if timeline.log.losses.has((id, position)) { end = @charge(timeline).last_end(start, end) }
     if end - start >= history.idle_after
         and timeline.lanes[session].is_waiting.level_at(start) == 0
         and @charge(timeline).area(max(start, from), min(end, to)) > 0 {

@@ -52,6 +52,23 @@ test "of several idle spells, it's the longest that kept someone waiting in view
   expect ranked(lines, 29, 32) == ["ta caused 3, peak 1, idle 3"]
 }
 
+test "what's left of a silence in which a lock was lost has to last a second" {
+  (granted, idle) = each(("1", ", idle 1"), ("0.999999", ""))
+  lines: [Str] = ["0 a grant r X", "0 b request r X", "{granted} b grant r X", "9 b commit"]
+  expect ranked(lines, 0, 9)[0].ends_with("peak 1{idle}")
+}
+
+test "a lost lock shortens only the silence whose lines the grant is between" {
+  start: List<Str> = ["0 a grant r X", "0 a grant q X", "1 c request q X", "3 c abort"]
+  later: List<Str> = ["6 c request q X", "7 c abort", "30 c commit"]
+  (shown, own) = ("5 b grant r X", "5 a grant p X")
+  expect ranked(start + [shown], 0, 5) == ["ta caused 2, peak 1, idle 3"]
+  expect ranked(start + [shown, own] + later, 0, 5) == ["ta caused 2, peak 1, idle 3"]
+  expect ranked(start + [shown, own] + later, 5, 30) == ["ta caused 1, peak 1, idle 25"]
+  expect ranked(start + [own, shown] + later, 0, 5) == ["ta caused 2, peak 1, idle 5"]
+  expect ranked(start + [own, shown] + later, 5, 30) == ["ta caused 1, peak 1, idle 2"]
+}
+
 test "the longest idle spells are those of the model" (seed: u64, a: u8, b: u8) {
   tick = each(model.idle_ticks)
   world = model.each_world(seed, tick)

@@ -221,7 +221,7 @@ test "a killed session is blamed only until another is granted its lock" {
   expect later.contains("d wants X on r, c holds X") and not later.contains("more")
   page = screen_of(log, "g50\rkkk\r")
   expect page.contains("Session a at 50.000s") and page.contains("It has no locks or requests.")
-  expect ranking_lines(later) == ["50.0s 1 c · 3 idle 1m00s", "10.0s 1 a · 1 idle 1m31s"]
+  expect ranking_lines(later) == ["50.0s 1 c · 3 idle 1m00s", "10.0s 1 a · 1 idle 20.0s"]
   expect later.contains("!: 1 warning")
   expect pages.warnings(log).lines
     == ["line 4: the release of session a's X on r, granted on line 2, is missing"]
@@ -250,7 +250,7 @@ test "a grant ends each lost lock that it conflicts with, and no other" {
   ]
   text = screen_of(log, "g35\r")
   expect text.contains("c wants S on q, a holds X")
-  expect ranking_lines(text) == ["20.0s 1 a · 1 idle 40.0s", "10.0s 1 e · 5 idle 39.0s"]
+  expect ranking_lines(text) == ["20.0s 1 a · 1 idle 40.0s", "10.0s 1 e · 5 idle 19.0s"]
 }
 
 test "a killed session is idle only until it last ceased to be charged" {
@@ -263,6 +263,11 @@ test "a killed session is idle only until it last ceased to be charged" {
     """)
   expect ranking_lines(screen_of(log, "")) == [row]
   expect ranking_lines(screen_of(log, "{home}+++"))[0].ends_with(row.last_bytes(10))
+}
+
+test "the chain counts all of a killed session's silence" {
+  log = samples.from_rows("0,a,1,grant,r,X 0,a,1,grant,q,X 20,b,2,grant,r,X 91,c,3,request,q,S")
+  expect screen_of(log, "").contains("a has been idle in transaction for 1m31s")
 }
 
 test "a session that loses no lock is idle for all of its silence" {
