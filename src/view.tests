@@ -175,6 +175,27 @@ test "d and D go round the deadlocks" {
   expect screen(pileup, "dD") == screen(pileup, "")
 }
 
+// The rows that have the selection's mark and say DEADLOCK, from that word on.
+fn marked_deadlocks(text: Str) -> List<Text> {
+  text.lines()
+    .filter(line => line.starts_with(palette.selection_mark) and line.contains("DEADLOCK"))
+    .map(line => copy line.trim_prefix(palette.selection_mark).trim())
+}
+
+test "d and D select and show the deadlock that they go to, when two overlap" {
+  var state = App(samples.from_rows("""
+    0,a,1,grant,r,X 0,b,2,grant,q,X 0,c,3,grant,t,X 0,d,4,grant,u,X 1,a,1,request,q,X
+    1,b,2,request,r,X 2,e,5,request,r,S 2,f,6,request,r,S 2,g,7,request,r,S 2,h,8,request,r,S
+    3,c,3,request,u,X 3,d,4,request,t,X 9,a,1,abort,,
+    """))
+  second = render(edit state, "{each("", "f")}{home}dd", (80, 24))
+  expect second.starts_with(" 3.000s") and marked_deadlocks(second) == ["DEADLOCK of c, d"]
+  expect render(edit state, "\r", (80, 24)).contains("Session c at 3.000s")
+  first = render(edit state, "\rD", (80, 24))
+  expect first.starts_with(" 1.000s") and marked_deadlocks(first) == ["DEADLOCK of a, b"]
+  expect render(edit state, "D", (80, 24)) == second
+}
+
 test "a deadlock that took no time is in the lanes and in the chain" {
   text = screen(samples.brief_deadlock, "d")
   expect text.contains("DEADLOCK of a, b, broken in this same instant")
