@@ -1,6 +1,6 @@
 // A Session runs the view with no terminal.
 import ./history { History }
-import ./model { World }
+import ./model { Line, World }
 import ./samples { history_of, pileup }
 
 const home = "\x1b[H"
@@ -194,6 +194,40 @@ test "d and D select and show the deadlock that they go to, when two overlap" {
   first = render(edit state, "\rD", (80, 24))
   expect first.starts_with(" 1.000s") and marked_deadlocks(first) == ["DEADLOCK of a, b"]
   expect render(edit state, "D", (80, 24)) == second
+}
+
+// Six random logs are merged, each with its own sessions and resources, so deadlocks overlap.
+test "d and D show and select the first deadlock that the model says is new" (seed: u64) {
+  conflicts = World(seed).conflicts
+  var lines = List<Line>(), formed = List<(Int, Text)>()
+  for group in 1..=6 {
+    world = World { ..World(seed +% u64(group)), conflicts }
+    formed += world.new_deadlocks().map(((at, names)) => (at, names.replace("s", "s{group}")))
+    lines += world.lines.map(line => Line {
+      ..line,
+      session: 10 * group + line.session,
+      resource: 10 * group + line.resource,
+    })
+  }
+
+  var state = App(samples.from_world(World { lines, conflicts }))
+  _ = render(edit state, each("", "f"), (80, 24))
+  key = each("d", "D")
+  var stops = Set<Int>()
+  for _ in Set.of(formed.map(found => found.0)) {
+    text = render(edit state, key, (80, 24))
+    stops.add(state.cursor())
+    first_new = state.scene.entries.value.find_where(entry => {
+      state.scene.rows.value[entry.members[0]].role is :deadlock(members, _)
+          | :broken_deadlock(members)
+        and formed.has((state.cursor(), samples.session_names(state.log(), members.sorted())))
+    })
+
+    expect first_new is not none and state.selected_place(:chain) == first_new
+    expect marked_deadlocks(text).size == 1
+  }
+
+  expect stops == Set.of(formed.map(found => found.0))
 }
 
 test "a deadlock that took no time is in the lanes and in the chain" {
