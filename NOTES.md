@@ -18,6 +18,7 @@ There is none.
 12. **Pressing `f` twice leaves the screen as it was.**
 13. **A log that's newest first gives the same answers as its lines oldest first,** and says that it was read backwards.
 14. **No instant in view has more sessions stuck behind a ranked transaction or unknown blocker than its `stuck`.**
+15. **When `d` or `D` goes to a deadlock, the selected row is on the screen, and is a deadlock that formed or grew at that instant.**
 
 ## Other rules
 - The log and the conflict table are CSV, as README.md describes, so a real server's log has to be converted first.
@@ -43,6 +44,7 @@ There is none.
 - An upgrade that's seen to jump the queue is ahead of the earlier requests that still wait at its grant, and behind those that are granted first. If one gives up before then, neither blames the other's request.
 - A head is a session with nothing in its way, a member of a deadlock, or an unknown blocker. If a waiter is stuck behind several heads, each is charged in full.
 - A deadlock has every session that's on a circle with the others. One that takes in another session counts as a new deadlock. One that forms and is broken at the same time is still shown at that instant.
+- Several deadlocks that form in one instant are one stop for `d` and `D`, which selects the first of them in the chain.
 - A waiter has one row in the chain, under the blocker that's nearest to the head, and "+N more" counts its other blockers.
 - A column of a lane shows what the session did for most of the time that it had locks there, but any deadlock shows.
 - A lane's name is cut off at 20 columns. The chain and the session's page don't have that limit.

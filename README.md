@@ -83,7 +83,7 @@ NOTES.md has the exact rules.
 | `g` | Goes to a time, such as `14:02:30`, `+30s` or `-2m` |
 | `Home` `End` | Goes to the start or end of the log |
 | `w` | Goes to the worst pileup in view |
-| `d` `D` | Goes to the next or previous deadlock |
+| `d` `D` | Goes to the next or previous deadlock, and selects its row |
 | `+` `-` `0` | Zooms in, out, or to the whole log |
 | `f` | Folds or unfolds the chain's rows that say the same thing |
 | `Tab`, `↑` `↓` or `k` `j`, `PgUp` `PgDn` | Chooses a pane, and a row in it |

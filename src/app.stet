@@ -114,7 +114,7 @@ fn App.visit_deadlock(edit self, position: Int) {
   count = @timeline().deadlocks.size
   if count == 0 { return }
   @jump(@timeline().deadlocks[position.floor_mod(count)].at)
-  @select(:chain, 0)
+  @select(:chain, @scene.new_deadlock_row() else panic("a deadlock is shown as it forms"))
 }
 
 fn App.move_focus(edit self, distance: Int) {

@@ -71,6 +71,15 @@ pub fn Scene.look(edit self, view: Viewport) {
   @view = view
 }
 
+// The first row for a deadlock that formed or grew in the cursor's instant.
+pub fn Scene.new_deadlock_row(self) -> Size? {
+  formed = @timeline.deadlocks_in(@view.cursor, @view.cursor + 1)
+  groups = Set.of(formed.map(deadlock => copy deadlock.members))
+  @rows.value.find_where(row => {
+    row.role is :deadlock(members, _) | :broken_deadlock(members) and groups.has(members.sorted())
+  })
+}
+
 pub fn Scene.toggle_folding(edit self) {
   claim @is_folded != old @is_folded
   claim @view == old @view and identical(@timeline, old @timeline)
