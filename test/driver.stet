@@ -5,17 +5,29 @@ import net
 import tasks
 import extra/tui
 
+const shared_and_exclusive = ",S,X\nS,-,X\nX,X,X\n"
+const postgres_kinds: [u8] = embed "../examples/postgres-conflicts.csv"
+
 // Plays the program's output on `screen`, which is a terminal emulator, until that shows `text`.
-fn wait_for(terminal: net.Conn, edit screen: tui.Pane, text: Str) {
+fn wait_for(terminal: net.Conn, edit screen: tui.Pane, text: Str, patience: Duration) {
   while not screen.frame(0).text().contains(text) {
-    output = tasks.limit_waits(60s, () => terminal.next()) catch _ { none }
+    output = tasks.limit_waits(patience, () => terminal.next()) catch _ { none }
     _ = screen.push(output else panic("it didn't show {text}, but {screen.frame(0).text()}"))
   }
 }
 
 // Opens a log with these rows. Each step is the keys to type, and the text that has to appear.
 pub fn play(rows: Str, steps: [(Str, Str)], is_late: Bool = false) {
-  io.save("kinds.csv", ",S,X\nS,-,X\nX,X,X\n")
+  run(shared_and_exclusive, rows, steps, is_late, 60s)
+}
+
+// The same with PostgreSQL's kinds, for a log that has to open within ten seconds.
+pub fn play_promptly(rows: Str, steps: [(Str, Str)], is_late: Bool = false) {
+  run(postgres_kinds, rows, steps, is_late, 10s)
+}
+
+fn run(kinds: [u8], rows: Str, steps: [(Str, Str)], is_late: Bool, patience: Duration) {
+  io.save("kinds.csv", kinds)
   io.save("log.csv", "time,session,transaction,event,resource,kind\n{rows}")
   program = Env.get("PROGRAM") else panic("PROGRAM isn't set")
   options = exec.Start {
@@ -34,7 +46,7 @@ pub fn play(rows: Str, steps: [(Str, Str)], is_late: Bool = false) {
   var screen = tui.Pane.new(80, 24, 0)
   for (keys, text) in steps {
     terminal.add(keys.bytes)
-    wait_for(terminal, edit screen, text)
+    wait_for(terminal, edit screen, text, patience)
   }
 
   terminal.add("q".bytes)
