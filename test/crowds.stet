@@ -35,9 +35,33 @@ fn readers_folded_into_one_row() {
   ])
 }
 
+// 5,000 requests in 200 seconds, of which none is granted.
+fn queue_of(kind: fn(Int) -> Str) -> Text {
+  rows_for(5000, n => "{time(n / 25, n % 25 * 40_000)},s{n},1,request,orders,{kind(n)}\n")
+    + "240,a,1,commit,,\n"
+}
+
+// Nothing in the log is in the way of the first half, so each of those is a head.
+fn log_that_begins_in_a_freeze() {
+  rows = queue_of(n => if n == 2500 { "AccessExclusive" } else { "AccessShare" })
+  driver.play_promptly(rows, [
+    ("", " 5000 waiting"),
+    ("", " 1-2 of 2500 "),
+    ("", "62h30m   2500  s0 · 1"),
+  ])
+}
+
+fn two_kinds_by_turns() {
+  rows = "0,a,1,grant,orders,Share\n0,b,1,request,orders,AccessExclusive\n"
+    + queue_of(n => if n % 2 == 0 { "AccessShare" } else { "RowExclusive" })
+  driver.play_promptly(rows, [("", "194h32m   5001  a · 1  idle 4m00s")])
+}
+
 fn main() {
   deadlock_across_a_queue()
   timeouts_on_many_rows()
   readers_behind_an_unseen_writer()
   readers_folded_into_one_row()
+  log_that_begins_in_a_freeze()
+  two_kinds_by_turns()
 }
