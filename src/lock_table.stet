@@ -4,83 +4,80 @@
 // never list the waits, as a Snapshot does. They strike each lock off once they have reached it.
 import ./blame { blocks }
 import ./clock { Instant }
+import ./conflicts { Kind }
 import ./history { History, Lock, LockId, ResourceId, SessionId, Step }
 
-type Resource { held: Set<LockId> = Set(), queued: List<LockId> = [] }
+// A resource's locks of one kind. A log with no releases can have very many, so a request has to
+// pass over those of a compatible kind, and its own session's, without looking at each.
+type Group { kind: Kind, held: Map<SessionId, Set<LockId>> = Map(), queued: List<LockId> = [] }
+
+// If it never has a queue, its locks can't be in a wait, and aren't kept.
+type Resource { groups: List<Group> = [], is_ever_queued: Bool = false }
 
 fn Resource.update(edit self, id: LockId, lock: Lock, step: Step) {
-  if lock.is_queued(step - 1) { remove(edit @queued, id) }
-  if lock.is_held(step - 1) { @held.swap_remove(id) }
-  if lock.is_queued(step) { @queued.push(id) }
-  if lock.is_held(step) { @held.add(id) }
-}
+  if not @is_ever_queued { return }
+  position = @groups.find_where(group => group.kind == lock.kind) else @groups.size
+  if position == @groups.size { @groups.push(Group { kind: lock.kind }) }
+  edit group = @groups[position]
+  if lock.is_queued(step - 1) {
+    group.queued.remove(group.queued.find(id) else panic("a request is listed while it's queued"))
+  }
 
-fn remove(edit locks: List<LockId>, id: LockId) {
-  locks.remove(locks.find(id) else panic("a lock is listed from its request to its end"))
-}
+  if lock.is_held(step - 1) {
+    group.held[lock.session].swap_remove(id)
+    if group.held[lock.session].is_empty() { _ = group.held.swap_remove(lock.session) }
+  }
 
-fn Resource.is_blocked(self, log: History, waiter: Lock, step: Step) -> Bool {
-  waiter.is_queued(step)
-    and (@held.any(id => blocks(log.kinds, log.locks[id], waiter, step))
-      or @queued.any(id => blocks(log.kinds, log.locks[id], waiter, step)))
+  if lock.is_queued(step) { group.queued.push(id) }
+  if lock.is_held(step) { group.held.get_or_insert(lock.session, Set()).add(id) }
 }
 
 fn Resource.blockers_of(self, log: History, waiter: Lock, step: Step) -> List<LockId> {
-  if not @is_blocked(log, waiter, step) { return [] }  // the usual case, which needs no copy
-  (@held.keys() + @queued).filter(id => blocks(log.kinds, log.locks[id], waiter, step))
+  var found = List<LockId>()
+  if not waiter.is_queued(step) { return found }
+  for group in @groups {
+    if not log.kinds.has(waiter.kind, group.kind) { continue }
+    for holder, locks in group.held {
+      if holder != waiter.session { found += locks.keys() }
+    }
+
+    for id in group.queued {
+      if blocks(log.kinds, log.locks[id], waiter, step) { found.push(id) }
+    }
+  }
+
+  found
 }
 
 fn Resource.blocked_by(self, log: History, lock: Lock, step: Step) -> List<LockId> {
-  @queued.filter(id => blocks(log.kinds, lock, log.locks[id], step))
-}
-
-// Whether each lock ever blocks another or is blocked. Most don't, and can be left out of the
-// table.
-pub fn find_contested(log: History) -> SideTable<LockId, Bool> {
-  var is_contested = SideTable<LockId, Bool>.filled(log.locks, false)
-  var resources = SideTable<ResourceId, Resource>.filled(log.resources, Resource {})
-  for position, change in log.changes {
-    step = position + 1
-    lock = log.locks[change.lock]
-    edit resource = resources[lock.resource]
-    resource.update(change.lock, lock, step)
-    rivals = resource.blocked_by(log, lock, step) + resource.blockers_of(log, lock, step)
-    for rival in rivals { is_contested[rival] = true }
-    if not rivals.is_empty() { is_contested[change.lock] = true }
+  var found = List<LockId>()
+  for group in @groups {
+    if not log.kinds.has(group.kind, lock.kind) { continue }
+    for id in group.queued {
+      if blocks(log.kinds, lock, log.locks[id], step) { found.push(id) }
+    }
   }
 
-  is_contested
+  found
 }
 
 // A request was waiting with nothing in its way at each instant of `from..to`.
 pub data Stall { request: LockId, from: Instant, to: Int }
 
-// They're in order of their starts. Each request keeps a count of its blockers, since to search for
-// one after every change would take too long with many holders.
+// They're in order of their starts.
 pub fn find_stalls(log: History) -> List<Stall> {
-  var resources = SideTable<ResourceId, Resource>.filled(log.resources, Resource {})
-  var blocker_counts = SideTable<LockId, Int>.filled(log.locks, 0)
+  var locks = LockTable(log)
   var stalls = List<Stall>(), open_stalls = Map<LockId, Size>(), touched = List<LockId>()
   for position, change in log.changes {
     step = position + 1
-    lock = log.locks[change.lock]
-    edit resource = resources[lock.resource]
-    resource.update(change.lock, lock, step)
     touched.push(change.lock)
-    if lock.is_queued(step) {
-      blocker_counts[change.lock] = resource.blockers_of(log, lock, step).size
-    }
-
-    for id in resource.queued {
-      is_blocking = blocks(log.kinds, lock, log.locks[id], step)
-      if is_blocking == blocks(log.kinds, lock, log.locks[id], step - 1) { continue }
-      blocker_counts[id] += if is_blocking { 1 } else { -1 }
-      if blocker_counts[id] <= 1 { touched.push(id) }
+    for id in locks.advance(log) {
+      if locks.counts[id].blockers <= 1 { touched.push(id) }
     }
 
     if log.changes.get(step)?.at == some(change.at) { continue }
     while touched.pop() is some(id) {
-      if not log.locks[id].is_queued(step) or blocker_counts[id] > 0 {
+      if not log.locks[id].is_queued(step) or locks.counts[id].blockers > 0 {
         if open_stalls.swap_remove(id) is some(ended) { stalls[ended].to = change.at }
       } else if not open_stalls.has(id) {
         open_stalls[id] = stalls.size
@@ -92,56 +89,96 @@ pub fn find_stalls(log: History) -> List<Stall> {
   stalls
 }
 
+// How many locks are in one lock's way, and how many requests it's in the way of.
+data Counts { blockers: Size = 0, waiters: Size = 0 }
+
+fn Counts.is_in_wait(self) -> Bool { @blockers > 0 or @waiters > 0 }
+
 pub type LockTable {
-  step: Step = 0,
+  pub readonly step: Step = 0,
   resources: SideTable<ResourceId, Resource>,
-  // Only the locks on resources that have a queue, since a session may hold very many others.
-  by_session: SideTable<SessionId, List<LockId>>,
-  queued_counts: SideTable<SessionId, Size>,
+  counts: SideTable<LockId, Counts>,
+  // Only the locks that are in a wait, since a session may hold very many others.
+  by_session: SideTable<SessionId, Set<LockId>>,
+  // How many locks are in the way of each session's requests.
+  blocker_counts: SideTable<SessionId, Size>,
 }
 
 pub fn LockTable.new(log: History) -> LockTable {
+  var resources = SideTable<ResourceId, Resource>.filled(log.resources, Resource {})
+  for lock in log.locks {
+    if lock.is_queued(lock.requested) { resources[lock.resource].is_ever_queued = true }
+  }
+
   LockTable {
-    resources: SideTable<ResourceId, Resource>.filled(log.resources, Resource {}),
-    by_session: SideTable<SessionId, List<LockId>>.filled(log.sessions, []),
-    queued_counts: SideTable<SessionId, Size>.filled(log.sessions, 0),
+    resources,
+    counts: SideTable<LockId, Counts>.filled(log.locks, Counts {}),
+    by_session: SideTable<SessionId, Set<LockId>>.filled(log.sessions, Set()),
+    blocker_counts: SideTable<SessionId, Size>.filled(log.sessions, 0),
   }
 }
 
-// Applies the change that leads to this step. Give it all of a lock's changes, or none of them.
-pub fn LockTable.advance(edit self, log: History, step: Step) {
-  id = log.changes[step - 1].lock
+// Applies the next change, unless its lock is in a wait before that or after. Most aren't.
+pub fn LockTable.advance_if_uncontested(edit self, log: History) -> Bool {
+  id = log.changes[@step].lock
   lock = log.locks[id]
-  @step = step
-  if lock.is_queued(step - 1) { @queued_counts[lock.session] -= 1 }
-  if lock.is_queued(step) { @queued_counts[lock.session] += 1 }
   edit resource = @resources[lock.resource]
-  had_queue = not resource.queued.is_empty()
-  resource.update(id, lock, step)
-  has_queue = not resource.queued.is_empty()
-  if has_queue and lock.requested == step { @by_session[lock.session].push(id) }
-  if had_queue and lock.ended == some(step) { remove(edit @by_session[lock.session], id) }
-  if has_queue == had_queue { return }
-  for held in resource.held {
-    edit listed = @by_session[log.locks[held].session]
-    if has_queue { listed.push(held) } else { remove(edit listed, held) }
+  if @counts[id].is_in_wait()
+      or not resource.blocked_by(log, lock, @step + 1).is_empty()
+      or not resource.blockers_of(log, lock, @step + 1).is_empty() {
+    return false
   }
+
+  @step += 1
+  resource.update(id, lock, @step)
+  true
 }
 
-// Those of the session's locks that can be in a wait now.
-pub fn LockTable.locks_of(self, session: SessionId) -> [LockId] { @by_session[session] }
+// Applies the next change. Returns the requests that its lock was in the way of, or now is.
+pub fn LockTable.advance(edit self, log: History) -> List<LockId> {
+  id = log.changes[@step].lock
+  lock = log.locks[id]
+  was_in_wait = @counts[id].is_in_wait()
+  @step += 1
+  @resources[lock.resource].update(id, lock, @step)
 
-pub fn LockTable.is_waiting(self, session: SessionId) -> Bool { @queued_counts[session] > 0 }
-
-pub fn LockTable.is_blocked(self, log: History, session: SessionId) -> Bool {
-  @by_session[session].any(
-    id => @resources[log.locks[id].resource].is_blocked(log, log.locks[id], @step)
-  )
+  // The new waits are counted first, so that a lock that stays in one stays listed.
+  waiters = @count_waits(log, id, @step, 1)
+  if was_in_wait { waiters + @count_waits(log, id, @step - 1, -1) } else { waiters }
 }
 
-pub fn LockTable.directly_behind(self, log: History, lock: Lock) -> List<SessionId> {
-  @resources[lock.resource].blocked_by(log, lock, @step).map(id => log.locks[id].session)
+// Adds or takes away the waits that a lock is in at this step, and returns its waiters.
+fn LockTable.count_waits(
+  edit self,
+  log: History,
+  id: LockId,
+  step: Step,
+  change: Int,
+) -> List<LockId> {
+  lock = log.locks[id]
+  blockers = @resources[lock.resource].blockers_of(log, lock, step)
+  waiters = @resources[lock.resource].blocked_by(log, lock, step)
+  for blocker in blockers { @add_counts(log, blocker, 0, change) }
+  for waiter in waiters { @add_counts(log, waiter, change, 0) }
+  @add_counts(log, id, change * blockers.size, change * waiters.size)
+  waiters
 }
+
+fn LockTable.add_counts(edit self, log: History, id: LockId, blockers: Int, waiters: Int) {
+  session = log.locks[id].session
+  edit counts = @counts[id]
+  was_in_wait = counts.is_in_wait()
+  counts.blockers += blockers
+  counts.waiters += waiters
+  @blocker_counts[session] += blockers
+  if counts.is_in_wait() == was_in_wait { return }
+  if was_in_wait { @by_session[session].swap_remove(id) } else { @by_session[session].add(id) }
+}
+
+// Those of the session's locks that are in a wait now.
+pub fn LockTable.locks_of(self, session: SessionId) -> List<LockId> { @by_session[session].keys() }
+
+pub fn LockTable.is_blocked(self, session: SessionId) -> Bool { @blocker_counts[session] > 0 }
 
 pub type Direction = ahead | behind
 
@@ -155,50 +192,77 @@ pub fn LockTable.search(
   direction: Direction,
   left_out: Set<SessionId> = Set(),
 ) -> Set<SessionId> {
-  var found = Set<SessionId>(), unreached = Map<ResourceId, List<LockId>>(), pending = copy start
+  var found = Set<SessionId>(), pending = copy start
+  var unreached = Map<(ResourceId, Kind), List<LockId>>()
   while pending.pop() is some(id) {
     lock = log.locks[id]
-    if direction is :ahead and not lock.is_queued(@step) { continue }
-    edit candidates = unreached.get_or_insert_by(lock.resource, () => {
-      var all = @candidates(log, lock.resource, direction)
-      if not left_out.is_empty() {
-        all.retain(other => not left_out.has(log.locks[other].session))
+    if (if direction is :ahead { @counts[id].blockers } else { @counts[id].waiters }) == 0 {
+      continue
+    }
+
+    for group in @resources[lock.resource].groups {
+      is_conflict = match direction {
+        :ahead => log.kinds.has(lock.kind, group.kind)
+        :behind => log.kinds.has(group.kind, lock.kind)
       }
 
-      all
-    })
+      if not is_conflict { continue }
+      edit candidates = unreached.get_or_insert_by((lock.resource, group.kind), () => {
+        var all = @candidates(log, group, direction)
+        if not left_out.is_empty() {
+          all.retain(other => not left_out.has(log.locks[other].session))
+        }
 
-    skipped = candidates.partition_point(other => match direction {
-      :ahead => id < other and @is_in_line(log, other)
-      :behind => other < id and @is_in_line(log, id)
-    })
+        all
+      })
 
-    var eligible = candidates.split_off(skipped)
-    eligible.retain(candidate => {
-      other = log.locks[candidate]
-      is_reached = match direction {
-        :ahead => blocks(log.kinds, other, lock, @step)
-        :behind => blocks(log.kinds, lock, other, @step)
-      }
-
-      if is_reached and not found.has(other.session) {
-        found.add(other.session)
-        pending.extend(@by_session[other.session])
-      }
-
-      not is_reached
-    })
-
-    candidates.append(eligible)
+      if candidates.is_empty() { continue }
+      @strike_off(log, id, direction, edit candidates, session => {
+        if found.add(session) {
+          for own in @by_session[session] { pending.push(own) }
+        }
+      })
+    }
   }
 
   found
 }
 
+// Removes the candidates that are directly ahead of the lock, or behind it, and passes on their
+// sessions.
+fn LockTable.strike_off(
+  self,
+  log: History,
+  id: LockId,
+  direction: Direction,
+  edit candidates: List<LockId>,
+  reach: fn(SessionId),
+) {
+  lock = log.locks[id]
+  skipped = candidates.partition_point(other => match direction {
+    :ahead => id < other and @is_in_line(log, other)
+    :behind => other < id and @is_in_line(log, id)
+  })
+
+  var eligible = candidates.split_off(skipped)
+  eligible.retain(candidate => {
+    other = log.locks[candidate]
+    is_reached = match direction {
+      :ahead => blocks(log.kinds, other, lock, @step)
+      :behind => blocks(log.kinds, lock, other, @step)
+    }
+
+    if is_reached { reach(other.session) }
+    not is_reached
+  })
+
+  candidates.append(eligible)
+}
+
 // How many sessions these are, with all that wait for them, directly or not.
 pub fn LockTable.count_from(self, log: History, sessions: Set<SessionId>) -> Size {
   var locks = List<LockId>()
-  for session in sessions { locks.extend(@by_session[session]) }
+  for session in sessions { locks += @locks_of(session) }
   sessions.size + @search(log, locks, :behind, left_out: sessions).size
 }
 
@@ -207,11 +271,13 @@ fn LockTable.is_in_line(self, log: History, id: LockId) -> Bool {
   log.locks[id].is_queued(@step) and not log.locks[id].jumps_queue
 }
 
-// What a search may reach on a resource. Those that it can skip by their place in line come first.
-fn LockTable.candidates(self, log: History, id: ResourceId, direction: Direction) -> List<LockId> {
-  resource = @resources[id]
-  if direction is :behind { return resource.queued }
-  var locks = resource.queued.filter(request => @is_in_line(log, request))
+// What a search may reach in a group. Those that it can skip by their place in line come first. One
+// lock stands for all that a session holds.
+fn LockTable.candidates(self, log: History, group: Group, direction: Direction) -> List<LockId> {
+  if direction is :behind { return group.queued }
+  var locks = group.queued.filter(request => @is_in_line(log, request))
   locks.reverse()
-  locks + resource.queued.filter(request => not @is_in_line(log, request)) + resource.held.keys()
+  locks
+    + group.queued.filter(request => not @is_in_line(log, request))
+    + group.held.map((_, held) => held.key_at(0))
 }

@@ -5,14 +5,13 @@ fn sorted_names(log: History, sessions: Set<SessionId>) -> List<Text> {
   sessions.map(session => log.sessions[session].name).sorted()
 }
 
-test "a table of the contested locks finds the same waits as the model" (seed: u64) {
+test "the table finds the same waits as the model" (seed: u64) {
   world = model.each_world(seed)
   log = samples.from_world(world)
-  is_contested = find_contested(log)
   var locks = LockTable(log)
   for at in 0..=world.end() {
-    for position in log.step_at(at - 1)..log.step_at(at) {
-      if is_contested[log.changes[position].lock] { locks.advance(log, position + 1) }
+    while locks.step < log.step_at(at) {
+      if not locks.advance_if_uncontested(log) { _ = locks.advance(log) }
     }
 
     pairs = world.waiting_pairs(world.tickets_at(at))
@@ -21,15 +20,21 @@ test "a table of the contested locks finds the same waits as the model" (seed: u
       behind = pairs.keys().filter(pair => "s{pair.1}" == session.name).map(pair => "s{pair.0}")
       expect sorted_names(log, locks.search(log, locks.locks_of(id), :ahead)) == ahead.sorted()
       expect sorted_names(log, locks.search(log, locks.locks_of(id), :behind)) == behind.sorted()
-      expect locks.is_blocked(log, id) == not ahead.is_empty()
+      expect locks.is_blocked(id) == not ahead.is_empty()
     }
   }
 }
 
-test "a lock that's never in a wait isn't contested" {
-  log = samples.history_of(["0 a grant r S", "1 b grant r S", "2 b commit", "3 c request r X"])
-  is_contested = find_contested(log)
-  for id: LockId, lock in log.locks {
-    expect is_contested[id] == (log.sessions[lock.session].name != "b")
+test "a lock that's in no wait isn't contested, or listed" {
+  log = samples.history_of([
+    "0 a grant r S", "0 a grant q S", "1 b grant r S", "2 b commit", "3 c request r X", "4 c abort",
+  ])
+  var locks = LockTable(log), steps = List<(Bool, Int)>()
+  for _ in log.changes {
+    is_contested = not locks.advance_if_uncontested(log)
+    if is_contested { _ = locks.advance(log) }
+    steps.push((is_contested, locks.locks_of(log.locks[0].session).size))
   }
+
+  expect steps == [(false, 0), (false, 0), (false, 0), (false, 0), (true, 1), (true, 0)]
 }

@@ -110,11 +110,10 @@ type Replay {
 fn Timeline.trace_blame(edit self) {
   proved require @deadlocks.is_empty()
 
-  is_contested = lock_table.find_contested(@log)
   var replay = Replay { locks: LockTable(@log), unknown_waits: UnknownWaits(@log) }
   for step in 1..=@log.changes.size {
     change = @log.changes[step - 1]
-    if is_contested[change.lock] {
+    if not replay.locks.advance_if_uncontested(@log) {
       @apply(edit replay, @log.locks[change.lock], step, change.at)
     }
 
@@ -135,7 +134,7 @@ fn Timeline.apply(edit self, edit replay: Replay, lock: Lock, step: Step, at: In
   claim every deadlock in @deadlocks { deadlock.step <= step }
 
   circle_before = replay.mark_stale(@log, lock)
-  replay.locks.advance(@log, step)
+  for waiter in replay.locks.advance(@log) { replay.stale.add(@log.locks[waiter].session) }
   circle = replay.mark_stale(@log, lock)
   if not circle.all(member => circle_before.has(member)) {
     @deadlocks.push(Deadlock { at, step, members: circle.keys().sorted() })
@@ -147,8 +146,7 @@ fn Timeline.apply(edit self, edit replay: Replay, lock: Lock, step: Step, at: In
 // Returns the members of the deadlock that the lock's owner is in, if there is one.
 fn Replay.mark_stale(edit self, log: History, lock: Lock) -> Set<SessionId> {
   @stale.add(lock.session)
-  @stale.extend(@locks.directly_behind(log, lock))
-  if not @locks.is_waiting(lock.session) { return Set() }
+  if not @locks.is_blocked(lock.session) { return Set() }
   own_locks = @locks.locks_of(lock.session)
   ahead = @locks.search(log, own_locks, :ahead)
   @stale.add_all(ahead)
@@ -196,7 +194,7 @@ fn Timeline.charge(edit self, cause: Cause, at: Instant, stuck_count: Size) {
 fn Replay.charges_of(edit self, log: History, session: SessionId) -> List<(TransactionId, Size)> {
   behind_deadlock = @deadlock_pileup(log, session)
   if behind_deadlock is none
-      and (@unknown_waits.is_waiting(session) or @locks.is_blocked(log, session)) {
+      and (@unknown_waits.is_waiting(session) or @locks.is_blocked(session)) {
     return []
   }
 
@@ -235,7 +233,7 @@ fn Replay.deadlock_pileup(edit self, log: History, session: SessionId) -> Size? 
 
 // How many other sessions are stuck behind these locks of the session's.
 fn Replay.pileup_size(edit self, log: History, session: SessionId, locks: [LockId]) -> Size {
-  if @locks.is_waiting(session) {
+  if @locks.is_blocked(session) or locks.any(id => not log.locks[id].is_held(@locks.step)) {
     return @locks.search(log, locks, :behind).count(stuck => stuck != session)
   }
 
