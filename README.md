@@ -120,9 +120,9 @@ Both files are UTF-8. A line that can't be read is reported by its number, and t
 
 If the log never ends a lock, as when a session is killed, it ends when another session is granted a lock that would have had to wait for it. That's a warning too, and the ranking's `idle` for that silence stops when the transaction last ceased to be charged in it.
 
-A log of a million lines takes about a second and 300 MB to open, or about ten seconds if a hundred sessions queue for one lock throughout. A million missing releases take three seconds and 650 MB. A pileup costs about the square of its size: 5,000 sessions in one queue take four seconds to open, and half a second for each move. It's much slower if hundreds of heads share a long queue and each also has a waiter of its own: 500 of them ahead of 2,000 take half a minute.
+A log of a million lines takes about a second and 300 MB to open, or about ten seconds if a hundred sessions queue for one lock throughout. A million lines with no releases take one to three seconds, and up to 750 MB. A pileup costs about the square of its size: 5,000 sessions in one queue take up to four seconds to open, or six if they want eight kinds at random, and half a second for each move. Each transaction at its head counts toward that size, so it's slow if hundreds of thousands of locks that were never released are in the way of a queue that keeps changing. It's also much slower if hundreds of heads share a long queue and each also has a waiter of its own: 500 of them ahead of 2,000 take half a minute.
 
-With `--late`, an ordinary million lines still take about a second, which is up to two thirds longer. A million earlier locks take three or four seconds and 850 MB.
+With `--late`, an ordinary million lines still take about a second, which is up to two thirds longer. A million earlier locks take three or four seconds and 800 MB.
 
 ## Limits
 - In a log that's newest first, lines with the same time are taken to be reversed too. A log whose time rises anywhere is only sorted, with no warning, so if it's mostly newest first, its lines with the same time stay backwards.
@@ -190,4 +190,4 @@ On random logs, a slow, separate model is compared with the locks, the warnings,
 
 On random crowds, the folded chain is compared with a slow model that folds the text of the unfolded one.
 
-Bad lines are tried at random places in a log, and have to be refused by their numbers. The keys are tested on rendered screens, which includes reaching one instant forward, backward and by a jump. Scripts run the built program on a terminal, with a million lines, with and without `--late`, a million missing releases and with pileups of thousands. Indexes and arithmetic are checked at run time.
+Bad lines are tried at random places in a log, and have to be refused by their numbers. The keys are tested on rendered screens, which includes reaching one instant forward, backward and by a jump. Scripts run the built program on a terminal, with a million lines, with and without `--late`, a million missing releases and with pileups of thousands. Logs of many shapes with no releases, and large queues of mixed kinds, have to open within ten seconds. Indexes and arithmetic are checked at run time.

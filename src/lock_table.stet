@@ -12,7 +12,11 @@ import ./history { History, Lock, LockId, ResourceId, SessionId, Step }
 type Group { kind: Kind, held: Map<SessionId, Set<LockId>> = Map(), queued: List<LockId> = [] }
 
 // If it never has a queue, its locks can't be in a wait, and aren't kept.
-type Resource { groups: List<Group> = [], is_ever_queued: Bool = false }
+type Resource {
+  groups: List<Group> = [],
+  is_ever_queued: Bool = false,
+  jumper_count: Size = 0,  // of the requests that are queued
+}
 
 fn Resource.update(edit self, id: LockId, lock: Lock, step: Step) {
   if not @is_ever_queued { return }
@@ -21,6 +25,7 @@ fn Resource.update(edit self, id: LockId, lock: Lock, step: Step) {
   edit group = @groups[position]
   if lock.is_queued(step - 1) {
     group.queued.remove(group.queued.find(id) else panic("a request is listed while it's queued"))
+    if lock.jumps_queue { @jumper_count -= 1 }
   }
 
   if lock.is_held(step - 1) {
@@ -28,7 +33,11 @@ fn Resource.update(edit self, id: LockId, lock: Lock, step: Step) {
     if group.held[lock.session].is_empty() { _ = group.held.swap_remove(lock.session) }
   }
 
-  if lock.is_queued(step) { group.queued.push(id) }
+  if lock.is_queued(step) {
+    group.queued.push(id)
+    if lock.jumps_queue { @jumper_count += 1 }
+  }
+
   if lock.is_held(step) { group.held.get_or_insert(lock.session, Set()).add(id) }
 }
 
@@ -95,7 +104,7 @@ data Counts { blockers: Size = 0, waiters: Size = 0 }
 fn Counts.is_in_wait(self) -> Bool { @blockers > 0 or @waiters > 0 }
 
 pub type LockTable {
-  pub readonly step: Step = 0,
+  step: Step = 0,
   resources: SideTable<ResourceId, Resource>,
   counts: SideTable<LockId, Counts>,
   // Only the locks that are in a wait, since a session may hold very many others.
@@ -180,6 +189,23 @@ pub fn LockTable.locks_of(self, session: SessionId) -> List<LockId> { @by_sessio
 
 pub fn LockTable.is_blocked(self, session: SessionId) -> Bool { @blocker_counts[session] > 0 }
 
+// A held lock is in the way of all the requests that conflict with it, and a queued one of those
+// from some place in the line. So if two sessions have nothing in their way, their locks of one
+// kind with as many waiters have the same ones. Where a request jumps the queue, `granted` matters
+// too.
+pub data Reach { resource: ResourceId, kind: Kind, waiter_count: Size, granted: Step? }
+
+pub fn LockTable.reach_of(self, log: History, id: LockId) -> Reach {
+  lock = log.locks[id]
+  goes_by_grant = @resources[lock.resource].jumper_count > 0 and lock.is_queued(@step)
+  Reach {
+    resource: lock.resource,
+    kind: lock.kind,
+    waiter_count: @counts[id].waiters,
+    granted: if goes_by_grant { lock.granted } else { none },
+  }
+}
+
 pub type Direction = ahead | behind
 
 // The sessions that these locks wait for (ahead) or that wait for them (behind), directly or not.
@@ -193,30 +219,27 @@ pub fn LockTable.search(
   left_out: Set<SessionId> = Set(),
 ) -> Set<SessionId> {
   var found = Set<SessionId>(), pending = copy start
-  var unreached = Map<(ResourceId, Kind), List<LockId>>()
+
+  // Each group's candidates are listed when the search first needs them.
+  var unreached = Map<ResourceId, List<List<LockId>?>>()
   while pending.pop() is some(id) {
     lock = log.locks[id]
-    if (if direction is :ahead { @counts[id].blockers } else { @counts[id].waiters }) == 0 {
-      continue
-    }
-
-    for group in @resources[lock.resource].groups {
+    next_count = if direction is :ahead { @counts[id].blockers } else { @counts[id].waiters }
+    if next_count == 0 { continue }
+    groups = @resources[lock.resource].groups
+    edit by_group = unreached.get_or_insert_by(lock.resource, () => List.filled(groups.size, none))
+    for position, group in groups {
       is_conflict = match direction {
         :ahead => log.kinds.has(lock.kind, group.kind)
         :behind => log.kinds.has(group.kind, lock.kind)
       }
 
       if not is_conflict { continue }
-      edit candidates = unreached.get_or_insert_by((lock.resource, group.kind), () => {
-        var all = @candidates(log, group, direction)
-        if not left_out.is_empty() {
-          all.retain(other => not left_out.has(log.locks[other].session))
-        }
+      if by_group[position] is none {
+        by_group[position] = @candidates(log, group, direction, left_out)
+      }
 
-        all
-      })
-
-      if candidates.is_empty() { continue }
+      edit candidates = by_group[position] else panic("they have just been listed")
       @strike_off(log, id, direction, edit candidates, session => {
         if found.add(session) {
           for own in @by_session[session] { pending.push(own) }
@@ -238,15 +261,12 @@ fn LockTable.strike_off(
   edit candidates: List<LockId>,
   reach: fn(SessionId),
 ) {
-  lock = log.locks[id]
-  skipped = candidates.partition_point(other => match direction {
-    :ahead => id < other and @is_in_line(log, other)
-    :behind => other < id and @is_in_line(log, id)
-  })
-
-  var eligible = candidates.split_off(skipped)
+  var first = candidates.size
+  while first > 0 and not @is_out_of_reach(log, id, direction, candidates[first - 1]) { first -= 1 }
+  if first == candidates.size { return }
+  var eligible = candidates.split_off(first)
   eligible.retain(candidate => {
-    other = log.locks[candidate]
+    (lock, other) = (log.locks[id], log.locks[candidate])
     is_reached = match direction {
       :ahead => blocks(log.kinds, other, lock, @step)
       :behind => blocks(log.kinds, lock, other, @step)
@@ -257,6 +277,20 @@ fn LockTable.strike_off(
   })
 
   candidates.append(eligible)
+}
+
+// Whether their places in the line are enough to show that the other isn't ahead, or behind.
+fn LockTable.is_out_of_reach(
+  self,
+  log: History,
+  id: LockId,
+  direction: Direction,
+  other: LockId,
+) -> Bool {
+  match direction {
+    :ahead => id < other and @is_in_line(log, other)
+    :behind => other < id and @is_in_line(log, id)
+  }
 }
 
 // How many sessions these are, with all that wait for them, directly or not.
@@ -273,11 +307,20 @@ fn LockTable.is_in_line(self, log: History, id: LockId) -> Bool {
 
 // What a search may reach in a group. Those that it can skip by their place in line come first. One
 // lock stands for all that a session holds.
-fn LockTable.candidates(self, log: History, group: Group, direction: Direction) -> List<LockId> {
-  if direction is :behind { return group.queued }
-  var locks = group.queued.filter(request => @is_in_line(log, request))
-  locks.reverse()
+fn LockTable.candidates(
+  self,
+  log: History,
+  group: Group,
+  direction: Direction,
+  left_out: Set<SessionId>,
+) -> List<LockId> {
+  var locks = match direction {
+    :behind => group.queued
+    :ahead => group.queued.filter(request => @is_in_line(log, request)).reversed()
+      + group.queued.filter(request => not @is_in_line(log, request))
+      + group.held.map((_, held) => held.key_at(0))
+  }
+
+  if not left_out.is_empty() { locks.retain(id => not left_out.has(log.locks[id].session)) }
   locks
-    + group.queued.filter(request => not @is_in_line(log, request))
-    + group.held.map((_, held) => held.key_at(0))
 }

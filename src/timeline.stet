@@ -5,10 +5,9 @@
 // is charged for each other session that waits for it, directly or behind another waiter. An
 // unknown blocker is always a head, and is charged in the same way.
 import ./clock { Instant }
-import ./conflicts { Kind }
 import ./gauge { Gauge }
 import ./history { History, Lock, LockId, ResourceId, SessionId, Step, TransactionId }
-import ./lock_table { LockTable }
+import ./lock_table { LockTable, Reach }
 import ./unknown_waits { UnknownWaits }
 
 // Each gauge is 1 while that's true of the session.
@@ -99,8 +98,9 @@ type Replay {
   stale: Set<SessionId> = Set(),
   // This has every deadlocked session, and stale ones whose deadlock has just been broken.
   maybe_deadlocked: Set<SessionId> = Set(),
-  // Readers that hold the same locks have the same pileup, which is counted once in each instant.
-  pileup_sizes: Map<List<(ResourceId, Kind)>, Size> = Map(),
+  // Heads whose locks have the same waiters have the same pileup, which is counted once in each
+  // instant.
+  pileup_sizes: Map<List<Reach>, Size> = Map(),
   // So do the members of a deadlock.
   deadlock_pileups: Map<SessionId, Size> = Map(),
   // The transactions that were charged when each session was last counted.
@@ -233,10 +233,10 @@ fn Replay.deadlock_pileup(edit self, log: History, session: SessionId) -> Size? 
 
 // How many other sessions are stuck behind these locks of the session's.
 fn Replay.pileup_size(edit self, log: History, session: SessionId, locks: [LockId]) -> Size {
-  if @locks.is_blocked(session) or locks.any(id => not log.locks[id].is_held(@locks.step)) {
+  if @locks.is_blocked(session) {
     return @locks.search(log, locks, :behind).count(stuck => stuck != session)
   }
 
-  held = locks.map(id => (log.locks[id].resource, log.locks[id].kind))
-  @pileup_sizes.get_or_insert_by(held, () => @locks.search(log, locks, :behind).size)
+  reaches = locks.map(id => @locks.reach_of(log, id))
+  @pileup_sizes.get_or_insert_by(reaches, () => @locks.search(log, locks, :behind).size)
 }

@@ -67,3 +67,15 @@ test "a head that waits for an unknown blocker passes its pileup on, as that gro
 
   expect levels == [("a 1", [1, 1, 0, 0, 0, 1, 0]), ("unknown r", [0, 0, 2, 3, 2, 0, 0])]
 }
+
+// Only X waits, and only for S. j's upgrade passes a, but not b, and k is stuck behind j.
+test "waiting heads with as many waiters have different pileups where an upgrade jumps the queue" {
+  rows = """
+    0,j,1,grant,r,N 0,j,1,grant,q,S 0,k,1,request,q,X 1,a,1,request,r,S 1,x,1,request,r,X
+    1,b,1,request,r,S 1,j,1,request,r,X 2,b,1,grant,r,S 2,b,1,commit,, 2,j,1,grant,r,X
+    """
+  log = samples.from_csv(rows.replace(" ", "\n"), ",S,X,N\nS,-,-,-\nX,X,-,-\nN,-,-,-")
+  levels = Timeline(log).charges
+    .map((cause, charge) => (samples.cause_name(log, cause), Int(charge.level_at(clock.second))))
+  expect levels.sorted() == [("a 1", 1), ("b 1", 2), ("j 1", 0)]
+}
