@@ -134,6 +134,7 @@ With `--late`, an ordinary million lines still take about a second, which is up 
 These hold for the locks and the conflict table as they were read, whenever the program doesn't panic. Except where this says otherwise, these jobs are only tested: reading the files, sorting their lines into locks, transactions and sessions, which key does what, and putting the answers into words and onto the screen.
 
 **Time**
+- The lines are put in order of time. If the log is newest first, that order is exactly the reverse of the file's, and no other log is taken to be newest first. What its warning says, which line that's under, and that all else is as for the lines oldest first, are only tested.
 - An instant takes in every change to a lock up to its own microsecond, and none after it. A lock is wanted from the time of its request, and held from the time of its grant, until the time of its end.
 - The chain's rows depend only on the log, the cursor's instant and whether folding is on, however the cursor got there. Likewise, the ranking depends only on the log and the range in view.
 - The cursor stays in view, and zooming in or out by a step doesn't move it. A step in halves the range, and a step out doubles it or shows the whole log. Each column of a lane covers some time, all of it in view.
@@ -187,6 +188,8 @@ Working out the charges, and when each session was waiting for `idle`, is only t
 
 ## What's only tested
 On random logs, a slow, separate model is compared with the locks, the warnings, the deadlocks, the charges, each sentence of the chain and its place in the tree, each session's page, the drawn lanes, and the count of waiters and the ranking as they're drawn after scrolling and zooming. That's done without `--late`, and with it on logs whose start is cut off, which takes in the spells and their suspects. The model shares this program's reading of the rules, so blame is also compared with the real queues of a simulated database, whose sessions may run two transactions at once. When it kills sessions without logging that, each lock's end is compared with the real one. When its log begins late, so are the earlier locks, the blame and the suspects. No real server's log has been tried.
+
+Random logs are also written newest first, and have to give the same locks, sessions and spells. On random logs whose deadlocks overlap, the row that `d` and `D` select has to be on the screen, and be the first that the model says is new.
 
 On random crowds, the folded chain is compared with a slow model that folds the text of the unfolded one.
 

@@ -1,4 +1,5 @@
 # Reviews
+The four bugs below are fixed. A log that's newest first is now read backwards, and the owner has settled the other questions as the program has them.
 
 ## 2027-01-08, after folding (669b282)
 Two bugs, neither of them in folding.
