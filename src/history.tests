@@ -115,7 +115,7 @@ fn with_timestamps(world: World) -> History {
 
 // All that's shown comes from the history.
 test "a log that's newest first has the same history, but for its warnings" (seed: u64) {
-  world = model.each_world(seed, model.idle_ticks[Int(seed % 2)])
+  world = model.each_world(seed, model.idle_tick(seed))
   if world.lines[0].at == world.end() { return }  // Its time never falls.
   backwards = World { ..world, is_written_backwards: true }
   (forward, backward) = (with_timestamps(world), with_timestamps(backwards))

@@ -467,6 +467,9 @@ pub fn World.charges(self, at: Int) -> Map<Text, Int> {
 // With these, a silence can last exactly a second, or a microsecond less.
 pub const idle_ticks: [Int] = [333_333, 500_000]
 
+// One of those, for a test that's too slow to try both on each log.
+pub fn idle_tick(seed: u64) -> Int { idle_ticks[Int(seed % 2)] }
+
 // When the session's latest line was. Until its first, it's the log's first instant.
 pub fn World.last_heard(self, session: Int, at: Int) -> Int {
   @lines.last_where(line => line.session == session and line.at <= at)?.at else @lines[0].at

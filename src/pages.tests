@@ -49,7 +49,7 @@ fn model_page(world: World, session: Int, at: Int) -> List<Text> {
 }
 
 test "every session's page at every instant is the model's" (seed: u64) {
-  world = model.each_world(seed, each(1, model.idle_ticks[Int(seed % 2)]))
+  world = model.each_world(seed, each(1, model.idle_tick(seed)))
   log = samples.from_world(world)
   for session in Set.of(world.lines.map(line => line.session)) {
     for at in 0..=world.end() {
@@ -61,7 +61,7 @@ test "every session's page at every instant is the model's" (seed: u64) {
 test "an unknown blocker's page has the requests that wait directly for it in the model" (
   seed: u64,
 ) {
-  world = World(seed, model.idle_ticks[Int(seed % 2)]).late()
+  world = World(seed, model.idle_tick(seed)).late()
   log = samples.from_world(world)
   for at in 0..=world.end() {
     requests = world.unknown_waits(world.tickets_at(at), at)

@@ -84,7 +84,7 @@ test "the longest idle spells are those of the model" (seed: u64, a: u8, b: u8) 
 // A session that's killed here is silent until it comes back under a new transaction.
 test "when a database kills sessions, the idle spells are those of the model" (seed: u64) {
   real = database.run(seed, Policy.all[Int(seed % 3)], has_kills: true)
-  world = World { ..real.world, tick: model.idle_ticks[Int(seed % 2)] }
+  world = World { ..real.world, tick: model.idle_tick(seed) }
   traced = Timeline(samples.from_world(world))
   for culprit in rank(traced, 0, traced.log.last) {
     expect culprit.longest_idle(traced, 0, traced.log.last)?.length

@@ -36,7 +36,7 @@ test "a wait behind an earlier lock is no spell" {
 }
 
 test "the spells and their requests at every instant are those of the model" (seed: u64) {
-  world = model.each_world(seed, model.idle_ticks[Int(seed % 2)])
+  world = model.each_world(seed, model.idle_tick(seed))
   log = samples.from_world(world)
   for at in 0..=world.end() {
     time = at * world.tick
@@ -91,9 +91,13 @@ test "a suspect had asked a database for that resource before its log began" (se
   }
 }
 
+// In this run, an upgrade jumps a queue and is never granted, so the log has nothing in the way of
+// a request that it passed. Few runs do that, and in the others the next test has nothing to check.
+const seed_with_unseen_jump: u64 = 98784247842
+
 // The program numbers its locks as the database numbers its requests.
 test "a whole log has an unknown blocker only where a jump in a queue left no trace" (seed: u64) {
-  real = database.run(each(seed, 98784247842), each(database.Policy.all))
+  real = database.run(each(seed, seed_with_unseen_jump), each(database.Policy.all))
   log = samples.from_world(real.late_log(0, has_releases: false) else return)
   for stall in log.spells.stalls {
     truth = real.waits.filter(

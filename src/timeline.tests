@@ -19,7 +19,7 @@ test "a grant can break one circle by ending a lost lock, and close another" {
 }
 
 test "the lanes and charges at every instant are those of the model" (seed: u64) {
-  world = model.each_world(seed, model.idle_ticks[Int(seed % 2)])
+  world = model.each_world(seed, model.idle_tick(seed))
   log = samples.from_world(world)
   timeline = Timeline(log)
   for at in 0..=world.end() {

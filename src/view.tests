@@ -96,7 +96,7 @@ test "after any scrolling and zooming, the header and the ranking are the model'
   seed: u64,
   choices: [u8; 5],
 ) {
-  world = model.each_world(seed, model.idle_ticks[Int(seed % 2)])
+  world = model.each_world(seed, model.idle_tick(seed))
   var state = App(samples.from_world(world))
   text = render(edit state, keys_from("hlHL,.dw+++-", choices), (80, 90))
   view = state.scene.view

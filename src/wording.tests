@@ -184,7 +184,7 @@ fn check_head(log: History, truth: Truth, tree: [Sentence]) {
 }
 
 test "each sentence of the chain is true in the model, and no head is left out" (seed: u64) {
-  world = model.each_world(seed, model.idle_ticks[Int(seed % 2)])
+  world = model.each_world(seed, model.idle_tick(seed))
   log = samples.from_world(world)
   var scene = Scene(Timeline(log))
   for at in world.lines[0].at..=world.end() {
