@@ -1,13 +1,13 @@
 import ./clock
 import ./database { Policy }
 import ./model { World }
-import ./samples { history_of, lock_name }
+import ./samples { from_rows, lock_name }
 
 fn session_of(log: History, lock: LockId) -> Text { log.sessions[log.locks[lock].session].name }
 
 // Each waiter at that second, and whom it blames.
-fn blamed(lines: [Str], seconds: Int) -> Text {
-  log = history_of(lines)
+fn blamed(rows: Str, seconds: Int) -> Text {
+  log = from_rows(rows)
   waits = waits_at(log, log.step_at(seconds * clock.second))
   waits
     .map(
@@ -23,17 +23,17 @@ test "a reader blames the writer that's queued ahead, and not the other readers"
 }
 
 test "requests with the same time queue in the file's order" {
-  expect blamed(["1 a grant r X", "1 c request r X", "1 b request r X"], 1) == "c:a b:ac"
+  expect blamed("1,a,ta,grant,r,X 1,c,tc,request,r,X 1,b,tb,request,r,X", 1) == "c:a b:ac"
 }
 
 test "a wait that the log doesn't explain blames nobody" {
-  expect blamed(["1 a grant r S", "1 b grant q X", "2 c request r S"], 2) == "c:"
+  expect blamed("1,a,ta,grant,r,S 1,b,tb,grant,q,X 2,c,tc,request,r,S", 2) == "c:"
 }
 
 test "an upgrade is behind an earlier request unless the log shows it going first" {
-  start: List<Str> = ["1 a grant r S", "2 b request r X", "3 a request r X"]
-  expect blamed(start + ["4 a grant r X"], 3) == "b:aa a:"  // for its lock and its request
-  expect blamed(start + ["4 b rollback", "4 a grant r X"], 3) == "b:a a:b"
+  start = "1,a,ta,grant,r,S 2,b,tb,request,r,X 3,a,ta,request,r,X"
+  expect blamed("{start} 4,a,ta,grant,r,X", 3) == "b:aa a:"  // for its lock and its request
+  expect blamed("{start} 4,b,tb,rollback,, 4,a,ta,grant,r,X", 3) == "b:a a:b"
 }
 
 test "the waits at every instant are those of the model" (seed: u64) {

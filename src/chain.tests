@@ -1,8 +1,8 @@
 import ./model { World }
-import ./samples { history_of }
+import ./samples { from_rows }
 
-fn drawn(lines: [Str], seconds: Int) -> List<Text> {
-  log = history_of(lines)
+fn drawn(rows: Str, seconds: Int) -> List<Text> {
+  log = from_rows(rows)
   at = seconds * clock.second
   samples.drawn(log, unfold(log, Snapshot(log, log.step_at(at)), at), at)
 }
@@ -18,12 +18,10 @@ test "the chain leads from the idle holder to those stuck behind a waiter" {
 }
 
 test "a holder is idle once it has logged nothing for a whole second" {
-  waiter = "0 b request r X"
-  expect drawn(
-    ["0 a grant r X", waiter, each("0.000001 a grant q X", "0.999999 a grant r X")],
-    1,
-  )[0] == "        a is active, with 1 stuck behind it"
-  expect drawn(["0 a grant r X", waiter, "1.000001 a grant q X"], 1)[0]
+  start = "0,a,ta,grant,r,X 0,b,tb,request,r,X"
+  expect drawn("{start} {each("0.000001,a,ta,grant,q,X", "0.999999,a,ta,grant,r,X")}", 1)[0]
+    == "        a is active, with 1 stuck behind it"
+  expect drawn("{start} 1.000001,a,ta,grant,q,X", 1)[0]
     == "        a has been idle in transaction for 1.0s, with 1 stuck behind it"
 }
 
@@ -37,10 +35,10 @@ test "a deadlock lists its members, and those behind them" {
 }
 
 test "a deadlock's circle comes before those who only queued inside it" {
-  lines: [Str] = [
-    "0 y grant r X", "0 z grant q X", "0 a request r X", "0 z request r X", "0 y request q X",
-  ]
-  expect drawn(lines, 0) == [
+  rows = """
+    0,y,ty,grant,r,X 0,z,tz,grant,q,X 0,a,ta,request,r,X 0,z,tz,request,r,X 0,y,ty,request,q,X
+    """
+  expect drawn(rows, 0) == [
     "        DEADLOCK of y, z, a",
     "     0s ├ y wants X on q, z holds X",
     "     0s ├ z wants X on r, y holds X (+1 more)",
@@ -49,8 +47,8 @@ test "a deadlock's circle comes before those who only queued inside it" {
 }
 
 test "of two holders the idler comes first, and an unexplained wait comes last" {
-  lines: [Str] = ["0 b grant r S", "1 a grant r S", "2 c request r X", "3 d request q S"]
-  expect drawn(lines, 4) == [
+  rows = "0,b,tb,grant,r,S 1,a,ta,grant,r,S 2,c,tc,request,r,X 3,d,td,request,q,S"
+  expect drawn(rows, 4) == [
     "        b has been idle in transaction for 4.0s, with 1 stuck behind it",
     "   2.0s └ c wants X on r, b holds S (+1 more)",
     "        a has been idle in transaction for 3.0s, with 1 stuck behind it",
@@ -60,26 +58,27 @@ test "of two holders the idler comes first, and an unexplained wait comes last" 
 }
 
 test "+N more counts each other session in the way once, over all of a waiter's requests" {
-  lines: [Str] = [
-    "0 a grant r S", "0 b grant r S", "0 b grant q S", "0 c grant r S", "0 d grant q S",
-    "0 e request r X", "0 e request q X",
-  ]
-  expect drawn(lines, 0)[1] == "     0s └ e wants X on r, a holds S (+3 more)"
+  rows = """
+    0,a,ta,grant,r,S 0,b,tb,grant,r,S 0,b,tb,grant,q,S 0,c,tc,grant,r,S 0,d,td,grant,q,S
+    0,e,te,request,r,X 0,e,te,request,q,X
+    """
+  expect drawn(rows, 0)[1] == "     0s └ e wants X on r, a holds S (+3 more)"
 }
 
 test "the largest pileup comes first, even if its head isn't the idlest" {
-  lines: [Str] = [
-    "0 a grant r X", "0 b request r X", "5 c grant q X", "5 d request q S", "5 e request q S",
-  ]
-  expect drawn(lines, 5)[0] == "        c is active, with 2 stuck behind it"
+  rows = """
+    0,a,ta,grant,r,X 0,b,tb,request,r,X 5,c,tc,grant,q,X 5,d,td,request,q,S 5,e,te,request,q,S
+    """
+  expect drawn(rows, 5)[0] == "        c is active, with 2 stuck behind it"
 }
 
 test "readers that an upgrade overtook are still in the idle holder's pileup" {
-  lines: [Str] = [
-    "0 idler grant r S", "0 a grant r S", "1 b request r X", "2 c request r S", "3 a request r X",
-    "4 b abort", "20 idler commit", "20 a grant r X", "21 a commit", "21 c grant r S",
-  ]
-  expect drawn(lines, 10) == [
+  rows = """
+    0,idler,tidler,grant,r,S 0,a,ta,grant,r,S 1,b,tb,request,r,X 2,c,tc,request,r,S
+    3,a,ta,request,r,X 4,b,tb,abort,, 20,idler,tidler,commit,, 20,a,ta,grant,r,X 21,a,ta,commit,,
+    21,c,tc,grant,r,S
+    """
+  expect drawn(rows, 10) == [
     "        idler has been idle in transaction for 10.0s, with 2 stuck behind it",
     "   7.0s └ a wants X on r, idler holds S",
     "   8.0s   └ c wants S on r, queued behind a",
@@ -87,11 +86,12 @@ test "readers that an upgrade overtook are still in the idle holder's pileup" {
 }
 
 test "an upgrade that overtook the front of a queue isn't deadlocked with the back of it" {
-  lines: [Str] = [
-    "0 idler grant r S", "0 a grant r S", "1 b request r X", "2 c request r X", "3 a request r X",
-    "15 c abort", "20 idler commit", "20 a grant r X", "21 a commit", "21 b grant r X",
-  ]
-  expect drawn(lines, 10) == [
+  rows = """
+    0,idler,tidler,grant,r,S 0,a,ta,grant,r,S 1,b,tb,request,r,X 2,c,tc,request,r,X
+    3,a,ta,request,r,X 15,c,tc,abort,, 20,idler,tidler,commit,, 20,a,ta,grant,r,X 21,a,ta,commit,,
+    21,b,tb,grant,r,X
+    """
+  expect drawn(rows, 10) == [
     "        idler has been idle in transaction for 10.0s, with 3 stuck behind it",
     "   9.0s ├ b wants X on r, idler holds S (+1 more)",
     "   8.0s ├ c wants X on r, idler holds S (+2 more)",
@@ -100,12 +100,8 @@ test "an upgrade that overtook the front of a queue isn't deadlocked with the ba
 }
 
 test "a long chain is drawn to its end, without running off the screen" {
-  var lines = List<Text>()
-  for n in 0..300 {
-    lines.extend(["0 {n} grant r{n} X", "1 {n + 1} request r{n} X"])
-  }
-
-  rows = drawn(lines.map(line => line[..]), 1)
+  links = List.filled_by(300, n => "0,{n},t{n},grant,r{n},X 1,{n + 1},t{n + 1},request,r{n},X")
+  rows = drawn(links.join(" "), 1)
   expect rows.size == 301 and rows.all(row => row.char_count() < 80)
 }
 

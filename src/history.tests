@@ -1,6 +1,6 @@
 import ./database { Policy }
 import ./model { World }
-import ./samples { history_of }
+import ./samples { from_rows }
 
 // Who holds and who wants a lock at that second.
 fn state(log: History, seconds: Int) -> Text {
@@ -14,7 +14,7 @@ fn state(log: History, seconds: Int) -> Text {
 }
 
 test "a lock is queued from its request, and held from its grant until its release" {
-  log = history_of(samples.pileup)
+  log = from_rows(samples.pileup)
   expect state(log, 9) == "a holds"
   expect state(log, 10) == "a holds, b wants"
   expect state(log, 60) == "b holds, c wants, d wants"
@@ -23,27 +23,27 @@ test "a lock is queued from its request, and held from its grant until its relea
 }
 
 test "an instant takes in the lines up to its own microsecond, wherever they are in the file" {
-  log = history_of(["0.000007 a commit", "0.000005 a grant r X", "0.000005 b request r X"])
+  log = from_rows("0.000007,a,ta,commit,, 0.000005,a,ta,grant,r,X 0.000005,b,tb,request,r,X")
   expect [4, 5, 6, 7, 1 << 58].map(at => log.step_at(at)) == [0, 2, 2, 3, 3]
 }
 
 test "a lock that's taken in a leap second is ended by the commit just after it" {
-  log = history_of(["2016-12-31T23:59:60.8Z a grant r X", "2017-01-01T00:00:00.2Z a commit"])
+  log = from_rows("2016-12-31T23:59:60.8Z,a,ta,grant,r,X 2017-01-01T00:00:00.2Z,a,ta,commit,,")
   expect not log.locks[0].is_held(log.step_at(log.last))
 }
 
 test "a request can be given up" {
-  log = history_of(["1 a request r X", each("2 a cancel r X", "2 a release r X", "2 a rollback")])
+  log = from_rows("1,a,ta,request,r,X 2,a,ta,{each("cancel,r,X", "release,r,X", "rollback,,")}")
   expect state(log, 2) == "" and log.warnings.is_empty()
 }
 
 test "one release frees a lock that was taken twice" {
-  log = history_of(["1 a grant r X", "2 a request r X", "3 a grant r X", "4 a release r X"])
+  log = from_rows("1,a,ta,grant,r,X 2,a,ta,request,r,X 3,a,ta,grant,r,X 4,a,ta,release,r,X")
   expect state(log, 2) == "a holds" and state(log, 4) == ""
 }
 
 test "a line that matches no lock gets a warning, and changes nothing" {
-  log = history_of(["1 a release r X", "2 a grant r S", "3 a cancel r S"])
+  log = from_rows("1,a,ta,release,r,X 2,a,ta,grant,r,S 3,a,ta,cancel,r,S")
   expect state(log, 3) == "a holds"
   expect log.warnings.map(warning => "{warning}") == [
     "line 2: session a releases X on r, but transaction ta doesn't hold it",
@@ -52,47 +52,47 @@ test "a line that matches no lock gets a warning, and changes nothing" {
 }
 
 test "a lock can't be released under another transaction's name" {
-  log = samples.from_rows("1,a,1,grant,r,S 2,a,9,release,r,S")
+  log = from_rows("1,a,1,grant,r,S 2,a,9,release,r,S")
   expect state(log, 2) == "a holds" and log.warnings.map(warning => warning.line) == [3]
 }
 
 test "releases may follow the commit" {
-  expect history_of(["1 a grant r X", "2 a commit", "2 a release r X"]).warnings.is_empty()
+  expect from_rows("1,a,ta,grant,r,X 2,a,ta,commit,, 2,a,ta,release,r,X").warnings.is_empty()
 }
 
 test "a commit only excuses the locks that it ended, until they're taken again" {
-  log = history_of([
-    "1 a grant r X", "2 a commit", "2 a release q X", "3 a grant r X", "4 a release r X",
-    "5 a release r X",
-  ])
+  log = from_rows("""
+    1,a,ta,grant,r,X 2,a,ta,commit,, 2,a,ta,release,q,X 3,a,ta,grant,r,X 4,a,ta,release,r,X
+    5,a,ta,release,r,X
+    """)
   expect log.warnings.map(warning => warning.line) == [4, 7]
 }
 
 test "a release may trail its commit even after the name has been used again" {
-  log = history_of(["1 a grant r X", "2 a commit", "3 a grant q X", "4 a release r X"])
+  log = from_rows("1,a,ta,grant,r,X 2,a,ta,commit,, 3,a,ta,grant,q,X 4,a,ta,release,r,X")
   expect state(log, 4) == "a holds" and log.warnings.is_empty()
 }
 
 test "only a request or a grant begins another transaction of the same name" {
-  log = history_of([
-    "1 a commit", "2 a request r X", "3 a rollback", "4 a cancel r X", "5 a commit",
-    "6 a release q X", "7 a abort", "8 a grant r X",
-  ])
+  log = from_rows("""
+    1,a,ta,commit,, 2,a,ta,request,r,X 3,a,ta,rollback,, 4,a,ta,cancel,r,X 5,a,ta,commit,,
+    6,a,ta,release,q,X 7,a,ta,abort,, 8,a,ta,grant,r,X
+    """)
   expect log.transactions.map(transaction => transaction.name) == ["ta", "ta #2", "ta #3"]
   expect log.warnings.map(warning => "{warning}")
     == ["line 7: session a releases X on q, but transaction ta #2 doesn't hold it"]
 }
 
 test "a lost lock's transaction keeps its requests, and can ask for that lock anew" {
-  log = history_of(["1 a grant r X", "2 a request q X", "3 b grant r X", "4 a request r X"])
+  log = from_rows("1,a,ta,grant,r,X 2,a,ta,request,q,X 3,b,tb,grant,r,X 4,a,ta,request,r,X")
   expect state(log, 3) == "a wants, b holds" and state(log, 4) == "a wants, b holds, a wants"
   expect log.warnings.map(warning => warning.line) == [4]
 }
 
 test "a lock isn't lost if it's asked for again and then released" {
-  log = history_of([
-    "1 a grant r X", "2 b grant r X", "3 b commit", "4 a grant r X", "5 a release r X",
-  ])
+  log = from_rows("""
+    1,a,ta,grant,r,X 2,b,tb,grant,r,X 3,b,tb,commit,, 4,a,ta,grant,r,X 5,a,ta,release,r,X
+    """)
   expect state(log, 3) == "a holds" and log.warnings.is_empty()
 }
 
@@ -124,7 +124,7 @@ test "a log that's newest first has the same history, but for its warnings" (see
 }
 
 test "sessions are in numerical order, and know how long they've been silent" {
-  log = history_of(["1 10 grant r S", "2 9 grant r S", "5 9 grant r S"])
+  log = from_rows("1,10,t10,grant,r,S 2,9,t9,grant,r,S 5,9,t9,grant,r,S")
   expect log.sessions.map(session => session.name) == ["9", "10"]
   expect [1, 4, 5].map(n => log.sessions[0].silence(n * clock.second)) == [none, 2_000_000, 0]
 }

@@ -1,5 +1,5 @@
 import ./model { World }
-import ./samples { history_of }
+import ./samples { from_rows }
 
 fn drawn(state: App, size: (Int, Int) = (50, 7)) -> List<Text> {
   var frame = Frame(size)
@@ -8,7 +8,7 @@ fn drawn(state: App, size: (Int, Int) = (50, 7)) -> List<Text> {
 }
 
 test "each session has a lane" {
-  expect drawn(App(history_of(samples.pileup))) == [
+  expect drawn(App(from_rows(samples.pileup))) == [
     "         ╷0s    ╷15s   ╷30s    ╷45s   ╷60s    ╷75s",
     " waiting     ▃▃▃▃▃▆▆▆▆▆▼███████████████▆▆▆▆▆",
     "›a       ─────█████████│███████████████",
@@ -19,7 +19,7 @@ test "each session has a lane" {
 }
 
 test "a short name with many bytes doesn't cut the other names off" {
-  lines = drawn(App(history_of(["0 worker-10 commit", "0 worker-11 commit", "1 отчёт commit"])))
+  lines = drawn(App(from_rows("0,worker-10,t,commit,, 0,worker-11,t,commit,, 1,отчёт,t,commit,,")))
   expect lines[2].contains("worker-10") and lines[3].contains("worker-11")
 }
 
@@ -33,36 +33,37 @@ test "each name of up to twenty columns is drawn whole" (picks: [(u8, u8); 3]) {
 }
 
 test "a column shows what took most of its time" {
-  state = App(history_of([
-    "0 a grant r X", "0 b request r X", "1 a commit", "1 b grant r X", "9 b commit",
-  ]))
+  state = App(from_rows("""
+    0,a,ta,grant,r,X 0,b,tb,request,r,X 1,a,ta,commit,, 1,b,tb,grant,r,X 9,b,tb,commit,,
+    """))
   lane = state.timeline().lanes[SessionId.at(state.log().sessions, 1)]
   expect activity(lane, 0, 2 * second) == :waiting and activity(lane, 0, 3 * second) == :holding
 }
 
 test "a short wait that holds up another doesn't outweigh a longer time of holding" {
-  state = App(history_of([
-    "0 a request r X", "0 b request r X", "3 b abort", "3 a grant r X", "8 a commit",
-  ]))
+  state = App(from_rows("""
+    0,a,ta,request,r,X 0,b,tb,request,r,X 3,b,tb,abort,, 3,a,ta,grant,r,X 8,a,ta,commit,,
+    """))
   lane = state.timeline().lanes[SessionId.at(state.log().sessions, 0)]
   expect activity(lane, 0, 8 * second) == :holding
 }
 
 test "the axis of a long log has dates, apart from one that would be cut off" {
-  state =
-    App(history_of(["2027-01-01T09:00:00+05:30 a grant r X", "2027-01-04T09:00:00+05:30 a commit"]))
+  state = App(from_rows("""
+    2027-01-01T09:00:00+05:30,a,ta,grant,r,X 2027-01-04T09:00:00+05:30,a,ta,commit,,
+    """))
   expect drawn(state)[0] == "                 ╷2027-01-02  ╷2027-01-03"
 }
 
 test "the axis follows a zoomed view" {
-  var state = App(history_of(samples.pileup))
+  var state = App(from_rows(samples.pileup))
   state.scene.look(state.scene.view.jumped_to(42 * second).zoomed_in().zoomed_in())
   expect (state.scene.view.from, state.scene.view.to) == (32 * second, 52 * second)
   expect drawn(state)[0] == "              ╷35s      ╷40s      ╷45s      ╷50s"
 }
 
 test "a name has the color of the cursor's own instant" {
-  var state = App(history_of(samples.pileup))
+  var state = App(from_rows(samples.pileup))
   (at, expected) = each((9, Activity.absent), (59, Activity.waiting), (60, Activity.blocking))
   state.scene.look(state.scene.view.jumped_to(at * second))
   var frame = Frame((50, 7))

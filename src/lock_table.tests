@@ -27,9 +27,10 @@ test "the table finds the same waits as the model" (seed: u64) {
 }
 
 test "a lock that's in no wait isn't contested, or listed" {
-  log = samples.history_of([
-    "0 a grant r S", "0 a grant q S", "1 b grant r S", "2 b commit", "3 c request r X", "4 c abort",
-  ])
+  log = samples.from_rows("""
+    0,a,ta,grant,r,S 0,a,ta,grant,q,S 1,b,tb,grant,r,S 2,b,tb,commit,, 3,c,tc,request,r,X
+    4,c,tc,abort,,
+    """)
   var locks = LockTable(log), steps = List<(Bool, Int)>()
   for _ in log.changes {
     is_contested = not locks.advance_if_uncontested(log)

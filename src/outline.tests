@@ -1,5 +1,5 @@
 import ./clock
-import ./samples { from_rows, history_of }
+import ./samples { from_rows }
 import ./scene { Scene }
 import ./timeline { Timeline }
 
@@ -73,11 +73,11 @@ test "rows that are beneath no row don't fold" {
 }
 
 test "the waiters of a folded row's sessions stay beneath it, and fold by their own blockers" {
-  log = history_of([
-    "0 a grant r X", "0 b grant p X", "0 d grant q X", "0 b request r S", "0 c request r S",
-    "0 d request r S", "0 e request q S", "0 f request q S", "0 g request q S", "0 h request p X",
-    "0 g grant s X", "0 i request s S",
-  ])
+  log = from_rows("""
+    0,a,ta,grant,r,X 0,b,tb,grant,p,X 0,d,td,grant,q,X 0,b,tb,request,r,S 0,c,tc,request,r,S
+    0,d,td,request,r,S 0,e,te,request,q,S 0,f,tf,request,q,S 0,g,tg,request,q,S 0,h,th,request,p,X
+    0,g,tg,grant,s,X 0,i,ti,request,s,S
+    """)
   expect folded(log, 0) == [
     "        a is active, with 8 stuck behind it",
     "     0s └ b and 2 others want S on r, a holds X",
@@ -88,15 +88,16 @@ test "the waiters of a folded row's sessions stay beneath it, and fold by their 
 }
 
 test "a deadlock's members fold, and its circle is still named" {
-  lines: List<Str> = [
-    "0 a grant r X", "0 b grant q S", "0 c grant q S", "0 d grant q S", "0 d request r S",
-    "0 c request r S", "0 b request r S", "1 a request q X",
-  ]
+  rows = """
+    0,a,ta,grant,r,X 0,b,tb,grant,q,S 0,c,tc,grant,q,S 0,d,td,grant,q,S 0,d,td,request,r,S
+    0,c,tc,request,r,S 0,b,tb,request,r,S 1,a,ta,request,q,X
+    """
   circle: List<Text> = [
     "     0s ├ a wants X on q, b holds S (+2 more)",
     "   1.0s └ b and 2 others want S on r, a holds X",
   ]
-  (lasting, broken) = (folded(history_of(lines), 1), folded(history_of(lines + ["1 a abort"]), 1))
+  lasting = folded(from_rows(rows), 1)
+  broken = folded(from_rows("{rows} 1,a,ta,abort,,"), 1)
   expect lasting[0] == "        DEADLOCK of a, b, c, d" and lasting[1..] == circle
   expect broken[0] == "{lasting[0]}, broken in this same instant" and broken[1..3] == circle
 }

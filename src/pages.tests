@@ -1,6 +1,6 @@
 import ./clock { second }
 import ./model { Ticket, World }
-import ./samples { history_of, pileup }
+import ./samples { from_rows, pileup }
 
 fn page_of(log: History, name: Str, at: Instant) -> List<Text> {
   position = log.sessions.find_where(session => session.name == name) else panic("no such session")
@@ -8,7 +8,7 @@ fn page_of(log: History, name: Str, at: Instant) -> List<Text> {
 }
 
 test "a lock is wanted until its grant, held from then, and gone at its release" {
-  log = history_of(pileup)
+  log = from_rows(pileup)
   expect page_of(log, "b", 60 * second - 1) == [
     "has wanted X on orders for 49.9s, in transaction tb",
     "  a has held S on orders for 59.9s, in transaction ta",
@@ -18,7 +18,7 @@ test "a lock is wanted until its grant, held from then, and gone at its release"
 }
 
 test "a session's page leaves out those who wait for it" {
-  expect page_of(history_of(pileup), "a", 30 * second)
+  expect page_of(from_rows(pileup), "a", 30 * second)
     == ["has held S on orders for 30.0s, in transaction ta"]
 }
 

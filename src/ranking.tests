@@ -1,10 +1,10 @@
 import ./clock { second }
 import ./database { Policy }
 import ./model { World }
-import ./samples { cause_name, history_of }
+import ./samples { cause_name, from_rows }
 
-fn ranked(lines: [Str], from_second: Int, to_second: Int) -> List<Text> {
-  traced = Timeline(history_of(lines))
+fn ranked(rows: Str, from_second: Int, to_second: Int) -> List<Text> {
+  traced = Timeline(from_rows(rows))
   (from, to) = (from_second * second, to_second * second)
   rank(traced, from, to).map(culprit => {
     :transaction(id) = culprit.cause else panic("it isn't read with --late")
@@ -32,41 +32,41 @@ test "only the waiting in view counts" {
 }
 
 test "a wait that's still going on counts until the log ends" {
-  expect ranked(["0 a grant r X", "1 b request r X", "9 c commit"], 0, 9)
+  expect ranked("0,a,ta,grant,r,X 1,b,tb,request,r,X 9,c,tc,commit,,", 0, 9)
     == ["ta caused 8, peak 1, idle 9"]
 }
 
 test "a holder that keeps taking locks isn't idle, and nor is a deadlocked one" {
-  expect ranked(["0 a grant r X", "0 b request r X", "0.5 a grant q X", "1 a commit"], 0, 1)
+  expect ranked("0,a,ta,grant,r,X 0,b,tb,request,r,X 0.5,a,ta,grant,q,X 1,a,ta,commit,,", 0, 1)
     == ["ta caused 1, peak 1"]
   expect ranked(samples.deadlock, 4, 5) == ["ta caused 2, peak 2", "tb caused 2, peak 2"]
 }
 
 test "of several idle spells, it's the longest that kept someone waiting in view" {
-  lines: [Str] = [
-    "0 a grant r X", "20 a grant o X", "20 b request r X", "22 a grant p X", "29 a grant q X",
-    "32 a commit",
-  ]
-  expect ranked(lines, 0, 32) == ["ta caused 12, peak 1, idle 7"]
-  expect ranked(lines, 0, 22) == ["ta caused 2, peak 1, idle 2"]
-  expect ranked(lines, 29, 32) == ["ta caused 3, peak 1, idle 3"]
+  rows = """
+    0,a,ta,grant,r,X 20,a,ta,grant,o,X 20,b,tb,request,r,X 22,a,ta,grant,p,X 29,a,ta,grant,q,X
+    32,a,ta,commit,,
+    """
+  expect ranked(rows, 0, 32) == ["ta caused 12, peak 1, idle 7"]
+  expect ranked(rows, 0, 22) == ["ta caused 2, peak 1, idle 2"]
+  expect ranked(rows, 29, 32) == ["ta caused 3, peak 1, idle 3"]
 }
 
 test "what's left of a silence in which a lock was lost has to last a second" {
   (granted, idle) = each(("1", ", idle 1"), ("0.999999", ""))
-  lines: [Str] = ["0 a grant r X", "0 b request r X", "{granted} b grant r X", "9 b commit"]
-  expect ranked(lines, 0, 9)[0].ends_with("peak 1{idle}")
+  rows = "0,a,ta,grant,r,X 0,b,tb,request,r,X {granted},b,tb,grant,r,X 9,b,tb,commit,,"
+  expect ranked(rows, 0, 9)[0].ends_with("peak 1{idle}")
 }
 
 test "a lost lock shortens only the silence whose lines the grant is between" {
-  start: List<Str> = ["0 a grant r X", "0 a grant q X", "1 c request q X", "3 c abort"]
-  later: List<Str> = ["6 c request q X", "7 c abort", "30 c commit"]
-  (shown, own) = ("5 b grant r X", "5 a grant p X")
-  expect ranked(start + [shown], 0, 5) == ["ta caused 2, peak 1, idle 3"]
-  expect ranked(start + [shown, own] + later, 0, 5) == ["ta caused 2, peak 1, idle 3"]
-  expect ranked(start + [shown, own] + later, 5, 30) == ["ta caused 1, peak 1, idle 25"]
-  expect ranked(start + [own, shown] + later, 0, 5) == ["ta caused 2, peak 1, idle 5"]
-  expect ranked(start + [own, shown] + later, 5, 30) == ["ta caused 1, peak 1, idle 2"]
+  start = "0,a,ta,grant,r,X 0,a,ta,grant,q,X 1,c,tc,request,q,X 3,c,tc,abort,,"
+  later = "6,c,tc,request,q,X 7,c,tc,abort,, 30,c,tc,commit,,"
+  (shown, own) = ("5,b,tb,grant,r,X", "5,a,ta,grant,p,X")
+  expect ranked("{start} {shown}", 0, 5) == ["ta caused 2, peak 1, idle 3"]
+  expect ranked("{start} {shown} {own} {later}", 0, 5) == ["ta caused 2, peak 1, idle 3"]
+  expect ranked("{start} {shown} {own} {later}", 5, 30) == ["ta caused 1, peak 1, idle 25"]
+  expect ranked("{start} {own} {shown} {later}", 0, 5) == ["ta caused 2, peak 1, idle 5"]
+  expect ranked("{start} {own} {shown} {later}", 5, 30) == ["ta caused 1, peak 1, idle 2"]
 }
 
 test "the longest idle spells are those of the model" (seed: u64, a: u8, b: u8) {

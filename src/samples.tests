@@ -25,37 +25,17 @@ pub fn from_world(world: World) -> History {
   from_csv(world.log_rows(), world.conflict_table(), world.is_late)
 }
 
-// A line is like "1 a grant orders S" or "2 a commit". Session a's transaction is called ta.
-pub fn history_of(lines: [Str]) -> History {
-  var rows = ""
-  for line in lines {
-    words = line.words().list()
-    lock = if words.size > 3 { "{words[3]},{words[4]}" } else { "," }
-    rows.add("{words[0]},{words[1]},t{words[1]},{words[2]},{lock}\n")
-  }
-
-  from_csv(rows, shared_and_exclusive)
-}
-
 // The rows are CSV, with a space or a line break after each.
 pub fn from_rows(rows: Str, is_late: Bool = false) -> History {
   from_csv(rows.words().list().join("\n"), shared_and_exclusive, is_late)
 }
 
 // a reads and goes idle, b queues behind it, and the readers c and d are stuck behind b.
-pub const pileup: [Str] = [
-  "0 a grant orders S",
-  "10 b request orders X",
-  "20 c request orders S",
-  "30 d request orders S",
-  "60 a commit",
-  "60 b grant orders X",
-  "70 b release orders X",
-  "70 c grant orders S",
-  "70 d grant orders S",
-  "80 c commit",
-  "80 d commit",
-]
+pub const pileup = """
+  0,a,ta,grant,orders,S 10,b,tb,request,orders,X 20,c,tc,request,orders,S 30,d,td,request,orders,S
+  60,a,ta,commit,, 60,b,tb,grant,orders,X 70,b,tb,release,orders,X 70,c,tc,grant,orders,S
+  70,d,td,grant,orders,S 80,c,tc,commit,, 80,d,td,commit,,
+  """
 
 // d, c and b all wait for r from 4s to 8s. e came among them, and waits for q.
 pub const three_readers = """
@@ -88,29 +68,17 @@ pub fn lock_name(log: History, lock: history.Lock) -> Text {
 }
 
 // a and b wait for each other from 4s until b is rolled back at 5s. c is only stuck behind them.
-pub const deadlock: [Str] = [
-  "0 a grant left X",
-  "0 a grant spare X",
-  "1 b grant right X",
-  "2 c request spare S",
-  "3 a request right X",
-  "4 b request left X",
-  "5 b rollback",
-  "5 a grant right X",
-  "8 a commit",
-  "8 c grant spare S",
-]
+pub const deadlock = """
+  0,a,ta,grant,left,X 0,a,ta,grant,spare,X 1,b,tb,grant,right,X 2,c,tc,request,spare,S
+  3,a,ta,request,right,X 4,b,tb,request,left,X 5,b,tb,rollback,, 5,a,ta,grant,right,X
+  8,a,ta,commit,, 8,c,tc,grant,spare,S
+  """
 
 // The deadlock at 2s is broken at once.
-pub const brief_deadlock: [Str] = [
-  "0 a grant r X",
-  "0 b grant q X",
-  "1 a request q X",
-  "2 b request r X",
-  "2 b abort",
-  "2 a grant q X",
-  "3 a commit",
-]
+pub const brief_deadlock = """
+  0,a,ta,grant,r,X 0,b,tb,grant,q,X 1,a,ta,request,q,X 2,b,tb,request,r,X 2,b,tb,abort,,
+  2,a,ta,grant,q,X 3,a,ta,commit,,
+  """
 
 pub fn session_names(log: History, sessions: [history.SessionId]) -> Text {
   sessions.map(session => log.sessions[session].name).join(" ")

@@ -3,7 +3,7 @@ import ./model { World }
 import ./samples
 
 test "a scene opens on the worst pileup, and follows the viewport" {
-  var scene = Scene(Timeline(samples.history_of(samples.pileup)))
+  var scene = Scene(Timeline(samples.from_rows(samples.pileup)))
   expect scene.view.cursor == 30 * second
   expect scene.rows.value.size == 4 and scene.culprits.value.size == 2
   scene.look(scene.view.jumped_to(10 * second).zoomed_in())
@@ -11,7 +11,7 @@ test "a scene opens on the worst pileup, and follows the viewport" {
 }
 
 test "each member of a deadlock that's broken at once is shown waiting for the other" {
-  traced = Timeline(samples.history_of(samples.brief_deadlock))
+  traced = Timeline(samples.from_rows(samples.brief_deadlock))
   drawn = samples.drawn(traced.log, rows_at(traced, 2 * second), 2 * second)
   expect drawn == [
     "        DEADLOCK of a, b, broken in this same instant",
@@ -21,10 +21,10 @@ test "each member of a deadlock that's broken at once is shown waiting for the o
 }
 
 test "a deadlock that grows and is broken in one instant is shown once" {
-  traced = Timeline(samples.history_of([
-    "0 a grant r X", "0 b grant q X", "1 a request q X", "1 b request r X", "1 c request r X",
-    "1 c grant p X", "1 a request p X", "1 a abort",
-  ]))
+  traced = Timeline(samples.from_rows("""
+    0,a,ta,grant,r,X 0,b,tb,grant,q,X 1,a,ta,request,q,X 1,b,tb,request,r,X 1,c,tc,request,r,X
+    1,c,tc,grant,p,X 1,a,ta,request,p,X 1,a,ta,abort,,
+    """))
   groups = rows_at(traced, second).filter_map(row => {
     :broken_deadlock(members) = row.role else return none
     samples.session_names(traced.log, members.sorted())
@@ -34,12 +34,10 @@ test "a deadlock that grows and is broken in one instant is shown once" {
 }
 
 test "separate deadlocks that are broken in one instant are all shown" {
-  traced = Timeline(
-    samples.history_of(
-      copy samples.brief_deadlock
-        + ["0 c grant p S", "0 d grant p S", "2 c request p X", "2 d request p X", "2 d abort"]
-    )
-  )
+  traced = Timeline(samples.from_rows("""
+    {samples.brief_deadlock}
+    0,c,tc,grant,p,S 0,d,td,grant,p,S 2,c,tc,request,p,X 2,d,td,request,p,X 2,d,td,abort,,
+    """))
   members = rows_at(traced, 2 * second).filter(row => row.role is :deadlocked(_))
   expect samples.session_names(traced.log, members.map(row => samples.session_of(row)).sorted())
     == "a b c d"

@@ -1,19 +1,19 @@
 import ./model { World }
-import ./samples { history_of, session_names }
+import ./samples { from_rows, session_names }
 
 test "a deadlock is recorded even if it's broken in the same instant" {
-  log = history_of([
-    "0 a grant r X", "0 b grant q X", "1 a request q X", "2 b request r X", "2 b abort",
-  ])
+  log = from_rows("""
+    0,a,ta,grant,r,X 0,b,tb,grant,q,X 1,a,ta,request,q,X 2,b,tb,request,r,X 2,b,tb,abort,,
+    """)
   expect Timeline(log).deadlocks.map(found => (found.at, session_names(log, found.members)))
     == [(2_000_000, "a b")]
 }
 
 test "a grant can break one circle by ending a lost lock, and close another" {
-  log = history_of([
-    "0 a grant r X", "0 b grant q X", "1 c request q X", "2 a request q X", "3 b request r X",
-    "4 c grant r X",
-  ])
+  log = from_rows("""
+    0,a,ta,grant,r,X 0,b,tb,grant,q,X 1,c,tc,request,q,X 2,a,ta,request,q,X 3,b,tb,request,r,X
+    4,c,tc,grant,r,X
+    """)
   expect Timeline(log).deadlocks.map(found => (found.at, session_names(log, found.members)))
     == [(3_000_000, "a b c"), (4_000_000, "b c")]
 }
@@ -54,7 +54,7 @@ test "a deadlock is recorded whenever a line of the model closes a circle" (seed
 }
 
 test "a head that waits for an unknown blocker passes its pileup on, as that grows and shrinks" {
-  log = samples.from_rows(
+  log = from_rows(
     """
       0,a,1,grant,q,X 0,b,2,request,q,X 2,a,1,request,r,X 3,c,3,request,q,X 4,c,3,abort,,
       5,a,1,cancel,r,X 6,b,2,abort,,

@@ -1,7 +1,7 @@
 // A Session runs the view with no terminal.
 import ./history { History }
 import ./model { Line, World }
-import ./samples { history_of, pileup }
+import ./samples { from_rows, pileup }
 
 const home = "\x1b[H"
 const end = "\x1b[F"
@@ -13,8 +13,8 @@ fn render(edit state: App, typed: Str, size: (Int, Int)) -> Text {
 }
 
 // Returns the text on the screen after these keys are typed.
-fn screen(lines: [Str], typed: Str, size: (Int, Int) = (80, 24)) -> Text {
-  var state = App(history_of(lines))
+fn screen(rows: Str, typed: Str, size: (Int, Int) = (80, 24)) -> Text {
+  var state = App(from_rows(rows))
   render(edit state, typed, size)
 }
 
@@ -22,8 +22,8 @@ fn keys_from(typeable: Str, choices: [u8]) -> Text {
   choices.map(choice => "{Char(typeable[Int(choice) % typeable.size])}").join("")
 }
 
-fn cursor_after(lines: [Str], typed: Str) -> Text {
-  screen(lines, typed).words().first() else panic("the header begins with the time")
+fn cursor_after(rows: Str, typed: Str) -> Text {
+  screen(rows, typed).words().first() else panic("the header begins with the time")
 }
 
 test "it opens on the worst pileup" {
@@ -63,11 +63,11 @@ test "zooming out brings more of the waiting into the ranking" {
 }
 
 // a's pileup and its silences are larger both before and after 40s to 60s.
-const lull: [Str] = [
-  "0 a grant r X", "0 b request r S", "0 c request r S", "0 d request r S", "35 b abort",
-  "35 c abort", "40 a grant p S", "45 a grant q S", "52 a grant s S", "55 b request r S",
-  "60 a grant t S", "65 c request r S", "65 e request r S", "80 a commit",
-]
+const lull = """
+  0,a,ta,grant,r,X 0,b,tb,request,r,S 0,c,tc,request,r,S 0,d,td,request,r,S 35,b,tb,abort,,
+  35,c,tc,abort,, 40,a,ta,grant,p,S 45,a,ta,grant,q,S 52,a,ta,grant,s,S 55,b,tb,request,r,S
+  60,a,ta,grant,t,S 65,c,tc,request,r,S 65,e,te,request,r,S 80,a,ta,commit,,
+  """
 
 const view_of_lull = "g50\r++"
 
@@ -145,8 +145,8 @@ test "wherever the view ends, Enter goes to the model's worst moment" (seed: u64
 }
 
 test "long lists scroll to the selection" {
-  lines = List.filled_by(100, n => "0 s{n} {if n == 0 { "grant" } else { "request" }} r X")
-  text = screen(lines.map(line => line[..]), "\x1b[6~".repeat(10))
+  rows = List.filled_by(100, n => "0,s{n},t,{if n == 0 { "grant" } else { "request" }},r,X")
+  text = screen(rows.join(" "), "\x1b[6~".repeat(10))
   expect marked(text) == ["s99", "s99"]
   expect text.contains("93-100 of 100") and text.contains("95-100 of 100")
 }
@@ -168,7 +168,7 @@ test "at any height, a pane's position is a range of its rows" {
 
 test "d and D go round the deadlocks" {
   twice =
-    copy samples.deadlock + ["9 a grant r S", "9 b grant r S", "9 a request r X", "9 b request r X"]
+    "{samples.deadlock} 9,a,ta,grant,r,S 9,b,tb,grant,r,S 9,a,ta,request,r,X 9,b,tb,request,r,X"
   expect ["d", "dd", "ddd", "D", "DD"].map(typed => cursor_after(twice, home + typed))
     == ["4.000s", "9.000s", "4.000s", "9.000s", "4.000s"]
   expect screen(twice, "").contains("d: 2 deadlocks")
@@ -183,7 +183,7 @@ fn marked_deadlocks(text: Str) -> List<Text> {
 }
 
 test "d and D select and show the deadlock that they go to, when two overlap" {
-  var state = App(samples.from_rows("""
+  var state = App(from_rows("""
     0,a,1,grant,r,X 0,b,2,grant,q,X 0,c,3,grant,t,X 0,d,4,grant,u,X 1,a,1,request,q,X
     1,b,2,request,r,X 2,e,5,request,r,S 2,f,6,request,r,S 2,g,7,request,r,S 2,h,8,request,r,S
     3,c,3,request,u,X 3,d,4,request,t,X 9,a,1,abort,,
@@ -237,8 +237,8 @@ test "a deadlock that took no time is in the lanes and in the chain" {
 }
 
 test "Enter lists a session's locks, and everyone in its way" {
-  lines: [Str] = ["0 a grant r X", "1 c grant q S", "2 b request r X", "3 c request r S"]
-  text = screen(lines, "jj\r")
+  rows = "0,a,ta,grant,r,X 1,c,tc,grant,q,S 2,b,tb,request,r,X 3,c,tc,request,r,S"
+  text = screen(rows, "jj\r")
   expect text.contains("Session c at 3.000s")
   expect text.contains("has wanted S on r for 0s, in transaction tc")
   expect text.contains("  a has held X on r for 3.0s, in transaction ta")
@@ -267,7 +267,7 @@ fn screen_of(log: History, typed: Str) -> Text {
 }
 
 test "a killed session is blamed only until another is granted its lock" {
-  log = samples.from_rows("""
+  log = from_rows("""
     0,a,1,grant,r,X 10,b,2,request,r,X 20,b,2,grant,r,X 21,b,2,commit,, 30,c,3,grant,r,X
     40,d,4,request,r,X 90,c,3,commit,, 90,d,4,grant,r,X 91,d,4,commit,,
     """)
@@ -283,7 +283,7 @@ test "a killed session is blamed only until another is granted its lock" {
 }
 
 test "a lock that the log ends later outlasts a conflicting grant" {
-  log = samples.from_rows("""
+  log = from_rows("""
     0,a,1,grant,r,X 10,b,2,request,r,X 20,b,2,grant,r,X 21,c,3,request,r,X
     22,a,1,{each("commit,,", "rollback,,", "abort,,", "release,r,X")}
     25,b,2,commit,, 25,c,3,grant,r,X
@@ -295,7 +295,7 @@ test "a lock that the log ends later outlasts a conflicting grant" {
 }
 
 test "a grant ends each lost lock that it conflicts with, and no other" {
-  log = samples.from_rows("""
+  log = from_rows("""
     0,a,1,grant,r,S 0,a,1,grant,q,X 1,e,5,grant,r,S 10,b,2,request,r,X 20,b,2,grant,r,X
     21,b,2,commit,, 30,c,3,request,q,S 40,c,3,cancel,q,S
     """)
@@ -313,7 +313,7 @@ test "a killed session is idle only until it last ceased to be charged" {
     ("", "10.0s 1 a · 1 idle 20.0s"),
     ("30,c,3,request,q,S 40,c,3,cancel,q,S", "20.0s 1 a · 1 idle 40.0s"),
   )
-  log = samples.from_rows("""
+  log = from_rows("""
     0,a,1,grant,r,X 0,a,1,grant,q,X 10,b,2,request,r,X 20,b,2,grant,r,X {later_wait} 91,b,2,commit,,
     """)
   expect ranking_lines(screen_of(log, "")) == [row]
@@ -321,17 +321,17 @@ test "a killed session is idle only until it last ceased to be charged" {
 }
 
 test "the chain counts all of a killed session's silence" {
-  log = samples.from_rows("0,a,1,grant,r,X 0,a,1,grant,q,X 20,b,2,grant,r,X 91,c,3,request,q,S")
+  log = from_rows("0,a,1,grant,r,X 0,a,1,grant,q,X 20,b,2,grant,r,X 91,c,3,request,q,S")
   expect screen_of(log, "").contains("a has been idle in transaction for 1m31s")
 }
 
 test "a session that loses no lock is idle for all of its silence" {
-  log = samples.from_rows("0,a,1,grant,r,X 10,b,2,request,r,X 20,b,2,cancel,r,X 91,a,1,commit,,")
+  log = from_rows("0,a,1,grant,r,X 10,b,2,request,r,X 20,b,2,cancel,r,X 91,a,1,commit,,")
   expect ranking_lines(screen_of(log, "")) == ["10.0s 1 a · 1 idle 1m31s"]
 }
 
 test "a name that's used again after a commit is another transaction" {
-  log = samples.from_rows("""
+  log = from_rows("""
     0,a,1,grant,r,X 0,b,4,request,r,X 20,b,4,abort,, 20,a,1,commit,, 21,a,1,release,r,X
     30,a,1,grant,r,X 30,b,5,request,r,X 45,b,5,abort,, 45,a,1,commit,,
     50,c,7,grant,r,X 50,b,6,request,r,X 80,b,6,abort,,
@@ -344,7 +344,7 @@ test "a name that's used again after a commit is another transaction" {
 }
 
 test "asking for one's own lock under another transaction's name isn't a deadlock" {
-  log = samples.from_rows("""
+  log = from_rows("""
     0,a,1,grant,r,S 1,b,2,request,r,X 2,a,9,request,r,S 2,a,9,grant,r,S
     5,a,1,commit,, 5,a,9,commit,, 5,b,2,grant,r,X
     """)
@@ -354,7 +354,7 @@ test "asking for one's own lock under another transaction's name isn't a deadloc
 }
 
 test "two readers that both upgrade are deadlocked, under whatever names" {
-  log = samples.from_rows("""
+  log = from_rows("""
     0,a,1,grant,r,S 0,b,2,grant,r,S 1,b,2,request,r,X 2,a,9,request,r,X
     5,b,2,abort,, 5,a,9,grant,r,X
     """)
@@ -374,10 +374,10 @@ test "g goes to a time, or says why it can't" {
 }
 
 test "a typed time is on the log's clock, and may be across midnight" {
-  lines: [Str] = ["2027-01-07T23:58:00+02 a grant r X", "2027-01-08T00:05:00+02 a commit"]
+  rows = "2027-01-07T23:58:00+02,a,ta,grant,r,X 2027-01-08T00:05:00+02,a,ta,commit,,"
   typed = each("00:01", "00:01:00.0", "2027-01-08 00:01:00", "2027-01-07T22:01:00Z", "+3m")
-  expect screen(lines, "g{typed}\r").starts_with(" 2027-01-08 00:01:00.000")
-  expect screen(lines, "{end}g23:59\r").starts_with(" 2027-01-07 23:59:00.000")
+  expect screen(rows, "g{typed}\r").starts_with(" 2027-01-08 00:01:00.000")
+  expect screen(rows, "{end}g23:59\r").starts_with(" 2027-01-07 23:59:00.000")
 }
 
 test "an instant looks the same going forward, going backward and jumping" (seed: u64, pick: u8) {
@@ -409,12 +409,11 @@ test "any keys work on a screen of any size" (seed: u64, choices: [u8; 20], colu
 }
 
 test "a log can be a single commit, or span ten thousand years" {
-  expect screen(["5 a commit"], "l+-,.wd\t\tj\r").contains("Nobody is waiting.")
-  ages: [Str] = [
-    "0000-01-01T00:00:00-23:00 a grant r X",
-    "0000-01-01T00:00:00Z b request r X",
-    "9999-12-31T23:59:59Z c request r X",
-  ]
+  expect screen("5,a,ta,commit,,", "l+-,.wd\t\tj\r").contains("Nobody is waiting.")
+  ages = """
+    0000-01-01T00:00:00-23:00,a,ta,grant,r,X 0000-01-01T00:00:00Z,b,tb,request,r,X
+    9999-12-31T23:59:59Z,c,tc,request,r,X
+    """
   expect screen(ages, "+{home}L{end}0").contains("c wants X on r, a holds X (+1 more)")
   _ = screen(ages, "+hL-", each((1, 9), (11, 9)))
 }
@@ -447,7 +446,7 @@ const release_after_commit = """
 
 test "with --late, the holder of an earlier lock is blamed from the log's first instant" {
   (rows, line) = each((late_release, 5), (release_after_commit, 8))
-  log = samples.from_rows(rows, is_late: true)
+  log = from_rows(rows, is_late: true)
   text = screen_of(log, "g30\r")
   expect chain_lines(text) == [
     "a has been idle in transaction for ≥30.0s, with 2 stuck behind it",
@@ -460,12 +459,11 @@ test "with --late, the holder of an earlier lock is blamed from the log's first 
 }
 
 test "without --late, the first waiter is ranked in its place" {
-  expect ranking_lines(screen_of(samples.from_rows(late_release), ""))
-    == ["42.0s 1 b · 2 idle 2.0s"]
+  expect ranking_lines(screen_of(from_rows(late_release), "")) == ["42.0s 1 b · 2 idle 2.0s"]
 }
 
 test "without --late, a wait with no blocker suggests it after a second" {
-  log = samples.from_rows(late_release)
+  log = from_rows(late_release)
   expect chain_lines(screen_of(log, "g{each("10.5", "10.999999")}\r"))
     == ["b wants X on r, no blocker in the log"]
   expect chain_lines(screen_of(log, "g11\r"))
@@ -473,7 +471,7 @@ test "without --late, a wait with no blocker suggests it after a second" {
 }
 
 test "a row that's too long is cut short before its note" {
-  var state = App(samples.from_rows(late_release))
+  var state = App(from_rows(late_release))
   expect render(edit state, "", (83, 24)).contains("with 1 stuck behind it (try --late)")
   expect render(edit state, "", (82, 24)).contains("with 1 stuck behind … (try --late)")
   expect render(edit state, "", (20, 24)).contains("10.0s … (try --l…")
@@ -481,7 +479,7 @@ test "a row that's too long is cut short before its note" {
 
 test "a silence is exact from the holder's first line, though its holding time isn't" {
   (first_line, idle) = each((0, "9.0s"), (4, "5.0s"))
-  log = samples.from_rows(
+  log = from_rows(
     "0,b,2,request,r,X {first_line},a,1,grant,q,S 9,b,2,request,r,X 10,a,1,release,r,S",
     is_late: true,
   )
@@ -491,7 +489,7 @@ test "a silence is exact from the holder's first line, though its holding time i
 }
 
 test "of two silences that are as long, the ranking has the one that began before the log" {
-  log = samples.from_rows("0,b,2,request,r,X 5,a,1,grant,q,S 10,a,1,release,r,S", is_late: true)
+  log = from_rows("0,b,2,request,r,X 5,a,1,grant,q,S 10,a,1,release,r,S", is_late: true)
   expect ranking_lines(screen_of(log, "")) == ["10.0s 1 a · 1 idle ≥5.0s"]
 }
 
@@ -500,13 +498,13 @@ test "an earlier lock can close a deadlock" {
     0,b,2,grant,q,X 2,b,2,request,r,X 5,a,1,request,q,S 8,b,2,abort,, 8,a,1,grant,q,S
     9,a,1,release,r,S
     """
-  log = samples.from_rows(rows, is_late: true)
+  log = from_rows(rows, is_late: true)
   expect screen_of(log, "").contains("d: 1 deadlock")
   expect ["4.999999", "5", "7.999999", "8"].map(
     time => screen_of(log, "g{time}\r").contains("DEADLOCK of a, b")
   ) == [false, true, true, false]
   expect ranking_lines(screen_of(log, "")) == ["6.0s 1 a · 1 idle ≥5.0s", "3.0s 1 b · 2"]
-  expect not screen_of(samples.from_rows(rows), "").contains("d: 1 deadlock")
+  expect not screen_of(from_rows(rows), "").contains("d: 1 deadlock")
 }
 
 // Whoever holds r only logs a commit.
@@ -516,7 +514,7 @@ const unnamed_holder = """
   """
 
 test "an unknown blocker is a head from the start of its spell" {
-  log = samples.from_rows(unnamed_holder, is_late: true)
+  log = from_rows(unnamed_holder, is_late: true)
   expect chain_lines(screen_of(log, "g30\r")) == [
     "unknown blocker of r, with 2 stuck behind it (suspect: a · 1)",
     "-b wants X on r, behind the unknown blocker",
@@ -527,7 +525,7 @@ test "an unknown blocker is a head from the start of its spell" {
 }
 
 test "Enter on an unknown blocker lists its own waiters, whose pages name it" {
-  log = samples.from_rows(unnamed_holder, is_late: true)
+  log = from_rows(unnamed_holder, is_late: true)
   page = screen_of(log, "g30\r\t\r")
   expect page.contains("The unknown blocker of r at 30.000s")
   expect page.contains("b has wanted X on r for 20.0s") and not page.contains("c has wanted")
@@ -535,7 +533,7 @@ test "Enter on an unknown blocker lists its own waiters, whose pages name it" {
 }
 
 test "each resource's unknown blocker counts once in +N more, and comes after a session" {
-  log = samples.from_rows(
+  log = from_rows(
     """
       0,a,1,grant,p,X 0,b,2,request,r,S 0,b,2,request,r,X 0,b,2,request,q,S 0,b,2,request,p,S
       5,b,2,abort,,
@@ -553,7 +551,7 @@ test "each resource's unknown blocker counts once in +N more, and comes after a 
 }
 
 test "an unknown blocker is ranked in place of its first waiter, and has no lane" {
-  log = samples.from_rows(unnamed_holder, is_late: true)
+  log = from_rows(unnamed_holder, is_late: true)
   text = screen_of(log, "")
   expect ranking_lines(text) == ["1m30s 2 unknown · r (suspect: a · 1)", "2.0s 1 b · 2 idle 2.0s"]
   lanes = text.lines()[4..].filter(line => line.contains("│") or line.contains("█"))
@@ -562,13 +560,13 @@ test "an unknown blocker is ranked in place of its first waiter, and has no lane
 }
 
 test "Enter on a ranked unknown blocker goes to its worst moment" {
-  log = samples.from_rows(unnamed_holder, is_late: true)
+  log = from_rows(unnamed_holder, is_late: true)
   text = screen_of(log, "{end}\t\tk\r")
   expect text.starts_with(" 20.000s") and marked(text) == ["unknown", "unknown"]
 }
 
 test "readers wait directly for an unknown blocker if a writer queued before the log" {
-  log = samples.from_rows(
+  log = from_rows(
     """
       0,c,3,request,r,S 10,d,4,request,r,S 40,a,1,release,r,S 40,b,2,grant,r,X 42,b,2,commit,,
       42,c,3,grant,r,S 42,d,4,grant,r,S
@@ -585,7 +583,7 @@ test "readers wait directly for an unknown blocker if a writer queued before the
 }
 
 test "where a grant rules out an earlier lock, the blocker is unknown" {
-  log = samples.from_rows(
+  log = from_rows(
     "0,b,2,grant,r,X 1,b,2,commit,, 5,c,3,request,r,X 19,a,1,release,r,S 20,c,3,grant,r,X",
     is_late: true,
   )
@@ -597,7 +595,7 @@ test "where a grant rules out an earlier lock, the blocker is unknown" {
 }
 
 test "a short spell has no unknown blocker, and a resource's long ones share a row" {
-  log = samples.from_rows(
+  log = from_rows(
     """
       0,b,2,request,r,X 0.5,c,3,request,r,X 0.9,b,2,grant,r,X 2,b,2,commit,, 2,c,3,grant,r,X
       10,d,4,request,q,X 11,a,1,commit,, 11,d,4,cancel,q,X 20,d,4,request,q,X 25,c,3,commit,,
@@ -612,7 +610,7 @@ test "a short spell has no unknown blocker, and a resource's long ones share a r
 }
 
 test "with --late, a long wait whose blocker left a moment ago has no hint" {
-  log = samples.from_rows(
+  log = from_rows(
     "0,a,1,grant,r,X 0,b,2,request,r,X 5,a,1,commit,, 5.5,b,2,grant,r,X",
     is_late: true,
   )
@@ -627,7 +625,7 @@ const three_spells = """
   """
 
 test "the ranking has the latest suspect in view, and the chain its own spell's" {
-  log = samples.from_rows(three_spells, is_late: true)
+  log = from_rows(three_spells, is_late: true)
   whole = screen_of(log, "g5\r")
   expect chain_lines(whole)[0].ends_with("(suspect: a · 1)")
   expect ranking_lines(whole) == ["30.0s 1 unknown · r (suspect: f · 6)"]
@@ -703,7 +701,7 @@ test "? lists f" {
 }
 
 test "a folded row has the mark for any of its sessions, and moving onto it selects the first" {
-  log = samples.from_rows(samples.three_readers)
+  log = from_rows(samples.three_readers)
   on_b = "g5\r\tjjjjf"
   expect marked(screen_of(log, on_b)) == ["b", "d"]
   expect screen_of(log, "{on_b}\r").contains("Session b at 5.000s")
@@ -713,8 +711,8 @@ test "a folded row has the mark for any of its sessions, and moving onto it sele
 }
 
 test "a key that stays on a folded row keeps the selected session" {
-  lines: [Str] = ["0 a grant r X", "0 b request r S", "0 c request r S", "0 d request r S"]
-  expect marked(screen(lines, "fjj\t{each("", "j", "\x1b[6~")}")) == ["c", "b"]
+  rows = "0,a,ta,grant,r,X 0,b,tb,request,r,S 0,c,tc,request,r,S 0,d,td,request,r,S"
+  expect marked(screen(rows, "fjj\t{each("", "j", "\x1b[6~")}")) == ["c", "b"]
 }
 
 // x, y and z each wait for a and for b, so x also has a row that says "(shown above)".
@@ -724,21 +722,21 @@ const shared_waiters = """
   """
 
 test "the selection can pass a folded session's other row, where both have the mark" {
-  log = samples.from_rows(shared_waiters)
+  log = from_rows(shared_waiters)
   expect List.filled_by(6, n => chain_marks(screen_of(log, "f\t{"j".repeat(n)}")))
     == [[0], [1], [2], [1, 3], [4], [4]]
   expect chain_marks(screen_of(log, "f\tjjjk")) == [2]
 }
 
 test "f keeps the choice among a session's rows" {
-  log = samples.from_rows(shared_waiters)
+  log = from_rows(shared_waiters)
   expect chain_marks(screen_of(log, each("\tjjjjj", "\tjjjjjff", "f\tjjjf"))) == [5]
   expect chain_marks(screen_of(log, "\tjjjjjfj")) == [4]
 }
 
 test "the chain's position and its paging go by the rows as they're shown" {
   rows = List.filled_by(39, n => "0,a,1,grant,r{n / 3},X 0,s{n},1,request,r{n / 3},S")
-  var state = App(samples.from_rows(rows.join(" ")))
+  var state = App(from_rows(rows.join(" ")))
   expect chain_pane(render(edit state, "f", (80, 24)))[0].ends_with(" 1-6 of 14 ─")
   paged = render(edit state, "\t\x1b[6~", (80, 24))
   expect chain_pane(paged)[0].ends_with(" 8-13 of 14 ─") and marked(paged) == ["s27", "s27"]
@@ -781,7 +779,7 @@ test "a folded instant looks the same going forward, going backward and jumping"
 const newest_first_warning = "the log is newest first, and was read backwards"
 
 test "a log that's newest first doesn't blame a transaction that had committed" {
-  log = samples.from_rows("""
+  log = from_rows("""
     21,a,1,commit,, 20,a,1,grant,q,S 9,c,3,grant,r,X 9,b,2,commit,, 2,c,3,request,r,X
     1,b,2,grant,r,S 0,a,1,commit,, 0,a,1,grant,r,S
     """)
@@ -791,7 +789,7 @@ test "a log that's newest first doesn't blame a transaction that had committed" 
 }
 
 test "a log that's newest first has its queue reversed, and keeps the file's line numbers" {
-  log = samples.from_rows(
+  log = from_rows(
     "9,b,2,commit,, 9,b,2,grant,r,X 1,c,3,request,r,X 1,b,2,request,r,X 0,a,1,grant,r,X"
   )
   expect chain_lines(screen_of(log, "g5\r"))[1..]
@@ -803,7 +801,7 @@ test "a log that's newest first has its queue reversed, and keeps the file's lin
 }
 
 test "a log whose time rises anywhere is only sorted" {
-  log = samples.from_rows("1,b,2,request,r,X 1,c,3,request,r,X 0,a,1,grant,r,S 9,a,1,commit,,")
+  log = from_rows("1,b,2,request,r,X 1,c,3,request,r,X 0,a,1,grant,r,S 9,a,1,commit,,")
   expect chain_lines(screen_of(log, "g5\r"))[1..]
     == ["-b wants X on r, a holds S", "-c wants X on r, a holds S (+1 more)"]
   expect log.warnings.is_empty()
@@ -821,13 +819,13 @@ const worst_at_five = "1,b,2,request,r,S 5,c,3,request,r,S 5,d,4,request,r,S"
 
 test "stuck and the worst moment take in the last instant in view" {
   (last_row, zoom, idle) = each(("", "", "5.0s"), ("10,a,1,commit,,", "+", "10.0s"))
-  log = samples.from_rows("0,a,1,grant,r,X {worst_at_five} {last_row}")
+  log = from_rows("0,a,1,grant,r,X {worst_at_five} {last_row}")
   expect ranking_lines(screen_of(log, "{home}{zoom}")) == ["4.0s 3 a · 1 idle {idle}"]
   expect screen_of(log, "{home}{zoom}\t\t\r").starts_with(" 5.000s  3 waiting  5.0s in view")
 }
 
 test "an unknown blocker's stuck and worst moment take in the last instant too" {
-  log = samples.from_rows(worst_at_five, is_late: true)
+  log = from_rows(worst_at_five, is_late: true)
   expect ranking_lines(screen_of(log, "")) == ["4.0s 3 unknown · r"]
   expect screen_of(log, "{home}\t\t\r").starts_with(" 5.000s")
 }
