@@ -43,6 +43,12 @@ pub const three_readers = """
   4,b,2,request,r,S 8,d,4,cancel,r,S 10,a,1,commit,,
   """
 
+// The log begins while a holds r, and has its release.
+pub const late_release = """
+  0,e,5,grant,q,S 10,b,2,request,r,X 20,c,3,request,r,S 60,a,1,release,r,S 60,b,2,grant,r,X
+  62,b,2,commit,, 62,c,3,grant,r,S
+  """
+
 // A random log from 0s to 4s. Unlike the model's, it has many readers that wait for the same lock.
 pub fn crowd(seed: u64) -> History {
   var rng = random.new(seed), rows = "0,z,1,commit,, 4,z,1,commit,,"
