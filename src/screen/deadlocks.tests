@@ -1,7 +1,7 @@
 // Deadlocks, and the keys that go to them.
 import /src/model { Line, World }
 import /src/samples { from_rows, pileup }
-import ./viewer { Screen, Viewer, home, tall }
+import ./viewer { Screen, Viewer, home, large, tall }
 
 fn marked_deadlocks(screen: Screen) -> List<Text> {
   screen.marked_rows().filter(row => row.contains("DEADLOCK"))
@@ -91,4 +91,17 @@ test "d and D show and select the first deadlock that the model says is new" (se
   }
 
   expect stops == Set.of(formed.map(found => found.0))
+}
+
+test "two deadlocks that form in one instant are one stop" {
+  log = from_rows("""
+    0,a,1,grant,r,S 0,b,2,grant,r,S 0,c,3,grant,q,S 0,d,4,grant,q,S 3,c,3,request,q,X
+    3,d,4,request,q,X 3,a,1,request,r,X 3,b,2,request,r,X 9,a,1,abort,,
+    """)
+  var viewer = Viewer(log, large)
+  expect viewer.press(home).header().ends_with("d: 2 deadlocks")
+  for key in ["d", "d", "D"] {
+    screen = viewer.press(key)
+    expect screen.cursor() == "3.000s" and marked_deadlocks(screen) == ["DEADLOCK of a, b"]
+  }
 }

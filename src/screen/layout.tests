@@ -1,7 +1,7 @@
 // The selection, the panes' scrolling, the pages, and screens of odd sizes.
 import /src/model
 import /src/samples { from_rows, pileup }
-import ./viewer { Viewer, end, home, keys_from, page_down, page_up }
+import ./viewer { Viewer, end, home, keys_from, large, page_down, page_up }
 
 test "the panes share one selected session" {
   log = from_rows(pileup)
@@ -84,4 +84,13 @@ test "a log can be a single commit, or span ten thousand years" {
     """)
   expect Viewer(ages).press("+{home}L{end}0").shows("c wants X on r, a holds X (+1 more)")
   _ = Viewer(ages, each((1, 9), (11, 9))).press("+hL-")
+}
+
+test "a long name is cut off in its lane, but not in the chain or on its page" {
+  name = "app-server-eu-west-1:50432"
+  var viewer = Viewer(from_rows("0,{name},1,grant,r,X 5,b,2,request,r,X 9,b,2,abort,,"), large)
+  screen = viewer.press("")
+  expect screen.marked_names()[0] == "app-server-eu-west-…"
+  expect screen.chain()[1] == "-b wants X on r, {name} holds X"
+  expect viewer.press("\r").shows("Session {name} at 5.000s")
 }

@@ -1,7 +1,7 @@
 // Locks whose releases are missing from the log.
 import /src/pages
 import /src/samples { from_rows }
-import ./viewer { Viewer, home, tall }
+import ./viewer { Viewer, home, large, tall }
 
 test "a killed session is blamed only until another is granted its lock" {
   log = from_rows("""
@@ -65,4 +65,13 @@ test "the chain counts all of a killed session's silence" {
 test "a session that loses no lock is idle for all of its silence" {
   log = from_rows("0,a,1,grant,r,X 10,b,2,request,r,X 20,b,2,cancel,r,X 91,a,1,commit,,")
   expect Viewer(log, tall).press("").ranking() == ["10.0s 1 a · 1 idle 1m31s"]
+}
+
+test "a lost lock shortens only its own transaction's idle" {
+  log = from_rows("""
+    0,a,1,grant,r,X 0,a,2,grant,q,X 10,b,3,request,r,X 20,b,3,grant,r,X 30,c,4,request,q,S
+    35,c,4,cancel,q,S 90,b,3,commit,,
+    """)
+  expect Viewer(log, large).press("").ranking()
+    == ["10.0s 1 a · 1 idle 20.0s", "5.0s 1 a · 2 idle 1m30s"]
 }

@@ -1,7 +1,7 @@
 // Moving the cursor through time, and zooming.
 import /src/model
 import /src/samples { from_rows, pileup }
-import ./viewer { Viewer, end, home, tall }
+import ./viewer { Viewer, end, home, large, tall }
 
 test "it opens on the worst pileup" {
   screen = Viewer(from_rows(pileup)).press("")
@@ -61,4 +61,14 @@ test "an instant looks the same going forward, going backward and jumping" (seed
   })
 
   expect screens[0] == screens[2] and screens[1] == screens[2]
+}
+
+test "a timestamp with no offset is UTC, and all are shown at the first line's offset" {
+  log = from_rows("""
+    2027-01-07T15:00:00+01:00,a,1,grant,r,X 2027-01-07T14:00:10,b,2,request,r,X
+    2027-01-07T09:00:40-05:00,a,1,commit,,
+    """)
+  screen = Viewer(log, large).press("")
+  expect screen.header().starts_with(" 2027-01-07 15:00:10.000")
+  expect screen.ranking() == ["30.0s 1 a · 1 idle 40.0s"]
 }

@@ -1,7 +1,7 @@
 // Logs whose lines aren't oldest first.
 import /src/pages
 import /src/samples { from_rows }
-import ./viewer { Viewer, tall }
+import ./viewer { Viewer, large, tall }
 
 const newest_first_warning = "the log is newest first, and was read backwards"
 
@@ -32,4 +32,21 @@ test "a log whose time rises anywhere is only sorted" {
   expect Viewer(log, tall).press("g5\r").chain()[1..]
     == ["-b wants X on r, a holds S", "-c wants X on r, a holds S (+1 more)"]
   expect log.warnings.is_empty()
+}
+
+test "a log that's newest first can have an earlier lock, whose warning comes first" {
+  log = from_rows(
+    """
+      62,c,3,grant,r,S 62,b,2,commit,, 60,b,2,grant,r,X 60,a,1,release,r,S 20,c,3,request,r,S
+      10,b,2,request,r,X
+      """,
+    is_late: true,
+  )
+  screen = Viewer(log, large).press("g30\r")
+  expect screen.chain()[0] == "a has been idle in transaction for ≥20.0s, with 2 stuck behind it"
+  expect screen.ranking() == ["1m30s 2 a · 1 idle ≥50.0s", "2.0s 1 b · 2 idle 2.0s"]
+  expect pages.warnings(log).lines == [
+    "line 5: session a releases S on r, which was taken to be held since before the log",
+    "line 4: {newest_first_warning}",
+  ]
 }

@@ -2,7 +2,7 @@
 import /src/clock
 import /src/model
 import /src/samples { from_rows, pileup }
-import ./viewer { Viewer, home, keys_from, tall }
+import ./viewer { Viewer, home, keys_from, large, tall }
 
 // a's pileup and its silences are larger both before and after 40s to 60s.
 const lull = """
@@ -109,4 +109,10 @@ test "an unknown blocker's stuck and worst moment take in the last instant too" 
   log = from_rows(worst_at_five, is_late: true)
   expect Viewer(log, tall).press("").ranking() == ["4.0s 3 unknown · r"]
   expect Viewer(log, tall).press("{home}\t\t\r").header().starts_with(" 5.000s")
+}
+
+test "a wait in the last instant alone is in the chain, but isn't ranked" {
+  screen = Viewer(from_rows("0,a,1,grant,r,X 5,b,2,request,r,X"), large).press("")
+  expect screen.chain()[0] == "a has been idle in transaction for 5.0s, with 1 stuck behind it"
+  expect screen.shows("Nobody was kept waiting.")
 }

@@ -14,6 +14,9 @@ pub const page_down = "\x1b[6~"
 // This has room for the whole of a small log's ranking.
 pub const tall = (80, 40)
 
+// This has room for long rows too, but isn't so wide that the panes are side by side.
+pub const large = (120, 40)
+
 // Random keys, from among those that are `typeable`.
 pub fn keys_from(typeable: Str, choices: [u8]) -> Text {
   choices.map(choice => "{Char(typeable[Int(choice) % typeable.size])}").join("")
