@@ -1,12 +1,12 @@
 // A log's sessions, transactions and locks. Each lock knows its whole life, so the state at any
 // point is read from the locks, and nothing has to be played forward or undone.
-part history/build, history/builder, proofs/history
+part history/build, history/builder, history/names, proofs/history
 
 import ./clock { Instant, Notation }
 import ./conflicts { Conflicts, Kind }
 import ./earlier
 import ./input { Problem }
-import ./lock_log { Entry, LockLog, Verb }
+import ./lock_log { Entry, LockLog }
 import ./spells { Spells }
 import ./unended { Grant, UnendedLocks }
 

@@ -13,29 +13,27 @@ pub fn build(log: LockLog, take kinds: Conflicts, is_late: Bool) -> History {
 
   first = log.entries[0].at
   last = log.entries[log.entries.size - 1].at
-  var builder = Builder { history: History { kinds, notation: log.notation, first, last, is_late } }
-  builder.add_sessions(log.entries)
-  unended_grants = unended.find_grants(log.entries)
-  earlier_releases = if is_late {
-    earlier.find_releases(log.entries, builder.history.kinds)
-  } else {
-    Set<Int>()
+  earlier_releases = if is_late { earlier.find_releases(log.entries, kinds) } else { Set<Int>() }
+  var builder = Builder {
+    history: History { kinds, notation: log.notation, first, last, is_late },
+    unended_grants: unended.find_grants(log.entries),
+    earlier_releases,
   }
 
-  for position in earlier_releases { builder.assume_held(log.entries[position]) }
+  builder.names.add_sessions(edit builder.history, log.entries)
+  for position in earlier_releases { builder.add_earlier_lock(log.entries[position]) }
   var owners = List<TransactionId>()
   for position, entry in log.entries {
     invariant every release in earlier_releases {
       if release < position { builder.history.has_warning_on(log.entries[release].line) }
     }
 
-    owner = builder.add(entry, unended_grants.has(position), earlier_releases.has(position))
+    owner = builder.add(position, entry)
     if is_late { owners.push(owner) }
   }
 
   if log.first_fall is some(line) {
-    message = "the log is newest first, and was read backwards"
-    builder.history.warnings.push(Problem { line, message })
+    builder.history.warn(line, "the log is newest first, and was read backwards")
   }
 
   builder.history.mark_queue_jumps()
@@ -46,6 +44,7 @@ pub fn build(log: LockLog, take kinds: Conflicts, is_late: Bool) -> History {
   builder.history
 }
 
+// Whether an upgrade jumped its queue only shows at its grant, so this comes after the last line.
 fn History.mark_queue_jumps(edit self) {
   var queues = SideTable<ResourceId, List<LockId>>.filled(@resources, [])
   for position in 0..@locks.size {
@@ -53,9 +52,9 @@ fn History.mark_queue_jumps(edit self) {
     lock = @locks[id]
     if not lock.is_queued(lock.requested) { continue }
     edit queue = queues[lock.resource]
-    queue.retain(earlier => @locks[earlier].is_queued(lock.requested))
-    @locks[id].jumps_queue = lock.is_upgrade and queue.any(earlier => {
-      other = @locks[earlier]
+    queue.retain(waiter => @locks[waiter].is_queued(lock.requested))
+    @locks[id].jumps_queue = lock.is_upgrade and queue.any(waiter => {
+      other = @locks[waiter]
       other.session != lock.session
         and @kinds.has(lock.kind, other.kind)
         and lock.is_served_before(other)
