@@ -31,8 +31,8 @@ spec fn last_level(points: [Point], at: Int) -> Int {
   if last.at <= at { last.level } else { last_level(points[..points.size - 1], at) }
 }
 
-spec fn total_before(earlier: [Point], at: Int) -> Int {
-  last = earlier.last() else return 0
+spec fn total_before(so_far: [Point], at: Int) -> Int {
+  last = so_far.last() else return 0
   last.total + last.level * (at - last.at)
 }
 
@@ -94,9 +94,9 @@ pub fn Gauge.last_end(self, from: Int, to: Int) -> Int {
   claim from <= result <= to and (result == from or @level(result - 1) > 0)
   claim every at in result..to { @level(at) == 0 }
 
-  earlier = @points[..@count_until(to - 1)]
-  last = earlier.find_last_where(point => point.level > 0) else return from
-  max(earlier.get(last + 1)?.at else to, from)
+  so_far = @points[..@count_until(to - 1)]
+  last = so_far.find_last_where(point => point.level > 0) else return from
+  max(so_far.get(last + 1)?.at else to, from)
 }
 
 // The same levels, but 0 wherever the other gauge isn't.

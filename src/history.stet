@@ -55,6 +55,10 @@ pub data Lock {
 // A lock was requested, granted or ended.
 pub data Change { at: Instant, lock: LockId }
 
+// One of a transaction's locks ended by inference, in the silence that followed one of its
+// session's lines. `after_line` is that line's position in `line_times`.
+pub data Loss { transaction: TransactionId, after_line: Int }
+
 pub type History {
   pub readonly kinds: Conflicts,
   pub readonly notation: Notation,
@@ -66,9 +70,7 @@ pub type History {
   pub readonly resources: List<Text> = [],
   pub readonly locks: List<Lock> = [],  // in the order that they were requested
   pub readonly changes: List<Change> = [],
-  // Each transaction that had a lock ended by inference, with the position in its session's
-  // `line_times` of the line that began the silence in which that happened.
-  pub readonly losses: Set<(TransactionId, Int)> = Set(),
+  pub readonly losses: Set<Loss> = Set(),
   pub readonly warnings: List<Problem> = [],
   pub readonly spells: Spells = Spells(),  // There are none unless it began late.
 }
@@ -117,6 +119,10 @@ pub fn History.step_at(self, at: Instant) -> Step {
 
 pub fn History.time_of(self, step: Step) -> Instant { @changes[step - 1].at }
 
+pub fn History.loses_lock(self, transaction: TransactionId, after_line: Int) -> Bool {
+  @losses.has(Loss { transaction, after_line })
+}
+
 // How long the session has logged nothing, or none before its first line.
 pub fn Session.silence(self, at: Instant) -> Int? {
   claim (result is none) == every time in @line_times { at < time }
@@ -139,7 +145,13 @@ pub spec fn Session.is_silent_for_a_second(self, at: Int) -> Bool {
 
 // Whether a silence that's counted from this instant really began before the log.
 pub fn Session.was_silent_before(self, since: Int) -> Bool {
-  @has_earlier_lock and since < @line_times[1]
+  @has_earlier_lock and since < @first_logged()
+}
+
+// The time of its first real line, which comes after any that stands for an earlier lock. Such a
+// session always has one, since it logged that lock's release.
+fn Session.first_logged(self) -> Instant {
+  @line_times[if @has_earlier_lock { 1 } else { 0 }]
 }
 
 // How long a session that isn't waiting has been idle, or none if it's active.

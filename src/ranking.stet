@@ -1,7 +1,7 @@
 // Ranks transactions and unknown blockers by the waiting that they caused in a range of time.
 import ./clock { Instant }
 import ./gauge { Gauge, Peak }
-import ./history
+import ./history { Loss }
 import ./timeline { Cause, Timeline }
 import ./viewport { Viewport }
 
@@ -87,7 +87,8 @@ spec fn Culprit.idle_spell(self, timeline: Timeline, line: Int, from: Int, to: I
   next = if line + 1 < times.size { times[line + 1] } else { timeline.log.last }
   lane = try timeline.lanes.get(session)
   charge = try timeline.charges.get(@cause)
-  end = if timeline.log.losses.has((id, line)) { last_charged(charge, start, next) } else { next }
+  is_lost = timeline.log.losses.has(Loss { transaction: id, after_line: line })
+  end = if is_lost { last_charged(charge, start, next) } else { next }
   is_idle = end - start >= 1_000_000 and lane.is_waiting.level(start) == 0
   is_to_blame = any at in from..to { start <= at < end and charge.level(at) > 0 }
   if is_idle and is_to_blame { end - start } else { none }
@@ -132,7 +133,10 @@ pub fn Culprit.longest_idle(self, timeline: Timeline, from: Instant, to: Instant
     var end: Int = times.get(position + 1) else timeline.log.last
 
     // A session that loses a lock has probably been killed, and isn't idle for the rest of the log.
-    if timeline.log.losses.has((id, position)) { end = @charge(timeline).last_end(start, end) }
+    if timeline.log.loses_lock(id, after_line: position) {
+      end = @charge(timeline).last_end(start, end)
+    }
+
     if end - start >= history.idle_after
         and timeline.lanes[session].is_waiting.level_at(start) == 0
         and @charge(timeline).area(max(start, from), min(end, to)) > 0 {

@@ -71,8 +71,8 @@ fn Spells.find_suspects(edit self, log: History, entries: [Entry], owners: [Tran
 // The resource's spells that overlap `from..to`.
 fn Spells.within(self, resource: ResourceId, from: Int, to: Int) -> [Spell] {
   known = @by_resource.get(resource) else return []
-  earlier = known[..known.partition_point(spell => spell.from < to)]
-  earlier[earlier.partition_point(spell => spell.to <= from)..]
+  begun = known[..known.partition_point(spell => spell.from < to)]
+  begun[begun.partition_point(spell => spell.to <= from)..]
 }
 
 // Whether the resource has an unknown blocker at this instant.

@@ -66,8 +66,8 @@ pub fn Timeline.deadlocks_in(self, from: Int, to: Int) -> [Deadlock] {
     if from <= deadlock.at < to { result.has(deadlock) }
   }
 
-  earlier = @deadlocks[..@deadlocks.partition_point(deadlock => deadlock.at < to)]
-  earlier[earlier.partition_point(deadlock => deadlock.at < from)..]
+  formed = @deadlocks[..@deadlocks.partition_point(deadlock => deadlock.at < to)]
+  formed[formed.partition_point(deadlock => deadlock.at < from)..]
 }
 
 fn one_if(condition: Bool) -> Size {

@@ -117,7 +117,7 @@ fn Builder.end_lost_lock(edit self, entry: Entry, lost: Grant) {
   key = @history.locks[lost.lock].key()
   @end(entry.at, key)
   latest_line = @history.sessions[lost.session].line_times.size - 1
-  @history.losses.add((key.transaction, latest_line))
+  @history.losses.add(Loss { transaction: key.transaction, after_line: latest_line })
   lock = "session {@history.sessions[lost.session].name}'s {@lock_name(key)}"
   @history.warn(entry.line, "the release of {lock}, granted on line {lost.line}, is missing")
 }
