@@ -1,9 +1,8 @@
-// The locks that are held and queued as the log is played once from start to end.
-//
-// A queue of n requests has about n * n waits in it, and changes n times. So the searches here
-// never list the waits, as a Snapshot does. They strike each lock off once they have reached it.
+// The locks that are held and queued as the log is played once from start to end, and how many
+// waits each of them is in.
+part lock_table/search
+
 import ./blame { blocks }
-import ./clock { Instant }
 import ./conflicts { Kind }
 import ./history { History, Lock, LockId, ResourceId, SessionId, Step }
 
@@ -68,34 +67,6 @@ fn Resource.blocked_by(self, log: History, lock: Lock, step: Step) -> List<LockI
   }
 
   found
-}
-
-// A request was waiting with nothing in its way at each instant of `from..to`.
-pub data Stall { request: LockId, from: Instant, to: Int }
-
-// They're in order of their starts.
-pub fn find_stalls(log: History) -> List<Stall> {
-  var locks = LockTable(log)
-  var stalls = List<Stall>(), open_stalls = Map<LockId, Size>(), touched = List<LockId>()
-  for position, change in log.changes {
-    step = position + 1
-    touched.push(change.lock)
-    for id in locks.advance(log) {
-      if locks.counts[id].blockers <= 1 { touched.push(id) }
-    }
-
-    if log.changes.get(step)?.at == some(change.at) { continue }
-    while touched.pop() is some(id) {
-      if not log.locks[id].is_queued(step) or locks.counts[id].blockers > 0 {
-        if open_stalls.swap_remove(id) is some(ended) { stalls[ended].to = change.at }
-      } else if not open_stalls.has(id) {
-        open_stalls[id] = stalls.size
-        stalls.push(Stall { request: id, from: change.at, to: log.last + 1 })
-      }
-    }
-  }
-
-  stalls
 }
 
 // How many locks are in one lock's way, and how many requests it's in the way of.
@@ -189,6 +160,9 @@ pub fn LockTable.locks_of(self, session: SessionId) -> List<LockId> { @by_sessio
 
 pub fn LockTable.is_blocked(self, session: SessionId) -> Bool { @blocker_counts[session] > 0 }
 
+// How many locks are in this one's way.
+pub fn LockTable.blocker_count(self, id: LockId) -> Size { @counts[id].blockers }
+
 // A held lock is in the way of all the requests that conflict with it, and a queued one of those
 // from some place in the line. So if two sessions have nothing in their way, their locks of one
 // kind with as many waiters have the same ones. Where a request jumps the queue, `granted` matters
@@ -206,121 +180,9 @@ pub fn LockTable.reach_of(self, log: History, id: LockId) -> Reach {
   }
 }
 
-pub type Direction = ahead | behind
-
-// The sessions that these locks wait for (ahead) or that wait for them (behind), directly or not.
-// That includes the locks' own session only if it's deadlocked. The search doesn't go to or
-// through those that are `left_out`.
-pub fn LockTable.search(
-  self,
-  log: History,
-  start: [LockId],
-  direction: Direction,
-  left_out: Set<SessionId> = Set(),
-) -> Set<SessionId> {
-  var found = Set<SessionId>(), pending = copy start
-
-  // Each group's candidates are listed when the search first needs them.
-  var unreached = Map<ResourceId, List<List<LockId>?>>()
-  while pending.pop() is some(id) {
-    lock = log.locks[id]
-    next_count = if direction is :ahead { @counts[id].blockers } else { @counts[id].waiters }
-    if next_count == 0 { continue }
-    groups = @resources[lock.resource].groups
-    edit by_group = unreached.get_or_insert_by(lock.resource, () => List.filled(groups.size, none))
-    for position, group in groups {
-      is_conflict = match direction {
-        :ahead => log.kinds.has(lock.kind, group.kind)
-        :behind => log.kinds.has(group.kind, lock.kind)
-      }
-
-      if not is_conflict { continue }
-      if by_group[position] is none {
-        by_group[position] = @candidates(log, group, direction, left_out)
-      }
-
-      edit candidates = by_group[position] else panic("they have just been listed")
-      @strike_off(log, id, direction, edit candidates, session => {
-        if found.add(session) {
-          for own in @by_session[session] { pending.push(own) }
-        }
-      })
-    }
-  }
-
-  found
-}
-
-// Removes the candidates that are directly ahead of the lock, or behind it, and passes on their
-// sessions.
-fn LockTable.strike_off(
-  self,
-  log: History,
-  id: LockId,
-  direction: Direction,
-  edit candidates: List<LockId>,
-  reach: fn(SessionId),
-) {
-  var first = candidates.size
-  while first > 0 and not @is_out_of_reach(log, id, direction, candidates[first - 1]) { first -= 1 }
-  if first == candidates.size { return }
-  var eligible = candidates.split_off(first)
-  eligible.retain(candidate => {
-    (lock, other) = (log.locks[id], log.locks[candidate])
-    is_reached = match direction {
-      :ahead => blocks(log.kinds, other, lock, @step)
-      :behind => blocks(log.kinds, lock, other, @step)
-    }
-
-    if is_reached { reach(other.session) }
-    not is_reached
-  })
-
-  candidates.append(eligible)
-}
-
-// Whether their places in the line are enough to show that the other isn't ahead, or behind.
-fn LockTable.is_out_of_reach(
-  self,
-  log: History,
-  id: LockId,
-  direction: Direction,
-  other: LockId,
-) -> Bool {
-  match direction {
-    :ahead => id < other and @is_in_line(log, other)
-    :behind => other < id and @is_in_line(log, id)
-  }
-}
-
 // How many sessions these are, with all that wait for them, directly or not.
 pub fn LockTable.count_from(self, log: History, sessions: Set<SessionId>) -> Size {
   var locks = List<LockId>()
   for session in sessions { locks += @locks_of(session) }
   sessions.size + @search(log, locks, :behind, left_out: sessions).size
-}
-
-// Such a request can't block an earlier one. A queue is in order of its ids.
-fn LockTable.is_in_line(self, log: History, id: LockId) -> Bool {
-  log.locks[id].is_queued(@step) and not log.locks[id].jumps_queue
-}
-
-// What a search may reach in a group. Those that it can skip by their place in line come first. One
-// lock stands for all that a session holds.
-fn LockTable.candidates(
-  self,
-  log: History,
-  group: Group,
-  direction: Direction,
-  left_out: Set<SessionId>,
-) -> List<LockId> {
-  var locks = match direction {
-    :behind => group.queued
-    :ahead => group.queued.filter(request => @is_in_line(log, request)).reversed()
-      + group.queued.filter(request => not @is_in_line(log, request))
-      + group.held.map((_, held) => held.key_at(0))
-  }
-
-  if not left_out.is_empty() { locks.retain(id => not left_out.has(log.locks[id].session)) }
-  locks
 }

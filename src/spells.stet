@@ -3,7 +3,7 @@
 import ./clock { Instant }
 import ./history { History, ResourceId, TransactionId }
 import ./lock_log { Entry }
-import ./lock_table { Stall }
+import ./stalls { Stall }
 
 // It covers `from..to`. One that's still going on takes in the log's last instant.
 type Spell { from: Instant, to: Int, suspect: TransactionId? = none }
@@ -19,8 +19,8 @@ pub fn Spells.new() -> Spells { Spells { by_resource: Map(), stalls: [] } }
 
 // `owners` has the transaction of each of the entries.
 pub fn find(log: History, entries: [Entry], owners: [TransactionId]) -> Spells {
-  var stalls = lock_table.find_stalls(log), spells = Spells()
-  for stall in stalls {
+  var found = stalls.find(log), spells = Spells()
+  for stall in found {
     edit known = spells.by_resource.get_or_insert(log.locks[stall.request].resource, [])
     if edit known.last() is some(latest) and stall.from <= latest.to {
       latest.to = max(latest.to, stall.to)
@@ -33,8 +33,8 @@ pub fn find(log: History, entries: [Entry], owners: [TransactionId]) -> Spells {
     known.retain(spell => min(spell.to, log.last) - spell.from >= clock.second)
   }
 
-  stalls.retain(stall => spells.has(log.locks[stall.request].resource, stall.from))
-  spells.stalls = stalls
+  found.retain(stall => spells.has(log.locks[stall.request].resource, stall.from))
+  spells.stalls = found
   if not spells.stalls.is_empty() { spells.find_suspects(log, entries, owners) }
   spells
 }
