@@ -75,7 +75,7 @@ data Counts { blockers: Size = 0, waiters: Size = 0 }
 fn Counts.is_in_wait(self) -> Bool { @blockers > 0 or @waiters > 0 }
 
 pub type LockTable {
-  step: Step = 0,
+  pub readonly step: Step = 0,
   resources: SideTable<ResourceId, Resource>,
   counts: SideTable<LockId, Counts>,
   // Only the locks that are in a wait, since a session may hold very many others.
@@ -163,26 +163,10 @@ pub fn LockTable.is_blocked(self, session: SessionId) -> Bool { @blocker_counts[
 // How many locks are in this one's way.
 pub fn LockTable.blocker_count(self, id: LockId) -> Size { @counts[id].blockers }
 
-// A held lock is in the way of all the requests that conflict with it, and a queued one of those
-// from some place in the line. So if two sessions have nothing in their way, their locks of one
-// kind with as many waiters have the same ones. Where a request jumps the queue, `granted` matters
-// too.
-pub data Reach { resource: ResourceId, kind: Kind, waiter_count: Size, granted: Step? }
+// How many requests this lock is in the way of.
+pub fn LockTable.waiter_count(self, id: LockId) -> Size { @counts[id].waiters }
 
-pub fn LockTable.reach_of(self, log: History, id: LockId) -> Reach {
-  lock = log.locks[id]
-  goes_by_grant = @resources[lock.resource].jumper_count > 0 and lock.is_queued(@step)
-  Reach {
-    resource: lock.resource,
-    kind: lock.kind,
-    waiter_count: @counts[id].waiters,
-    granted: if goes_by_grant { lock.granted } else { none },
-  }
-}
-
-// How many sessions these are, with all that wait for them, directly or not.
-pub fn LockTable.count_from(self, log: History, sessions: Set<SessionId>) -> Size {
-  var locks = List<LockId>()
-  for session in sessions { locks += @locks_of(session) }
-  sessions.size + @search(log, locks, :behind, left_out: sessions).size
+// Whether an upgrade that jumps the resource's queue is in it now.
+pub fn LockTable.has_jumper(self, resource: ResourceId) -> Bool {
+  @resources[resource].jumper_count > 0
 }

@@ -49,6 +49,13 @@ pub fn LockTable.search(
   found
 }
 
+// How many sessions these are, with all that wait for them, directly or not.
+pub fn LockTable.count_from(self, log: History, sessions: Set<SessionId>) -> Size {
+  var locks = List<LockId>()
+  for session in sessions { locks += @locks_of(session) }
+  sessions.size + @search(log, locks, :behind, left_out: sessions).size
+}
+
 // Removes the candidates that are directly ahead of the lock, or behind it, and passes on their
 // sessions.
 fn LockTable.strike_off(
