@@ -67,7 +67,7 @@ pub fn App.apply(edit self, command: Command, columns: Size) {
     :previous_deadlock =>
       @visit_deadlock(@timeline().deadlocks_in(view.first, view.cursor).size - 1)
     :worst => {
-      @jump(@timeline().waiting_count.peak(view.from, view.to + 1).at)
+      @jump(@timeline().worst_pileup(view.period()))
       @select(:chain, 0)
     }
     :zoom_in => @scene.look(view.zoomed_in())
@@ -183,5 +183,5 @@ fn App.select(edit self, pane: Pane, wanted: Int) {
 
 fn App.visit_culprit(edit self) {
   row = @selected_row(:ranking) else return
-  @jump(@scene.culprits.value[row].peak(@timeline(), @scene.view).at)
+  @jump(@scene.culprits.value[row].peak(@timeline(), @scene.view.period()).at)
 }

@@ -1,24 +1,24 @@
-// Ranks transactions and unknown blockers by the waiting that they caused in a range of time.
+// Ranks transactions and unknown blockers by the waiting that they caused in the period in view.
 import ./clock { Instant }
 import ./gauge { Gauge, Peak }
 import ./history { Loss }
+import ./period { Period }
 import ./timeline { Cause, Timeline }
-import ./viewport { Viewport }
 
 // `caused` adds up the microseconds that each session waited.
 pub data Culprit { cause: Cause, caused: i128 }
 
 // Of two that caused as much, the one that began earlier is first, and an unknown blocker is last.
-pub fn rank(timeline: Timeline, from: Instant, to: Instant) -> List<Culprit> {
+pub fn rank(timeline: Timeline, view: Period) -> List<Culprit> {
   claim every i in 1..result.size { result[i - 1].caused >= result[i].caused }
   claim every culprit in result {
     culprit.caused > 0
       and timeline.charges.get(culprit.cause) is some(charge)
-      and culprit.caused == charge.level_sum(from, to)
+      and culprit.caused == charge.level_sum(view.from, view.to)
   }
 
   claim every cause, charge in timeline.charges {
-    if charge.level_sum(from, to) > 0 {
+    if charge.level_sum(view.from, view.to) > 0 {
       any culprit in result { culprit.cause == cause }
     }
   }
@@ -30,7 +30,7 @@ pub fn rank(timeline: Timeline, from: Instant, to: Instant) -> List<Culprit> {
 
   claim every culprit in result {
     timeline.charges.get(culprit.cause) is some(charge)
-      and any at in from..to { charge.level(at) > 0 }
+      and any at in view.from..view.to { charge.level(at) > 0 }
   }
 
   var culprits = List<Culprit>()
@@ -40,7 +40,7 @@ pub fn rank(timeline: Timeline, from: Instant, to: Instant) -> List<Culprit> {
       every i in 0..j { culprits[i].cause != culprits[j].cause }
     }
 
-    caused = charge.area(from, to)
+    caused = charge.area(view.from, view.to)
     if caused > 0 { culprits.push(Culprit { cause, caused }) }
   }
 
@@ -56,8 +56,8 @@ fn Culprit.charge(self, timeline: Timeline) -> read Gauge {
   timeline.charges.get(@cause) else panic("a culprit has been charged")
 }
 
-// The first instant in view with the most sessions stuck behind it.
-pub fn Culprit.peak(self, timeline: Timeline, view: Viewport) -> Peak {
+// The first instant in view with the most sessions stuck behind it. Only this takes in the last.
+pub fn Culprit.peak(self, timeline: Timeline, view: Period) -> Peak {
   claim view.has(result.at) and result.level == @charge(timeline).level(result.at)
   claim every at: Int {
     if view.has(at) { @charge(timeline).level(at) <= result.level }
@@ -65,7 +65,7 @@ pub fn Culprit.peak(self, timeline: Timeline, view: Viewport) -> Peak {
 
   claim every at in view.from..result.at { @charge(timeline).level(at) < result.level }
 
-  @charge(timeline).peak(view.from, view.to + 1)
+  view.peak_of(@charge(timeline))
 }
 
 // Goes back from `end` until the microsecond before is charged.
@@ -79,7 +79,7 @@ spec fn last_charged(charge: Gauge, start: Int, end: Int) -> Int {
 
 // What counts of the silence that follows one of the session's lines, if it was idle then and kept
 // someone waiting in view. The claims use this, and it shares no code with `longest_idle`.
-spec fn Culprit.idle_spell(self, timeline: Timeline, line: Int, from: Int, to: Int) -> Int? {
+spec fn Culprit.idle_length(self, timeline: Timeline, line: Int, view: Period) -> Int? {
   :transaction(id) = @cause else return none
   session = timeline.log.transactions[id].session
   times = timeline.log.sessions[session].line_times
@@ -90,7 +90,7 @@ spec fn Culprit.idle_spell(self, timeline: Timeline, line: Int, from: Int, to: I
   is_lost = timeline.log.losses.has(Loss { transaction: id, after_line: line })
   end = if is_lost { last_charged(charge, start, next) } else { next }
   is_idle = end - start >= 1_000_000 and lane.is_waiting.level(start) == 0
-  is_to_blame = any at in from..to { start <= at < end and charge.level(at) > 0 }
+  is_to_blame = any at in view.from..view.to { start <= at < end and charge.level(at) > 0 }
   if is_idle and is_to_blame { end - start } else { none }
 }
 
@@ -99,22 +99,23 @@ spec fn Culprit.line_times(self, timeline: Timeline) -> [Instant] {
   timeline.log.sessions[timeline.log.transactions[id].session].line_times
 }
 
+// A time in which a session logged nothing.
 pub data Silence { since: Instant, length: Int }
 
-// Its longest idle spell during which it kept someone waiting in `from..to`, including any part
-// that's outside. Of two that are as long, it's the first. An unknown blocker has none.
-pub fn Culprit.longest_idle(self, timeline: Timeline, from: Instant, to: Instant) -> Silence? {
+// Its longest silence during which it kept someone waiting in view, including any part that's out
+// of view. Of two that are as long, it's the first. An unknown blocker has none.
+pub fn Culprit.longest_idle(self, timeline: Timeline, view: Period) -> Silence? {
   spec lines = @line_times(timeline)
   claim every line in 0..lines.size {
-    if @idle_spell(timeline, line, from, to) is some(spell) {
-      result is some(longest) and spell <= longest.length
+    if @idle_length(timeline, line, view) is some(length) {
+      result is some(longest) and length <= longest.length
     }
   }
 
   claim if result is some(longest) {
     any line in 0..lines.size {
-      @idle_spell(timeline, line, from, to) is some(spell)
-        and spell == longest.length
+      @idle_length(timeline, line, view) is some(length)
+        and length == longest.length
         and lines[line] == longest.since
     }
   }
@@ -122,11 +123,11 @@ pub fn Culprit.longest_idle(self, timeline: Timeline, from: Instant, to: Instant
   :transaction(id) = @cause else return none
   session = timeline.log.transactions[id].session
   times = timeline.log.sessions[session].line_times
-  var spells = List<Silence>()
+  var silences = List<Silence>()
   for position, start in times {
     invariant every line in 0..position {
-      if @idle_spell(timeline, line, from, to) is some(spell) {
-        any found in spells { found.length == spell }
+      if @idle_length(timeline, line, view) is some(length) {
+        any found in silences { found.length == length }
       }
     }
 
@@ -139,10 +140,10 @@ pub fn Culprit.longest_idle(self, timeline: Timeline, from: Instant, to: Instant
 
     if end - start >= history.idle_after
         and timeline.lanes[session].is_waiting.level_at(start) == 0
-        and @charge(timeline).area(max(start, from), min(end, to)) > 0 {
-      spells.push(Silence { since: start, length: end - start })
+        and @charge(timeline).area(max(start, view.from), min(end, view.to)) > 0 {
+      silences.push(Silence { since: start, length: end - start })
     }
   }
 
-  spells.max_by(spell => spell.length)
+  silences.max_by(silence => silence.length)
 }

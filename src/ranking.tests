@@ -5,17 +5,17 @@ import ./samples { cause_name, from_rows }
 
 fn ranked(rows: Str, from_second: Int, to_second: Int) -> List<Text> {
   traced = Timeline(from_rows(rows))
-  (from, to) = (from_second * second, to_second * second)
-  rank(traced, from, to).map(culprit => {
+  view = Period { from: from_second * second, to: to_second * second }
+  rank(traced, view).map(culprit => {
     :transaction(id) = culprit.cause else panic("it isn't read with --late")
     name = traced.log.transactions[id].name
-    idle = if culprit.longest_idle(traced, from, to) is some(spell) {
-      ", idle {spell.length / second}"
+    idle = if culprit.longest_idle(traced, view) is some(silence) {
+      ", idle {silence.length / second}"
     } else {
       ""
     }
 
-    "{name} caused {culprit.caused / second}, peak {culprit.peak(traced, Viewport(from, to)).level}{idle}"
+    "{name} caused {culprit.caused / second}, peak {culprit.peak(traced, view).level}{idle}"
   })
 }
 
@@ -42,7 +42,7 @@ test "a holder that keeps taking locks isn't idle, and nor is a deadlocked one" 
   expect ranked(samples.deadlock, 4, 5) == ["ta caused 2, peak 2", "tb caused 2, peak 2"]
 }
 
-test "of several idle spells, it's the longest that kept someone waiting in view" {
+test "of several silences, it's the longest that kept someone waiting in view" {
   rows = """
     0,a,ta,grant,r,X 20,a,ta,grant,o,X 20,b,tb,request,r,X 22,a,ta,grant,p,X 29,a,ta,grant,q,X
     32,a,ta,commit,,
@@ -69,25 +69,27 @@ test "a lost lock shortens only the silence whose lines the grant is between" {
   expect ranked("{start} {own} {shown} {later}", 5, 30) == ["ta caused 1, peak 1, idle 2"]
 }
 
-test "the longest idle spells are those of the model" (seed: u64, a: u8, b: u8) {
+test "the longest silences are those of the model" (seed: u64, a: u8, b: u8) {
   tick = each(model.idle_ticks)
   world = model.each_world(seed, tick)
   traced = Timeline(samples.from_world(world))
   from = Int(a) % (world.end() + 1)
   to = world.end() - Int(b) % (world.end() - from + 1)
-  for culprit in rank(traced, from * tick, to * tick) {
-    expect culprit.longest_idle(traced, from * tick, to * tick)?.length
+  view = Period { from: from * tick, to: to * tick }
+  for culprit in rank(traced, view) {
+    expect culprit.longest_idle(traced, view)?.length
       == world.longest_idle(cause_name(traced.log, culprit.cause), from, to)?.length
   }
 }
 
 // A session that's killed here is silent until it comes back under a new transaction.
-test "when a database kills sessions, the idle spells are those of the model" (seed: u64) {
+test "when a database kills sessions, the silences are those of the model" (seed: u64) {
   real = database.run(seed, Policy.all[Int(seed % 3)], has_kills: true)
   world = World { ..real.world, tick: model.idle_tick(seed) }
   traced = Timeline(samples.from_world(world))
-  for culprit in rank(traced, 0, traced.log.last) {
-    expect culprit.longest_idle(traced, 0, traced.log.last)?.length
+  view = Period { from: 0, to: traced.log.last }
+  for culprit in rank(traced, view) {
+    expect culprit.longest_idle(traced, view)?.length
       == world.longest_idle(cause_name(traced.log, culprit.cause), 0, world.end())?.length
   }
 }
@@ -102,7 +104,7 @@ test "the ranking adds up the model's charges in each microsecond" (seed: u64, a
     for owner, count in world.charges(at) { expected.get_or_insert(owner, 0) += count }
   }
 
-  culprits = rank(traced, from, to)
+  culprits = rank(traced, Period { from, to })
   expect Map.of(culprits, culprit => (cause_name(traced.log, culprit.cause), Int(culprit.caused)))
     == expected
   expect culprits.map(culprit => -culprit.caused).is_sorted()
@@ -112,8 +114,8 @@ test "no transaction is ranked on both sides of a commit under its name" (seed: 
   world = model.each_world(seed)
   traced = Timeline(samples.from_world(world))
   for commit in world.lines.filter(line => line.event == "commit") {
-    before = rank(traced, 0, commit.at).map(culprit => culprit.cause)
-    for culprit in rank(traced, commit.at, world.end()) {
+    before = rank(traced, Period { from: 0, to: commit.at }).map(culprit => culprit.cause)
+    for culprit in rank(traced, Period { from: commit.at, to: world.end() }) {
       name = cause_name(traced.log, culprit.cause)
       is_named = name.starts_with("s{commit.session} t{commit.transaction}")
       expect not (is_named and before.has(culprit.cause))

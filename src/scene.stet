@@ -21,7 +21,7 @@ pub type Scene {
   // How it's shown depends on nothing more than whether folding is on.
   claim @entries.value == outline.lay_out(@timeline.log, @rows.value, @is_folded)
   // The ranking is never left over from another range.
-  claim @culprits.value == ranking.rank(@timeline.value, @view.from, @view.to)
+  claim @culprits.value == ranking.rank(@timeline.value, @view.period())
 
 // Some databases break a deadlock as soon as it forms, so those that are already over come first.
 fn rows_at(traced: Timeline, at: Instant) -> List<Row> {
@@ -47,11 +47,11 @@ fn rows_at(traced: Timeline, at: Instant) -> List<Row> {
 
 // The whole log is in view, with the cursor where the most sessions were waiting.
 pub fn Scene.new(take traced: Timeline) -> Scene {
-  worst = traced.waiting_count.peak(traced.log.first, traced.log.last + 1)
-  view = Viewport(traced.log.first, traced.log.last).jumped_to(worst.at)
+  whole = Viewport(traced.log.first, traced.log.last)
+  view = whole.jumped_to(traced.worst_pileup(whole.period()))
   rows = Frozen.of(rows_at(traced, view.cursor))
   entries = Frozen.of(outline.lay_out(traced.log, rows.value, false))
-  culprits = Frozen.of(ranking.rank(traced, view.from, view.to))
+  culprits = Frozen.of(ranking.rank(traced, view.period()))
   Scene { timeline: Frozen.of(traced), view, rows, entries, culprits }
 }
 
@@ -64,8 +64,8 @@ pub fn Scene.look(edit self, view: Viewport) {
     @entries = Frozen.of(outline.lay_out(@timeline.log, @rows.value, @is_folded))
   }
 
-  if view.from != @view.from or view.to != @view.to {
-    @culprits = Frozen.of(ranking.rank(@timeline.value, view.from, view.to))
+  if view.period() != @view.period() {
+    @culprits = Frozen.of(ranking.rank(@timeline.value, view.period()))
   }
 
   @view = view

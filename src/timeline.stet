@@ -3,6 +3,7 @@
 import ./clock { Instant }
 import ./gauge { Gauge }
 import ./history { History, ResourceId, SessionId, Step, TransactionId }
+import ./period { Period }
 import ./replay { Replay, Standing }
 
 // Each gauge is 1 while that's true of the session.
@@ -53,6 +54,9 @@ pub fn Timeline.new(take log: History) -> Timeline {
 
   timeline
 }
+
+// The first instant at which the most sessions were waiting.
+pub fn Timeline.worst_pileup(self, view: Period) -> Instant { view.peak_of(@waiting_count).at }
 
 // The deadlocks that formed in `from..to`.
 pub fn Timeline.deadlocks_in(self, from: Int, to: Int) -> [Deadlock] {

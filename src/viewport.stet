@@ -1,5 +1,6 @@
 // The range of time that's in view, and the cursor.
 import ./clock { Instant }
+import ./period { Period }
 
 pub type Viewport {
   pub readonly first: Instant,  // of the log
@@ -19,8 +20,12 @@ pub fn Viewport.new(first: Instant, last: Instant) -> Viewport {
 
 pub fn Viewport.span(self) -> Int { @to - @from }
 
-// The instants in view, which are those that the cursor can be on without scrolling.
-pub spec fn Viewport.has(self, at: Int) -> Bool { @from <= at <= @to }
+// What's in view. Its instants are those that the cursor can be on without scrolling.
+pub fn Viewport.period(self) -> Period {
+  claim result.from == @from and result.to == @to
+
+  Period { from: @from, to: @to }
+}
 
 // The view is as near to starting at `from` as the log and the cursor allow.
 fn Viewport.placed(self, cursor: Int, from: Int, span: Int) -> Viewport {
@@ -34,7 +39,7 @@ fn Viewport.placed(self, cursor: Int, from: Int, span: Int) -> Viewport {
 // Centers the view on the cursor, unless it's in view already.
 pub fn Viewport.jumped_to(self, at: Int) -> Viewport {
   claim result.cursor == at.clamp(@first, @last) and result.span() == @span()
-  claim @has(at) == (result.cursor == at and result.from == @from)
+  claim @period().has(at) == (result.cursor == at and result.from == @from)
 
   @placed(at, if @from <= at <= @to { @from } else { at - @span() / 2 }, @span())
 }

@@ -97,11 +97,11 @@ pub const ranking_heading = "waiting  stuck  session · transaction"
 
 pub fn ranking_row(traced: Timeline, culprit: Culprit, view: Viewport) -> Line {
   // These columns are worked out here, so the scene's claim about the ranking doesn't cover them.
-  claim before Culprit.peak(_, _, range) { range == view }
-  claim before Culprit.longest_idle(_, _, from, to) { from == view.from and to == view.to }
+  claim before Culprit.peak(_, _, range) { range == view.period() }
+  claim before Culprit.longest_idle(_, _, range) { range == view.period() }
 
   log = traced.log
-  stuck = "{culprit.peak(traced, view).level}"
+  stuck = "{culprit.peak(traced, view.period()).level}"
   var runs: List<Run> = [
     Run { text: "{clock.duration(culprit.caused).pad_start(gutter_width)} {stuck.pad_start(6)}  " },
   ]
@@ -110,8 +110,8 @@ pub fn ranking_row(traced: Timeline, culprit: Culprit, view: Viewport) -> Line {
       (session, name) = (log.transactions[id].session, log.transactions[id].name)
       runs.push(Run { text: log.sessions[session].name, style: palette.blocking })
       runs.push(Run { text: " · {name}" })
-      if culprit.longest_idle(traced, view.from, view.to) is some(spell) {
-        idle = time_idle(log, session, spell.since, spell.length)
+      if culprit.longest_idle(traced, view.period()) is some(silence) {
+        idle = time_idle(log, session, silence.since, silence.length)
         runs.push(Run { text: "  idle {idle}", style: palette.strong })
       }
 

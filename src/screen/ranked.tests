@@ -55,8 +55,8 @@ test "after any scrolling and zooming, the header and the ranking are the model'
   waiting_count = Set.of(waiting.map(ticket => ticket.line.session)).size
   expect screen.shows("s  {waiting_count} waiting  {clock.duration(view.to - view.from)} in view")
   expect screen.ranking() == world.ranking(view.from, view.to).map(row => {
-    idle = if row.idle is some(spell) {
-      " idle {spell.mark}{clock.duration(spell.length)}"
+    idle = if row.idle is some(silence) {
+      " idle {silence.mark}{clock.duration(silence.length)}"
     } else {
       ""
     }
