@@ -151,19 +151,19 @@ fn App.selected_row(self, pane: Pane) -> Size? {
 // Where the selected row is among those that the pane shows.
 pub fn App.selected_place(self, pane: Pane) -> Size? {
   row = try @selected_row(pane)
-  if pane is :chain { outline.place_of(@scene.entries.value, row) } else { row }
+  if pane is :chain { outline.place_of(@scene.shown_rows.value, row) } else { row }
 }
 
 // Whether the chain has a folded row at this place that counts the selected session.
 pub fn App.is_selection_folded_at(self, place: Size) -> Bool {
-  members = @scene.entries.value[place].members
+  members = @scene.shown_rows.value[place].members
   members.size > 1 and members.any(row => @scene.rows.value[row].party == @selected)
 }
 
 fn App.move_selection(edit self, distance: Int) {
   row = @selected_row(@focus) else return @select(@focus, 0)
   @select(@focus, match @focus {
-    :chain => outline.row_after_move(@scene.entries.value, row, distance)
+    :chain => outline.row_after_move(@scene.shown_rows.value, row, distance)
     :sessions | :ranking => row + distance
   })
 }

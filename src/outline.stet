@@ -13,7 +13,7 @@ const max_indent = 24
 
 // A row as it's shown. `members` has the positions of the chain's rows that it stands for, and it
 // names the first. `branches` draws the tree, to the left of its text.
-pub data Entry { members: List<Size>, branches: Text = "" }
+pub data ShownRow { members: List<Size>, branches: Text = "" }
 
 // The positions of the rows that are beneath no other, and of those directly beneath each row.
 type Forest { roots: List<Size>, children: List<List<Size>> }
@@ -33,47 +33,47 @@ fn Forest.new(rows: [Row]) -> Forest {
   Forest { roots, children }
 }
 
-// `indent` goes before the branches of the entries directly beneath this one.
-type Visit { entry: Entry, indent: Text = "" }
+// `indent` goes before the branches of the rows directly beneath this one.
+type Visit { shown: ShownRow, indent: Text = "" }
 
 // So that no wait is hidden, the waiters of all of a folded row's sessions go beneath it.
-pub fn lay_out(log: History, rows: [Row], is_folded: Bool) -> List<Entry> {
+pub fn lay_out(log: History, rows: [Row], is_folded: Bool) -> List<ShownRow> {
   claim every row in 0..rows.size { is_shown(result, row) }
-  claim every entry in result { may_share_entry(log, rows, entry.members) }
-  claim is_folded or every entry in result { entry.members.size == 1 }
+  claim every shown in result { may_share_row(log, rows, shown.members) }
+  claim is_folded or every shown in result { shown.members.size == 1 }
 
   forest = Forest(rows)
-  var entries = List<Entry>()
-  var pending = forest.roots.reversed().map(root => Visit { entry: Entry { members: [root] } })
+  var shown_rows = List<ShownRow>()
+  var pending = forest.roots.reversed().map(root => Visit { shown: ShownRow { members: [root] } })
   while pending.pop() is some(visit) {
-    invariant every entry in entries {
-      may_share_entry(log, rows, entry.members) and (is_folded or entry.members.size == 1)
+    invariant every shown in shown_rows {
+      may_share_row(log, rows, shown.members) and (is_folded or shown.members.size == 1)
     }
 
     invariant every next in pending {
-      may_share_entry(log, rows, next.entry.members) and (is_folded or next.entry.members.size == 1)
+      may_share_row(log, rows, next.shown.members) and (is_folded or next.shown.members.size == 1)
     }
 
-    invariant every root in forest.roots { is_reached(entries, pending, root) }
+    invariant every root in forest.roots { is_reached(shown_rows, pending, root) }
     invariant every parent, children in forest.children {
-      if is_shown(entries, parent) {
-        every row in children { is_reached(entries, pending, row) }
+      if is_shown(shown_rows, parent) {
+        every row in children { is_reached(shown_rows, pending, row) }
       }
     }
 
-    beneath = visit.entry.members.flat_map(member => forest.children[member])
+    beneath = visit.shown.members.flat_map(member => forest.children[member])
     siblings = if is_folded { fold(log, rows, beneath) } else { apart(beneath) }
     pending += with_branches(siblings, visit.indent).reversed()
-    entries.push(visit.entry)
+    shown_rows.push(visit.shown)
   }
 
-  proof shows_each_row(forest, entries, rows.size)
-  entries
+  proof shows_each_row(forest, shown_rows, rows.size)
+  shown_rows
 }
 
 // Groups the rows that are alike, in the place of the first. `siblings` are beneath the same row.
 fn fold(log: History, rows: [Row], siblings: [Size]) -> List<List<Size>> {
-  claim every members in result { may_share_entry(log, rows, members) }
+  claim every members in result { may_share_row(log, rows, members) }
   claim every row in siblings {
     any members in result { members.has(row) }
   }
@@ -104,12 +104,12 @@ fn apart(siblings: [Size]) -> List<List<Size>> { siblings.map(row => [row]) }
 
 fn with_branches(siblings: [List<Size>], indent: Str) -> List<Visit> {
   claim result.size == siblings.size
-  claim every position, members in siblings { result[position].entry.members == members }
+  claim every position, members in siblings { result[position].shown.members == members }
 
   List.filled_by(siblings.size, position => {
     is_last = position == siblings.size - 1
-    entry = Entry { members: siblings[position], branches: indent + branch(is_last) }
-    Visit { entry, indent: deeper(indent, is_last) }
+    shown = ShownRow { members: siblings[position], branches: indent + branch(is_last) }
+    Visit { shown, indent: deeper(indent, is_last) }
   })
 }
 
@@ -123,14 +123,14 @@ fn deeper(indent: Str, is_last: Bool) -> Text {
 }
 
 // Where one of the chain's rows is shown.
-pub fn place_of(entries: [Entry], row: Size) -> Size {
-  entries.find_where(entry => entry.members.has(row)) else panic("every row is shown")
+pub fn place_of(shown_rows: [ShownRow], row: Size) -> Size {
+  shown_rows.find_where(shown => shown.members.has(row)) else panic("every row is shown")
 }
 
-// The row that's named so many entries away, or at the nearest end. A move that doesn't leave a
-// folded entry stays on the same one of its rows.
-pub fn row_after_move(entries: [Entry], row: Size, distance: Int) -> Size {
-  from = place_of(entries, row)
-  to = (from + distance).clamp(0, entries.size - 1)
-  if to == from { row } else { entries[to].members[0] }
+// The row that's named so many places away, or at the nearest end. A move that doesn't leave a
+// folded row stays on the same one of its members.
+pub fn row_after_move(shown_rows: [ShownRow], row: Size, distance: Int) -> Size {
+  from = place_of(shown_rows, row)
+  to = (from + distance).clamp(0, shown_rows.size - 1)
+  if to == from { row } else { shown_rows[to].members[0] }
 }

@@ -4,9 +4,9 @@ import ./scene { Scene }
 import ./timeline { Timeline }
 
 fn drawn(scene: Scene) -> List<Text> {
-  scene.entries.value.map(entry => {
+  scene.shown_rows.value.map(shown => {
     samples.text_of(
-      wording.chain_row(scene.timeline.log, scene.rows.value, entry, scene.view.cursor)
+      wording.chain_row(scene.timeline.log, scene.rows.value, shown, scene.view.cursor)
     )
   })
 }

@@ -41,10 +41,10 @@ pub fn draw_lanes(edit frame: Frame, state: App) {
 pub fn draw_chain(edit frame: Frame, state: App) {
   folded = if state.scene.is_folded { ", folded" } else { "" }
   draw_title(edit frame, "Chain of waits at the cursor{folded}", state.focus is :chain)
-  entries = state.scene.entries.value
-  if entries.is_empty() { return frame.put(2, 1, "Nobody is waiting.", palette.muted) }
-  draw_list(edit frame, state, :chain, 1, entries.size, row => {
-    wording.chain_row(state.log(), state.scene.rows.value, entries[row], state.cursor())
+  shown_rows = state.scene.shown_rows.value
+  if shown_rows.is_empty() { return frame.put(2, 1, "Nobody is waiting.", palette.muted) }
+  draw_list(edit frame, state, :chain, 1, shown_rows.size, row => {
+    wording.chain_row(state.log(), state.scene.rows.value, shown_rows[row], state.cursor())
   })
 }
 

@@ -98,7 +98,7 @@ pub fn transaction_name(log: History, id: history.TransactionId) -> Text {
 pub fn text_of(line: wording.Line) -> Text { line.runs.map(run => run.text).join("") + line.note }
 
 pub fn drawn(log: History, rows: [chain.Row], at: Instant) -> List<Text> {
-  outline.lay_out(log, rows, false).map(entry => text_of(wording.chain_row(log, rows, entry, at)))
+  outline.lay_out(log, rows, false).map(shown => text_of(wording.chain_row(log, rows, shown, at)))
 }
 
 pub fn session_of(row: chain.Row) -> history.SessionId {

@@ -2,7 +2,7 @@
 // each key.
 import ./chain { Row }
 import ./clock { Instant }
-import ./outline { Entry }
+import ./outline { ShownRow }
 import ./ranking { Culprit }
 import ./snapshot { Snapshot }
 import ./timeline { Timeline }
@@ -13,13 +13,13 @@ pub type Scene {
   pub readonly view: Viewport,
   pub readonly is_folded: Bool = false,
   pub readonly rows: Frozen<List<Row>>,
-  pub readonly entries: Frozen<List<Entry>>,
+  pub readonly shown_rows: Frozen<List<ShownRow>>,
   pub readonly culprits: Frozen<List<Culprit>>,
 }
   // The chain depends on the cursor's instant alone, and not on how it was reached.
   claim @rows.value == rows_at(@timeline.value, @view.cursor)
   // How it's shown depends on nothing more than whether folding is on.
-  claim @entries.value == outline.lay_out(@timeline.log, @rows.value, @is_folded)
+  claim @shown_rows.value == outline.lay_out(@timeline.log, @rows.value, @is_folded)
   // The ranking is never left over from another range.
   claim @culprits.value == ranking.rank(@timeline.value, @view.period())
 
@@ -50,9 +50,9 @@ pub fn Scene.new(take traced: Timeline) -> Scene {
   whole = Viewport(traced.log.first, traced.log.last)
   view = whole.jumped_to(traced.worst_pileup(whole.period()))
   rows = Frozen.of(rows_at(traced, view.cursor))
-  entries = Frozen.of(outline.lay_out(traced.log, rows.value, false))
+  shown_rows = Frozen.of(outline.lay_out(traced.log, rows.value, false))
   culprits = Frozen.of(ranking.rank(traced, view.period()))
-  Scene { timeline: Frozen.of(traced), view, rows, entries, culprits }
+  Scene { timeline: Frozen.of(traced), view, rows, shown_rows: shown_rows, culprits }
 }
 
 pub fn Scene.look(edit self, view: Viewport) {
@@ -61,7 +61,7 @@ pub fn Scene.look(edit self, view: Viewport) {
 
   if view.cursor != @view.cursor {
     @rows = Frozen.of(rows_at(@timeline.value, view.cursor))
-    @entries = Frozen.of(outline.lay_out(@timeline.log, @rows.value, @is_folded))
+    @shown_rows = Frozen.of(outline.lay_out(@timeline.log, @rows.value, @is_folded))
   }
 
   if view.period() != @view.period() {
@@ -85,5 +85,5 @@ pub fn Scene.toggle_folding(edit self) {
   claim @view == old @view and identical(@timeline, old @timeline)
 
   @is_folded = not @is_folded
-  @entries = Frozen.of(outline.lay_out(@timeline.log, @rows.value, @is_folded))
+  @shown_rows = Frozen.of(outline.lay_out(@timeline.log, @rows.value, @is_folded))
 }

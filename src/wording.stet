@@ -3,7 +3,7 @@ import extra/tui { Run }
 import ./chain { Link, Row }
 import ./clock { Instant }
 import ./history { History, LockId, ResourceId, SessionId }
-import ./outline { Entry }
+import ./outline { ShownRow }
 import ./palette
 import ./ranking { Culprit }
 import ./snapshot { Party }
@@ -16,20 +16,20 @@ const gutter_width = 7
 pub data Line { runs: List<Run>, note: Text = "" }
 
 // A waiter's row begins with how long it has waited.
-pub fn chain_row(log: History, rows: [Row], entry: Entry, at: Instant) -> Line {
+pub fn chain_row(log: History, rows: [Row], shown: ShownRow, at: Instant) -> Line {
   // The words that folding compares are those that are shown.
-  claim if wanted(log, rows[entry.members[0]]) is some(words) {
+  claim if wanted(log, rows[shown.members[0]]) is some(words) {
     result.runs[2].text
-      == if entry.members.size == 1 {
+      == if shown.members.size == 1 {
         " wants {words}"
       } else {
-        " and {entry.members.size - 1} others want {words}"
+        " and {shown.members.size - 1} others want {words}"
       }
   }
 
-  row = rows[entry.members[0]]
+  row = rows[shown.members[0]]
   name = party_name(log, row.party)
-  wants = if entry.members.size == 1 { "wants" } else { "and {entry.members.size - 1} others want" }
+  wants = if shown.members.size == 1 { "wants" } else { "and {shown.members.size - 1} others want" }
   (subject, style, rest) = match row.role {
     :head(stuck_count) => {
       state = if row.party is :session(session) { " {activity(log, session, at)}" } else { "" }
@@ -65,7 +65,7 @@ pub fn chain_row(log: History, rows: [Row], entry: Entry, at: Instant) -> Line {
   }
 
   runs: List<Run> = [
-    Run { text: "{waited.pad_start(gutter_width)} {entry.branches}", style: palette.muted },
+    Run { text: "{waited.pad_start(gutter_width)} {shown.branches}", style: palette.muted },
     Run { text: subject, style },
     Run { text: rest },
   ]

@@ -129,12 +129,12 @@ type Sentence { role: chain.Role, session: Int, depth: Int, text: Text }
 fn trees(scene: Scene) -> List<List<Sentence>> {
   log = scene.timeline.log
   var trees = List<List<Sentence>>()
-  for entry in scene.entries.value {
-    row = scene.rows.value[entry.members[0]]
-    line = chain_row(log, scene.rows.value, entry, scene.view.cursor)
+  for shown in scene.shown_rows.value {
+    row = scene.rows.value[shown.members[0]]
+    line = chain_row(log, scene.rows.value, shown, scene.view.cursor)
     words = samples.text_of(line).words().list().map(word => copy word)
     text = words.filter(word => word is not "├" | "└" | "│").join(" ")
-    depth = entry.branches.char_count() / 2
+    depth = shown.branches.char_count() / 2
     if depth == 0 { trees.push([]) }
     trees[trees.size - 1].push(Sentence {
       role: row.role,

@@ -80,8 +80,8 @@ test "d and D show and select the first deadlock that the model says is new" (se
     screen = viewer.press(key)
     state = viewer.state
     stops.add(state.cursor())
-    first_new = state.scene.entries.value.find_where(entry => {
-      state.scene.rows.value[entry.members[0]].role is :deadlock(members, _)
+    first_new = state.scene.shown_rows.value.find_where(shown => {
+      state.scene.rows.value[shown.members[0]].role is :deadlock(members, _)
           | :broken_deadlock(members)
         and formed.has((state.cursor(), samples.session_names(state.log(), members.sorted())))
     })
