@@ -1,7 +1,6 @@
 // A color means the same on every part of the screen.
 import extra/tui { Style }
 
-pub const plain = Style {}
 pub const strong = Style { bold: true }
 pub const muted = Style { dim: true }
 pub const accent = Style { color: :cyan, bold: true }

@@ -43,8 +43,9 @@ pub fn draw_chain(edit frame: Frame, state: App) {
   draw_title(edit frame, "Chain of waits at the cursor{folded}", state.focus is :chain)
   shown_rows = state.scene.shown_rows.value
   if shown_rows.is_empty() { return frame.put(2, 1, "Nobody is waiting.", palette.muted) }
-  draw_list(edit frame, state, :chain, 1, shown_rows.size, row => {
-    wording.chain_row(state.log(), state.scene.rows.value, shown_rows[row], state.cursor())
+  draw_list(edit frame, state, :chain, 1, shown_rows.size, place => ListRow {
+    line: wording.chain_row(state.log(), state.scene.rows.value, shown_rows[place], state.cursor()),
+    is_marked: state.is_selection_folded_at(place),
   })
 }
 
@@ -56,8 +57,8 @@ pub fn draw_ranking(edit frame: Frame, state: App) {
   }
 
   frame.put(1, 1, wording.ranking_heading, palette.muted)
-  draw_list(edit frame, state, :ranking, 2, culprits.size, row => {
-    wording.ranking_row(state.timeline(), culprits[row], state.scene.view)
+  draw_list(edit frame, state, :ranking, 2, culprits.size, place => ListRow {
+    line: wording.ranking_row(state.timeline(), culprits[place], state.scene.view),
   })
 }
 
@@ -84,48 +85,50 @@ fn draw_position(edit frame: Frame, first: Size, end: Size, count: Size) {
   frame.put(frame.columns - text.size - 1, 0, text, palette.muted)
 }
 
+// The selected row always has the selection's mark, and another can ask for it too.
+data ListRow { line: Line, is_marked: Bool = false }
+
 fn draw_list(
   edit frame: Frame,
   state: App,
   pane: Pane,
   top: Int,
   count: Size,
-  line: fn(Size) -> Line,
+  row_at: fn(Size) -> ListRow,
 ) {
   selected = state.selected_place(pane)
   (first, end) = visible_rows(count, selected else 0, frame.rows - top)
   draw_position(edit frame, first, end, count)
-  for row in first..end {
-    is_selected = selected == some(row)
-    has_mark = is_selected or (pane is :chain and state.is_selection_folded_at(row))
-    frame.put(
-      0,
-      top + row - first,
-      if has_mark { palette.selection_mark } else { " " },
-      palette.accent,
-    )
-    append_line(edit frame, line(row), is_selected and state.focus == pane)
+  for place in first..end {
+    row = row_at(place)
+    is_selected = selected == some(place)
+    mark = if is_selected or row.is_marked { palette.selection_mark } else { " " }
+    frame.put(0, top + place - first, mark, palette.accent)
+    append_line(edit frame, row.line, is_selected and state.focus == pane)
   }
 }
 
 fn append_line(edit frame: Frame, line: Line, is_highlighted: Bool) {
   (column, row) = frame.write_position()
-  var excess = column + tui.row_width(line.runs) + tui.display_width(line.note) - frame.columns
-  for run in line.runs {
-    // To make room for a note, a head gives up its empty gutter.
-    dropped = if run.text.is_blank() and not line.note.is_empty() {
-      excess.clamp(0, run.text.size)
-    } else {
-      0
-    }
+  (gutter, body) = (line.gutter.text, line.body())
+  width = tui.display_width(gutter) + tui.row_width(body) + tui.display_width(line.note)
+  excess = column + width - frame.columns
 
-    excess -= dropped
-    frame.append(run.text[dropped..], Style { ..run.style, reverse: is_highlighted })
+  // To make room for a note, a head gives up its empty gutter.
+  dropped = if gutter.is_blank() and not line.note.is_empty() {
+    excess.clamp(0, gutter.size)
+  } else {
+    0
+  }
+
+  frame.append(gutter[dropped..], Style { ..line.gutter.style, reverse: is_highlighted })
+  for run in body {
+    frame.append(run.text, Style { ..run.style, reverse: is_highlighted })
   }
 
   note_style = Style { ..palette.strong, reverse: is_highlighted }
   frame.append(line.note, note_style)
-  if excess > 0 {
+  if excess > dropped {
     // A long note mustn't crowd out what it's about.
     note = tui.truncate(line.note, frame.columns / 2)
     frame.put(frame.columns - tui.display_width(note) - 1, row, "…", palette.muted)

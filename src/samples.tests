@@ -95,7 +95,9 @@ pub fn transaction_name(log: History, id: history.TransactionId) -> Text {
   "{log.sessions[transaction.session].name} {transaction.name}"
 }
 
-pub fn text_of(line: wording.Line) -> Text { line.runs.map(run => run.text).join("") + line.note }
+pub fn text_of(line: wording.Line) -> Text {
+  line.gutter.text + line.body().map(run => run.text).join("") + line.note
+}
 
 pub fn drawn(log: History, rows: [chain.Row], at: Instant) -> List<Text> {
   outline.lay_out(log, rows, false).map(shown => text_of(wording.chain_row(log, rows, shown, at)))

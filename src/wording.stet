@@ -12,25 +12,36 @@ import ./viewport { Viewport }
 
 const gutter_width = 7
 
-// If a line is too long for its pane, it's cut short before its note.
-pub data Line { runs: List<Run>, note: Text = "" }
+// A row of the chain or the ranking, from left to right.
+pub data Line {
+  gutter: Run,      // its figures, and in the chain its branches
+  subject: Run,     // who it's about
+  words: Text,      // what it says of them
+  idle: Text = "",  // only in the ranking
+  note: Text = "",  // A line that's too long for its pane is cut short before this.
+}
+
+// What's drawn between the gutter and the note.
+pub fn Line.body(self) -> List<Run> {
+  [@subject, Run { text: @words }, Run { text: @idle, style: palette.strong }]
+}
 
 // A waiter's row begins with how long it has waited.
 pub fn chain_row(log: History, rows: [Row], shown: ShownRow, at: Instant) -> Line {
   // The words that folding compares are those that are shown.
-  claim if wanted(log, rows[shown.members[0]]) is some(words) {
-    result.runs[2].text
+  claim if wanted(log, rows[shown.members[0]]) is some(compared) {
+    result.words
       == if shown.members.size == 1 {
-        " wants {words}"
+        " wants {compared}"
       } else {
-        " and {shown.members.size - 1} others want {words}"
+        " and {shown.members.size - 1} others want {compared}"
       }
   }
 
   row = rows[shown.members[0]]
   name = party_name(log, row.party)
   wants = if shown.members.size == 1 { "wants" } else { "and {shown.members.size - 1} others want" }
-  (subject, style, rest) = match row.role {
+  (subject, style, words) = match row.role {
     :head(stuck_count) => {
       state = if row.party is :session(session) { " {activity(log, session, at)}" } else { "" }
       (name, palette.blocking, "{state}{behind(stuck_count)}")
@@ -64,12 +75,12 @@ pub fn chain_row(log: History, rows: [Row], shown: ShownRow, at: Instant) -> Lin
     :head(_) | :deadlock(_, _) | :broken_deadlock(_) | :shown_above(_) => ""
   }
 
-  runs: List<Run> = [
-    Run { text: "{waited.pad_start(gutter_width)} {shown.branches}", style: palette.muted },
-    Run { text: subject, style },
-    Run { text: rest },
-  ]
-  Line { runs, note: chain_note(log, row, at) }
+  Line {
+    gutter: Run { text: "{waited.pad_start(gutter_width)} {shown.branches}", style: palette.muted },
+    subject: Run { text: subject, style },
+    words,
+    note: chain_note(log, row, at),
+  }
 }
 
 // What a row says after "wants", if it's a waiter's that's beneath another row.
@@ -102,25 +113,25 @@ pub fn ranking_row(traced: Timeline, culprit: Culprit, view: Viewport) -> Line {
 
   log = traced.log
   stuck = "{culprit.peak(traced, view.period()).level}"
-  var runs: List<Run> = [
-    Run { text: "{clock.duration(culprit.caused).pad_start(gutter_width)} {stuck.pad_start(6)}  " },
-  ]
+  caused = clock.duration(culprit.caused)
+  gutter = Run { text: "{caused.pad_start(gutter_width)} {stuck.pad_start(6)}  " }
   match culprit.cause {
     :transaction(id) => {
-      (session, name) = (log.transactions[id].session, log.transactions[id].name)
-      runs.push(Run { text: log.sessions[session].name, style: palette.blocking })
-      runs.push(Run { text: " · {name}" })
-      if culprit.longest_idle(traced, view.period()) is some(silence) {
-        idle = time_idle(log, session, silence.since, silence.length)
-        runs.push(Run { text: "  idle {idle}", style: palette.strong })
+      transaction = log.transactions[id]
+      idle = match culprit.longest_idle(traced, view.period()) {
+        some(silence) =>
+          "  idle {time_idle(log, transaction.session, silence.since, silence.length)}"
+        none => ""
       }
 
-      Line { runs }
+      subject = Run { text: log.sessions[transaction.session].name, style: palette.blocking }
+      Line { gutter, subject, words: " · {transaction.name}", idle }
     }
-    :unknown(resource) => {
-      runs.push(Run { text: "unknown", style: palette.blocking })
-      runs.push(Run { text: " · {log.resources[resource]}" })
-      Line { runs, note: suspect_note(log, resource, view.from, view.to) }
+    :unknown(resource) => Line {
+      gutter,
+      subject: Run { text: "unknown", style: palette.blocking },
+      words: " · {log.resources[resource]}",
+      note: suspect_note(log, resource, view.from, view.to),
     }
   }
 }

@@ -39,6 +39,13 @@ test "a row that's too long is cut short before its note" {
   expect Viewer(log, (20, 24)).press("").shows("10.0s … (try --l…")
 }
 
+test "a name that looks blank isn't taken for the gutter" {
+  log = from_rows("0,\u{a0},1,request,r,X 5,a,1,commit,,")
+  expect Viewer(log, (58, 12))
+    .press(end)
+    .shows("5.0s \u{a0} wants X on r, no blocker in the l… (try")
+}
+
 test "Enter lists a session's locks, and everyone in its way" {
   rows = "0,a,ta,grant,r,X 1,c,tc,grant,q,S 2,b,tb,request,r,X 3,c,tc,request,r,S"
   screen = Viewer(from_rows(rows)).press("jj\r")
