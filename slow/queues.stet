@@ -1,7 +1,7 @@
 // Opens queues of 5,000 requests whose kinds are drawn at random. Each has to open in ten seconds,
 // whether or not the log has a holder. AGENTS.md says how to run it.
 import random
-import /test/driver { rows_for, time }
+import /test/driver { postgres, promptly, rows_for, time }
 
 const crowd = 5000
 
@@ -23,7 +23,7 @@ fn main() {
           "{time(1, n)},s{n},1,request,orders,{kind}\n"
         })
 
-        driver.play_promptly(holder + rows, [("", " {crowd} waiting")])
+        driver.play(holder + rows, [("", " {crowd} waiting")], kinds: postgres, patience: promptly)
       }
     }
   }

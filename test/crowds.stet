@@ -1,5 +1,5 @@
 // Opens pileups that are short as logs, but slow for code that counts the same waits many times.
-import ./driver { rows_for, time }
+import ./driver { postgres, promptly, rows_for, time }
 
 const crowd = 3000
 
@@ -37,24 +37,30 @@ fn readers_folded_into_one_row() {
 
 // 5,000 requests in 200 seconds, of which none is granted.
 fn queue_of(kind: fn(Int) -> Str) -> Text {
-  rows_for(5000, n => "{time(n / 25, n % 25 * 40_000)},s{n},1,request,orders,{kind(n)}\n")
+  rows_for(5000, n => "{time(0, n * 40_000)},s{n},1,request,orders,{kind(n)}\n")
     + "240,a,1,commit,,\n"
 }
 
 // Nothing in the log is in the way of the first half, so each of those is a head.
 fn log_that_begins_in_a_freeze() {
   rows = queue_of(n => if n == 2500 { "AccessExclusive" } else { "AccessShare" })
-  driver.play_promptly(rows, [
+  steps: [(Str, Str)] = [
     ("", " 5000 waiting"),
     ("", " 1-2 of 2500 "),
     ("", "62h30m   2500  s0 · 1"),
-  ])
+  ]
+  driver.play(rows, steps, kinds: postgres, patience: promptly)
 }
 
 fn two_kinds_by_turns() {
   rows = "0,a,1,grant,orders,Share\n0,b,1,request,orders,AccessExclusive\n"
     + queue_of(n => if n % 2 == 0 { "AccessShare" } else { "RowExclusive" })
-  driver.play_promptly(rows, [("", "194h32m   5001  a · 1  idle 4m00s")])
+  driver.play(
+    rows,
+    [("", "194h32m   5001  a · 1  idle 4m00s")],
+    kinds: postgres,
+    patience: promptly,
+  )
 }
 
 fn main() {

@@ -5,8 +5,12 @@ import net
 import tasks
 import extra/tui
 
-const shared_and_exclusive = ",S,X\nS,-,X\nX,X,X\n"
-const postgres_kinds: [u8] = embed "../examples/postgres-conflicts.csv"
+// The conflict tables.
+const shared_and_exclusive: [u8] = ",S,X\nS,-,X\nX,X,X\n".bytes
+pub const postgres: [u8] = embed "../examples/postgres-conflicts.csv"
+
+// The `patience` for a log that has to open quickly.
+pub const promptly = 10s
 
 // Plays the program's output on `screen`, which is a terminal emulator, until that shows `text`.
 fn wait_for(terminal: net.Conn, edit screen: tui.Pane, text: Str, patience: Duration) {
@@ -17,16 +21,14 @@ fn wait_for(terminal: net.Conn, edit screen: tui.Pane, text: Str, patience: Dura
 }
 
 // Opens a log with these rows. Each step is the keys to type, and the text that has to appear.
-pub fn play(rows: Str, steps: [(Str, Str)], is_late: Bool = false) {
-  run(shared_and_exclusive, rows, steps, is_late, 60s)
-}
-
-// The same with PostgreSQL's kinds, for a log that has to open within ten seconds.
-pub fn play_promptly(rows: Str, steps: [(Str, Str)], is_late: Bool = false) {
-  run(postgres_kinds, rows, steps, is_late, 10s)
-}
-
-fn run(kinds: [u8], rows: Str, steps: [(Str, Str)], is_late: Bool, patience: Duration) {
+// `patience` is how long the program may go without drawing.
+pub fn play(
+  rows: Str,
+  steps: [(Str, Str)],
+  is_late: Bool = false,
+  kinds: [u8] = shared_and_exclusive,
+  patience: Duration = 60s,
+) {
   io.save("kinds.csv", kinds)
   io.save("log.csv", "time,session,transaction,event,resource,kind\n{rows}")
   program = Env.get("PROGRAM") else panic("PROGRAM isn't set")
@@ -60,4 +62,7 @@ pub fn rows_for(count: Size, row: fn(Int) -> Text) -> Text {
   List.filled_by(count, n => row(n)).join("")
 }
 
-pub fn time(second: Int, micros: Int) -> Text { "{second}.{micros.zero_pad(6)}" }
+// So many microseconds after that second. They may add up to more seconds.
+pub fn time(second: Int, micros: Int) -> Text {
+  "{second + micros / 1_000_000}.{(micros % 1_000_000).zero_pad(6)}"
+}

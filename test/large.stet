@@ -1,32 +1,29 @@
 // Opens a log of a million lines, in which 2,000 sessions pile up behind one idle transaction for
 // four minutes while 500 others carry on with short waits of their own. Then it opens
 // that log with --late, and without the idle transaction's grant.
-import ./driver
+import ./driver { rows_for, time }
 
-fn seconds(ms: Int) -> Text { "{ms / 1000}.{(ms % 1000).zero_pad(3)}" }
+const millisecond = 1000
 
 fn background_rows() -> Text {
-  var rows = ""
-  for n in 0..200_000 {
+  rows_for(200_000, n => {
     (holder, waiter, lock) = ("a{n % 250},{n}", "b{n % 250},{n}", "row{n % 1000},X")
-    (start, end) = (seconds(n), seconds(n + 1))
-    rows.add("{start},{holder},grant,{lock}\n{start},{waiter},request,{lock}\n")
-    rows.add("{end},{holder},commit,,\n{end},{waiter},grant,{lock}\n{end},{waiter},commit,,\n")
-  }
-
-  rows
+    (start, end) = (time(0, n * millisecond), time(0, (n + 1) * millisecond))
+    "{start},{holder},grant,{lock}\n{start},{waiter},request,{lock}\n"
+      + "{end},{holder},commit,,\n{end},{waiter},grant,{lock}\n{end},{waiter},commit,,\n"
+  })
 }
 
 fn pileup_rows() -> Text {
-  var rows = "10,alter,8,request,orders,X\n"
-  rows.add("250,idler,7,rollback,,\n250,alter,8,grant,orders,X\n251,alter,8,commit,,\n")
-  for n in 1..=2000 {
-    rows.add("{seconds(10_000 + n * 100)},{n},{n},request,orders,S\n")
-    rows.add("{seconds(251_000 + n)},{n},{n},grant,orders,S\n")
-    rows.add("{seconds(252_000 + n)},{n},{n},commit,,\n")
-  }
+  readers = rows_for(2000, position => {
+    n = position + 1
+    "{time(10, n * 100 * millisecond)},{n},{n},request,orders,S\n"
+      + "{time(251, n * millisecond)},{n},{n},grant,orders,S\n"
+      + "{time(252, n * millisecond)},{n},{n},commit,,\n"
+  })
 
-  rows
+  "10,alter,8,request,orders,X\n250,idler,7,rollback,,\n250,alter,8,grant,orders,X\n"
+    + "251,alter,8,commit,,\n{readers}"
 }
 
 fn main() {

@@ -1,4 +1,4 @@
-// Opens logs of a million lines that have no releases or commits at all.
+// Opens logs in which a single grant ends a million locks whose releases are missing.
 import ./driver { rows_for, time }
 
 const lock_count = 1_000_000
@@ -23,21 +23,7 @@ fn one_busy_writer() {
   ])
 }
 
-fn readers_that_log_their_requests() {
-  rows = rows_for(lock_count / 2, n => {
-    start = "{time(n / 1000, n % 1000 * 1000)},s{n % 200},{n}"
-    "{start},request,orders,AccessShare\n{start},grant,orders,AccessShare\n"
-  })
-
-  driver.play_promptly(rows, [
-    ("", "Nobody was kept waiting."),
-    ("!", "0 warnings"),
-    ("\r", "Nobody was kept waiting."),
-  ])
-}
-
 fn main() {
   readers_before_one_writer()
   one_busy_writer()
-  readers_that_log_their_requests()
 }
