@@ -13,18 +13,20 @@ pub fn build(log: LockLog, take kinds: Conflicts, is_late: Bool) -> History {
 
   first = log.entries[0].at
   last = log.entries[log.entries.size - 1].at
-  earlier_releases = if is_late { earlier.find_releases(log.entries, kinds) } else { Set<Int>() }
   var builder = Builder {
-    history: History { kinds, notation: log.notation, first, last, is_late },
     unended_grants: unended.find_grants(log.entries),
-    earlier_releases,
+    earlier_releases: if is_late { earlier.find_releases(log.entries, kinds) } else { Set() },
+    history: History { kinds, notation: log.notation, first, last, is_late },
   }
 
   builder.names.add_sessions(edit builder.history, log.entries)
-  for position in earlier_releases { builder.add_earlier_lock(log.entries[position]) }
+  for position in builder.earlier_releases.keys() {
+    builder.add_earlier_lock(log.entries[position])
+  }
+
   var owners = List<TransactionId>()
   for position, entry in log.entries {
-    invariant every release in earlier_releases {
+    invariant every release in builder.earlier_releases {
       if release < position { builder.history.has_warning_on(log.entries[release].line) }
     }
 
