@@ -56,7 +56,8 @@ fn Culprit.charge(self, timeline: Timeline) -> read Gauge {
   timeline.charges.get(@cause) else panic("a culprit has been charged")
 }
 
-// The first instant in view with the most sessions stuck behind it. Only this takes in the last.
+// The first instant in view with the most sessions stuck behind it. Unlike `rank` and
+// `longest_idle`, which count time, this takes in the view's last instant.
 pub fn Culprit.peak(self, timeline: Timeline, view: Period) -> Peak {
   claim view.has(result.at) and result.level == @charge(timeline).level(result.at)
   claim every at: Int {
