@@ -134,7 +134,7 @@ X,X,X
 | A million lines with no releases | 1 to 3 s | Up to 750 MB |
 | A million earlier locks, with `--late` | 3 to 4 s | 800 MB |
 | A million lines, with a hundred sessions queued for one lock throughout | About 10 s | |
-| 5,000 sessions in one queue | Up to 4 s, or 6 s if they want eight kinds at random | |
+| 5,000 sessions in one queue | Up to 4 s, or 6 to 12 s if they want eight kinds at random | |
 | 2,000 sessions queued behind 500 heads that each have a waiter of their own too | About 30 s | |
 
 A pileup costs about the square of its size, and with 5,000 sessions each move takes half a second. Each transaction at its head counts toward that size. So the program is slow if hundreds of thousands of locks that were never released are in the way of a queue that keeps changing.
